@@ -1,0 +1,49 @@
+fn drawn(output: Str) -> Screen {
+  var pane = tui.Pane.new(40, 3, 0)
+  _ = pane.push(output)
+  Screen.of(pane.frame(0))
+}
+
+test "a phrase matches whole words, whatever the spacing" {
+  screen = drawn("Household   1042, Peña\r\n11042 104")
+  expect screen.shows(each("Household 1042", "1042,", "Peña", "104", "Household  1042"))
+  expect not screen.shows(each("Household 104", "household", "Pe", "042", "Peña 11042"))
+}
+
+test "text that was overwritten isn't on the screen" {
+  expect not drawn("Saved\r\u{1b}[KReady").shows("Saved")
+}
+
+test "a field's value is read without its padding" {
+  row = each(
+    "Street: [42 Elm St      ] City: [Ayr]",
+    "Street [42  Elm St____]",
+    "Street: 42 Elm St____  City: Ayr",
+    "│ Street:   42 Elm St │",
+    "Streets: 9  Street: 42 Elm St",
+  )
+
+  expect drawn(row).field("Street") == "42 Elm St"
+}
+
+test "a blank field differs from a missing one" {
+  expect drawn(each("Unit: [    ]", "Unit: ____", "Unit:")).field("Unit") == ""
+  expect drawn("Street: [1]").field("Unit") is none
+}
+
+test "a highlight is found across changes of style" {
+  screen = drawn("Add \u{1b}[7m\u{1b}[1mF\u{1b}[22mind one\u{1b}[m Quit")
+  expect screen.has_highlighted("Find one")
+  expect not screen.has_highlighted(each("Add", "Quit"))
+}
+
+test "the cursor is beside what's in its row, unless it's hidden" {
+  expect drawn("Street\r\nCity").has_cursor_beside("City")
+  expect not drawn("Street\r\nCity").has_cursor_beside("Street")
+  expect not drawn("City\u{1b}[?25l").has_cursor_beside("City")
+}
+
+test "any text can be searched for any phrase" (text: Text, phrase: Text) {
+  _ = Screen { rows: [text] }.field(phrase)
+  expect has_phrase("{text} {phrase} {text}", phrase)
+}
