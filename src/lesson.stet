@@ -1,0 +1,54 @@
+// What a course teaches: its exercises, their goals, and the mistakes that are common on the way.
+import extra/tui
+import ./condition { Condition }
+
+// These go from the most general to the most specific.
+pub type Hints = List<Text> where it.size > 0
+
+// Goals refer to each other by their positions in their exercise.
+pub data Goal {
+  title: Text,
+  skill: Text,
+  hints: Hints,
+  when: Condition,
+  after: List<Size> = [],
+  on: Condition = Condition {},  // The screen where the goal can be seen to be right or wrong.
+  undone: Condition = Condition {},
+  kept_after: Size? = none,  // While this goal counts, `undone` doesn't apply.
+}
+
+// A mistake is watched for from when `goal` is permitted, for as long as `until` doesn't count.
+pub data Mistake { goal: Size, until: Size, when: Condition, hints: Hints }
+
+// A goal can only come after earlier ones, so there's always an order in which to reach them all.
+pub data Exercise {
+  name: Text,
+  task: Text,
+  goals: List<Goal>,
+  mistakes: List<Mistake> = [],
+  is_extra: Bool = false,  // It's only set for learners who need one of its skills.
+}
+  where every at in 0..goals.size {
+    every earlier in goals[at].after { earlier < at }
+  },
+    every goal in goals {
+      if goal.kept_after is some(keeper) { keeper < goals.size }
+    },
+    every mistake in mistakes { mistake.goal < goals.size and mistake.until < goals.size }
+
+pub fn Exercise.skills(self) -> List<Text> { Set.of(@goals.map(goal => goal.skill)).keys() }
+
+pub type Command = List<Text> where it.size > 0
+
+// How to run the entry program, and how to coach beside it.
+pub data Setup {
+  command: Command,
+  columns: tui.Dimension = 80,
+  rows: tui.Dimension = 24,
+  patience: Duration = 30s,
+  coach_key: tui.Keystroke = tui.Keystroke { key: :char('g'), mods: :ctrl },
+  busy: Condition = Condition {},
+  ready: Condition = Condition {},
+}
+
+pub data Course { setup: Setup, exercises: List<Exercise> }
