@@ -1,0 +1,68 @@
+// A small exercise and its screens, which several modules' tests share.
+import ./condition { View }
+import ./course_file/reader
+import ./lesson { Course, Exercise }
+import ./screen { Screen }
+
+pub const course_text = """
+  program entry
+  size 40x4
+  patience 10s
+  busy shows "Please wait"
+  exercise move
+    task Move household 7 to Elm St, Ayr.
+    goal open
+      title Open it
+      skill finding
+      when shows "Household 7"
+      hint Find it.
+      hint Type 7.
+      mistake
+        until save
+        when shows "Household 8"
+        hint Wrong household.
+        hint That's 8, not 7.
+    goal street
+      title Street
+      skill editing
+      after open
+      on shows "Household 7"
+      when field "Street" is "Elm St"
+      undone shows "Discarded"
+      kept-after save
+      hint Look at the street.
+      hint Type Elm St.
+      mistake
+        when field "City" is "Elm St"
+        hint Wrong field.
+      mistake
+        when shows "Saved"
+        hint Saved too soon.
+    goal city
+      title City
+      skill editing
+      after open
+      on shows "Household 7"
+      when field "City" is "Ayr"
+      hint Type Ayr.
+    goal save
+      title Save
+      skill saving
+      after street city
+      when shows "Saved"
+      hint Press F2.
+  """
+
+pub fn course() -> Course {
+  reader.parse(course_text) catch e { panic("{e.line}: {e.message}") }
+}
+
+pub fn exercise() -> Exercise { course().exercises[0] }
+
+pub fn form(street: Str, city: Str, message: Str = "") -> Text {
+  "Household 7\nStreet: [{street}]\nCity: [{city}]\n{message}"
+}
+
+pub fn view(text: Str, is_finished: Bool = true) -> View {
+  View { screen: Screen { rows: text.lines().map(row => "{row}") }, is_finished }
+}

@@ -1,0 +1,76 @@
+import ./examples { exercise, form, view }
+
+fn after(screens: [Text]) -> Progress {
+  var progress = Progress.new(exercise())
+  for text in screens { progress.observe(view(text)) }
+  progress
+}
+
+const all_done: List<Text> = [form("Elm St", "Ayr"), form("Elm St", "Ayr", "Saved")]
+
+test "either field may come first, and detours cost nothing" {
+  first = each(form("Elm St", ""), form("", "Ayr"))
+  detour = each("Menu", "Household 8\nStreet: [Oak St]", "Household 7\nHelp")
+  expect after(["Menu", form("", ""), first, detour] + all_done + [detour]).is_complete()
+}
+
+test "the right value in another household earns nothing" {
+  screens = [form("", ""), "Household 77\nStreet: [Elm St]"]
+  expect after(screens).statuses == [:reached, :open, :open, :open]
+}
+
+test "a save from before the correction doesn't count, even if its message stays" {
+  stale = [form("", "", "Saved"), form("Elm St", "Ayr", "Saved")]
+  expect after(stale).statuses == [:reached, :reached, :reached, :early]
+  expect after(stale + all_done).is_complete()
+}
+
+test "undoing a goal takes the goals after it too, and they have to be done again" {
+  spoiled = all_done + [form("Elm", "Ayr")]
+  expect after(spoiled).statuses == [:reached, :open, :reached, :open]
+  expect after(spoiled + [form("Elm St", "Ayr")]).statuses == [:reached, :reached, :reached, :open]
+  expect after(spoiled + all_done).is_complete()
+}
+
+test "discarding undoes a change, unless it has been saved" {
+  expect not after([form("Elm St", "Ayr"), "Discarded"]).counts(1)
+  expect after(all_done + ["Discarded"]).is_complete()
+}
+
+test "a half-drawn screen undoes nothing" {
+  var progress = after(all_done)
+  progress.observe(view(each("", "Household 7", form("", ""), form("Elm", "")), is_finished: false))
+  expect progress.is_complete()
+}
+
+test "a message that's only shown while the program works still counts" {
+  var progress = after([form("Elm St", "Ayr")])
+  progress.observe(view("Saved", is_finished: false))
+  progress.observe(view("Menu"))
+  expect progress.is_complete()
+}
+
+type Move = fix_street | spoil_street | fix_city | spoil_city | save | read_help
+
+// The model knows what the learner did, where the coach only sees what the program drew.
+test "the exercise is complete just when the right form was saved and left right" (
+  moves: List<Move>,
+) {
+  var progress = after([form("", "")])
+  var street = "", city = "", is_saved = false
+  for move in moves {
+    match move {
+      :fix_street => street = "Elm St"
+      :spoil_street => street = "Elm St 2"
+      :fix_city => city = "Ayr"
+      :spoil_city => city = ""
+      :save | :read_help => {}
+    }
+
+    is_saved = street == "Elm St" and city == "Ayr" and (is_saved or move == :save)
+    message = if move == :save { "Saved" } else { "" }
+    progress.observe(view(if move == :read_help { "Help" } else { form(street, city, message) }))
+    expect progress.is_complete() == is_saved
+    expect (progress.counts(1), progress.counts(2)) == (street == "Elm St", city == "Ayr")
+  }
+}
