@@ -1,0 +1,115 @@
+// One try at one exercise: when to give a hint, and which.
+import ./condition { View }
+import ./lesson { Exercise, Hints, Mistake }
+import ./progress { Progress }
+
+// What a hint is about, by its position in the exercise.
+pub type Topic = goal(Size) | mistake(Size)
+
+// `level` is the hint's position among its topic's hints.
+pub data Hint { topic: Topic, level: Size }
+
+// A learner who keeps pressing keys gets this many times the patience of one who has stopped.
+const wandering_factor = 3
+
+pub type Attempt {
+  pub readonly progress: Progress,
+  pub readonly hint: Hint? = none,      // This is the one on display.
+  pub readonly mistake: Size? = none,   // This is the one on the program's screen.
+  pub readonly given: List<Hint> = [],  // A hint that's repeated is only listed once.
+  patience: Duration,
+  idle: Duration = 0s,     // The learner's time since their last key, hint or goal.
+  stalled: Duration = 0s,  // The learner's time since their last hint or goal.
+}
+
+pub fn Attempt.new(take exercise: Exercise, patience: Duration) -> Attempt {
+  Attempt { progress: Progress.new(exercise), patience }
+}
+
+pub fn Attempt.observe(edit self, view: View) {
+  before = @progress.statuses
+  @progress.observe(view)
+  if any goal in 0..before.size { before[goal] != :reached and @progress.counts(goal) } {
+    @hint = none
+    @restart_clocks()
+  }
+
+  @watch_for_mistakes(view)
+}
+
+fn Attempt.watch_for_mistakes(edit self, view: View) {
+  mistakes = @progress.exercise.mistakes
+  seen = mistakes.find_where(mistake => @is_watched(mistake) and mistake.when.holds(view))
+
+  // A mistake that vanishes while the program redraws hasn't been mended.
+  if seen == @mistake or (seen is none and not view.is_finished) { return }
+  @mistake = seen
+  if seen is some(mistake) { @give(:mistake(mistake)) }
+}
+
+fn Attempt.is_watched(self, mistake: Mistake) -> Bool {
+  @progress.is_permitted(mistake.goal) and not @progress.counts(mistake.until)
+}
+
+pub fn Attempt.note_key(edit self) { @idle = 0s }
+
+// Counts time in which it was the learner's turn. No other time may be passed here.
+pub fn Attempt.spend(edit self, learner_time: Duration) {
+  claim if learner_time <= 0s { identical(self, old self) }
+
+  if learner_time <= 0s { return }
+  @idle += learner_time
+  @stalled += learner_time
+  if @idle >= @patience or @stalled >= @patience * wandering_factor { @give_hint() }
+}
+
+// Gives the next hint for the mistake that's on the screen, or else for the first goal that's due.
+pub fn Attempt.give_hint(edit self) {
+  claim identical(@progress, old @progress)
+  claim if old @mistake is some(mistake) { @hint is some(hint) and hint.topic == :mistake(mistake) }
+
+  if @mistake is some(mistake) { return @give(:mistake(mistake)) }
+  for goal in 0..@progress.statuses.size {
+    if @progress.is_due(goal) { return @give(:goal(goal)) }
+  }
+}
+
+fn Attempt.give(edit self, topic: Topic) {
+  // Each hint goes one step past those already given, until the last, which is repeated.
+  claim @hint is some(hint)
+    and hint.topic == topic
+    and hint.level
+      == min((old @given).count(other => other.topic == topic), @hints_for(topic).size - 1)
+  claim @given.starts_with(old @given)
+
+  level = min(@given.count(other => other.topic == topic), @hints_for(topic).size - 1)
+  hint = Hint { topic, level }
+  @given.push_unique(hint)
+  @hint = hint
+  @restart_clocks()
+}
+
+fn Attempt.restart_clocks(edit self) {
+  @idle = 0s
+  @stalled = 0s
+}
+
+fn Attempt.hints_for(self, topic: Topic) -> read Hints {
+  match topic {
+    :goal(goal) => @progress.exercise.goals[goal].hints
+    :mistake(mistake) => @progress.exercise.mistakes[mistake].hints
+  }
+}
+
+pub fn Attempt.hint_text(self) -> Text? {
+  hint = try @hint
+  @hints_for(hint.topic)[hint.level]
+}
+
+// How many different hints were given for a goal and its mistakes.
+pub fn Attempt.hints_needed(self, goal: Size) -> Int {
+  @given.count(hint => match hint.topic {
+    :goal(at) => at == goal
+    :mistake(at) => @progress.exercise.mistakes[at].goal == goal
+  })
+}

@@ -1,0 +1,104 @@
+import ./examples { exercise, form, view }
+
+fn after(screens: [Text]) -> Attempt {
+  var attempt = Attempt.new(exercise(), 10s)
+  for text in screens { attempt.observe(view(text)) }
+  attempt
+}
+
+test "hints get more specific as the learner hesitates, and the last is repeated" {
+  var attempt = after(["Menu"])
+  attempt.spend(9s)
+  expect attempt.hint_text() is none
+  attempt.spend(1s)
+  expect attempt.hint_text() == "Find it."
+  attempt.spend(9s)
+  expect attempt.hint_text() == "Find it."
+  for _ in 0..3 {
+    attempt.spend(10s)
+    expect attempt.hint_text() == "Type 7."
+  }
+
+  expect attempt.hints_needed(0) == 2
+}
+
+test "keys put a hint off, but not for ever" {
+  var attempt = after(["Menu"])
+  for _ in 0..6 {
+    expect attempt.hint_text() is none
+    attempt.note_key()
+    attempt.spend(5s)
+  }
+
+  expect attempt.hint_text() == "Find it."
+}
+
+test "reaching a goal clears the hint and starts the wait again" {
+  var attempt = after(["Menu"])
+  attempt.spend(10s)
+  attempt.spend(9s)
+  attempt.observe(view(form("", "")))
+  attempt.spend(9s)
+  expect attempt.hint_text() is none
+  attempt.spend(1s)
+  expect attempt.hint_text() == "Look at the street."
+}
+
+test "each mistake gets its own hint at once" {
+  expect after(["Household 8"]).hint_text() == "Wrong household."
+  expect after([form("", "Elm St")]).hint_text() == "Wrong field."
+  expect after([form("", "", "Saved")]).hint_text() == "Saved too soon."
+  expect after([form("", "", "Saved")]).hints_needed(1) == 1
+}
+
+test "a mistake's hint only moves on if it's made again, or the learner is still stuck" {
+  var attempt = after(["Household 8", "Household 8\nStreet: []"])
+  attempt.observe(view("", is_finished: false))
+  attempt.observe(view("Household 8"))
+  expect attempt.hint_text() == "Wrong household."
+  attempt.spend(10s)
+  expect attempt.hint_text() == "That's 8, not 7."
+  expect after(["Household 8", "Menu", "Household 8"]).hint_text() == "That's 8, not 7."
+}
+
+test "once a mistake is mended, the hints are about the goal again" {
+  var attempt = after(["Household 8", "Menu"])
+  expect attempt.hint_text() == "Wrong household."
+  attempt.give_hint()
+  expect attempt.hint_text() == "Find it."
+}
+
+test "a mistake is only watched for while it matters" {
+  expect after(["Saved"]).hint is none
+  expect after([form("Elm St", ""), form("Elm St", "Elm St")]).hint is none
+  expect after([form("", ""), "Household 8"]).hint_text() == "Wrong household."
+}
+
+test "a finished exercise gets no hints" {
+  var attempt = after([form("Elm St", "Ayr"), form("Elm St", "Ayr", "Saved"), "Household 8"])
+  attempt.spend(1h)
+  attempt.give_hint()
+  expect attempt.given.is_empty()
+}
+
+type Step = ask | hesitate | menu | wrong_household | blank_form | wrong_field | right_form
+
+test "no hint is vaguer than an earlier one on its topic, or skips a step" (steps: List<Step>) {
+  var attempt = after([]), levels = Map<Topic, Int>()
+  for step in steps {
+    match step {
+      :ask => attempt.give_hint()
+      :hesitate => attempt.spend(7s)
+      :menu => attempt.observe(view("Menu"))
+      :wrong_household => attempt.observe(view("Household 8"))
+      :blank_form => attempt.observe(view(form("", "")))
+      :wrong_field => attempt.observe(view(form("", "Elm St")))
+      :right_form => attempt.observe(view(form("Elm St", "Ayr")))
+    }
+
+    hint = attempt.hint else continue
+    last = levels.get(hint.topic) else -1
+    expect last <= hint.level <= last + 1
+    levels[hint.topic] = hint.level
+  }
+}
