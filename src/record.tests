@@ -1,0 +1,61 @@
+import sim
+import system { FakeDisk }
+import tasks
+import ./examples { exercise, form, view }
+
+with Fs, Disk, FileInfo, FileControl = FakeDisk.new()
+
+fn results(visit: Visit) -> List<(Text, u32)> { visit.skills.map(used => (used.skill, used.help)) }
+
+test "hints count against the skill of the goal that they were for" {
+  var attempt = Attempt.new(exercise(), 10s)
+  attempt.observe(view(form("", "Elm St")))
+  attempt.observe(view(form("Elm St", "")))
+  attempt.give_hint()
+  attempt.observe(view(form("Elm St", "Ayr", "Saved")))
+  visit = Visit.of(attempt, gave_up: each(false, true))
+  expect visit.ending == :finished
+  expect results(visit) == [("finding", 0), ("editing", 2), ("saving", 0)]
+}
+
+test "giving up counts against the goals that were due, and quitting doesn't" {
+  var attempt = Attempt.new(exercise(), 10s)
+  attempt.observe(view(form("Elm St", "")))
+  (skipped, left) = (Visit.of(attempt, gave_up: true), Visit.of(attempt, gave_up: false))
+  expect skipped.ending == :skipped and results(skipped) == [("finding", 0), ("editing", 1)]
+  expect left.ending == :left and results(left) == [("finding", 0)]
+}
+
+fn used(skill: Str, help: u32) -> Visit {
+  Visit { exercise: "move", ending: :finished, skills: [SkillResult { skill, help }] }
+}
+
+test "a skill's need is the help at its latest use" {
+  record = Record { visits: [used("a", 3), used("b", 1), used("a", 0), used("b", 2), used("c", 1)] }
+  expect (record.need("a"), record.need("b"), record.need("unused")) == (0, 2, 0)
+}
+
+test "sessions that save at the same time keep each other's visits" {
+  simulate(only: [], () => {
+    _ = tasks.map([1, 2, 3], help => add("record", [used("a", u32(help))]).visits.size)
+  })
+
+  expect load("record").visits.map(visit => visit.skills[0].help).sorted() == [1, 2, 3]
+}
+
+test "a damaged record is refused, and isn't overwritten" {
+  text = each("", `{"visits":[`, `{"name":"another program's"}`)
+  io.save("record", text)
+  expect add("record", [used("a", 1)]) fails Damaged { .. }
+  expect io.read_text("record") == text
+}
+
+test "a failing disk or a power cut loses no earlier visit" {
+  _ = add("record", [used("a", 1)])
+  simulate(() => sim.with_crashes(() => {
+    _ = add("record", [used("b", 1)]) catch _ { return }
+  }))
+
+  Disk.restart(Sim.below(9))
+  expect load("record").visits[0] == used("a", 1)
+}
