@@ -1,4 +1,4 @@
-import server/scenarios { CommandResult, run_command }
+import server/scenarios { CommandResult, run_command, write_file }
 
 const course = """
   program entry
@@ -22,5 +22,16 @@ test "check lists a course's exercises, or says what's wrong" with scenarios {
     bad = run_command("check bad")
     expect bad.exit_code == 1 and bad.stderr.starts_with("coach: course.txt:2: expected one of")
     expect run_command("check absent").exit_code == 1
+  })
+}
+
+test "report covers every record that it can read" with scenarios {
+  with_tool(() => {
+    write_file("ann", `{"visits":[{"exercise":"save","ending":"finished","skills":[]}]}`)
+    write_file("bo", "[")
+    reported = run_command("report good bo ann")
+    expect reported.stdout == "ann: 1 of 1 exercise finished; the course is complete\n"
+    expect reported.stderr.starts_with(`coach: "bo" isn't a learner's record`)
+    expect reported.exit_code == 1
   })
 }

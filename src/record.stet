@@ -17,6 +17,10 @@ pub Record is Json { is_saved = true }
 
 pub data Damaged { path: Text, cause: json.Error }
 
+Damaged is Shown {
+  fn text(self) -> LogLine { "{@path} isn't a learner's record: {@cause}" }
+}
+
 pub fn Visit.of(attempt: Attempt, gave_up: Bool) -> Visit {
   progress = attempt.progress
   var skills = List<SkillResult>()
