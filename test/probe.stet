@@ -1,0 +1,83 @@
+// Runs real programs that wait in different ways, and checks what the kernel says of each.
+import exec
+import tasks
+import /src/activity { Activity }
+import /src/probe
+
+const prelude = """
+  import curses, os, select, signal, socket, subprocess, threading, time
+  def server(): return socket.socketpair()
+  def beside(work): threading.Thread(target=work).start()
+  def spin():
+    while True: pass
+  def poll(source): p = select.poll(); p.register(source, select.POLLIN); p.poll()
+  def epoll(*sources):
+    p = select.epoll()
+    for source in sources: p.register(source, select.EPOLLIN)
+    p.poll()
+  """
+
+table Case         | code: Str                                     | expected: Activity {
+  read             | "input()"                                     | :reading_keys
+  dev_tty          | "open('/dev/tty').read()"                     | :reading_keys
+  curses_timeout   | "w = curses.initscr(); w.timeout(99999); w.getch()" | :reading_keys
+  poll_with_file   | "f = open('/etc/passwd'); poll(0)"            | :reading_keys
+  select_keys      | "s = server(); select.select([0], [], [])"    | :reading_keys
+  epoll_keys       | "s = server(); epoll(0)"                      | :reading_keys
+  grandchild       | "subprocess.run(['sh', '-c', 'cat; true'])"   | :reading_keys
+  thread_reads     | "beside(input)"                               | :reading_keys
+  spins            | "spin()"                                      | :working
+  thread_spins     | "threading.Timer(0.1, spin).start(); input()" | :working
+  child_spins      | "subprocess.Popen(['sh', '-c', 'while :; do :; done']); input()" | :working
+  stopped          | "os.system('(sleep 0.1; kill -STOP $PPID) &'); input()" | :working
+  socket_read      | "s = server(); s[0].recv(1)"                  | :working
+  pipe_read        | "os.read(os.pipe()[0], 1)"                    | :working
+  other_terminal   | "os.read(os.openpty()[1], 1)"                 | :working
+  epoll_socket     | "s = server(); epoll(s[0])"                   | :working
+  sleeps           | "time.sleep(999)"                             | :unsure
+  poll_socket      | "s = server(); poll(s[0])"                    | :unsure
+  epoll_both       | "s = server(); epoll(0, s[0])"                | :unsure
+  thread_on_server | "s = server(); beside(lambda: s[0].recv(1)); input()" | :unsure
+}
+
+fn settles_as_expected(case: Case) -> Bool {
+  options = exec.Start {
+    input: :terminal,
+    output: :terminal,
+    error: :terminal,
+    rows: 24,
+    columns: 80,
+    group: :tree(0s),
+    settings: [exec.EnvVar { name: "TERM", value: "xterm" }],
+  }
+
+  code = "{prelude}\nprint('started')\n{case.code}"
+  :started(child) = exec.start(exec.any_program("python3", ["-c", code]), options)
+    else panic("python3 didn't start")
+  terminal = Exec.stream(child, :input) else panic("the child has a terminal")
+  var output = List<u8>()
+  while not output.contains("started") {
+    if Net.read(terminal, edit output, 4096) is not :ok(_) { return false }
+  }
+
+  // Any program is working at first, so the answer has to last.
+  var streak = 0
+  for _ in 0..1000 {
+    _ = tasks.sleep(20ms)
+    streak = if probe.activity_of(Exec.pid(child)) == case.expected { streak + 1 } else { 0 }
+    if streak == 20 { return not Exec.has_ended(child) }
+  }
+
+  false
+}
+
+fn main() -> u8 {
+  var exit_code: u8 = 0
+  for case in Case.all {
+    if settles_as_expected(case) { continue }
+    Log.line("{case.name} didn't settle as {case.expected.name}")
+    exit_code = 1
+  }
+
+  exit_code
+}
