@@ -1,0 +1,79 @@
+// Passes the learner's keys on one at a time. If a quick typist's keys went in together, the
+// program would draw over a goal's screen before the coach had seen it.
+import extra/tui { Event }
+import ./activity { Activity }
+import ./turn { Turn }
+
+// Output that has paused for this long is worth looking at.
+pub const settling_time = 20ms
+
+const unanswered_wait = 25ms  // The wait after a key that draws nothing.
+const drawing_wait = 100ms    // The longest wait for drawing to pause.
+
+// A program that's at work for longer than this may be checking for keys as it goes.
+const longest_hold = 5s
+
+pub type Typeahead {
+  pub readonly held: List<Event> = [],
+  sent_at: MonotonicTime,
+  drawn_at: MonotonicTime? = none,  // The latest output since a key was sent.
+  listened_at: MonotonicTime,       // The latest look at which it wasn't the program's turn.
+}
+
+pub fn Typeahead.new(now: MonotonicTime) -> Typeahead {
+  claim result.held.is_empty()
+
+  Typeahead { sent_at: now, listened_at: now }
+}
+
+pub fn Typeahead.hold(edit self, take key: Event) {
+  claim @held == old @held + [key]
+
+  @held.push(key)
+}
+
+pub fn Typeahead.note_output(edit self, now: MonotonicTime) {
+  claim @held == old @held
+
+  @drawn_at = now
+}
+
+// Returns the keys that the program should get now.
+pub fn Typeahead.release(
+  edit self,
+  turn: Turn,
+  activity: Activity,
+  now: MonotonicTime,
+) -> List<Event> {
+  // No key is made up, lost or reordered, and none is held for ever.
+  claim result + @held == old @held
+  claim if now - old @listened_at >= longest_hold and now - old @sent_at >= drawing_wait {
+    result.is_empty() == (old @held).is_empty()
+  }
+
+  if turn != :program { @listened_at = now }
+  count = @ready_count(turn, activity, now)
+  if count == 0 { return [] }
+  @sent_at = now
+  @drawn_at = none
+  released = copy @held[..count]
+  @held.remove_range(0, count)
+  released
+}
+
+fn Typeahead.ready_count(self, turn: Turn, activity: Activity, now: MonotonicTime) -> Size {
+  next = @held.first() else return 0
+  if @held.any(is_interrupt) { return @held.size }
+  is_at_work = turn == :program and activity != :reading_keys and now - @listened_at < longest_hold
+
+  // Esc may be meant to cancel that work.
+  if is_at_work and next is not :key(:escape, _) { return 0 }
+  if @is_answered(activity, now) { 1 } else { 0 }
+}
+
+fn Typeahead.is_answered(self, activity: Activity, now: MonotonicTime) -> Bool {
+  drawn_at = @drawn_at else return now - @sent_at >= unanswered_wait
+  activity == :reading_keys or now - drawn_at >= settling_time or now - @sent_at >= drawing_wait
+}
+
+fn is_interrupt(key: Event) -> Bool { key is :key(:char('c' | '\\' | 'z'), :ctrl) }
