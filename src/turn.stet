@@ -27,6 +27,8 @@ const longest_gap = 1s
 // Measures the time that's the learner's own.
 pub type Stopwatch { pub readonly running_since: MonotonicTime? = none }
 
+pub fn Stopwatch.new() -> Stopwatch { Stopwatch {} }
+
 // Returns the time since the last lap if it was the learner's at both ends, and otherwise none of
 // it.
 pub fn Stopwatch.lap(edit self, is_learners: Bool, now: MonotonicTime) -> Duration {
@@ -43,7 +45,7 @@ pub fn Stopwatch.lap(edit self, is_learners: Bool, now: MonotonicTime) -> Durati
 }
 
 test "only time between two of the learner's looks is counted" {
-  var watch = Stopwatch {}
+  var watch = Stopwatch.new()
   start = Clock.monotonic()
   expect watch.lap(true, start) == 0s
   expect watch.lap(true, start + 100ms) == 100ms

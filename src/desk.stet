@@ -1,0 +1,126 @@
+// One exercise as it runs: takes the program's output, the learner's keys and the kernel's word on
+// the program, and keeps the attempt up to date. It has no I/O of its own.
+import extra/tui { Event }
+import ./activity { Activity }
+import ./attempt { Attempt }
+import ./condition { View }
+import ./lesson { Exercise, Setup }
+import ./screen { Screen }
+import ./turn { Cue, Stopwatch, Turn, whose_turn }
+import ./typeahead { Typeahead, settling_time }
+
+// A screen that has changed within this time may be showing progress, as a spinner does.
+const stillness = 300ms
+
+pub type Desk {
+  pub readonly setup: Setup,
+  pub readonly pane: tui.Pane,
+  pub readonly attempt: Attempt,
+  pub readonly typeahead: Typeahead,
+  screen: Screen,
+  stopwatch: Stopwatch = Stopwatch.new(),
+  has_read_keys: Bool = false,
+  is_screen_stale: Bool = false,  // It hasn't changed since the last key was sent.
+  stirred_at: MonotonicTime,      // The latest output, or key sent.
+  changed_at: MonotonicTime,      // The latest change to what's on the screen.
+}
+
+pub fn Desk.new(take setup: Setup, take exercise: Exercise, now: MonotonicTime) -> Desk {
+  claim result.typeahead.held.is_empty()
+
+  Desk {
+    pane: tui.Pane.new(setup.columns, setup.rows, 0),
+    attempt: Attempt.new(exercise, setup.patience),
+    typeahead: Typeahead.new(now),
+    screen: Screen { rows: [] },
+    stirred_at: now,
+    changed_at: now,
+    setup,
+  }
+}
+
+// Takes the program's output, and returns what a terminal would reply to any queries in it.
+pub fn Desk.receive(edit self, output: [u8], now: MonotonicTime) -> Text {
+  claim @typeahead.held == old @typeahead.held
+
+  @stirred_at = now
+  @typeahead.note_output(now)
+  @pane.push(output)
+}
+
+pub fn Desk.press(edit self, take key: Event) {
+  claim @typeahead.held == old @typeahead.held + [key]
+
+  @attempt.note_key()
+  @typeahead.hold(key)
+}
+
+pub fn Desk.ask_for_hint(edit self) {
+  claim @typeahead.held == old @typeahead.held
+
+  @attempt.give_hint()
+}
+
+// Judges the screen, counts the learner's time, and returns the keys that the program should get
+// now. All that the program wrote before `activity` was found has to have been received.
+// `is_paused` is true while the coach itself keeps the learner from working.
+pub fn Desk.look(
+  edit self,
+  activity: Activity,
+  is_paused: Bool,
+  now: MonotonicTime,
+) -> List<Event> {
+  claim result + @typeahead.held == old @typeahead.held
+
+  // Time only counts toward a hint if the program is known to be waiting for the learner.
+  claim before Attempt.spend(_, time) {
+    time == 0s
+      or (activity == :reading_keys and Desk.cue returned :ready | :stale | :not_ready | :silent)
+      or (activity == :unsure and Desk.cue returned :ready)
+  }
+
+  @read_screen(now)
+  if activity == :reading_keys { @has_read_keys = true }
+  turn = whose_turn(activity, @cue(), @has_read_keys)
+  quiet = now - @stirred_at
+  if quiet >= settling_time or (turn == :learner and activity == :reading_keys) {
+    is_finished = turn == :learner or (turn == :unknown and quiet >= stillness)
+    @attempt.observe(View { screen: @screen, is_finished })
+  }
+
+  is_learners = turn == :learner and not is_paused and now - @changed_at >= stillness
+  @attempt.spend(@stopwatch.lap(is_learners, now))
+  keys = @typeahead.release(turn, activity, now)
+  if not keys.is_empty() {
+    @stirred_at = now
+    @is_screen_stale = true
+  }
+
+  keys
+}
+
+// Judges the screen that the program left when it ended.
+pub fn Desk.look_last(edit self) {
+  @attempt.observe(View { screen: Screen.of(@pane.frame(0)), is_finished: true })
+}
+
+// The kernel can't say when a program starts to wait, so the coach looks often while things happen.
+pub fn Desk.time_to_next_look(self, now: MonotonicTime) -> Duration {
+  if now - @stirred_at < 100ms or not @typeahead.held.is_empty() { 5ms } else { 100ms }
+}
+
+fn Desk.read_screen(edit self, now: MonotonicTime) {
+  screen = Screen.of(@pane.frame(0))
+  if screen == @screen { return }
+  @screen = screen
+  @changed_at = now
+  @is_screen_stale = false
+}
+
+fn Desk.cue(self) -> Cue {
+  view = View { screen: @screen, is_finished: true }
+  if @setup.busy.holds(view) { return :busy }
+  if not @setup.ready.is_given() { return :silent }
+  if not @setup.ready.holds(view) { return :not_ready }
+  if @is_screen_stale { :stale } else { :ready }
+}
