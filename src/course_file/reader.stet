@@ -45,7 +45,7 @@ fn read_setup(file: Entry) -> Setup {
 
   if file.optional("coach-key") is some(key) {
     setup.coach_key =
-      tui.Keystroke.read(key.text) else fail key.problem("expected a key such as ctrl-g or f12")
+      tui.Keystroke.read(key.text) else fail key.problem("expected a key such as ctrl+g or f12")
   }
 
   setup

@@ -57,7 +57,7 @@ test "an author's slip is reported at its line" {
   expect problem("copy'", "copy") == "1: a quotation mark isn't closed"
   expect problem("60x12", each("60", "0x12", "60x70000")) == "2: expected a size such as 80x24"
   expect problem("1m", "0s") == "3: the time has to be more than 0s"
-  expect problem("f12", "any key") == "4: expected a key such as ctrl-g or f12"
+  expect problem("f12", "any key") == "4: expected a key such as ctrl+g or f12"
   expect problem("task Then save.", "extra")
     == "1: every exercise is extra, so none would ever be set"
   expect problem("task Then save.", "extra no") == "8: `extra` stands alone on its line"

@@ -1,0 +1,55 @@
+import ./examples { course, exercise, form }
+
+fn desk_after(screens: [Text]) -> Desk {
+  now = Clock.monotonic()
+  var desk = Desk.new(course().setup, exercise(), now)
+  for text in screens {
+    _ = desk.receive("\u{1b}[H\u{1b}[2J{text.replace("\n", "\r\n")}", now)
+    _ = desk.look(:reading_keys, false, now)
+  }
+
+  desk
+}
+
+fn drawn(desk: Desk, window: (Int, Int) = (40, 12), is_menu_open: Bool = false) -> Frame {
+  Layout.of(desk.setup, exercise()).draw(desk, window, is_menu_open, none)
+}
+
+test "the task, the goals and the hint are beneath the program" {
+  frame = drawn(desk_after([form("", "Elm St")]))
+  expect frame.cursor == (0, 3)
+  expect frame.text().trim_end() == """
+    Household 7
+    Street: []
+    City: [Elm St]
+
+     PRACTICE  move  1/4
+    Move household 7 to Elm St, Ayr.
+    [x] Open it   [ ] Street   [ ] City
+    [ ] Save
+    Hint: Wrong field.
+
+    Press ctrl+g for a hint, or to skip,
+    restart or quit.
+    """
+}
+
+test "a goal that was done too soon is pointed out once it's due" {
+  expect not drawn(desk_after([form("", "", "Saved")])).text().contains("[!]")
+  text = drawn(desk_after([form("", "", "Saved"), form("Elm St", "Ayr", "Saved")])).text()
+  expect text.contains("[!] Save") and text.contains("done too soon")
+}
+
+test "a finished exercise says how to go on" {
+  text = drawn(desk_after([form("Elm St", "Ayr", "Saved")])).text()
+  expect text.contains("Well done!") and text.contains("then N")
+}
+
+test "a window that's too small says what it needs, and still has the menu" {
+  text = drawn(desk_after(["Menu"]), each((39, 12), (80, 11)), is_menu_open: true).text()
+  expect text.replace("\n", " ").contains("40 columns and 12 rows") and text.contains("R restart")
+}
+
+test "any window can be drawn in" (columns: u8, rows: u8) {
+  expect drawn(desk_after([]), (Int(columns) + 1, Int(rows) + 1)).rows == Int(rows) + 1
+}
