@@ -1,22 +1,35 @@
 import cli
+import error
 import io
 import system
+import terminal
 import ./course_file/outline
 import ./course_file/reader
 import ./lesson { Course }
+import ./panel { Layout }
 import ./plan
+import ./practice
 import ./record
+import ./session
+import ./window { Window }
 
 // Teaches clerks inside a practice copy of their entry program.
 data Options { command: Command }
 
 type Command =
+  // coach a learner, whose progress is kept in RECORD
+  | teach(course: cli.File, record: cli.File, Teach)
   | check(course: cli.File)                     // read a course's folder, and list its exercises
   | report(course: cli.File, records: Records)  // say how far each learner has come
+
+data Teach {
+  exercise: Text?,  // start with this exercise
+}
 
 type Records = List<cli.File> where it.size > 0
 
 Options is cli.Cli { command as "COMMAND" }
+Teach is cli.Cli { exercise as "--exercise NAME" }
 
 fn main() -> u8 {
   options = cli.read<Options>("coach") catch e { return cli.report(e) }
@@ -24,24 +37,74 @@ fn main() -> u8 {
     match e {
       outline.Problem(problem) =>
         io.report(1, "coach: course.txt:{problem.line}: {system.unquoted_line(problem.message)}")
-      io.Error(error) => io.report(1, "coach: {error}")
+      else => io.report(1, "coach: {e}")
     }
   }
 }
 
 fn run(command: Command) -> u8 {
   match command {
-    :check(course) => check(load_course(course.path()))
+    :teach(course, file, options) => teach(course.path(), file.path(), options.exercise)
+    :check(course) => check(course.path())
     :report(course, records) => report(load_course(course.path()), records)
   }
 }
 
 fn load_course(folder: Path) -> Course { reader.parse(io.read_text("{folder}/course.txt")) }
 
-fn check(course: Course) -> u8 {
+fn teach(folder: Path, record_file: Path, first_name: Text?) -> u8 {
+  course = load_course(folder)
+  var first: Size? = none
+  if first_name is some(name) {
+    first = course.exercises.find_where(exercise => exercise.name == name)
+      else fail error.other("the course has no exercise called {name}")
+  }
+
+  // A record that can't be saved is found out now, before the learner has done any work.
+  learner = record.add(record_file, [])
+  if (first else plan.next_exercise(course.exercises, learner)) is some(start) {
+    (_, signal) = terminal.full_screen(5s, screen => {
+      teach_from(start, screen, course, "{folder}/practice", record_file)
+    })
+
+    if signal is some(kind) {
+      Signals.exit_with_signal(kind)
+      return 1
+    }
+  }
+
+  Console.print(plan.summary(course.exercises, record.load(record_file)))
+  0
+}
+
+fn teach_from(
+  start: Size,
+  screen: terminal.Screen,
+  course: Course,
+  files: Path,
+  record_file: Path,
+) {
+  var window = Window.new(), at = start
+  loop {
+    (exit, visit) = session.run(screen, edit window, course.setup, course.exercises[at], files)
+    learner = as_cleanup(() => record.add(record_file, [copy visit]))
+    match exit {
+      :next => at = plan.next_exercise(course.exercises, learner) else break
+      :restart => {}
+      :quit => break
+    }
+  }
+
+  window.restore()
+}
+
+fn check(folder: Path) -> u8 {
+  course = load_course(folder)
+  _ = practice.files_in("{folder}/practice")
   for exercise in course.exercises {
     kind = if exercise.is_extra { " (extra)" } else { "" }
-    Console.print("{exercise.name}{kind}: {exercise.skills().join(", ")}")
+    (columns, rows) = Layout.of(course.setup, exercise).window_size(course.setup)
+    Console.print("{exercise.name}{kind}: {exercise.skills().join(", ")}; needs {columns}x{rows}")
   }
 
   0

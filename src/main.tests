@@ -1,24 +1,96 @@
-import server/scenarios { CommandResult, run_command, write_file }
+import exec { Script }
+import extra/tui
+import server/scenarios {
+  CommandResult, HostProcess, becomes_true, read_file, run_command, start_command, write_file,
+}
 
 const course = """
   program entry
+  size 60x5
   exercise save
-    task Save.
+    task Save the form.
     goal save
       title Save
       skill saving
       when shows "Saved"
-      hint Press F2.
+      hint Press s.
   """
 
+// The simulated machine has no /proc, so the program always seems to be at work. The scripts in
+// test/ cover what depends on that.
 fn with_tool(scene: fn()) {
-  files = [("good/course.txt", course), ("bad/course.txt", "program entry\nexercize save")]
-  scenarios.run(main, autostart: false, files: files.map(x => (x.0, x.1.bytes)), scene)
+  files = [
+    ("good/course.txt", course.bytes),
+    ("good/practice/households", "7 Oak St".bytes),
+    ("bad/course.txt", "program entry\nexercize save".bytes),
+  ]
+
+  scenarios.run(main, autostart: false, files: files, scene)
+}
+
+fn entry() -> Script {
+  Script { steps: [:stdout("Form "), :read_until("s"), :stdout("Saved"), :read_to_end] }
+}
+
+fn press(coach: HostProcess, keys: Str, expected: Str) {
+  coach.type_text(keys)
+  expect becomes_true(10s, () => {
+    var pane = tui.Pane.new(80, 24, 0)
+    _ = pane.push(coach.terminal_output().bytes)
+    pane.frame(0).text().contains(expected)
+  })
+}
+
+fn start_teaching() -> HostProcess {
+  coach = start_command("teach good ann", has_terminal: true)
+  press(coach, "", "Form")
+  coach
+}
+
+const coach_key = "\u{7}"
+
+test "an exercise that needed a hint comes back, and doing it unaided ends the course"
+    with scenarios {
+  with_tool(() => {
+    Exec.register("entry", entry())
+    coach = start_teaching()
+    press(coach, "{coach_key}h", "Hint: Press s.")
+    press(coach, "as", "Well done!")
+    press(coach, "{coach_key}n", "[ ] Save")
+    press(coach, "s", "Well done!")
+    coach.type_text("{coach_key}n")
+    expect coach.wait_for_exit(10s) == 0
+    expect (Exec.stdin_of(0), Exec.stdin_of(1)) == ("as", "s")
+    expect run_command("teach good ann")
+      == CommandResult { stdout: "1 of 1 exercise finished; the course is complete\n" }
+  })
+}
+
+test "the help that was needed is saved when the coach is told to stop" with scenarios {
+  with_tool(() => {
+    Exec.register("entry", entry())
+    coach = start_teaching()
+    press(coach, "{coach_key}h", "Hint: Press s.")
+    coach.signal(each(:term, :hup))
+    expect coach.wait_for_exit(10s) != 0
+    expect run_command("report good ann").stdout
+      == "ann: 0 of 1 exercise finished; needs practice in saving; next is save\n"
+  })
+}
+
+test "teach says why it can't start" with scenarios {
+  with_tool(() => {
+    expect run_command("teach good ann --exercise fly")
+      == CommandResult { exit_code: 1, stderr: "coach: the course has no exercise called fly\n" }
+    expect run_command("teach good ann").stderr.contains("terminal")
+    expect run_command("teach good good/course.txt").stderr.contains("isn't a learner's record")
+    expect read_file("good/course.txt") == course
+  })
 }
 
 test "check lists a course's exercises, or says what's wrong" with scenarios {
   with_tool(() => {
-    expect run_command("check good") == CommandResult { stdout: "save: saving\n" }
+    expect run_command("check good") == CommandResult { stdout: "save: saving; needs 60x10\n" }
     bad = run_command("check bad")
     expect bad.exit_code == 1 and bad.stderr.starts_with("coach: course.txt:2: expected one of")
     expect run_command("check absent").exit_code == 1

@@ -1,7 +1,8 @@
 // Runs real programs that wait in different ways, and checks what the kernel says of each.
-import exec
 import tasks
 import /src/activity { Activity }
+import /src/lesson { Setup }
+import /src/practice { Practice }
 import /src/probe
 
 const prelude = """
@@ -41,31 +42,20 @@ table Case         | code: Str                                     | expected: A
 }
 
 fn settles_as_expected(case: Case) -> Bool {
-  options = exec.Start {
-    input: :terminal,
-    output: :terminal,
-    error: :terminal,
-    rows: 24,
-    columns: 80,
-    group: :tree(0s),
-    settings: [exec.EnvVar { name: "TERM", value: "xterm" }],
-  }
-
-  code = "{prelude}\nprint('started')\n{case.code}"
-  :started(child) = exec.start(exec.any_program("python3", ["-c", code]), options)
-    else panic("python3 didn't start")
-  terminal = Exec.stream(child, :input) else panic("the child has a terminal")
+  code = "{prelude}\nos.write(1, b'started')\n{case.code}"
+  program = Practice.start(Setup { command: ["python3", "-c", code] }, ".")
   var output = List<u8>()
   while not output.contains("started") {
-    if Net.read(terminal, edit output, 4096) is not :ok(_) { return false }
+    :bytes(bytes) = program.wait_for_output() else return false
+    output.extend(bytes)
   }
 
   // Any program is working at first, so the answer has to last.
   var streak = 0
   for _ in 0..1000 {
     _ = tasks.sleep(20ms)
-    streak = if probe.activity_of(Exec.pid(child)) == case.expected { streak + 1 } else { 0 }
-    if streak == 20 { return not Exec.has_ended(child) }
+    streak = if probe.activity_of(program.pid()) == case.expected { streak + 1 } else { 0 }
+    if streak == 20 { return program.pending_output() != :closed }
   }
 
   false

@@ -1,0 +1,114 @@
+// A practice copy of the entry program, running on a pseudo-terminal among its own copy of the
+// files.
+import error
+import exec
+import io
+import net
+import system
+import tasks
+import ./lesson { Setup }
+
+// The terminal emulator asks to be fed a few KB at a time.
+const chunk_size = 4096
+
+// Copies a course's practice files. A link is refused, since it could lead to real data.
+pub fn copy_files(from: Path, to: Path) {
+  for entry in files_in(from) {
+    target = to.inside(entry.name) else panic("a walk stays inside its folder")
+    if entry.stat.kind == :folder {
+      io.make_folders(target, durable: false)
+    } else {
+      io.copy_file(entry.path, target, durable: false)
+    }
+  }
+}
+
+pub fn files_in(folder: Path) -> List<io.WalkEntry> {
+  entries = io.walk(folder, enter: _ => true)
+  if entries.first_where(entry => entry.stat.kind is not :file | :folder) is some(odd) {
+    fail error.other("practice/{odd.name} has to be a plain file or a folder")
+  }
+
+  entries
+}
+
+pub type Practice { child: exec.Child, terminal: net.ConnId, unsent: List<u8> = [] }
+
+pub type Output = bytes(List<u8>) | nothing | closed
+
+pub fn Practice.start(setup: Setup, folder: Path) -> Practice {
+  options = exec.Start {
+    input: :terminal,
+    output: :terminal,
+    error: :terminal,
+    rows: setup.rows,
+    columns: setup.columns,
+    folder,
+    group: :tree(0s),  // Nothing that the program starts outlives it.
+    settings: [
+      exec.EnvVar { name: "TERM", value: "xterm-256color" },
+      exec.unset("LINES"),
+      exec.unset("COLUMNS"),
+    ],
+  }
+
+  program = setup.command[0]
+  child = match exec.start(exec.any_program(program, setup.command[1..]), options) {
+    :started(started) => started
+    :not_runnable => fail error.other("{program} isn't a program that can be run")
+    :failed(cause) => fail error.other("{program} didn't start: {cause}")
+  }
+
+  terminal = Exec.stream(child, :input) else panic("the child was given a terminal")
+  Practice { child, terminal }
+}
+
+pub fn Practice.pid(self) -> Int { Exec.pid(@child) }
+
+// This loses nothing if it's canceled.
+pub fn Practice.wait_for_output(self) -> Output {
+  var bytes = List<u8>()
+  match Net.read(@terminal, edit bytes, chunk_size) {
+    :ok(_) => :bytes(bytes)
+    :timed_out | :canceled => :nothing
+    :closed | :malformed => :closed
+  }
+}
+
+pub fn Practice.pending_output(self) -> Output {
+  var bytes = List<u8>()
+  match Net.read_some(@terminal, edit bytes, chunk_size) {
+    :ok(0) => :nothing
+    :ok(_) => :bytes(bytes)
+    :closed | :broken => :closed
+  }
+}
+
+// Never waits, so a program that has stopped reading can't freeze the coach. What doesn't fit is
+// kept for the next call.
+pub fn Practice.send(edit self, input: [u8]) {
+  @unsent.extend(input)
+  if @unsent.is_empty() { return }
+  match Net.write_some(@terminal, @unsent) {
+    :sent(count) => @unsent.remove_range(0, count)
+    :closed => @unsent.clear()
+    :secured => panic("a terminal has no TLS")
+  }
+}
+
+// A terminal drops its replies to a program that asks without reading, and so does this.
+pub fn Practice.reply(edit self, replies: Str) {
+  if @unsent.size < chunk_size { @send(replies) }
+}
+
+// Says how the program ended, once it has closed its terminal.
+pub fn Practice.ending(self) -> Text {
+  match tasks.limit_waits(1s, () => exec.wait_for_end(@child)) {
+    :exited(0) => "The program has ended."
+    :exited(code) => "The program has ended with code {code}."
+    :killed(signal) => "The program was killed by signal {signal}."
+    :gone | :timed_out => "The program has closed its terminal."
+  }
+}
+
+pub fn Practice.stop(take self) { _ = exec.stop(@child, :hup, 1s) }

@@ -1,0 +1,124 @@
+// The event loop of one exercise.
+import io
+import tasks
+import terminal
+import ./activity { Activity }
+import ./controls
+import ./desk { Desk }
+import ./lesson { Exercise, Setup }
+import ./panel { Layout }
+import ./practice { Output, Practice }
+import ./probe
+import ./record { Visit }
+import ./window { Window }
+
+// How the learner left an exercise. A signal or a closed terminal counts as `quit`.
+pub type Exit = next | restart | quit
+
+type Session {
+  desk: Desk,
+  program: Practice,
+  layout: Layout,
+  is_menu_open: Bool = false,
+  ending: Text? = none,  // How the program ended, once it has.
+}
+
+pub fn run(
+  screen: terminal.Screen,
+  edit window: Window,
+  setup: Setup,
+  exercise: Exercise,
+  practice_files: Path,
+) -> (Exit, Visit) {
+  io.with_temp_folder(folder => {
+    practice.copy_files(practice_files, folder)
+    var session = Session {
+      desk: Desk.new(setup, exercise, Clock.monotonic()),
+      program: Practice.start(setup, folder),
+      layout: Layout.of(setup, exercise),
+    }
+
+    exit = session.run(screen, edit window)
+    visit = Visit.of(session.desk.attempt, gave_up: exit == :next)
+    (take session.program).stop()
+    (exit, visit)
+  })
+}
+
+fn Session.run(edit self, screen: terminal.Screen, edit window: Window) -> Exit {
+  while not tasks.is_canceled() {
+    size = screen.size()
+    is_visible = @layout.fits(@desk.setup, size)
+    if @handle_keys(edit window, is_visible) is some(exit) { return exit }
+    if @ending is none { @look(is_paused: @is_menu_open or not is_visible) }
+    window.draw(@layout.draw(@desk, size, @is_menu_open, @ending))
+
+    pause = min(@desk.time_to_next_look(Clock.monotonic()), window.time_to_next_event())
+    (output, input, was_resized, _) = tasks.race(
+      () => @wait_for_output(),
+      () => Stdin.read(4096),
+      () => screen.wait_for_resize(),
+      () => tasks.sleep(pause),
+    )
+
+    @receive(output)
+    if was_resized { window.invalidate() }
+    match input {
+      :ok(bytes) => window.receive(bytes)
+      :timed_out | :canceled => {}
+      :closed | :failed(_) | :malformed => break
+    }
+  }
+
+  :quit
+}
+
+// The program gets no keys while the learner can't see it.
+fn Session.handle_keys(edit self, edit window: Window, is_visible: Bool) -> Exit? {
+  while window.next_event() is some(event) {
+    action = controls.action_for(event, @desk.setup.coach_key, @is_menu_open)
+    match action {
+      :send_to_program => if is_visible and @ending is none { @desk.press(event) }
+      :hint => @desk.ask_for_hint()
+      :open_menu | :close_menu => {}
+      :ignore => continue
+      :next => return :next
+      :restart => return :restart
+      :quit => return :quit
+    }
+
+    @is_menu_open = action == :open_menu
+  }
+
+  none
+}
+
+fn Session.look(edit self, is_paused: Bool) {
+  found = probe.activity_of(@program.pid())
+
+  // The probe comes first. If the program was waiting then, and has no output unread now, the
+  // screen is all that it drew before it began to wait.
+  output = @program.pending_output()
+  @receive(output)
+  if @ending is not none { return }
+  activity: Activity = if output == :nothing { found } else { :working }
+  keys = @desk.look(activity, is_paused, Clock.monotonic())
+  @program.send(keys.flat_map(key => @desk.pane.encode_event(key, 0, 0)))
+}
+
+fn Session.wait_for_output(self) -> Output {
+  if @ending is none { return @program.wait_for_output() }
+  _ = tasks.sleep(forever)
+  :nothing
+}
+
+fn Session.receive(edit self, output: Output) {
+  match output {
+    :bytes(bytes) => @program.reply(@desk.receive(bytes, Clock.monotonic()))
+    :nothing => {}
+    :closed => {
+      @desk.look_last()
+      @ending = @program.ending()
+    }
+  }
+}
