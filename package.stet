@@ -8,5 +8,6 @@ limits src/main.stet
   may edit $TMPDIR, /tmp, args
   only src/practice may use exec.any_program
   only src/practice may use network
-  only src/session may use src/practice.Practice.send, src/practice.Practice.reply, src/desk.Desk.press
+  only src/session, test/driver may use src/practice.Practice.send
+  only src/session may use src/practice.Practice.reply, src/desk.Desk.press
   only src/desk may use src/typeahead.Typeahead.hold, src/attempt.Attempt.spend
