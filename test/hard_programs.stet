@@ -1,0 +1,133 @@
+// Runs the coach beside programs that are slow, noisy, deaf or short-lived.
+import file_details
+import io
+import system
+import ./driver { Coach, coach_key }
+
+const lesson = """
+  program python3 entry.py
+  size 80x10
+  patience 300ms
+  exercise only
+    task Finish.
+    goal finish
+      title Finish
+      skill finishing
+      when shows "Finished"
+      hint Think.
+      hint Type go.
+  """
+
+fn teach(name: Str, code: Str) -> Coach {
+  io.remove("record")
+  io.make_folders("./{name}/practice")
+  io.save("./{name}/course.txt", lesson)
+  io.save("./{name}/practice/entry.py", "import os, socket, subprocess, sys, time, tty\n{code}")
+  Coach.teach(name)
+}
+
+fn main() {
+  waiting_brings_no_hint()
+  only_the_learner_types()
+  a_flood_can_be_interrupted()
+  a_deaf_program_is_stopped()
+  the_last_screen_counts()
+  a_link_to_real_data_is_refused()
+}
+
+// Each wait is several times the coach's patience.
+fn waiting_brings_no_hint() {
+  var coach = teach(
+    "slow",
+    """
+      time.sleep(1.5)
+      near, far = socket.socketpair()
+      server = subprocess.Popen("sleep 1.5; echo", shell=True, stdout=far)
+      near.recv(1)
+      end = time.time() + 1.5
+      while time.time() < end: pass
+      input("Your turn")
+      """,
+  )
+
+  coach.wait_for("Hint: Think.")
+  coach.check(coach.text().contains("Your turn"), "a hint came while the program was at work")
+  coach.wait_for("Hint: Type go.")
+  coach.quit()
+}
+
+// The program shows every byte that it gets.
+fn only_the_learner_types() {
+  var coach = teach(
+    "keys",
+    """
+      tty.setraw(0)
+      os.write(1, b"<")
+      while True: os.write(1, os.read(0, 1).hex().encode())
+      """,
+  )
+
+  coach.wait_for("<")
+  coach.wait_for("Hint: Type go.")
+  coach.press("{coach_key}hañ\r\n\t\u{8}\u{7f}\u{3}\u{1a}\u{1b}[A\u{1b}[24~{coach_key}{coach_key}z")
+  coach.wait_for("<61c3b10d0a09087f031a1b5b411b5b32347e077a\n")
+  coach.quit()
+}
+
+fn a_flood_can_be_interrupted() {
+  var coach = teach(
+    "flood",
+    """
+      try:
+        while True: print("flood", time.time())
+      except KeyboardInterrupt:
+        input("Stopped")
+      """,
+  )
+
+  coach.wait_for("flood 1")
+  coach.press("\u{3}")
+  coach.wait_for("Stopped")
+  coach.quit()
+}
+
+// The program reads nothing, ignores a hangup, and has a child in another session.
+fn a_deaf_program_is_stopped() {
+  var coach = teach(
+    "deaf",
+    """
+      import signal
+      signal.signal(signal.SIGHUP, signal.SIG_IGN)
+      tty.setraw(0)
+      child = subprocess.Popen(["sleep", "60"], start_new_session=True)
+      print(f"/proc/\{os.getpid()} /proc/\{child.pid} \{os.getcwd()}\\r\\nDeaf")
+      time.sleep(60)
+      """,
+  )
+
+  coach.wait_for("Deaf")
+  leftovers = coach.text().lines()[0].words().map(word => "{word}")
+  coach.press("\u{1b}[200~{"x".repeat(1_000_000)}\u{1b}[201~{coach_key}h")
+  coach.wait_for("Hint: Think.")
+  coach.quit()
+  for path in leftovers {
+    coach.check(not io.exists(system.any_path(path)), "{path} was left")
+  }
+}
+
+fn the_last_screen_counts() {
+  var coach = teach("brief", "input('Ready'); print('Finished'); sys.exit(3)")
+  coach.wait_for("Ready")
+  coach.press("go\r")
+  coach.wait_for("The program has ended with code 3.")
+  coach.wait_for("Well done!")
+  coach.quit()
+}
+
+fn a_link_to_real_data_is_refused() {
+  io.make_folders("linked/practice")
+  io.save("real", "")
+  file_details.make_symlink("../../real", "linked/practice/data")
+  var coach = teach("linked", "")
+  coach.wait_for("has to be a plain file or a folder")
+}
