@@ -63,7 +63,7 @@ pub fn Typeahead.release(
 
 fn Typeahead.ready_count(self, turn: Turn, activity: Activity, now: MonotonicTime) -> Size {
   next = @held.first() else return 0
-  if @held.any(is_interrupt) { return @held.size }
+  if @held.find_where(is_interrupt) is some(at) { return at + 1 }
   is_at_work = turn == :program and activity != :reading_keys and now - @listened_at < longest_hold
 
   // Esc may be meant to cancel that work.

@@ -43,7 +43,7 @@ test "a program that looks busy but is reading keys gets them" {
 test "Ctrl-C and Esc reach a program that's at work, in their order" {
   start = Clock.monotonic()
   (interrupt, escape) = (Event.key(:char('c'), :ctrl), Event.key(:escape, :plain))
-  var keys = holding([a, interrupt], start)
+  var keys = holding([a, interrupt, b], start)
   expect keys.release(:program, :working, start) == [a, interrupt]
   keys = holding([escape, a], start)
   expect keys.release(:program, :working, start) == [escape]
