@@ -56,7 +56,8 @@ pub fn summary(exercises: [Exercise], record: Record) -> Text {
   finished = required.count(exercise => record.has_finished(exercise.name))
   skills = Set.of(exercises.flat_map(exercise => exercise.skills())).keys()
   weak = skills.filter(skill => record.need(skill) > 0)
-  var line = "{finished} of {required.size.with_noun("exercise", "exercises")} finished"
+  var line =
+    "{finished.with_commas()} of {required.size.with_noun("exercise", "exercises")} finished"
   if not weak.is_empty() { line.add("; needs practice in {weak.join(", ")}") }
   line.add(match next_exercise(exercises, record) {
     some(at) => "; next is {exercises[at].name}"
