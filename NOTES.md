@@ -16,4 +16,27 @@
 4. Time that I spend waiting for the program never brings a hint.
 5. A hint is about the mistake that I made, and the next hint about it is never vaguer.
 6. My later exercises practice the skills that I needed help with.
-7. Practice never changes the course's own files, and my record never loses an exercise.
+7. Practice never changes the course's own files, and nothing that's in my record is ever lost.
+
+## Other rules that a user would notice
+- A goal that appeared before it was permitted has to leave the screen and come back before it
+  counts. The checklist marks it `[!]`. One screen may complete a goal and those that follow it.
+- A mistake's hint comes as soon as the mistake is on the screen, even if the program then pauses.
+  Making it again brings its next hint. Of several mistakes, the first in the course is chosen.
+- Other hints come after `patience` without a key, or three times that without reaching a goal.
+  They're about the mistake on the screen, or else the first goal that's due.
+- A hint stays up until the next hint or the next goal reached.
+- Time doesn't count while the menu is open, the window is too small, or the screen has changed in
+  the last 0.3 s. So a program that animates faster than that gets no timed hints.
+- Keys that are typed ahead wait in the coach while the program works, for up to 5 s. Ctrl-C, Ctrl-\
+  and Ctrl-Z don't wait, and nor does Esc if it's next. A paste goes in whole.
+- While the window is too small, keys don't reach the program.
+- The program sees an xterm-256color of the course's size. It gets no mouse, and its bell is silent.
+- A skill needs practice if it took a hint when it was last used, or the learner skipped the exercise
+  while one of its goals was due. Doing it unaided clears that.
+- A skipped exercise comes back later. Quitting or restarting keeps the hints on the record, but
+  doesn't count as a try.
+- An exercise is recorded when the learner leaves it, or the coach is told to stop or loses its
+  terminal. It's finished if all its goals count then. A SIGKILL loses the one that was under way.
+- A link or a special file in `practice/` is refused. A damaged record is refused and left as it is.
+- The exit code is 1 for a bad course, record or program, and 2 for a bad command line.
