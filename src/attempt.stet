@@ -80,7 +80,8 @@ fn Attempt.give(edit self, topic: Topic) {
     and hint.topic == topic
     and hint.level
       == min((old @given).count(other => other.topic == topic), @hints_for(topic).size - 1)
-  claim @given.starts_with(old @given)
+  claim @hint is some(hint)
+    and @given == if (old @given).has(hint) { old @given } else { old @given + [hint] }
 
   level = min(@given.count(other => other.topic == topic), @hints_for(topic).size - 1)
   hint = Hint { topic, level }

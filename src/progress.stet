@@ -91,6 +91,8 @@ spec fn is_fair(
   (now == :reached) == (is_permitted and (earns or keeps))
     and (not is_too_soon or now == :early)
     and (not has_gone or now != :early)
+    and (was != :early or has_gone or now == :early)
+    and (was != :open or is_too_soon or now != :early)
 }
 
 // An unfinished screen can't make an open goal early, since what permits it may be drawn next.
