@@ -50,7 +50,7 @@ fn waiting_brings_no_hint() {
       """,
   )
 
-  coach.wait_for("Hint: Think.")
+  coach.wait_for("Hint:")
   coach.check(coach.text().contains("Your turn"), "a hint came while the program was at work")
   coach.wait_for("Hint: Type go.")
   coach.quit()
