@@ -1,3 +1,4 @@
+import ./condition { Clause, Condition }
 import ./examples { exercise, form, view }
 
 fn after(screens: [Text]) -> Progress {
@@ -73,4 +74,34 @@ test "the exercise is complete just when the right form was saved and left right
     expect progress.is_complete() == is_saved
     expect (progress.counts(1), progress.counts(2)) == (street == "Elm St", city == "Ayr")
   }
+}
+
+fn shows(word: Str) -> Condition {
+  Condition { alternatives: [[Clause { test: :shows("{word}") }]] }
+}
+
+fn goal_for(word: Str, undone: Str? = none, kept_after: Size? = none) -> Goal {
+  Goal {
+    title: word,
+    skill: word,
+    hints: ["Try."],
+    when: shows(word),
+    undone: if undone is some(text) { shows(text) } else { Condition {} },
+    kept_after,
+  }
+}
+
+fn progress_in(take goals: List<Goal>) -> Progress {
+  Progress.new(Exercise { name: "drill", task: "Try.", goals })
+}
+
+// The coach looks at a screen once if the next key is typed ahead, and many times if it isn't.
+test "a goal keeps nothing on a screen that undoes it" {
+  var progress = progress_in([goal_for("A", "Lost", kept_after: 1), goal_for("A", "Lost")])
+  looks = each(1, 2)
+  for text in ["A", "Lost", "Other"] {
+    for _ in 0..looks { progress.observe(view(text)) }
+  }
+
+  expect progress.statuses == [:open, :open]
 }
