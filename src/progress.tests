@@ -1,3 +1,4 @@
+import random
 import ./condition { Clause, Condition }
 import ./examples { exercise, form, view }
 
@@ -104,4 +105,60 @@ test "a goal keeps nothing on a screen that undoes it" {
   }
 
   expect progress.statuses == [:open, :open]
+}
+
+const words: List<Text> = ["A", "B", "C", "D", "E"]
+
+fn any_word(edit rng: random.Rng) -> Text { words[rng.below(words.size)] }
+
+// Any goal may keep any other, or itself, and they share so few words that they often clash.
+fn any_goals(edit rng: random.Rng) -> List<Goal> {
+  count = rng.between(2, 4)
+  var goals = List<Goal>()
+  for at in 0..count {
+    var goal = goal_for(any_word(edit rng))
+    if rng.chance(0.2) { goal.on = shows(any_word(edit rng)) }
+    if rng.chance(0.7) { goal.undone = shows(any_word(edit rng)) }
+    if rng.chance(0.7) { goal.kept_after = rng.below(count) }
+    for earlier in 0..at {
+      if rng.chance(0.3) { goal.after.push(earlier) }
+    }
+
+    goals.push(goal)
+  }
+
+  goals
+}
+
+fn any_screen(edit rng: random.Rng) -> Text { rng.sample(words, rng.between(0, 3)).join(" ") }
+
+test "the credit doesn't depend on how often the coach looks at a screen" (seed: u64) {
+  var rng = random.new(seed)
+  for _ in 0..20 {
+    var ahead = progress_in(any_goals(edit rng))
+    var slow = copy ahead
+    for _ in 0..8 {
+      (text, is_finished) = (any_screen(edit rng), rng.chance(0.6))
+      ahead.observe(view(text, is_finished))
+      for _ in 0..rng.between(0, 2) { slow.observe(view(text, is_finished: false)) }
+      for _ in 0..rng.between(1, 2) { slow.observe(view(text, is_finished)) }
+      expect slow.statuses == ahead.statuses
+    }
+  }
+}
+
+test "a goal only counts beside its `undone` text while its keeper does" (seed: u64) {
+  var rng = random.new(seed)
+  for _ in 0..20 {
+    var progress = progress_in(any_goals(edit rng))
+    for _ in 0..8 {
+      screen = view(any_screen(edit rng))
+      progress.observe(screen)
+      for at, goal in progress.exercise.goals {
+        if progress.counts(at) and goal.undone.holds(screen) {
+          expect goal.kept_after is some(keeper) and progress.counts(keeper)
+        }
+      }
+    }
+  }
 }
