@@ -21,6 +21,7 @@
 ## Other rules that a user would notice
 - A goal that appeared before it was permitted has to leave the screen and come back before it
   counts. The checklist marks it `[!]`. One screen may complete a goal and those that follow it.
+- A `kept-after` goal keeps nothing if it was done too soon, or if that same screen undoes it.
 - A mistake's hint comes as soon as the mistake is on the screen, even if the program then pauses.
   Making it again brings its next hint. Of several mistakes, the first in the course is chosen.
 - Other hints come after `patience` without a key, or three times that without reaching a goal.

@@ -1,6 +1,7 @@
 import random
 import ./condition { Clause, Condition }
 import ./examples { exercise, form, view }
+import ./lesson { Goal }
 
 fn after(screens: [Text]) -> Progress {
   var progress = Progress.new(exercise())

@@ -1,0 +1,129 @@
+// What one screen does to the credit for an exercise's goals.
+import ./condition { View }
+import ./lesson { Exercise, Goal }
+
+// A goal is `early` if it was seen before it was permitted. It has to leave the screen before it
+// can count, or a "Saved" from before a correction would pass for saving the correction.
+pub type Status = open | early | reached
+
+// What one screen says about one goal.
+pub type Sighting = met | undone | absent
+
+// `sighting` goes by the goal's `on` and `when`. Whether its `undone` text applies depends on its
+// keeper, which is the goal that its `kept-after` names.
+pub data Finding { sighting: Sighting, shows_undone: Bool }
+
+pub fn Finding.of(goal: Goal, view: View) -> Finding {
+  Finding { sighting: sighting_of(goal, view), shows_undone: goal.undone.holds(view) }
+}
+
+fn sighting_of(goal: Goal, view: View) -> Sighting {
+  if goal.on.is_given() and not goal.on.holds(view) { return :absent }
+  if goal.when.holds(view) { return :met }
+  if goal.on.is_given() and goal.when.is_refuted(view) { :undone } else { :absent }
+}
+
+pub spec fn all_reached(statuses: [Status], goals: [Size]) -> Bool {
+  every goal in goals { goal < statuses.size and statuses[goal] == :reached }
+}
+
+// A goal that a screen reaches can keep another that's on that screen too. So this goes on until
+// nothing changes, and a second look at the same screen has nothing to add.
+pub fn judged(
+  exercise: Exercise,
+  was: [Status],
+  findings: [Finding],
+  is_finished: Bool,
+) -> List<Status> {
+  var statuses = copy was
+  loop {
+    sightings = sightings_for(exercise, statuses, findings)
+    next = advanced(exercise, statuses, sightings, is_finished: false)
+    if next == statuses { return advanced(exercise, statuses, sightings, is_finished) }
+    statuses = next
+  }
+}
+
+// Decides whose `undone` text applies. A keeper has to count once the screen has been judged, and
+// losing one goal can lose another's keeper, so this hopes for the best and then corrects it.
+fn sightings_for(exercise: Exercise, was: [Status], findings: [Finding]) -> List<Sighting> {
+  var sightings = findings.map(finding => finding.sighting)
+  loop {
+    next = advanced(exercise, was, sightings, is_finished: false)
+    var revised = copy sightings
+    for at, finding in findings {
+      if finding.shows_undone and not is_kept(exercise, at, was, next) { revised[at] = :undone }
+    }
+
+    if revised == sightings { return sightings }
+    sightings = revised
+  }
+}
+
+fn is_kept(exercise: Exercise, goal: Int, was: [Status], next: [Status]) -> Bool {
+  keeper = exercise.goals[goal].kept_after else return false
+  was[keeper] == :reached and next[keeper] == :reached
+}
+
+// Goals are taken in order, so one screen can complete a goal along with those that depend on it.
+fn advanced(
+  exercise: Exercise,
+  was: [Status],
+  sightings: [Sighting],
+  is_finished: Bool,
+) -> List<Status> {
+  require was.size == exercise.goals.size, sightings.size == was.size
+  claim result.size == was.size
+  claim every at in 0..was.size {
+    is_fair(
+      was: was[at],
+      now: result[at],
+      sighting: sightings[at],
+      is_permitted: all_reached(result, exercise.goals[at].after),
+      is_finished,
+    )
+  }
+
+  var next = List<Status>()
+  for at, goal in exercise.goals {
+    is_permitted = goal.after.all(earlier => next[earlier] == :reached)
+    next.push(next_status(was[at], is_permitted, sightings[at], is_finished))
+  }
+
+  next
+}
+
+// What a learner is owed for one goal, and what they aren't.
+spec fn is_fair(
+  was: Status,
+  now: Status,
+  sighting: Sighting,
+  is_permitted: Bool,
+  is_finished: Bool,
+) -> Bool {
+  earns = was == :open and sighting == :met
+  keeps = was == :reached and sighting != :undone
+  is_too_soon = is_finished and sighting == :met and not is_permitted
+  has_gone = is_finished and sighting != :met
+  (now == :reached) == (is_permitted and (earns or keeps))
+    and (not is_too_soon or now == :early)
+    and (not has_gone or now != :early)
+    and (was != :early or has_gone or now == :early)
+    and (was != :open or is_too_soon or now != :early)
+}
+
+// An unfinished screen can't make an open goal early, since what permits it may be drawn next.
+table next_status(
+  status: Status,
+  is_permitted: Bool,
+  sighting: Sighting,
+  is_finished: Bool,
+) -> Status {
+  :reached | true | :undone | _     => :open
+  :reached | true | _       | _     => :reached
+  :open    | true | :met    | _     => :reached
+  :open    | _    | _       | false => :open
+  _        | _    | _       | false => :early
+  _        | _    | :met    | true  => :early
+  _        | _    | _       | true  => :open
+}
