@@ -53,9 +53,11 @@ pub const course_text = """
       hint Press F2.
   """
 
-pub fn course() -> Course {
-  reader.parse(course_text) catch e { panic("{e.line}: {e.message}") }
+pub fn parsed(text: Str) -> Course {
+  reader.parse(text) catch e { panic("{e.line}: {e.message}") }
 }
+
+pub fn course() -> Course { parsed(course_text) }
 
 pub fn exercise() -> Exercise { course().exercises[0] }
 
@@ -65,4 +67,43 @@ pub fn form(street: Str, city: Str, message: Str = "") -> Text {
 
 pub fn view(text: Str, is_finished: Bool = true) -> View {
   View { screen: Screen { rows: text.lines().map(row => "{row}") }, is_finished }
+}
+
+// This is for a program where F2 and Esc both return to the menu, and only F2 says "saved".
+pub const town_text = """
+  program entry
+  size 40x4
+  exercise town
+    task Household 3307 is in Piqua, 45356.
+    goal city
+      title City
+      skill editing
+      on shows "HOUSEHOLD 3307"
+      when field "City" is "Piqua"
+      undone shows "MAIN MENU"
+      kept-after save
+      hint Type Piqua.
+    goal zip
+      title ZIP
+      skill editing
+      on shows "HOUSEHOLD 3307"
+      when field "ZIP" is "45356"
+      undone shows "MAIN MENU"
+      kept-after save
+      hint Type 45356.
+    goal save
+      title Save
+      skill saving
+      after city zip
+      when shows "Record 3307 saved"
+      hint Press F2.
+  """
+
+pub const menu = "MAIN MENU"
+pub const menu_saved = "MAIN MENU\nRecord 3307 saved"
+
+pub fn town_exercise() -> Exercise { parsed(town_text).exercises[0] }
+
+pub fn town_form(city: Str = "Piqua", zip: Str = "45356") -> Text {
+  "HOUSEHOLD 3307\nCity: [{city}]\nZIP: [{zip}]"
 }

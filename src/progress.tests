@@ -1,6 +1,6 @@
 import random
 import ./condition { Clause, Condition }
-import ./examples { exercise, form, view }
+import ./examples { exercise, form, menu, menu_saved, town_exercise, town_form, view }
 import ./lesson { Goal }
 
 fn after(screens: [Text]) -> Progress {
@@ -76,6 +76,56 @@ test "the exercise is complete just when the right form was saved and left right
     expect progress.is_complete() == is_saved
     expect (progress.counts(1), progress.counts(2)) == (street == "Elm St", city == "Ayr")
   }
+}
+
+fn in_town(screens: [Text]) -> Progress {
+  var progress = Progress.new(town_exercise())
+  for text in screens { progress.observe(view(text)) }
+  progress
+}
+
+fn Progress.score(self) -> Int { @statuses.count(status => status == :reached) }
+
+test "a save that returns to the menu counts, and goes on counting" {
+  expect in_town([town_form()]).score() == 2
+  expect in_town([town_form(), menu_saved]).score() == 3
+  expect in_town([town_form(), menu_saved, menu]).score() == 3
+  expect in_town([town_form(), menu_saved, town_form(), menu]).score() == 3
+}
+
+test "a save counts if its message comes after the menu, before the program waits" {
+  var progress = in_town([town_form()])
+  progress.observe(view(menu, is_finished: false))
+  expect progress.score() == 2
+  progress.observe(view(each(menu_saved, "Record 3307 saved"), is_finished: each(false, true)))
+  expect progress.score() == 3
+  progress.observe(view(menu))
+  expect progress.score() == 3
+}
+
+test "leaving without a save undoes the work, even if the menu only shows in passing" {
+  expect in_town([town_form(), menu]).score() == 0
+  expect in_town([town_form(), menu, menu_saved]).score() == 0
+  var progress = in_town([town_form()])
+  progress.observe(view(menu, is_finished: false))
+  progress.observe(view("Other"))
+  expect progress.score() == 0
+  progress.observe(view(menu_saved))
+  expect progress.score() == 0
+}
+
+test "a save that's too soon keeps nothing, and can be done again" {
+  too_soon = [town_form(zip: "45402"), menu_saved]
+  expect in_town(too_soon).score() == 0
+  expect in_town(too_soon + [town_form(zip: "45402")]).score() == 1
+  expect in_town(too_soon + [town_form(zip: "45402"), town_form(), menu_saved]).score() == 3
+  expect in_town(["Record 3307 saved", "{town_form()}\nRecord 3307 saved", menu_saved]).score() == 0
+}
+
+test "a field that's spoiled after the save is undone" {
+  spoiled = [town_form(), menu_saved, town_form(), town_form("Piquax")]
+  expect in_town(spoiled).score() == 1
+  expect in_town(spoiled + [menu_saved]).score() == 0
 }
 
 fn shows(word: Str) -> Condition {
