@@ -1,15 +1,15 @@
 import tasks
 import ./course_file/reader
-import ./examples { course_text, form }
+import ./examples { course_text, form, menu, menu_saved, parsed, town_form, town_text }
 
 fn desk_with(setting: Str = "") -> Desk {
   course = reader.parse("{setting}\n{course_text}") catch e { panic("{e.message}") }
   Desk.new(course.setup, course.exercises[0], Clock.monotonic())
 }
 
-fn Desk.show(edit self, text: Str) {
-  _ = @receive("\u{1b}[H\u{1b}[2J{text.replace("\n", "\r\n")}", Clock.monotonic())
-}
+fn drawing(text: Str) -> Text { "\u{1b}[H\u{1b}[2J{text.replace("\n", "\r\n")}" }
+
+fn Desk.show(edit self, text: Str) { _ = @receive(drawing(text), Clock.monotonic()) }
 
 // Keeps looking for this long, and returns the keys that were released.
 fn Desk.watch(
@@ -108,4 +108,123 @@ test "the last screen counts when the program ends" {
   desk.show(form("Elm St", "Ayr", "Saved"))
   desk.look_last()
   expect desk.attempt.progress.is_complete()
+}
+
+// Where an entry program's save leaves the learner, and the order in which it draws that.
+type SaveStyle = stays | menu_with_message | menu_then_message | message_then_menu | past_the_menu
+
+type Move = open | fix_city | spoil_city | fix_zip | spoil_zip | save | leave | down
+
+fn Move.key(self) -> Event {
+  if self == :leave { return Event.key(:escape, :plain) }
+  Event.key(:char("abcdefgh".char_list()[Int(self)]), :plain)
+}
+
+data Fields { is_city_right: Bool = false, is_zip_right: Bool = false }
+
+// A stand-in for an entry program. It knows what was really saved, which the coach can't see.
+data Entry {
+  style: SaveStyle,
+  saved: Fields = Fields {},
+  form: Fields? = Fields {},  // None at the menu.
+  has_saved: Bool = false,    // The right form was saved, and hasn't been wrong since.
+}
+
+// Returns the screens that it draws. It works for a while after each one but the last.
+fn Entry.answer(edit self, move: Move) -> List<Text> {
+  if move == :open and @form is none { @form = @saved }
+  edit fields = @form else return [menu]
+  match move {
+    :fix_city | :spoil_city => fields.is_city_right = move == :fix_city
+    :fix_zip | :spoil_zip => fields.is_zip_right = move == :fix_zip
+    :save => @saved = fields
+    :open | :leave | :down => {}
+  }
+
+  @has_saved = fields.is_city_right and fields.is_zip_right and (@has_saved or move == :save)
+  shown = town_form(
+    if fields.is_city_right { "Piqua" } else { "Troy" },
+    if fields.is_zip_right { "45356" } else { "45373" },
+  )
+
+  if move is not :save | :leave { return [shown] }
+  message = "Record 3307 saved"
+  if move == :save and @style == :stays { return [shown, "{shown}\n{message}"] }
+  @form = none
+  match (move, @style) {
+    (:leave, :past_the_menu) => [menu, "NEWS"]
+    (:leave, _) => [menu]
+    (_, :menu_then_message) => [menu, menu_saved]
+    (_, :message_then_menu) => ["{shown}\n{message}", menu]
+    (_, :past_the_menu) => [menu, "", message, "NEWS"]
+    else => [menu_saved]
+  }
+}
+
+fn Entry.deserved(self) -> List<Bool> {
+  fields = @form else return [@has_saved, @has_saved, @has_saved]
+  [fields.is_city_right, fields.is_zip_right, @has_saved]
+}
+
+// The coach beside that program, on a clock of their own.
+data Bench {
+  desk: Desk,
+  entry: Entry,
+  now: MonotonicTime,
+  unread: List<Event> = [],
+  undrawn: List<Text> = [],
+  works_until: MonotonicTime,
+}
+
+fn Bench.new(style: SaveStyle) -> Bench {
+  (course, now) = (parsed(town_text), Clock.monotonic())
+  desk = Desk.new(course.setup, course.exercises[0], now)
+  Bench { desk, entry: Entry { style }, now, works_until: now }
+}
+
+// Presses these keys all at once, and goes on until the program has been idle for a while.
+fn Bench.play(edit self, moves: [Move]) {
+  for move in moves { @desk.press(move.key()) }
+  var busy_at = @now
+  while @now - busy_at < 400ms {
+    @run_program()
+    is_working = not @undrawn.is_empty()
+    @unread.append(@desk.look(if is_working { :working } else { :reading_keys }, false, @now))
+    if is_working or not @unread.is_empty() or not @desk.typeahead.held.is_empty() {
+      busy_at = @now
+    }
+
+    @now += if @now - busy_at < 40ms { 20ms } else { 200ms }
+  }
+}
+
+// Keys that came while it worked are answered at once, faster than the coach can look.
+fn Bench.run_program(edit self) {
+  while @now >= @works_until {
+    if @undrawn.is_empty() {
+      if @unread.is_empty() { return }
+      key = @unread.remove(0)
+      @undrawn = @entry.answer(Move.all.first_where(move => move.key() == key) else panic("a move"))
+    }
+
+    _ = @desk.receive(drawing(@undrawn.remove(0)), @now)
+    if not @undrawn.is_empty() { @works_until = @now + 400ms }
+  }
+}
+
+fn Bench.credit(self) -> List<Bool> {
+  @desk.attempt.progress.statuses.map(status => status == :reached)
+}
+
+type Moves = List<Move> where it.size <= 12
+
+test "whatever screen a save ends on, just the work that's saved or in hand counts" (
+  style: SaveStyle,
+  moves: Moves,
+) {
+  var bench = Bench.new(style)
+  for move in [Move.fix_city, :fix_zip] + moves {
+    bench.play([move])
+    expect bench.credit() == bench.entry.deserved()
+  }
 }
