@@ -17,11 +17,17 @@
 5. A hint is about the mistake that I made, and the next hint about it is never vaguer.
 6. My later exercises practice the skills that I needed help with.
 7. Practice never changes the course's own files, and nothing that's in my record is ever lost.
+8. If I do an exercise right and save it, I get the credit, whichever screen the save leaves me on.
+9. Work that I left without saving doesn't count.
 
 ## Other rules that a user would notice
 - A goal that appeared before it was permitted has to leave the screen and come back before it
   counts. The checklist marks it `[!]`. One screen may complete a goal and those that follow it.
 - A `kept-after` goal keeps nothing if it was done too soon, or if that same screen undoes it.
+- If a goal's `undone` text shows while the program works, and its `kept-after` goal is due, it stays
+  ticked until that goal comes or the program waits for a key. A hint that depends on which of those
+  happens waits too. The goal is undone if the learner leaves the exercise first, or if two keys go
+  in while the program isn't reading, since they could have opened the form and saved it again.
 - A mistake's hint comes as soon as the mistake is on the screen, even if the program then pauses.
   Making it again brings its next hint. Of several mistakes, the first in the course is chosen.
 - Other hints come after `patience` without a key, or three times that without reaching a goal.

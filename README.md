@@ -74,6 +74,10 @@ exercise correct-street
 | `mistake` | `when`, `hint` | As for a goal. Any words after `mistake` are a note for the author. |
 | | `until NAME` | It's watched for until that goal counts. The default is its own goal. |
 
+A save may end on the same screen as leaving does, such as the menu. Make that screen the goal's
+`undone`, and the save its `kept-after`. The goal stays if the save was permitted just before, and is
+reached on that screen, or on another that's drawn before the program next waits for a key.
+
 A condition is one or more of these tests, joined by `and`, each with an optional `not` before it.
 Repeating the line gives an alternative. Text is matched by whole words within one row, and capitals
 matter. A line that starts with `#` is a comment.

@@ -1,5 +1,6 @@
 // One try at one exercise: when to give a hint, and which.
 import ./condition { View }
+import ./credit
 import ./lesson { Exercise, Hints, Mistake }
 import ./progress { Progress }
 
@@ -17,6 +18,7 @@ pub type Attempt {
   pub readonly hint: Hint? = none,      // This is the one on display.
   pub readonly mistake: Size? = none,   // This is the one on the program's screen.
   pub readonly given: List<Hint> = [],  // A hint that's repeated is only listed once.
+  suspected: Size? = none,              // This is only a mistake if a goal in doubt is undone.
   patience: Duration,
   idle: Duration = 0s,     // The learner's time since their last key, hint or goal.
   stalled: Duration = 0s,  // The learner's time since their last hint or goal.
@@ -34,7 +36,13 @@ pub fn Attempt.observe(edit self, view: View) {
     @restart_clocks()
   }
 
+  @review_suspicion()
   @watch_for_mistakes(view)
+}
+
+pub fn Attempt.settle(edit self) {
+  @progress.settle()
+  @review_suspicion()
 }
 
 fn Attempt.watch_for_mistakes(edit self, view: View) {
@@ -42,13 +50,30 @@ fn Attempt.watch_for_mistakes(edit self, view: View) {
   seen = mistakes.find_where(mistake => @is_watched(mistake) and mistake.when.holds(view))
 
   // A mistake that vanishes while the program redraws hasn't been mended.
-  if seen == @mistake or (seen is none and not view.is_finished) { return }
+  if seen is none and not view.is_finished { return }
+  if seen is some(at) and @progress.counts(mistakes[at].until) {
+    @suspected = at
+  } else {
+    @note(seen)
+  }
+}
+
+fn Attempt.review_suspicion(edit self) {
+  if @progress.is_in_doubt() { return }
+  at = @suspected.take() else return
+  if @is_watched(@progress.exercise.mistakes[at]) { @note(at) }
+}
+
+fn Attempt.note(edit self, seen: Size?) {
+  if seen == @mistake { return }
   @mistake = seen
   if seen is some(mistake) { @give(:mistake(mistake)) }
 }
 
+// This goes by the fallback, since the screen that shows a mistake may be gone when a doubt ends.
 fn Attempt.is_watched(self, mistake: Mistake) -> Bool {
-  @progress.is_permitted(mistake.goal) and not @progress.counts(mistake.until)
+  statuses = @progress.fallback
+  credit.permits(@progress.exercise, statuses, mistake.goal) and statuses[mistake.until] != :reached
 }
 
 pub fn Attempt.note_key(edit self) { @idle = 0s }

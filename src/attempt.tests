@@ -1,4 +1,4 @@
-import ./examples { exercise, form, view }
+import ./examples { exercise, form, menu, menu_saved, parsed, town_form, town_text, view }
 
 fn after(screens: [Text]) -> Attempt {
   var attempt = Attempt.new(exercise(), 10s)
@@ -79,6 +79,51 @@ test "a finished exercise gets no hints" {
   attempt.spend(1h)
   attempt.give_hint()
   expect attempt.given.is_empty()
+}
+
+// The form is right, and the program has drawn the menu but is still at work.
+fn in_doubt() -> Attempt {
+  mistakes = """
+    hint Type Piqua.
+        mistake
+          when shows "MAIN MENU"
+          hint You left without saving.
+        mistake
+          until save
+          when shows "E9"
+          hint The record is locked.
+    """
+
+  var attempt =
+    Attempt.new(parsed(town_text.replace("hint Type Piqua.", mistakes)).exercises[0], 10s)
+  attempt.observe(view(town_form()))
+  attempt.observe(view(menu, is_finished: false))
+  attempt
+}
+
+test "a save that's drawn after the menu brings no hint about leaving" {
+  var attempt = in_doubt()
+  attempt.observe(view(menu_saved, is_finished: each(false, true)))
+  attempt.observe(view(menu))
+  expect attempt.progress.is_complete() and attempt.given.is_empty()
+}
+
+test "the hint about leaving comes once no save has, even if its screen is gone" {
+  var attempt = in_doubt()
+  expect attempt.hint is none
+  if each(none, menu, "Other") is some(text) {
+    attempt.observe(view(text))
+  } else {
+    attempt.settle()
+  }
+
+  expect attempt.hint_text() == "You left without saving." and attempt.given.size == 1
+}
+
+test "a mistake that no save would mend gets its hint at once" {
+  var attempt = in_doubt()
+  attempt.observe(view("E9", is_finished: false))
+  expect attempt.hint_text() == "The record is locked."
 }
 
 type Step = ask | hesitate | menu | wrong_household | blank_form | wrong_field | right_form

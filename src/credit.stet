@@ -27,32 +27,55 @@ pub spec fn all_reached(statuses: [Status], goals: [Size]) -> Bool {
   every goal in goals { goal < statuses.size and statuses[goal] == :reached }
 }
 
+pub fn permits(exercise: Exercise, statuses: [Status], goal: Int) -> Bool {
+  exercise.goals[goal].after.all(earlier => statuses[earlier] == :reached)
+}
+
 // A goal that a screen reaches can keep another that's on that screen too. So this goes on until
 // nothing changes, and a second look at the same screen has nothing to add.
+// With `awaits_keepers`, a goal that counts is also kept by a keeper that could still be drawn.
 pub fn judged(
   exercise: Exercise,
   was: [Status],
   findings: [Finding],
   is_finished: Bool,
+  awaits_keepers: Bool = false,
 ) -> List<Status> {
   var statuses = copy was
   loop {
-    sightings = sightings_for(exercise, statuses, findings)
-    next = advanced(exercise, statuses, sightings, is_finished: false)
-    if next == statuses { return advanced(exercise, statuses, sightings, is_finished) }
+    sightings = sightings_for(exercise, statuses, findings, awaits_keepers)
+
+    // No goal is marked early until all that could permit it have been reached.
+    var next = advanced(exercise, statuses, sightings, is_finished: false)
+    if next == statuses { next = advanced(exercise, statuses, sightings, is_finished) }
+    if next == statuses { return statuses }
     statuses = next
   }
 }
 
-// Decides whose `undone` text applies. A keeper has to count once the screen has been judged, and
-// losing one goal can lose another's keeper, so this hopes for the best and then corrects it.
-fn sightings_for(exercise: Exercise, was: [Status], findings: [Finding]) -> List<Sighting> {
+// Decides whose `undone` text applies. A goal and its keeper can depend on each other, so this
+// starts by keeping every goal, and gives up those whose keepers then don't count.
+fn sightings_for(
+  exercise: Exercise,
+  was: [Status],
+  findings: [Finding],
+  awaits_keepers: Bool,
+) -> List<Sighting> {
   var sightings = findings.map(finding => finding.sighting)
   loop {
     next = advanced(exercise, was, sightings, is_finished: false)
     var revised = copy sightings
     for at, finding in findings {
-      if finding.shows_undone and not is_kept(exercise, at, was, next) { revised[at] = :undone }
+      if not finding.shows_undone { continue }
+      is_kept = exercise.goals[at].kept_after is some(keeper)
+        and permits(exercise, was, keeper)
+        and keeps(
+          was: was[keeper],
+          now: next[keeper],
+          sighting: findings[keeper].sighting,
+          can_wait: awaits_keepers and was[at] == :reached and permits(exercise, next, keeper),
+        )
+      if not is_kept { revised[at] = :undone }
     }
 
     if revised == sightings { return sightings }
@@ -60,9 +83,12 @@ fn sightings_for(exercise: Exercise, was: [Status], findings: [Finding]) -> List
   }
 }
 
-fn is_kept(exercise: Exercise, goal: Int, was: [Status], next: [Status]) -> Bool {
-  keeper = exercise.goals[goal].kept_after else return false
-  was[keeper] == :reached and next[keeper] == :reached
+// Whether a keeper that was permitted does its job. It isn't waited for if this screen has undone
+// it, or shows it and still hasn't made it count.
+table keeps(was: Status, now: Status, sighting: Sighting, can_wait: Bool) -> Bool {
+  _     | :reached | _                  | _    => true
+  :open | _        | :absent or :undone | true => true
+  _     | _        | _                  | _    => false
 }
 
 // Goals are taken in order, so one screen can complete a goal along with those that depend on it.
@@ -85,9 +111,8 @@ fn advanced(
   }
 
   var next = List<Status>()
-  for at, goal in exercise.goals {
-    is_permitted = goal.after.all(earlier => next[earlier] == :reached)
-    next.push(next_status(was[at], is_permitted, sightings[at], is_finished))
+  for at in 0..was.size {
+    next.push(next_status(was[at], permits(exercise, next, at), sightings[at], is_finished))
   }
 
   next

@@ -21,6 +21,7 @@ pub type Desk {
   stopwatch: Stopwatch = Stopwatch.new(),
   has_read_keys: Bool = false,
   is_screen_stale: Bool = false,  // It hasn't changed since the last key was sent.
+  keys_in_doubt: Int = 0,         // Those that were sent blind while a goal was in doubt.
   stirred_at: MonotonicTime,      // The latest output, or key sent.
   changed_at: MonotonicTime,      // The latest change to what's on the screen.
 }
@@ -96,7 +97,15 @@ pub fn Desk.look(
     @is_screen_stale = true
   }
 
+  @limit_doubt(if activity == :reading_keys { 0 } else { keys.size })
   keys
+}
+
+// Keys that go in while the program isn't reading them may be answered before the coach can look.
+// Two could open the form again and save it, which would pass for saving the work that was lost.
+fn Desk.limit_doubt(edit self, keys_sent: Size) {
+  @keys_in_doubt = if @attempt.progress.is_in_doubt() { @keys_in_doubt + keys_sent } else { 0 }
+  if @keys_in_doubt > 1 { @attempt.settle() }
 }
 
 // Judges the screen that the program left when it ended.

@@ -110,6 +110,37 @@ test "the last screen counts when the program ends" {
   expect desk.attempt.progress.is_complete()
 }
 
+// The form is right, and the program has drawn the menu but is still at work.
+fn desk_in_doubt(setting: Str = "") -> Desk {
+  course = parsed("{setting}\n{town_text}")
+  var desk = Desk.new(course.setup, course.exercises[0], Clock.monotonic())
+  desk.show(town_form())
+  _ = desk.watch(:reading_keys, 1ms)
+  desk.show(menu)
+  _ = desk.watch(:working, 100ms)
+  desk
+}
+
+test "a slow save outlasts one key that couldn't wait, but two may have made a new save" {
+  var desk = desk_in_doubt()
+  count = each(0, 1, 2)
+  for _ in 0..count { desk.press(enter) }
+  expect desk.watch(:working, 6s).size == count
+  desk.show(menu_saved)
+  _ = desk.watch(:reading_keys, 1ms)
+  expect desk.attempt.progress.is_complete() == (count < 2)
+}
+
+test "a save that's drawn after a busy screen counts, whatever keys that screen took" {
+  var desk = desk_in_doubt(`busy shows "Please wait"`)
+  desk.show("{menu}\nPlease wait")
+  for _ in 0..3 { desk.press(enter) }
+  expect desk.watch(:reading_keys, 1s).size == 3
+  desk.show(menu_saved)
+  _ = desk.watch(:reading_keys, 1ms)
+  expect desk.attempt.progress.is_complete()
+}
+
 // Where an entry program's save leaves the learner, and the order in which it draws that.
 type SaveStyle = stays | menu_with_message | menu_then_message | message_then_menu | past_the_menu
 

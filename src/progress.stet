@@ -4,8 +4,16 @@ import ./condition { View }
 import ./credit { Finding, Status, all_reached }
 import ./lesson { Exercise }
 
-pub type Progress { pub readonly exercise: Exercise, pub readonly statuses: List<Status> }
-  claim @statuses.size == @exercise.goals.size
+// A program may draw a goal's `undone` text first and its keeper later. The goal is in doubt from
+// then until the keeper comes or the program waits for a key, and goes on counting meanwhile.
+pub type Progress {
+  pub readonly exercise: Exercise,
+  pub readonly statuses: List<Status>,
+  pub readonly fallback: List<Status>,  // What the statuses become if no keeper comes.
+  doubted: List<Size> = [],
+  latest: List<Finding> = [],
+}
+  claim @statuses.size == @exercise.goals.size and @fallback.size == @statuses.size
 
   // No goal counts unless all those that it depends on do.
   claim every at in 0..@statuses.size {
@@ -16,21 +24,58 @@ pub fn Progress.new(take exercise: Exercise) -> Progress {
   claim result.exercise == exercise
   claim every status in result.statuses { status == :open }
 
-  Progress { statuses: List.filled(exercise.goals.size, Status.open), exercise }
+  statuses = List.filled(exercise.goals.size, Status.open)
+  Progress { statuses, fallback: statuses, exercise }
 }
 
 pub fn Progress.counts(self, goal: Int) -> Bool { @statuses[goal] == :reached }
 
-pub fn Progress.is_permitted(self, goal: Int) -> Bool {
-  @exercise.goals[goal].after.all(earlier => @counts(earlier))
-}
+pub fn Progress.is_permitted(self, goal: Int) -> Bool { credit.permits(@exercise, @statuses, goal) }
 
 // A goal is due if the learner could work on it now.
 pub fn Progress.is_due(self, goal: Int) -> Bool { not @counts(goal) and @is_permitted(goal) }
 
 pub fn Progress.is_complete(self) -> Bool { @statuses.all(status => status == :reached) }
 
+pub fn Progress.is_in_doubt(self) -> Bool { not @doubted.is_empty() }
+
+// Stops waiting for keepers, so the `undone` text that was seen takes effect.
+pub fn Progress.settle(edit self) {
+  @statuses = @fallback
+  @doubted.clear()
+}
+
 pub fn Progress.observe(edit self, view: View) {
   findings = @exercise.goals.map(goal => Finding.of(goal, view))
-  @statuses = credit.judged(@exercise, @statuses, findings, view.is_finished)
+
+  // How often the coach looks depends on how fast the learner types, so a repeat is ignored.
+  if findings != @latest { @take_in(findings) }
+  if view.is_finished {
+    @fallback = credit.judged(@exercise, @fallback, findings, is_finished: true)
+  }
+
+  if view.is_finished or not @is_in_doubt() { @settle() }
+  @latest = findings
+}
+
+fn Progress.take_in(edit self, findings: [Finding]) {
+  // Text that put a goal in doubt is judged along with this screen, even if it's gone by now.
+  var carried = copy findings
+  for goal in @doubted { carried[goal].shows_undone = true }
+  together = credit.judged(@exercise, @statuses, carried, is_finished: false)
+  if @doubted.any(goal => @is_kept(goal, together)) { @fallback = together }
+  @fallback = credit.judged(@exercise, @fallback, findings, is_finished: false)
+
+  @statuses = credit.judged(@exercise, @statuses, carried, is_finished: false, awaits_keepers: true)
+  @doubted.clear()
+  for goal, finding in carried {
+    if finding.shows_undone and @counts(goal) and not @is_kept(goal, together) {
+      @doubted.push(goal)
+    }
+  }
+}
+
+fn Progress.is_kept(self, goal: Int, statuses: [Status]) -> Bool {
+  keeper = @exercise.goals[goal].kept_after else return false
+  statuses[goal] == :reached and statuses[keeper] == :reached
 }

@@ -158,6 +158,87 @@ test "a goal keeps nothing on a screen that undoes it" {
   expect progress.statuses == [:open, :open]
 }
 
+test "each goal in doubt waits for its own keeper" {
+  var progress = progress_in([
+    goal_for("A", "Menu", kept_after: 2),
+    goal_for("B", "Menu", kept_after: 3),
+    goal_for("C"),
+    goal_for("D"),
+  ])
+
+  progress.observe(view("A B"))
+  for text in ["Menu", "C"] { progress.observe(view(text, is_finished: false)) }
+  last = each("D", "Other")
+  progress.observe(view(last))
+  second: Status = if last == "D" { :reached } else { :open }
+  expect progress.statuses == [:reached, second, :reached, second]
+}
+
+test "a keeper that wasn't permitted before the screen keeps nothing on it" {
+  keeper = Goal { ..goal_for("C"), after: [1] }
+  var progress = progress_in([goal_for("A", "Menu", kept_after: 2), goal_for("B"), keeper])
+  for text in ["A", "Menu B C"] { progress.observe(view(text)) }
+  expect progress.statuses == [:open, :reached, :reached]
+}
+
+test "a second look adds nothing where a goal that was early keeps itself" {
+  var progress = progress_in([goal_for("A"), Goal { ..goal_for("B", "C", 1), after: [0] }])
+  for text in ["B", "A B C"] { progress.observe(view(text)) }
+  once = copy progress.statuses
+  progress.observe(view("A B C"))
+  expect progress.statuses == once
+}
+
+test "a keeper keeps nothing if the screen that shows it also undoes it" {
+  var progress = progress_in([goal_for("A", "Menu", kept_after: 1), goal_for("B", "Menu")])
+  progress.observe(view("A"))
+  progress.observe(view("Menu B", is_finished: each(false, true)))
+  expect progress.statuses == [:open, :open]
+}
+
+test "a keeper that's undone and done again doesn't bring back what it failed to keep" {
+  var progress = progress_in([
+    goal_for("A", "B", kept_after: 2),
+    goal_for("B", "Menu", kept_after: 3),
+    goal_for("C", "Menu", kept_after: 1),
+    goal_for("Never"),
+  ])
+
+  progress.observe(view("A B C"))
+  for text in ["Menu", "B"] { progress.observe(view(text, is_finished: false)) }
+  progress.observe(view("B"))
+  expect progress.statuses == [:open, :reached, :open, :open]
+}
+
+test "nor does a whole chain of keepers that's done again" {
+  var progress = progress_in([
+    goal_for("A", "Menu", kept_after: 3),
+    goal_for("B", "Menu", kept_after: 0),
+    goal_for("Never"),
+    goal_for("A", "Menu", kept_after: 2),
+  ])
+
+  progress.observe(view("A B"))
+  for text in ["Menu", "A"] { progress.observe(view(text, is_finished: false)) }
+  progress.observe(view("A"))
+  expect progress.statuses == [:reached, :open, :open, :reached]
+}
+
+test "a second look adds nothing while goals are in doubt" {
+  var progress = progress_in([
+    goal_for("A", "Lost", kept_after: 3),
+    goal_for("A", "Menu", kept_after: 2),
+    goal_for("B", "B"),
+    goal_for("Never"),
+  ])
+
+  progress.observe(view("A"))
+  for text in ["Menu", "Lost A B"] { progress.observe(view(text, is_finished: false)) }
+  once = copy progress.statuses
+  progress.observe(view("Lost A B", is_finished: false))
+  expect progress.statuses == once
+}
+
 const words: List<Text> = ["A", "B", "C", "D", "E"]
 
 fn any_word(edit rng: random.Rng) -> Text { words[rng.below(words.size)] }
@@ -191,9 +272,31 @@ test "the credit doesn't depend on how often the coach looks at a screen" (seed:
     for _ in 0..8 {
       (text, is_finished) = (any_screen(edit rng), rng.chance(0.6))
       ahead.observe(view(text, is_finished))
-      for _ in 0..rng.between(0, 2) { slow.observe(view(text, is_finished: false)) }
-      for _ in 0..rng.between(1, 2) { slow.observe(view(text, is_finished)) }
+
+      // A look that can't yet tell that a field is wrong is a look at a different screen.
+      (glance, look) = (view(text, is_finished: false), view(text, is_finished))
+      if slow.exercise.goals.all(goal => Finding.of(goal, glance) == Finding.of(goal, look)) {
+        for _ in 0..rng.between(0, 2) { slow.observe(glance) }
+      }
+
+      for _ in 0..rng.between(1, 2) { slow.observe(look) }
       expect slow.statuses == ahead.statuses
+    }
+  }
+}
+
+test "while no keeper comes, `kept-after` makes no difference to the outcome" (seed: u64) {
+  var rng = random.new(seed)
+  for _ in 0..20 {
+    goals = any_goals(edit rng) + [Goal { ..goal_for("Never"), after: [0] }]
+    var waiting = progress_in(goals.map(goal => Goal { ..goal, kept_after: goals.size - 1 }))
+    var plain = progress_in(goals.map(goal => Goal { ..goal, kept_after: none }))
+    for _ in 0..8 {
+      screen = view(any_screen(edit rng), is_finished: rng.chance(0.3))
+      waiting.observe(screen)
+      plain.observe(screen)
+      expect waiting.fallback == plain.statuses
+      if screen.is_finished { expect waiting.statuses == plain.statuses }
     }
   }
 }

@@ -22,7 +22,8 @@ Damaged is Shown {
 }
 
 pub fn Visit.of(attempt: Attempt, gave_up: Bool) -> Visit {
-  progress = attempt.progress
+  var progress = copy attempt.progress
+  progress.settle()  // Work whose save hasn't shown by now was left unsaved.
   var skills = List<SkillResult>()
   for skill in progress.exercise.skills() {
     var help = 0, is_shown = true

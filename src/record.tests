@@ -1,7 +1,7 @@
 import sim
 import system { FakeDisk }
 import tasks
-import ./examples { exercise, form, view }
+import ./examples { exercise, form, menu, menu_saved, town_exercise, town_form, view }
 
 with Fs, Disk, FileInfo, FileControl = FakeDisk.new()
 
@@ -24,6 +24,17 @@ test "giving up counts against the goals that were due, and quitting doesn't" {
   (skipped, left) = (Visit.of(attempt, gave_up: true), Visit.of(attempt, gave_up: false))
   expect skipped.ending == :skipped and results(skipped) == [("finding", 0), ("editing", 1)]
   expect left.ending == :left and results(left) == [("finding", 0)]
+}
+
+test "a save that returns to the menu is recorded once it shows, and not before" {
+  var attempt = Attempt.new(town_exercise(), 10s)
+  attempt.observe(view(town_form()))
+  attempt.observe(view(menu, is_finished: false))
+  unsaved = Visit.of(attempt, gave_up: true)
+  expect unsaved.ending == :skipped and results(unsaved) == [("editing", 2)]
+  attempt.observe(view(menu_saved))
+  saved = Visit.of(attempt, gave_up: true)
+  expect saved.ending == :finished and results(saved) == [("editing", 0), ("saving", 0)]
 }
 
 fn used(skill: Str, help: u32) -> Visit {
