@@ -110,19 +110,19 @@ test "the last screen counts when the program ends" {
   expect desk.attempt.progress.is_complete()
 }
 
-// The form is right, and the program has drawn the menu but is still at work.
-fn desk_in_doubt(setting: Str = "") -> Desk {
+// The form is right, and the program has drawn this screen but is still at work.
+fn desk_saving(screen: Str, setting: Str = "") -> Desk {
   course = parsed("{setting}\n{town_text}")
   var desk = Desk.new(course.setup, course.exercises[0], Clock.monotonic())
   desk.show(town_form())
   _ = desk.watch(:reading_keys, 1ms)
-  desk.show(menu)
+  desk.show(screen)
   _ = desk.watch(:working, 100ms)
   desk
 }
 
 test "a slow save outlasts one key that couldn't wait, but two may have made a new save" {
-  var desk = desk_in_doubt()
+  var desk = desk_saving(menu)
   count = each(0, 1, 2)
   for _ in 0..count { desk.press(enter) }
   expect desk.watch(:working, 6s).size == count
@@ -132,13 +132,33 @@ test "a slow save outlasts one key that couldn't wait, but two may have made a n
 }
 
 test "a save that's drawn after a busy screen counts, whatever keys that screen took" {
-  var desk = desk_in_doubt(`busy shows "Please wait"`)
+  var desk = desk_saving(menu, `busy shows "Please wait"`)
   desk.show("{menu}\nPlease wait")
   for _ in 0..3 { desk.press(enter) }
   expect desk.watch(:reading_keys, 1s).size == 3
   desk.show(menu_saved)
   _ = desk.watch(:reading_keys, 1ms)
   expect desk.attempt.progress.is_complete()
+}
+
+test "an Esc that's typed ahead doesn't take a save's message away unseen" {
+  var desk = desk_saving(each(menu, town_form()))
+  escape = Event.key(:escape, :plain)
+  desk.press(escape)
+  expect desk.watch(:working, 1s).is_empty()
+  desk.show(menu_saved)
+  expect desk.watch(:reading_keys, 1ms) == [escape]
+  expect desk.attempt.progress.is_complete()
+}
+
+test "where the kernel can't tell, a screen is still judged before the key that leaves it" {
+  var desk = desk_with(each("", `ready shows "Household 7"`))
+  desk.show(form("Elm St", "Ayr", "Saved"))
+  _ = desk.watch(:unsure, 1s)
+  desk.show(form("Elm St", "Ayrx"))
+  desk.press(enter)
+  while desk.watch(:unsure, 1ms).is_empty() {}
+  expect desk.attempt.progress.statuses == [:reached, :reached, :open, :open]
 }
 
 // Where an entry program's save leaves the learner, and the order in which it draws that.
