@@ -217,30 +217,36 @@ fn Entry.deserved(self) -> List<Bool> {
   [fields.is_city_right, fields.is_zip_right, @has_saved]
 }
 
+// What tells the coach that the program is waiting for a key.
+type Witness = kernel | ready_line | stillness
+
 // The coach beside that program, on a clock of their own.
 data Bench {
   desk: Desk,
   entry: Entry,
+  witness: Witness,
   now: MonotonicTime,
   unread: List<Event> = [],
   undrawn: List<Text> = [],
   works_until: MonotonicTime,
 }
 
-fn Bench.new(style: SaveStyle) -> Bench {
-  (course, now) = (parsed(town_text), Clock.monotonic())
+fn Bench.new(style: SaveStyle, witness: Witness = :kernel) -> Bench {
+  setting = if witness == :ready_line { `ready shows "OK"` } else { "" }
+  (course, now) = (parsed("{setting}\n{town_text}"), Clock.monotonic())
   desk = Desk.new(course.setup, course.exercises[0], now)
-  Bench { desk, entry: Entry { style }, now, works_until: now }
+  Bench { desk, entry: Entry { style }, witness, now, works_until: now }
 }
 
 // Presses these keys all at once, and goes on until the program has been idle for a while.
 fn Bench.play(edit self, moves: [Move]) {
   for move in moves { @desk.press(move.key()) }
   var busy_at = @now
-  while @now - busy_at < 400ms {
+  while @now - busy_at < 500ms {
     @run_program()
     is_working = not @undrawn.is_empty()
-    @unread.append(@desk.look(if is_working { :working } else { :reading_keys }, false, @now))
+    known: Activity = if is_working { :working } else { :reading_keys }
+    @unread.append(@desk.look(if @witness == :kernel { known } else { :unsure }, false, @now))
     if is_working or not @unread.is_empty() or not @desk.typeahead.held.is_empty() {
       busy_at = @now
     }
@@ -258,7 +264,8 @@ fn Bench.run_program(edit self) {
       @undrawn = @entry.answer(Move.all.first_where(move => move.key() == key) else panic("a move"))
     }
 
-    _ = @desk.receive(drawing(@undrawn.remove(0)), @now)
+    screen = @undrawn.remove(0)
+    _ = @desk.receive(drawing(if @undrawn.is_empty() { "{screen} OK" } else { screen }), @now)
     if not @undrawn.is_empty() { @works_until = @now + 400ms }
   }
 }
@@ -278,4 +285,19 @@ test "whatever screen a save ends on, just the work that's saved or in hand coun
     bench.play([move])
     expect bench.credit() == bench.entry.deserved()
   }
+}
+
+test "keys that are typed ahead earn what they would one at a time" (
+  style: SaveStyle,
+  witness: Witness,
+  moves: Moves,
+) {
+  // With only stillness to go by, a pause for work looks just like a wait for a key.
+  shown = if witness == :stillness { SaveStyle.menu_with_message } else { style }
+  var slow = Bench.new(shown, witness), ahead = Bench.new(shown, witness)
+  keys = [Move.fix_city, :fix_zip] + moves
+  for move in keys { slow.play([move]) }
+  ahead.play(keys)
+  expect slow.credit() == slow.entry.deserved()
+  expect ahead.credit() == slow.credit()
 }
