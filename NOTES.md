@@ -19,6 +19,7 @@
 7. Practice never changes the course's own files, and nothing that's in my record is ever lost.
 8. If I do an exercise right and save it, I get the credit, whichever screen the save leaves me on.
 9. Work that I left without saving doesn't count.
+10. The same keys earn the same credit, whether I type them slowly or ahead.
 
 ## Other rules that a user would notice
 - A goal that appeared before it was permitted has to leave the screen and come back before it
@@ -36,7 +37,10 @@
 - Time doesn't count while the menu is open, the window is too small, or the screen has changed in
   the last 0.3 s. So a program that animates faster than that gets no timed hints.
 - Keys that are typed ahead wait in the coach while the program works, for up to 5 s. Ctrl-C, Ctrl-\
-  and Ctrl-Z don't wait, and nor does Esc if it's next. A paste goes in whole.
+  and Ctrl-Z don't wait. Nor does Esc if it's next, unless a `kept-after` goal is due, since that
+  work may be the save. A paste goes in whole.
+- Beside a program that the kernel can't vouch for, a key also waits for a screen that would change
+  the credit to be still: for 20 ms if it's `ready`, and otherwise for 0.3 s.
 - While the window is too small, keys don't reach the program.
 - The program sees an xterm-256color of the course's size. It gets no mouse, and its bell is silent.
 - A skill needs practice if it took a hint when it was last used, or the learner skipped the exercise

@@ -84,14 +84,13 @@ pub fn Desk.look(
   if activity == :reading_keys { @has_read_keys = true }
   turn = whose_turn(activity, @cue(), @has_read_keys)
   quiet = now - @stirred_at
-  if quiet >= settling_time or (turn == :learner and activity == :reading_keys) {
-    is_finished = turn == :learner or (turn == :unknown and quiet >= stillness)
-    @attempt.observe(View { screen: @screen, is_finished })
-  }
+  is_settled = quiet >= settling_time or (turn == :learner and activity == :reading_keys)
+  is_finished = is_settled and (turn == :learner or (turn == :unknown and quiet >= stillness))
+  if is_settled { @attempt.observe(View { screen: @screen, is_finished }) }
 
   is_learners = turn == :learner and not is_paused and now - @changed_at >= stillness
   @attempt.spend(@stopwatch.lap(is_learners, now))
-  keys = @typeahead.release(turn, activity, now)
+  keys = @typeahead.release(turn, activity, now, not is_finished and @is_credit_at_stake(turn))
   if not keys.is_empty() {
     @stirred_at = now
     @is_screen_stale = true
@@ -99,6 +98,13 @@ pub fn Desk.look(
 
   @limit_doubt(if activity == :reading_keys { 0 } else { keys.size })
   keys
+}
+
+// The program may be saving, or may have finished a screen that the coach can't be sure of yet.
+fn Desk.is_credit_at_stake(self, turn: Turn) -> Bool {
+  progress = @attempt.progress
+  if turn == :program { return progress.is_keeper_due() }
+  progress.would_change(View { screen: @screen, is_finished: true })
 }
 
 // Keys that go in while the program isn't reading them may be answered before the coach can look.

@@ -39,6 +39,18 @@ pub fn Progress.is_complete(self) -> Bool { @statuses.all(status => status == :r
 
 pub fn Progress.is_in_doubt(self) -> Bool { not @doubted.is_empty() }
 
+pub fn Progress.is_keeper_due(self) -> Bool {
+  any at in 0..@statuses.size {
+    @counts(at) and @exercise.goals[at].kept_after is some(keeper) and @is_due(keeper)
+  }
+}
+
+pub fn Progress.would_change(self, view: View) -> Bool {
+  var trial = copy self
+  trial.observe(view)
+  trial.statuses != @statuses
+}
+
 // Stops waiting for keepers, so the `undone` text that was seen takes effect.
 pub fn Progress.settle(edit self) {
   @statuses = @fallback

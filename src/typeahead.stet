@@ -17,7 +17,7 @@ pub type Typeahead {
   pub readonly held: List<Event> = [],
   sent_at: MonotonicTime,
   drawn_at: MonotonicTime? = none,  // The latest output since a key was sent.
-  listened_at: MonotonicTime,       // The latest look at which it wasn't the program's turn.
+  listened_at: MonotonicTime,       // The latest look at which there was nothing to wait for.
 }
 
 pub fn Typeahead.new(now: MonotonicTime) -> Typeahead {
@@ -38,12 +38,14 @@ pub fn Typeahead.note_output(edit self, now: MonotonicTime) {
   @drawn_at = now
 }
 
-// Returns the keys that the program should get now.
+// Returns the keys that the program should get now. `is_credit_at_stake` is true while a key could
+// take away a screen that the credit depends on before it has been judged.
 pub fn Typeahead.release(
   edit self,
   turn: Turn,
   activity: Activity,
   now: MonotonicTime,
+  is_credit_at_stake: Bool = false,
 ) -> List<Event> {
   // No key is made up, lost or reordered, and none is held for ever.
   claim result + @held == old @held
@@ -51,8 +53,9 @@ pub fn Typeahead.release(
     result.is_empty() == (old @held).is_empty()
   }
 
-  if turn != :program { @listened_at = now }
-  count = @ready_count(turn, activity, now)
+  must_wait = turn == :program or is_credit_at_stake
+  if not must_wait { @listened_at = now }
+  count = @ready_count(must_wait, is_credit_at_stake, activity, now)
   if count == 0 { return [] }
   @sent_at = now
   @drawn_at = none
@@ -61,13 +64,19 @@ pub fn Typeahead.release(
   released
 }
 
-fn Typeahead.ready_count(self, turn: Turn, activity: Activity, now: MonotonicTime) -> Size {
+fn Typeahead.ready_count(
+  self,
+  must_wait: Bool,
+  is_credit_at_stake: Bool,
+  activity: Activity,
+  now: MonotonicTime,
+) -> Size {
   next = @held.first() else return 0
   if @held.find_where(is_interrupt) is some(at) { return at + 1 }
-  is_at_work = turn == :program and activity != :reading_keys and now - @listened_at < longest_hold
+  is_at_work = must_wait and activity != :reading_keys and now - @listened_at < longest_hold
 
   // Esc may be meant to cancel that work.
-  if is_at_work and next is not :key(:escape, _) { return 0 }
+  if is_at_work and (is_credit_at_stake or next is not :key(:escape, _)) { return 0 }
   if @is_answered(activity, now) { 1 } else { 0 }
 }
 
