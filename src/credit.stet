@@ -27,6 +27,65 @@ pub spec fn all_reached(statuses: [Status], goals: [Size]) -> Bool {
   every goal in goals { goal < statuses.size and statuses[goal] == :reached }
 }
 
+pub spec fn is_in_order(exercise: Exercise, statuses: [Status]) -> Bool {
+  statuses.size == exercise.goals.size and every at in 0..statuses.size {
+    if statuses[at] == :reached { all_reached(statuses, exercise.goals[at].after) }
+  }
+}
+
+// Whether a learner deserves all of these goals together. Each was done and isn't seen to be wrong,
+// those before it are among them, and so is a permitted keeper for any whose `undone` text shows.
+spec fn is_deserved(exercise: Exercise, was: [Status], findings: [Finding], goals: [Bool]) -> Bool {
+  goals.size == exercise.goals.size
+    and was.size == goals.size
+    and findings.size == goals.size
+    and every at in 0..goals.size {
+      if goals[at] {
+        is_done(was[at], findings[at].sighting)
+          and (every earlier in exercise.goals[at].after { goals[earlier] })
+          and (not findings[at].shows_undone
+            or (exercise.goals[at].kept_after is some(keeper)
+              and goals[keeper]
+              and all_reached(was, exercise.goals[keeper].after)))
+      }
+    }
+}
+
+spec fn is_done(was: Status, sighting: Sighting) -> Bool {
+  (was == :open and sighting == :met) or (was == :reached and sighting != :undone)
+}
+
+spec fn stands(exercise: Exercise, was: [Status], sightings: [Sighting], goals: [Bool]) -> Bool {
+  goals.size == exercise.goals.size
+    and was.size == goals.size
+    and sightings.size == goals.size
+    and every at in 0..goals.size {
+      if goals[at] {
+        is_done(was[at], sightings[at])
+          and every earlier in exercise.goals[at].after { goals[earlier] }
+      }
+    }
+}
+
+spec fn all_count(statuses: [Status], goals: [Bool]) -> Bool {
+  goals.size == statuses.size and every at in 0..goals.size {
+    if goals[at] { statuses[at] == :reached }
+  }
+}
+
+// No goal counts while it's seen to be wrong, or beside its `undone` text without its keeper.
+pub spec fn has_nothing_lost(exercise: Exercise, findings: [Finding], statuses: [Status]) -> Bool {
+  statuses.size == exercise.goals.size
+    and findings.size == statuses.size
+    and every at in 0..statuses.size {
+      if statuses[at] == :reached {
+        findings[at].sighting != :undone
+          and (not findings[at].shows_undone
+            or (exercise.goals[at].kept_after is some(keeper) and statuses[keeper] == :reached))
+      }
+    }
+}
+
 pub fn permits(exercise: Exercise, statuses: [Status], goal: Int) -> Bool {
   exercise.goals[goal].after.all(earlier => statuses[earlier] == :reached)
 }
@@ -41,8 +100,30 @@ pub fn judged(
   is_finished: Bool,
   awaits_keepers: Bool = false,
 ) -> List<Status> {
+  require was.size == exercise.goals.size, findings.size == was.size
+  claim is_in_order(exercise, result)
+  claim awaits_keepers or has_nothing_lost(exercise, findings, result)
+  claim every at in 0..was.size {
+    if result[at] == :reached { was[at] == :reached or findings[at].sighting == :met }
+  }
+
+  claim every goals: List<Bool> {
+    if is_deserved(exercise, was, findings, goals) { all_count(result, goals) }
+  }
+
   var statuses = copy was
   loop {
+    invariant statuses.size == was.size
+    invariant every at in 0..was.size {
+      if statuses[at] == :reached { was[at] == :reached or findings[at].sighting == :met }
+    }
+
+    invariant every goals: List<Bool> {
+      if is_deserved(exercise, was, findings, goals) {
+        is_deserved(exercise, statuses, findings, goals)
+      }
+    }
+
     sightings = sightings_for(exercise, statuses, findings, awaits_keepers)
 
     // No goal is marked early until all that could permit it have been reached.
@@ -61,11 +142,45 @@ fn sightings_for(
   findings: [Finding],
   awaits_keepers: Bool,
 ) -> List<Sighting> {
+  require was.size == exercise.goals.size, findings.size == was.size
+  claim result.size == was.size
+  claim every at in 0..was.size { result[at] == findings[at].sighting or result[at] == :undone }
+  claim every goals: List<Bool> {
+    if is_deserved(exercise, was, findings, goals) { stands(exercise, was, result, goals) }
+  }
+
+  claim awaits_keepers
+    or has_nothing_lost(exercise, findings, advanced(exercise, was, result, false))
+
   var sightings = findings.map(finding => finding.sighting)
   loop {
+    invariant sightings.size == was.size
+    invariant every at in 0..was.size {
+      sightings[at] == findings[at].sighting or sightings[at] == :undone
+    }
+
+    invariant every goals: List<Bool> {
+      if is_deserved(exercise, was, findings, goals) { stands(exercise, was, sightings, goals) }
+    }
+
     next = advanced(exercise, was, sightings, is_finished: false)
     var revised = copy sightings
     for at, finding in findings {
+      invariant revised.size == was.size
+      invariant every goal in 0..was.size {
+        revised[goal] == sightings[goal] or revised[goal] == :undone
+      }
+
+      invariant every goals: List<Bool> {
+        if is_deserved(exercise, was, findings, goals) { stands(exercise, was, revised, goals) }
+      }
+
+      invariant awaits_keepers or every goal in 0..at {
+        not findings[goal].shows_undone
+          or revised[goal] == :undone
+          or (exercise.goals[goal].kept_after is some(keeper) and next[keeper] == :reached)
+      }
+
       if not finding.shows_undone { continue }
       is_kept = exercise.goals[at].kept_after is some(keeper)
         and permits(exercise, was, keeper)
@@ -110,8 +225,21 @@ fn advanced(
     )
   }
 
+  claim every goals: List<Bool> {
+    if stands(exercise, was, sightings, goals) { all_count(result, goals) }
+  }
+
   var next = List<Status>()
   for at in 0..was.size {
+    invariant next.size == at
+    invariant every goals: List<Bool> {
+      if stands(exercise, was, sightings, goals) {
+        every goal in 0..at {
+          if goals[goal] { next[goal] == :reached }
+        }
+      }
+    }
+
     next.push(next_status(was[at], permits(exercise, next, at), sightings[at], is_finished))
   }
 

@@ -1,7 +1,7 @@
 // Which of an exercise's goals count. This goes by the screens alone and never sees a key, so any
 // route will do.
 import ./condition { View }
-import ./credit { Finding, Status, all_reached }
+import ./credit { Finding, Status, has_nothing_lost, is_in_order }
 import ./lesson { Exercise }
 
 // A program may draw a goal's `undone` text first and its keeper later. The goal is in doubt from
@@ -13,12 +13,8 @@ pub type Progress {
   doubted: List<Size> = [],
   latest: List<Finding> = [],
 }
-  claim @statuses.size == @exercise.goals.size and @fallback.size == @statuses.size
-
   // No goal counts unless all those that it depends on do.
-  claim every at in 0..@statuses.size {
-    if @statuses[at] == :reached { all_reached(@statuses, @exercise.goals[at].after) }
-  }
+  claim is_in_order(@exercise, @statuses) and is_in_order(@exercise, @fallback)
 
 pub fn Progress.new(take exercise: Exercise) -> Progress {
   claim result.exercise == exercise
@@ -58,6 +54,18 @@ pub fn Progress.settle(edit self) {
 }
 
 pub fn Progress.observe(edit self, view: View) {
+  claim identical(@exercise, old @exercise)
+
+  // Once the program waits for a key, nothing is in doubt, and nothing that's lost counts.
+  claim if view.is_finished {
+    not @is_in_doubt()
+      and has_nothing_lost(
+        @exercise,
+        @exercise.goals.map(goal => Finding.of(goal, view)),
+        @statuses,
+      )
+  }
+
   findings = @exercise.goals.map(goal => Finding.of(goal, view))
 
   // How often the coach looks depends on how fast the learner types, so a repeat is ignored.
