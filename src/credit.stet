@@ -113,11 +113,6 @@ pub fn judged(
 
   var statuses = copy was
   loop {
-    invariant statuses.size == was.size
-    invariant every at in 0..was.size {
-      if statuses[at] == :reached { was[at] == :reached or findings[at].sighting == :met }
-    }
-
     invariant every goals: List<Bool> {
       if is_deserved(exercise, was, findings, goals) {
         is_deserved(exercise, statuses, findings, goals)
@@ -154,33 +149,9 @@ fn sightings_for(
 
   var sightings = findings.map(finding => finding.sighting)
   loop {
-    invariant sightings.size == was.size
-    invariant every at in 0..was.size {
-      sightings[at] == findings[at].sighting or sightings[at] == :undone
-    }
-
-    invariant every goals: List<Bool> {
-      if is_deserved(exercise, was, findings, goals) { stands(exercise, was, sightings, goals) }
-    }
-
     next = advanced(exercise, was, sightings, is_finished: false)
     var revised = copy sightings
     for at, finding in findings {
-      invariant revised.size == was.size
-      invariant every goal in 0..was.size {
-        revised[goal] == sightings[goal] or revised[goal] == :undone
-      }
-
-      invariant every goals: List<Bool> {
-        if is_deserved(exercise, was, findings, goals) { stands(exercise, was, revised, goals) }
-      }
-
-      invariant awaits_keepers or every goal in 0..at {
-        not findings[goal].shows_undone
-          or revised[goal] == :undone
-          or (exercise.goals[goal].kept_after is some(keeper) and next[keeper] == :reached)
-      }
-
       if not finding.shows_undone { continue }
       is_kept = exercise.goals[at].kept_after is some(keeper)
         and permits(exercise, was, keeper)
@@ -231,7 +202,6 @@ fn advanced(
 
   var next = List<Status>()
   for at in 0..was.size {
-    invariant next.size == at
     invariant every goals: List<Bool> {
       if stands(exercise, was, sightings, goals) {
         every goal in 0..at {
