@@ -23,69 +23,6 @@ fn sighting_of(goal: Goal, view: View) -> Sighting {
   if goal.on.is_given() and goal.when.is_refuted(view) { :undone } else { :absent }
 }
 
-pub spec fn all_reached(statuses: [Status], goals: [Size]) -> Bool {
-  every goal in goals { goal < statuses.size and statuses[goal] == :reached }
-}
-
-pub spec fn is_in_order(exercise: Exercise, statuses: [Status]) -> Bool {
-  statuses.size == exercise.goals.size and every at in 0..statuses.size {
-    if statuses[at] == :reached { all_reached(statuses, exercise.goals[at].after) }
-  }
-}
-
-// Whether a learner deserves all of these goals together. Each was done and isn't seen to be wrong,
-// those before it are among them, and so is a permitted keeper for any whose `undone` text shows.
-spec fn is_deserved(exercise: Exercise, was: [Status], findings: [Finding], goals: [Bool]) -> Bool {
-  goals.size == exercise.goals.size
-    and was.size == goals.size
-    and findings.size == goals.size
-    and every at in 0..goals.size {
-      if goals[at] {
-        is_done(was[at], findings[at].sighting)
-          and (every earlier in exercise.goals[at].after { goals[earlier] })
-          and (not findings[at].shows_undone
-            or (exercise.goals[at].kept_after is some(keeper)
-              and goals[keeper]
-              and all_reached(was, exercise.goals[keeper].after)))
-      }
-    }
-}
-
-spec fn is_done(was: Status, sighting: Sighting) -> Bool {
-  (was == :open and sighting == :met) or (was == :reached and sighting != :undone)
-}
-
-spec fn stands(exercise: Exercise, was: [Status], sightings: [Sighting], goals: [Bool]) -> Bool {
-  goals.size == exercise.goals.size
-    and was.size == goals.size
-    and sightings.size == goals.size
-    and every at in 0..goals.size {
-      if goals[at] {
-        is_done(was[at], sightings[at])
-          and every earlier in exercise.goals[at].after { goals[earlier] }
-      }
-    }
-}
-
-spec fn all_count(statuses: [Status], goals: [Bool]) -> Bool {
-  goals.size == statuses.size and every at in 0..goals.size {
-    if goals[at] { statuses[at] == :reached }
-  }
-}
-
-// No goal counts while it's seen to be wrong, or beside its `undone` text without its keeper.
-pub spec fn has_nothing_lost(exercise: Exercise, findings: [Finding], statuses: [Status]) -> Bool {
-  statuses.size == exercise.goals.size
-    and findings.size == statuses.size
-    and every at in 0..statuses.size {
-      if statuses[at] == :reached {
-        findings[at].sighting != :undone
-          and (not findings[at].shows_undone
-            or (exercise.goals[at].kept_after is some(keeper) and statuses[keeper] == :reached))
-      }
-    }
-}
-
 pub fn permits(exercise: Exercise, statuses: [Status], goal: Int) -> Bool {
   exercise.goals[goal].after.all(earlier => statuses[earlier] == :reached)
 }
@@ -155,7 +92,7 @@ fn sightings_for(
       if not finding.shows_undone { continue }
       is_kept = exercise.goals[at].kept_after is some(keeper)
         and permits(exercise, was, keeper)
-        and keeps(
+        and does_keep(
           was: was[keeper],
           now: next[keeper],
           sighting: findings[keeper].sighting,
@@ -171,7 +108,7 @@ fn sightings_for(
 
 // Whether a keeper that was permitted does its job. It isn't waited for if this screen has undone
 // it, or shows it and still hasn't made it count.
-table keeps(was: Status, now: Status, sighting: Sighting, can_wait: Bool) -> Bool {
+table does_keep(was: Status, now: Status, sighting: Sighting, can_wait: Bool) -> Bool {
   _     | :reached | _                  | _    => true
   :open | _        | :absent or :undone | true => true
   _     | _        | _                  | _    => false
@@ -216,6 +153,22 @@ fn advanced(
   next
 }
 
+// An unfinished screen can't make an open goal early, since what permits it may be drawn next.
+table next_status(
+  status: Status,
+  is_permitted: Bool,
+  sighting: Sighting,
+  is_finished: Bool,
+) -> Status {
+  :reached | true | :undone | _     => :open
+  :reached | true | _       | _     => :reached
+  :open    | true | :met    | _     => :reached
+  :open    | _    | _       | false => :open
+  _        | _    | _       | false => :early
+  _        | _    | :met    | true  => :early
+  _        | _    | _       | true  => :open
+}
+
 // What a learner is owed for one goal, and what they aren't.
 spec fn is_fair(
   was: Status,
@@ -235,18 +188,66 @@ spec fn is_fair(
     and (was != :open or is_too_soon or now != :early)
 }
 
-// An unfinished screen can't make an open goal early, since what permits it may be drawn next.
-table next_status(
-  status: Status,
-  is_permitted: Bool,
-  sighting: Sighting,
-  is_finished: Bool,
-) -> Status {
-  :reached | true | :undone | _     => :open
-  :reached | true | _       | _     => :reached
-  :open    | true | :met    | _     => :reached
-  :open    | _    | _       | false => :open
-  _        | _    | _       | false => :early
-  _        | _    | :met    | true  => :early
-  _        | _    | _       | true  => :open
+spec fn all_reached(statuses: [Status], goals: [Size]) -> Bool {
+  every goal in goals { goal < statuses.size and statuses[goal] == :reached }
+}
+
+pub spec fn is_in_order(exercise: Exercise, statuses: [Status]) -> Bool {
+  statuses.size == exercise.goals.size and every at in 0..statuses.size {
+    if statuses[at] == :reached { all_reached(statuses, exercise.goals[at].after) }
+  }
+}
+
+// Whether a learner deserves all of these goals together. Each was done and isn't seen to be wrong,
+// those before it are among them, and so is a permitted keeper for any whose `undone` text shows.
+spec fn is_deserved(exercise: Exercise, was: [Status], findings: [Finding], goals: [Bool]) -> Bool {
+  goals.size == exercise.goals.size
+    and was.size == goals.size
+    and findings.size == goals.size
+    and every at in 0..goals.size {
+      if goals[at] {
+        is_done(was[at], findings[at].sighting)
+          and (every earlier in exercise.goals[at].after { goals[earlier] })
+          and (not findings[at].shows_undone
+            or (exercise.goals[at].kept_after is some(keeper)
+              and goals[keeper]
+              and all_reached(was, exercise.goals[keeper].after)))
+      }
+    }
+}
+
+// The same, once `undone` text has been turned into sightings.
+spec fn stands(exercise: Exercise, was: [Status], sightings: [Sighting], goals: [Bool]) -> Bool {
+  goals.size == exercise.goals.size
+    and was.size == goals.size
+    and sightings.size == goals.size
+    and every at in 0..goals.size {
+      if goals[at] {
+        is_done(was[at], sightings[at])
+          and every earlier in exercise.goals[at].after { goals[earlier] }
+      }
+    }
+}
+
+spec fn is_done(was: Status, sighting: Sighting) -> Bool {
+  (was == :open and sighting == :met) or (was == :reached and sighting != :undone)
+}
+
+spec fn all_count(statuses: [Status], goals: [Bool]) -> Bool {
+  goals.size == statuses.size and every at in 0..goals.size {
+    if goals[at] { statuses[at] == :reached }
+  }
+}
+
+// No goal counts while it's seen to be wrong, or beside its `undone` text without its keeper.
+pub spec fn has_nothing_lost(exercise: Exercise, findings: [Finding], statuses: [Status]) -> Bool {
+  statuses.size == exercise.goals.size
+    and findings.size == statuses.size
+    and every at in 0..statuses.size {
+      if statuses[at] == :reached {
+        findings[at].sighting != :undone
+          and (not findings[at].shows_undone
+            or (exercise.goals[at].kept_after is some(keeper) and statuses[keeper] == :reached))
+      }
+    }
 }

@@ -11,7 +11,7 @@ pub type Progress {
   pub readonly statuses: List<Status>,
   pub readonly fallback: List<Status>,  // What the statuses become if no keeper comes.
   doubted: List<Size> = [],
-  latest: List<Finding> = [],
+  latest: List<Finding> = [],  // What the last look found.
 }
   // No goal counts unless all those that it depends on do.
   claim is_in_order(@exercise, @statuses) and is_in_order(@exercise, @fallback)
@@ -78,6 +78,7 @@ pub fn Progress.observe(edit self, view: View) {
   @latest = findings
 }
 
+// Takes a screen into both outcomes. If a keeper has come, the fallback gets back what it kept.
 fn Progress.take_in(edit self, findings: [Finding]) {
   // Text that put a goal in doubt is judged along with this screen, even if it's gone by now.
   var carried = copy findings
