@@ -1,13 +1,14 @@
 # Notes
 
 ## Open questions about the spec
-- **What undoes a goal?** The coach sees only the screen, and leaving a screen undoes nothing. So a
-  goal stops counting when a screen shows it to be wrong, or shows what the lesson calls `undone`.
-  The goals that came after it stop counting too, and have to be done again.
-- **How far does "practice copy" go?** Each exercise gets a fresh copy of the course's practice
-  files. The program isn't sandboxed, so the course must not point it at real data.
-- **Is answering the program's terminal queries "typing"?** Taken as no. A program that asks where
-  the cursor is gets the answer that a terminal would give.
+- **May a key that's meant to interrupt cost credit?** Rule 10 says no, but some keys can't wait for
+  the program: Ctrl-C and the like, Esc while no `kept-after` goal is due, any key after 5 s of
+  work, and the coach's own menu. They still go at once, so a goal whose screen they take away is
+  missed.
+- **Can rules 8 and 10 hold beside a program that the kernel can't vouch for?** Only in part. With
+  no `ready` line, a pause of 0.3 s passes for a wait for a key, so a save's message that comes
+  later than that after the menu is too late. And a key that draws nothing in 25 ms is followed by
+  the next.
 
 ## Rules that must always hold
 1. If I reach the goals in a permitted order, by any route, I get the credit.
@@ -22,15 +23,24 @@
 10. The same keys earn the same credit, whether I type them slowly or ahead.
 
 ## Other rules that a user would notice
+- The coach sees only the screen, and leaving a screen undoes nothing. A goal stops counting when a
+  screen shows it to be wrong, or shows what the lesson calls `undone`. The goals that came after it
+  stop counting too, and have to be done again.
+- Each exercise gets a fresh copy of the course's practice files. The program isn't sandboxed, so
+  the course must not point it at real data.
+- A program that asks where the cursor is gets the answer that a terminal would give. Answering its
+  terminal queries isn't typing for the learner.
 - A goal that appeared before it was permitted has to leave the screen and come back before it
   counts. The checklist marks it `[!]`. One screen may complete a goal and those that follow it.
 - A `kept-after` goal keeps nothing if it was done too soon, or if that same screen undoes it.
-- If a goal's `undone` text shows while the program works, and its `kept-after` goal is due, it stays
-  ticked until that goal comes or the program waits for a key. A hint that depends on which of those
-  happens waits too. The goal is undone if the learner leaves the exercise first, or if two keys go
-  in while the program isn't reading, since they could have opened the form and saved it again.
-- A mistake's hint comes as soon as the mistake is on the screen, even if the program then pauses.
-  Making it again brings its next hint. Of several mistakes, the first in the course is chosen.
+- If a goal's `undone` text shows while the program works, and its `kept-after` goal is due, it
+  stays ticked until that goal comes or the program waits for a key. A hint that depends on which of
+  those happens waits too. The goal is undone if the learner leaves the exercise first, or if two
+  keys go in while the program isn't reading, since they could have opened the form and saved it
+  again.
+- A mistake's hint comes as soon as the mistake is on the screen, even if the program then pauses,
+  unless a save could still mend it, as above. Making it again brings its next hint. Of several
+  mistakes, the first in the course is chosen.
 - Other hints come after `patience` without a key, or three times that without reaching a goal.
   They're about the mistake on the screen, or else the first goal that's due.
 - A hint stays up until the next hint or the next goal reached.
@@ -43,8 +53,8 @@
   the credit to be still: for 20 ms if it's `ready`, and otherwise for 0.3 s.
 - While the window is too small, keys don't reach the program.
 - The program sees an xterm-256color of the course's size. It gets no mouse, and its bell is silent.
-- A skill needs practice if it took a hint when it was last used, or the learner skipped the exercise
-  while one of its goals was due. Doing it unaided clears that.
+- A skill needs practice if it took a hint when it was last used, or the learner skipped the
+  exercise while one of its goals was due. Doing it unaided clears that.
 - A skipped exercise comes back later. Quitting or restarting keeps the hints on the record, but
   doesn't count as a try.
 - An exercise is recorded when the learner leaves it, or the coach is told to stop or loses its

@@ -75,8 +75,8 @@ exercise correct-street
 | | `until NAME` | It's watched for until that goal counts. The default is its own goal. |
 
 A save may end on the same screen as leaving does, such as the menu. Make that screen the goal's
-`undone`, and the save its `kept-after`. The goal stays if the save was permitted just before, and is
-reached on that screen, or on another that's drawn before the program next waits for a key.
+`undone`, and the save its `kept-after`. The goal stays if the save was permitted just before, and
+is reached on that screen, or on another that's drawn before the program next waits for a key.
 
 A condition is one or more of these tests, joined by `and`, each with an optional `not` before it.
 Repeating the line gives an alternative. Text is matched by whole words within one row, and capitals
@@ -99,13 +99,17 @@ from the screen mean anything, so a slow redraw undoes no goal. Two cases need a
   such as "Please wait. Esc cancels".
 - **`ready`** describes the screens that await a key, for a program that the kernel can't vouch for:
   one that waits on a socket and the terminal together (ssh, or an event loop), sleeps between
-  checks for keys, is setuid, or isn't x86-64. Without it, such a program gets no timed hints.
+  checks for keys, is setuid, or isn't x86-64. Without it, such a program gets no timed hints, and
+  is taken to be waiting for a key whenever its screen has been still for 0.3 s.
 
 ## What's proved, and what's only tested
 Proved:
 - No goal counts unless all the goals that it depends on do.
-- Given what a screen was found to say about each goal, a goal that newly appears while permitted is
-  credited, and counts until it or one before it is undone. One that's undone doesn't count.
+- Given what one screen was found to say about each goal, a goal that newly appears while permitted
+  is credited, and counts until it or one before it is undone. Its `undone` text doesn't undo it if
+  its `kept-after` goal was permitted before that screen, and counts after it.
+- On a screen that's taken to be finished, no goal counts that was found to be wrong there, or whose
+  `undone` text was found there while its `kept-after` goal doesn't count.
 - The coach only counts time toward a hint when the program was found to be reading keys on a screen
   that isn't `busy`, or found to be in doubt on a `ready` one.
 - The queue of keys gives out just the keys that were put in, in their order.
@@ -114,6 +118,8 @@ Proved:
 - Given each exercise's tries and need, the next is one that's unfinished or needed, with the fewest
   tries and then the greatest need. The course only ends when there's none.
 
-Only tested: reading courses, screens and /proc, noticing mistakes, working out tries and need,
-saving records, drawing, and the event loop, including that nothing but those keys and a terminal's
-replies reaches the program. The scripts in test/ run real programs on real pseudo-terminals.
+Only tested: reading courses, screens and /proc, carrying credit from one screen to the next, as for
+a save that's drawn after its `undone` text, that typing ahead earns the same credit, noticing
+mistakes, working out tries and need, saving records, drawing, and the event loop, including that
+nothing but those keys and a terminal's replies reaches the program. The scripts in test/ run real
+programs on real pseudo-terminals.
