@@ -39,8 +39,9 @@
   keys go in while the program isn't reading, since they could have opened the form and saved it
   again.
 - A mistake's hint comes as soon as the mistake is on the screen, even if the program then pauses,
-  unless a save could still mend it, as above. Making it again brings its next hint. Of several
-  mistakes, the first in the course is chosen.
+  unless a save could still mend it, as above. Making it again brings its next hint. That takes a
+  key after it has gone, so blinking or being redrawn doesn't count. Of several mistakes, the first
+  in the course is chosen.
 - Other hints come after `patience` without a key, or three times that without reaching a goal.
   They're about the mistake on the screen, or else the first goal that's due.
 - A hint stays up until the next hint or the next goal reached.

@@ -19,6 +19,7 @@ pub type Attempt {
   pub readonly mistake: Size? = none,   // This is the one on the program's screen.
   pub readonly given: List<Hint> = [],  // A hint that's repeated is only listed once.
   suspected: Size? = none,              // This is only a mistake if a goal in doubt is undone.
+  answered: List<Size> = [],            // It would take a key to make these mistakes again.
   patience: Duration,
   idle: Duration = 0s,     // The learner's time since their last key, hint or goal.
   stalled: Duration = 0s,  // The learner's time since their last hint or goal.
@@ -67,7 +68,10 @@ fn Attempt.review_suspicion(edit self) {
 fn Attempt.note(edit self, seen: Size?) {
   if seen == @mistake { return }
   @mistake = seen
-  if seen is some(mistake) { @give(:mistake(mistake)) }
+  mistake = seen else return
+  if @answered.has(mistake) { return }
+  @answered.push(mistake)
+  @give(:mistake(mistake))
 }
 
 // This goes by the fallback, since the screen that shows a mistake may be gone when a doubt ends.
@@ -77,6 +81,11 @@ fn Attempt.is_watched(self, mistake: Mistake) -> Bool {
 }
 
 pub fn Attempt.note_key(edit self) { @idle = 0s }
+
+// A key that goes to the program may make any mistake again, but the one that's still showing.
+pub fn Attempt.note_key_sent(edit self) {
+  @answered = if @mistake is some(mistake) { [mistake] } else { [] }
+}
 
 // Counts time in which it was the learner's turn. No other time may be passed here.
 pub fn Attempt.spend(edit self, learner_time: Duration) {

@@ -1,8 +1,13 @@
 import ./examples { exercise, form, menu, menu_saved, parsed, town_form, town_text, view }
 
+// Each screen is the answer to a key.
 fn after(screens: [Text]) -> Attempt {
   var attempt = Attempt.new(exercise(), 10s)
-  for text in screens { attempt.observe(view(text)) }
+  for text in screens {
+    attempt.note_key_sent()
+    attempt.observe(view(text))
+  }
+
   attempt
 }
 

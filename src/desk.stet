@@ -94,6 +94,7 @@ pub fn Desk.look(
   if not keys.is_empty() {
     @stirred_at = now
     @is_screen_stale = true
+    @attempt.note_key_sent()
   }
 
   @limit_doubt(if activity == :reading_keys { 0 } else { keys.size })

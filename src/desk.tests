@@ -73,6 +73,37 @@ test "where the kernel can't tell, only a fresh ready screen makes it the learne
   expect desk.attempt.hint_text() == "Find it."
 }
 
+test "a mistake that blinks gets one hint, until a key makes it again" {
+  var desk = desk_with()
+  for text in ["Household 8", "", "Household 8", ""] {
+    desk.show(text)
+    _ = desk.watch(:reading_keys, 500ms)
+    expect desk.attempt.hint_text() == "Wrong household."
+  }
+
+  desk.press(enter)
+  expect desk.watch(:reading_keys, 1ms) == [enter]
+  desk.show("Household 8")
+  _ = desk.watch(:reading_keys, 1ms)
+  expect desk.attempt.hint_text() == "That's 8, not 7."
+}
+
+test "a mistake isn't made again by a notice that covers it while the program works" {
+  var desk = desk_with()
+  desk.show(form("", "Elm St", "Saved"))
+  desk.press(enter)
+  expect desk.watch(:reading_keys, 1ms) == [enter]
+  desk.show("Household 8\nSaved")
+  desk.press(enter)
+  expect desk.watch(:reading_keys, 1ms) == [enter]
+  for text in ["Please wait\nSaved", "Household 8\nSaved"] {
+    desk.show(text)
+    _ = desk.watch(:working, 1s)
+  }
+
+  expect desk.attempt.hints_needed(0) == 1
+}
+
 test "a slow redraw undoes nothing, but a field that stays blank does" {
   var desk = desk_with()
   desk.show(form("Elm St", ""))
