@@ -7,8 +7,12 @@
   missed.
 - **Can rules 8 and 10 hold beside a program that the kernel can't vouch for?** Only in part. With
   no `ready` line, a pause of 0.3 s passes for a wait for a key, so a save's message that comes
-  later than that after the menu is too late. And a key that draws nothing in 25 ms is followed by
-  the next.
+  later than that after the menu is too late, unless it's only added to the menu and no key went in
+  between. And a key that draws nothing in 25 ms is followed by the next.
+- **Is a pause between two rows a screen of its own?** A program that writes over its last screen
+  may pause with new rows above old ones, such as one household's number over another's fields. That
+  looks just like a message shown above the form on purpose, so the coach believes it, to keep rule
+  8. It can bring a tick or a hint that the whole screen wouldn't.
 
 ## Rules that must always hold
 1. If I reach the goals in a permitted order, by any route, I get the credit.
@@ -26,6 +30,10 @@
 - The coach sees only the screen, and leaving a screen undoes nothing. A goal stops counting when a
   screen shows it to be wrong, or shows what the lesson calls `undone`. The goals that came after it
   stop counting too, and have to be done again.
+- A screen that the program pauses on is believed at once. If the program then only adds to it, or
+  goes on from the middle of a row, it was half drawn: its ticks and hints are taken back, and the
+  fuller screen is judged instead. It stands once a key has gone in, a hint has been asked for, or
+  the program is known to have waited on it.
 - Each exercise gets a fresh copy of the course's practice files. The program isn't sandboxed, so
   the course must not point it at real data.
 - A program that asks where the cursor is gets the answer that a terminal would give. Answering its

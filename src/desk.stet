@@ -4,6 +4,7 @@ import extra/tui { Event }
 import ./activity { Activity }
 import ./attempt { Attempt }
 import ./condition { View }
+import ./drawing { was_half_drawn }
 import ./lesson { Exercise, Setup }
 import ./screen { Screen }
 import ./turn { Cue, Stopwatch, Turn, whose_turn }
@@ -12,12 +13,18 @@ import ./typeahead { Typeahead, settling_time }
 // A screen that has changed within this time may be showing progress, as a spinner does.
 const stillness = 300ms
 
+// How things stood before the coach judged a screen that may turn out to have been half drawn.
+data Checkpoint { attempt: Attempt, screen: Screen }
+
 pub type Desk {
   pub readonly setup: Setup,
   pub readonly pane: tui.Pane,
   pub readonly attempt: Attempt,
   pub readonly typeahead: Typeahead,
   screen: Screen,
+  judged: Screen = Screen { rows: [] },  // The latest screen that was judged.
+  scrolled: Size = 0,                    // How far the pane had scrolled by then.
+  checkpoint: Checkpoint? = none,
   stopwatch: Stopwatch = Stopwatch.new(),
   has_read_keys: Bool = false,
   is_screen_stale: Bool = false,  // It hasn't changed since the last key was sent.
@@ -53,6 +60,7 @@ pub fn Desk.press(edit self, take key: Event) {
   claim @typeahead.held == old @typeahead.held + [key]
 
   @attempt.note_key()
+  if edit @checkpoint is some(checkpoint) { checkpoint.attempt.note_key() }
   @typeahead.hold(key)
 }
 
@@ -60,6 +68,7 @@ pub fn Desk.ask_for_hint(edit self) {
   claim @typeahead.held == old @typeahead.held
 
   @attempt.give_hint()
+  @checkpoint = none
 }
 
 // Judges the screen, counts the learner's time, and returns the keys that the program should get
@@ -84,16 +93,19 @@ pub fn Desk.look(
   if activity == :reading_keys { @has_read_keys = true }
   turn = whose_turn(activity, @cue(), @has_read_keys)
   quiet = now - @stirred_at
-  is_settled = quiet >= settling_time or (turn == :learner and activity == :reading_keys)
+  is_certain = turn == :learner and activity == :reading_keys
+  is_settled = quiet >= settling_time or is_certain
   is_finished = is_settled and (turn == :learner or (turn == :unknown and quiet >= stillness))
-  if is_settled { @attempt.observe(View { screen: @screen, is_finished }) }
+  if is_settled { @judge(is_finished, is_certain) }
 
   is_learners = turn == :learner and not is_paused and now - @changed_at >= stillness
+  if is_certain or is_learners { @checkpoint = none }
   @attempt.spend(@stopwatch.lap(is_learners, now))
   keys = @typeahead.release(turn, activity, now, not is_finished and @is_credit_at_stake(turn))
   if not keys.is_empty() {
     @stirred_at = now
     @is_screen_stale = true
+    @checkpoint = none  // What's drawn next may be the answer to this key.
     @attempt.note_key_sent()
   }
 
@@ -101,11 +113,39 @@ pub fn Desk.look(
   keys
 }
 
+// A screen is believed at once. If it turns out to have been half drawn, its credit and its hints
+// are taken back, and the fuller one is judged in its place.
+fn Desk.judge(edit self, is_finished: Bool, is_certain: Bool) {
+  if @screen != @judged {
+    scrolled = @pane.lines_scrolled - @scrolled
+    if @checkpoint is some(earlier) and was_half_drawn(earlier.screen, @judged, @screen, scrolled) {
+      @attempt = earlier.attempt
+    } else {
+      @checkpoint = if is_certain {
+        none
+      } else {
+        Checkpoint { attempt: @attempt, screen: @judged }
+      }
+    }
+
+    @judged = @screen
+  }
+
+  @scrolled = @pane.lines_scrolled
+  @attempt.observe(View { screen: @screen, is_finished })
+}
+
 // The program may be saving, or may have finished a screen that the coach can't be sure of yet.
 fn Desk.is_credit_at_stake(self, turn: Turn) -> Bool {
   progress = @attempt.progress
   if turn == :program { return progress.is_keeper_due() }
-  progress.would_change(View { screen: @screen, is_finished: true })
+  @may_take_back() or progress.would_change(View { screen: @screen, is_finished: true })
+}
+
+fn Desk.may_take_back(self) -> Bool {
+  earlier = @checkpoint else return false
+  earlier.attempt.progress.fallback != @attempt.progress.fallback
+    or earlier.attempt.given != @attempt.given
 }
 
 // Keys that go in while the program isn't reading them may be answered before the coach can look.
@@ -117,7 +157,8 @@ fn Desk.limit_doubt(edit self, keys_sent: Size) {
 
 // Judges the screen that the program left when it ended.
 pub fn Desk.look_last(edit self) {
-  @attempt.observe(View { screen: Screen.of(@pane.frame(0)), is_finished: true })
+  @screen = Screen.of(@pane.frame(0))
+  @judge(is_finished: true, is_certain: true)
 }
 
 // The kernel can't say when a program starts to wait, so the coach looks often while things happen.
