@@ -38,8 +38,9 @@
   the course must not point it at real data.
 - A program that asks where the cursor is gets the answer that a terminal would give. Answering its
   terminal queries isn't typing for the learner.
-- A goal that appeared before it was permitted has to leave the screen and come back before it
-  counts. The checklist marks it `[!]`. One screen may complete a goal and those that follow it.
+- A goal that appeared before it was permitted has to leave the screen, or be `undone`, and come
+  back before it counts. The checklist marks it `[!]`. One screen may complete a goal and those that
+  follow it.
 - A `kept-after` goal keeps nothing if it was done too soon, or if that same screen undoes it.
 - If a goal's `undone` text shows while the program works, and its `kept-after` goal is due, it
   stays ticked until that goal comes or the program waits for a key. A hint that depends on which of

@@ -45,14 +45,19 @@ pub fn judged(
   }
 
   claim every goals: List<Bool> {
-    if is_deserved(exercise, was, findings, goals) { all_count(result, goals) }
+    if is_deserved(exercise, was, findings, goals, awaits_keepers) { all_count(result, goals) }
   }
+
+  claim owes_nothing(exercise, findings, result)
+  claim remembers_early(was, findings, is_finished, result)
+  claim if is_finished { marks_early(exercise, findings, result) }
 
   var statuses = copy was
   loop {
+    invariant remembers_early(was, findings, is_finished, statuses)
     invariant every goals: List<Bool> {
-      if is_deserved(exercise, was, findings, goals) {
-        is_deserved(exercise, statuses, findings, goals)
+      if is_deserved(exercise, was, findings, goals, awaits_keepers) {
+        is_deserved(exercise, statuses, findings, goals, awaits_keepers)
       }
     }
 
@@ -76,9 +81,14 @@ fn sightings_for(
 ) -> List<Sighting> {
   require was.size == exercise.goals.size, findings.size == was.size
   claim result.size == was.size
-  claim every at in 0..was.size { result[at] == findings[at].sighting or result[at] == :undone }
+  claim every at in 0..was.size {
+    result[at] == findings[at].sighting or (result[at] == :undone and findings[at].shows_undone)
+  }
+
   claim every goals: List<Bool> {
-    if is_deserved(exercise, was, findings, goals) { stands(exercise, was, result, goals) }
+    if is_deserved(exercise, was, findings, goals, awaits_keepers) {
+      stands(exercise, was, result, goals)
+    }
   }
 
   claim awaits_keepers
@@ -200,7 +210,13 @@ pub spec fn is_in_order(exercise: Exercise, statuses: [Status]) -> Bool {
 
 // Whether a learner deserves all of these goals together. Each was done and isn't seen to be wrong,
 // those before it are among them, and so is a permitted keeper for any whose `undone` text shows.
-spec fn is_deserved(exercise: Exercise, was: [Status], findings: [Finding], goals: [Bool]) -> Bool {
+pub spec fn is_deserved(
+  exercise: Exercise,
+  was: [Status],
+  findings: [Finding],
+  goals: [Bool],
+  awaits_keepers: Bool,
+) -> Bool {
   goals.size == exercise.goals.size
     and was.size == goals.size
     and findings.size == goals.size
@@ -209,11 +225,27 @@ spec fn is_deserved(exercise: Exercise, was: [Status], findings: [Finding], goal
         is_done(was[at], findings[at].sighting)
           and (every earlier in exercise.goals[at].after { goals[earlier] })
           and (not findings[at].shows_undone
-            or (exercise.goals[at].kept_after is some(keeper)
-              and goals[keeper]
-              and all_reached(was, exercise.goals[keeper].after)))
+            or has_keeper(exercise, was, findings, goals, awaits_keepers, at))
       }
     }
+}
+
+// The goal's keeper was permitted. It's among `goals`, or else is awaited and could still be drawn.
+pub spec fn has_keeper(
+  exercise: Exercise,
+  was: [Status],
+  findings: [Finding],
+  goals: [Bool],
+  awaits_keepers: Bool,
+  goal: Int,
+) -> Bool {
+  keeper = exercise.goals[goal].kept_after else return false
+  could_come = was[goal] == :reached
+    and was[keeper] == :open
+    and findings[keeper].sighting != :met
+    and every earlier in exercise.goals[keeper].after { goals[earlier] }
+  all_reached(was, exercise.goals[keeper].after)
+    and (goals[keeper] or (awaits_keepers and could_come))
 }
 
 // The same, once `undone` text has been turned into sightings.
@@ -233,10 +265,44 @@ spec fn is_done(was: Status, sighting: Sighting) -> Bool {
   (was == :open and sighting == :met) or (was == :reached and sighting != :undone)
 }
 
-spec fn all_count(statuses: [Status], goals: [Bool]) -> Bool {
+pub spec fn all_count(statuses: [Status], goals: [Bool]) -> Bool {
   goals.size == statuses.size and every at in 0..goals.size {
     if goals[at] { statuses[at] == :reached }
   }
+}
+
+// Another look at the same screen would have no credit to add.
+pub spec fn owes_nothing(exercise: Exercise, findings: [Finding], statuses: [Status]) -> Bool {
+  every goals: List<Bool> {
+    if is_deserved(exercise, statuses, findings, goals, false) { all_count(statuses, goals) }
+  }
+}
+
+// A goal that shows before it's permitted is early, and one that doesn't show isn't.
+pub spec fn marks_early(exercise: Exercise, findings: [Finding], now: [Status]) -> Bool {
+  now.size == exercise.goals.size and findings.size == now.size and every at in 0..now.size {
+    if findings[at].sighting == :met {
+      findings[at].shows_undone or all_reached(now, exercise.goals[at].after) or now[at] == :early
+    } else {
+      now[at] != :early
+    }
+  }
+}
+
+// A goal stays early until a finished screen doesn't show it, or shows its `undone` text.
+pub spec fn remembers_early(
+  was: [Status],
+  findings: [Finding],
+  is_finished: Bool,
+  now: [Status],
+) -> Bool {
+  now.size == was.size and findings.size == was.size and every at in 0..was.size {
+    if was[at] == :early and not has_left(findings[at], is_finished) { now[at] == :early }
+  }
+}
+
+pub spec fn has_left(finding: Finding, is_finished: Bool) -> Bool {
+  is_finished and (finding.sighting != :met or finding.shows_undone)
 }
 
 // No goal counts while it's seen to be wrong, or beside its `undone` text without its keeper.
