@@ -14,6 +14,19 @@ pub type Sighting = met | undone | absent
 pub data Finding { sighting: Sighting, shows_undone: Bool }
 
 pub fn Finding.of(goal: Goal, view: View) -> Finding {
+  spec has_screen = goal.on.alternatives.size > 0
+
+  // `when` is only tried on the goal's screen, and only being false there undoes the goal.
+  claim (result.sighting == :met)
+    == (goal.when.is_true(view) and (not has_screen or goal.on.is_true(view)))
+  claim (result.sighting == :undone) == (goal.on.is_true(view) and goal.when.is_false(view))
+  claim result.shows_undone == goal.undone.is_true(view)
+
+  // What a half-drawn screen lacks is never held against a goal.
+  claim if not view.is_finished and (result.sighting == :undone or result.shows_undone) {
+    has_text_against(goal, view)
+  }
+
   Finding { sighting: sighting_of(goal, view), shows_undone: goal.undone.holds(view) }
 }
 
@@ -316,4 +329,11 @@ pub spec fn has_nothing_lost(exercise: Exercise, findings: [Finding], statuses: 
             or (exercise.goals[at].kept_after is some(keeper) and statuses[keeper] == :reached))
       }
     }
+}
+
+// Something that's really on the screen speaks against the goal. No course has an empty `when`.
+pub spec fn has_text_against(goal: Goal, view: View) -> Bool {
+  goal.undone.is_all_on(view.screen)
+    or goal.when.forbids_part_of(view.screen)
+    or goal.when.alternatives.is_empty()
 }

@@ -2,8 +2,8 @@
 // route will do.
 import ./condition { View }
 import ./credit {
-  Finding, Status, all_count, has_keeper, owes_nothing, has_left, has_nothing_lost, is_deserved,
-  is_in_order, marks_early,
+  Finding, Status, all_count, has_keeper, owes_nothing, has_left, has_nothing_lost,
+  has_text_against, is_deserved, is_in_order, marks_early,
 }
 import ./lesson { Exercise }
 
@@ -80,6 +80,12 @@ pub fn Progress.observe(edit self, view: View) {
   claim if view.is_finished { marks_early(@exercise, found, @statuses) }
   claim every at in 0..found.size {
     if (old self).is_early(at) and not has_left(found[at], view.is_finished) { @is_early(at) }
+  }
+
+  // A half-drawn screen undoes nothing by what it lacks.
+  claim if not view.is_finished and not (old self).is_in_doubt() {
+    (any goal in @exercise.goals { has_text_against(goal, view) })
+      or all_count(@statuses, (old @statuses).map(status => status == :reached))
   }
 
   // Once the program waits for a key, nothing is in doubt, and nothing that's lost counts.
