@@ -1,6 +1,6 @@
 // One try at one exercise: when to give a hint, and which.
 import ./condition { View }
-import ./credit
+import ./credit { all_reached }
 import ./lesson { Exercise, Hints, Mistake }
 import ./progress { Progress }
 
@@ -24,12 +24,50 @@ pub type Attempt {
   idle: Duration = 0s,     // The learner's time since their last key, hint or goal.
   stalled: Duration = 0s,  // The learner's time since their last hint or goal.
 }
+  // The hint on display is on the record, and no earlier one on its topic was more specific.
+  claim if @hint is some(shown) {
+    @given.has(shown) and every earlier in @given {
+      if earlier.topic == shown.topic { earlier.level <= shown.level }
+    }
+  }
+
+  claim every hint in @given {
+    hint.level < count_about(@given, hint.topic)
+      and hint.level < list_size(@progress.exercise, hint.topic)
+  }
+
+  claim every method {
+    identical(@progress.exercise, old @progress.exercise) and (old @given).is_prefix_of(@given)
+  }
+
+  // Only a screen changes the credit, or the end of a doubt.
+  claim every method except [observe, settle] { identical(@progress, old @progress) }
 
 pub fn Attempt.new(take exercise: Exercise, patience: Duration) -> Attempt {
   Attempt { progress: Progress.new(exercise), patience }
 }
 
 pub fn Attempt.observe(edit self, view: View) {
+  claim identical(@progress, (old @progress).after(view))
+  claim @is_within_allowance_of(old self)
+
+  // A screen only brings a hint about a mistake that it shows, or one that waited on a doubt.
+  claim every hint in @given {
+    (old @given).has(hint)
+      or (hint.topic is :mistake(at)
+        and (old @suspected == at or @progress.exercise.mistakes[at].when.is_true(view)))
+  }
+
+  claim if @suspected is some(at) {
+    old @suspected == at or @progress.exercise.mistakes[at].when.is_true(view)
+  }
+
+  // On a finished screen, the mistake that's noted is the first that's watched for and shows.
+  claim if view.is_finished { @is_first_made(@mistake, view) }
+
+  // A mistake that's newly made gets its hint at once.
+  claim if old @suspected is none { @has_answered_since(old self) }
+
   before = @progress.statuses
   @progress.observe(view)
   if any goal in 0..before.size { before[goal] != :reached and @progress.counts(goal) } {
@@ -42,11 +80,16 @@ pub fn Attempt.observe(edit self, view: View) {
 }
 
 pub fn Attempt.settle(edit self) {
+  claim @progress.statuses == old @progress.fallback
+  claim @is_within_allowance_of(old self)
+
   @progress.settle()
   @review_suspicion()
 }
 
 fn Attempt.watch_for_mistakes(edit self, view: View) {
+  claim if view.is_finished and not @progress.is_in_doubt() { @is_first_made(@mistake, view) }
+
   mistakes = @progress.exercise.mistakes
   seen = mistakes.find_where(mistake => @is_watched(mistake) and mistake.when.holds(view))
 
@@ -66,6 +109,9 @@ fn Attempt.review_suspicion(edit self) {
 }
 
 fn Attempt.note(edit self, seen: Size?) {
+  claim @mistake == seen and @has_answered_since(old self)
+  claim @is_within_allowance_of(old self)
+
   if seen == @mistake { return }
   @mistake = seen
   mistake = seen else return
@@ -90,6 +136,9 @@ pub fn Attempt.note_key_sent(edit self) {
 // Counts time in which it was the learner's turn. No other time may be passed here.
 pub fn Attempt.spend(edit self, learner_time: Duration) {
   claim if learner_time <= 0s { identical(self, old self) }
+  claim if old @idle + learner_time < @patience and old @stalled + learner_time < @patience * 3 {
+    @hint == old @hint and @given == old @given
+  }
 
   if learner_time <= 0s { return }
   @idle += learner_time
@@ -101,6 +150,13 @@ pub fn Attempt.spend(edit self, learner_time: Duration) {
 pub fn Attempt.give_hint(edit self) {
   claim identical(@progress, old @progress)
   claim if old @mistake is some(mistake) { @hint is some(hint) and hint.topic == :mistake(mistake) }
+  claim if old @mistake is none {
+    every due in 0..@progress.statuses.size {
+      if @progress.is_due(due) {
+        @hint is some(hint) and hint.topic is :goal(goal) and goal <= due and @progress.is_due(goal)
+      }
+    }
+  }
 
   if @mistake is some(mistake) { return @give(:mistake(mistake)) }
   for goal in 0..@progress.statuses.size {
@@ -147,4 +203,47 @@ pub fn Attempt.hints_needed(self, goal: Size) -> Int {
     :goal(at) => at == goal
     :mistake(at) => @progress.exercise.mistakes[at].goal == goal
   })
+}
+
+// The most hints that there can have been on a topic if the learner only waits from now on: no
+// more for a goal, and one more for a mistake that their last key could have made.
+pub spec fn Attempt.allowance(self, topic: Topic) -> Int {
+  claim 0 <= result - count_about(@given, topic) <= if topic is :mistake(_) { 1 } else { 0 }
+
+  count_about(@given, topic) + if topic is :mistake(at) and not @answered.has(at) { 1 } else { 0 }
+}
+
+pub spec fn Attempt.is_within_allowance_of(self, earlier: Attempt) -> Bool {
+  every topic: Topic { @allowance(topic) <= earlier.allowance(topic) }
+}
+
+spec fn count_about(hints: [Hint], topic: Topic) -> Int { hints.count(hint => hint.topic == topic) }
+
+spec fn list_size(exercise: Exercise, topic: Topic) -> Int {
+  match topic {
+    :goal(at) if at < exercise.goals.size => exercise.goals[at].hints.size
+    :mistake(at) if at < exercise.mistakes.size => exercise.mistakes[at].hints.size
+    else => 0
+  }
+}
+
+spec fn Attempt.has_answered_since(self, was: Attempt) -> Bool {
+  at = @mistake else return true
+  was.mistake == at or was.answered.has(at) or (@hint is some(hint) and hint.topic == :mistake(at))
+}
+
+spec fn Attempt.is_first_made(self, noted: Size?, view: View) -> Bool {
+  mistakes = @progress.exercise.mistakes
+  match noted {
+    some(at) => at < mistakes.size
+      and @is_being_made(mistakes[at], view)
+      and every other in 0..at { not @is_being_made(mistakes[other], view) }
+    none => every mistake in mistakes { not @is_being_made(mistake, view) }
+  }
+}
+
+spec fn Attempt.is_being_made(self, mistake: Mistake, view: View) -> Bool {
+  all_reached(@progress.statuses, @progress.exercise.goals[mistake.goal].after)
+    and @progress.statuses[mistake.until] != :reached
+    and mistake.when.is_true(view)
 }

@@ -211,7 +211,7 @@ spec fn is_fair(
     and (was != :open or is_too_soon or now != :early)
 }
 
-spec fn all_reached(statuses: [Status], goals: [Size]) -> Bool {
+pub spec fn all_reached(statuses: [Status], goals: [Size]) -> Bool {
   every goal in goals { goal < statuses.size and statuses[goal] == :reached }
 }
 

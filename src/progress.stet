@@ -50,10 +50,12 @@ pub fn Progress.is_keeper_due(self) -> Bool {
   }
 }
 
-pub fn Progress.would_change(self, view: View) -> Bool {
-  var trial = copy self
-  trial.observe(view)
-  trial.statuses != @statuses
+pub fn Progress.would_change(self, view: View) -> Bool { @after(view).statuses != @statuses }
+
+pub fn Progress.after(self, view: View) -> Progress {
+  var next = copy self
+  next.observe(view)
+  next
 }
 
 // Stops waiting for keepers, so the `undone` text that was seen takes effect.
