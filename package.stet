@@ -9,5 +9,5 @@ limits src/main.stet
   only src/practice may use exec.any_program
   only src/practice may use network
   only src/session, test/driver may use src/practice.Practice.send
-  only src/session may use src/practice.Practice.reply, src/desk.Desk.press
+  only src/session may use src/practice.Practice.reply, src/desk.Desk.press, src/desk.Desk.ask_for_hint
   only src/desk may use src/typeahead.Typeahead.hold, src/attempt.Attempt.spend

@@ -32,6 +32,7 @@ pub type Desk {
   stirred_at: MonotonicTime,      // The latest output, or key sent.
   changed_at: MonotonicTime,      // The latest change to what's on the screen.
 }
+  claim if @checkpoint is some(earlier) { @attempt.is_within_allowance_of(earlier.attempt) }
 
 pub fn Desk.new(take setup: Setup, take exercise: Exercise, now: MonotonicTime) -> Desk {
   claim result.typeahead.held.is_empty()
@@ -50,6 +51,7 @@ pub fn Desk.new(take setup: Setup, take exercise: Exercise, now: MonotonicTime) 
 // Takes the program's output, and returns what a terminal would reply to any queries in it.
 pub fn Desk.receive(edit self, output: [u8], now: MonotonicTime) -> Text {
   claim @typeahead.held == old @typeahead.held
+  claim identical(@attempt, old @attempt) and @has_only_waited_since(old self)
 
   @stirred_at = now
   @typeahead.note_output(now)
@@ -89,6 +91,37 @@ pub fn Desk.look(
       or (activity == :unsure and Desk.cue returned :ready)
   }
 
+  // It's just the time since the last look, and the clock stops if either look finds a reason to.
+  claim Attempt.spend.calls.size == 1
+  claim before Attempt.spend(_, time) {
+    time == 0s
+      or (not is_paused and old @stopwatch.running_since is some(start) and time == now - start)
+  }
+
+  claim if @stopwatch.running_since is some(start) {
+    start == now
+      and result.is_empty()
+      and not is_paused
+      and now - @changed_at >= 300ms
+      and @awaits_key(activity)
+  }
+
+  // While the clock is stopped and no key goes in, each mistake gets one hint at most.
+  claim if result.is_empty()
+      and (old @stopwatch.running_since is none or @stopwatch.running_since is none) {
+    @has_only_waited_since(old self)
+  }
+
+  // A screen isn't finished while the program works, and one that it waits on is judged.
+  claim @screen == Screen.of(@pane.frame(0))
+  claim every Attempt.observe(_, view) returned _ {
+    view.screen == @screen and not (view.is_finished and (activity == :working or @looks_busy()))
+  }
+
+  claim if activity == :reading_keys and not @looks_busy() {
+    any Attempt.observe(_, view) returned _ { view.is_finished }
+  }
+
   @read_screen(now)
   if activity == :reading_keys { @has_read_keys = true }
   turn = whose_turn(activity, @cue(), @has_read_keys)
@@ -106,6 +139,7 @@ pub fn Desk.look(
     @stirred_at = now
     @is_screen_stale = true
     @checkpoint = none  // What's drawn next may be the answer to this key.
+    @stopwatch = Stopwatch.new()
     @attempt.note_key_sent()
   }
 
@@ -116,6 +150,8 @@ pub fn Desk.look(
 // A screen is believed at once. If it turns out to have been half drawn, its credit and its hints
 // are taken back, and the fuller one is judged in its place.
 fn Desk.judge(edit self, is_finished: Bool, is_certain: Bool) {
+  claim @has_only_waited_since(old self)
+
   if @screen != @judged {
     scrolled = @pane.lines_scrolled - @scrolled
     if @checkpoint is some(earlier) and was_half_drawn(earlier.screen, @judged, @screen, scrolled) {
@@ -157,6 +193,9 @@ fn Desk.limit_doubt(edit self, keys_sent: Size) {
 
 // Judges the screen that the program left when it ended.
 pub fn Desk.look_last(edit self) {
+  claim @typeahead.held == old @typeahead.held
+  claim @has_only_waited_since(old self)
+
   @screen = Screen.of(@pane.frame(0))
   @judge(is_finished: true, is_certain: true)
 }
@@ -180,4 +219,23 @@ fn Desk.cue(self) -> Cue {
   if not @setup.ready.is_given() { return :silent }
   if not @setup.ready.holds(view) { return :not_ready }
   if @is_screen_stale { :stale } else { :ready }
+}
+
+spec fn Desk.looks_busy(self) -> Bool {
+  @setup.busy.is_true(View { screen: @screen, is_finished: true })
+}
+
+spec fn Desk.awaits_key(self, activity: Activity) -> Bool {
+  looks_ready =
+    @setup.ready.is_true(View { screen: @screen, is_finished: true }) and not @is_screen_stale
+  not @looks_busy() and (activity == :reading_keys or (activity == :unsure and looks_ready))
+}
+
+// No topic's allowance of hints has grown, even for an attempt that goes back to its checkpoint.
+spec fn Desk.has_only_waited_since(self, was: Desk) -> Bool {
+  @standing().is_within_allowance_of(was.standing())
+}
+
+spec fn Desk.standing(self) -> Attempt {
+  if @checkpoint is some(earlier) { earlier.attempt } else { @attempt }
 }

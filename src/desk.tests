@@ -42,6 +42,18 @@ test "the learner's time brings a hint, and the program's doesn't add to it" {
   expect desk.attempt.hint_text() == "Find it."
 }
 
+test "work on a key isn't the learner's time, even if it's over by the next look" {
+  var desk = desk_with()
+  desk.show("Menu")
+  for _ in 0..40 {
+    desk.press(enter)
+    _ = tasks.sleep(900ms)
+    expect desk.look(:reading_keys, false, Clock.monotonic()) == [enter]
+  }
+
+  expect desk.attempt.hint is none
+}
+
 test "no hint comes while the screen says busy, or the coach is in the way" {
   var desk = desk_with()
   is_paused = each(false, true)

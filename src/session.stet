@@ -46,6 +46,11 @@ pub fn run(
 }
 
 fn Session.run(edit self, screen: terminal.Screen, edit window: Window) -> Exit {
+  // The coach is paused just while its menu is open or the window is too small.
+  claim before Session.look(session, is_paused) {
+    last Layout.fits returned fits and is_paused == (session.is_menu_open or not fits)
+  }
+
   while not tasks.is_canceled() {
     size = screen.size()
     is_visible = @layout.fits(@desk.setup, size)
@@ -75,6 +80,8 @@ fn Session.run(edit self, screen: terminal.Screen, edit window: Window) -> Exit 
 
 // The program gets no keys while the learner can't see it.
 fn Session.handle_keys(edit self, edit window: Window, is_visible: Bool) -> Exit? {
+  claim before Desk.ask_for_hint(_) { last controls.action_for returned :hint }
+
   while window.next_event() is some(event) {
     action = controls.action_for(event, @desk.setup.coach_key, @is_menu_open)
     match action {
@@ -94,6 +101,17 @@ fn Session.handle_keys(edit self, edit window: Window, is_visible: Bool) -> Exit
 }
 
 fn Session.look(edit self, is_paused: Bool) {
+  // The program is taken to be at work, unless the kernel said otherwise and no output followed.
+  claim before Desk.look(_, activity, is_held_up, _) {
+    is_held_up == is_paused
+      and (activity == :working
+        or (last probe.activity_of returned found
+          and found == activity
+          and last Practice.pending_output returned :nothing))
+  }
+
+  claim before Practice.pending_output(_) { probe.activity_of returned _ }
+
   found = probe.activity_of(@program.pid())
 
   // The probe comes first. If the program was waiting then, and has no output unread now, the
