@@ -4,6 +4,14 @@ import extra/tui { Event, Keystroke }
 pub type Action = send_to_program | open_menu | close_menu | hint | next | restart | quit | ignore
 
 pub fn action_for(event: Event, coach_key: Keystroke, is_menu_open: Bool) -> Action {
+  // With the menu shut, the program gets every key but the coach's. With it open, only that one.
+  claim (result == :send_to_program)
+    == if Keystroke.from_event(event) == coach_key {
+      is_menu_open
+    } else {
+      not is_menu_open and event is :key(..) | :paste(_)
+    }
+
   // Pressing the coach's key twice sends it to the program.
   if Keystroke.from_event(event) == coach_key {
     return if is_menu_open { :send_to_program } else { :open_menu }

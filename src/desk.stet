@@ -33,6 +33,7 @@ pub type Desk {
   changed_at: MonotonicTime,      // The latest change to what's on the screen.
 }
   claim if @checkpoint is some(earlier) { @attempt.is_within_allowance_of(earlier.attempt) }
+  claim every method except [press, look] { @typeahead.held == old @typeahead.held }
 
 pub fn Desk.new(take setup: Setup, take exercise: Exercise, now: MonotonicTime) -> Desk {
   claim result.typeahead.held.is_empty()
@@ -51,6 +52,7 @@ pub fn Desk.new(take setup: Setup, take exercise: Exercise, now: MonotonicTime) 
 // Takes the program's output, and returns what a terminal would reply to any queries in it.
 pub fn Desk.receive(edit self, output: [u8], now: MonotonicTime) -> Text {
   claim @typeahead.held == old @typeahead.held
+  claim last tui.Pane.push(_, pushed) returned replies and pushed == output and replies == result
   claim identical(@attempt, old @attempt) and @has_only_waited_since(old self)
 
   @stirred_at = now

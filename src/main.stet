@@ -5,6 +5,7 @@ import system
 import terminal
 import ./course_file/outline
 import ./course_file/reader
+import ./desk
 import ./lesson { Course }
 import ./panel { Layout }
 import ./plan
@@ -30,6 +31,14 @@ type Records = List<cli.File> where it.size > 0
 
 Options is cli.Cli { command as "COMMAND" }
 Teach is cli.Cli { exercise as "--exercise NAME" }
+
+// Nothing is written to the program but the learner's keys and a terminal's replies.
+claim never uses network except [practice.Practice.send, Net.read, Net.read_some]
+claim never uses practice.Practice.send except [session.Session.send_keys, practice.Practice.reply]
+claim never uses practice.Practice.reply except [session.Session.receive]
+claim never uses session.Session.send_keys except [session.Session.look]
+claim never uses desk.Desk.look except [session.Session.look]
+claim never uses desk.Desk.press except [session.Session.handle_keys]
 
 fn main() -> u8 {
   options = cli.read<Options>("coach") catch e { return cli.report(e) }

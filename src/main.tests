@@ -1,4 +1,5 @@
 import exec { Script }
+import tasks
 import extra/tui
 import server/scenarios {
   CommandResult, HostProcess, becomes_true, read_file, run_command, start_command, write_file,
@@ -75,6 +76,55 @@ test "the help that was needed is saved when the coach is told to stop" with sce
     expect coach.wait_for_exit(10s) != 0
     expect run_command("report good ann").stdout
       == "ann: 0 of 1 exercise finished; needs practice in saving; next is save\n"
+  })
+}
+
+table Stroke | bytes: Str {
+  letter     | "a"
+  hint       | "h"
+  accent     | "ñ"
+  enter      | "\r"
+  up         | "\u{1b}[A"
+  interrupt  | "\u{3}"
+  coach      | "\u{7}"
+}
+
+// A long wait outlasts the time for which keys are held.
+table Gap | time: Duration {
+  instant | 0s
+  short   | 30ms
+  long    | 6s
+}
+
+type Typing = List<(Stroke, Gap)> where it.size <= 10
+
+// What README.md says that the program gets.
+fn passed_on(strokes: [Stroke]) -> Text {
+  var passed = "", is_menu_open = false
+  for stroke in strokes {
+    if (stroke == :coach) == is_menu_open { passed.add(stroke.bytes) }
+    is_menu_open = if is_menu_open { stroke is not :coach | :hint } else { stroke == :coach }
+  }
+
+  passed
+}
+
+test "the program gets the learner's keys and a terminal's reply, and nothing else" (typing: Typing)
+    with scenarios {
+  with_tool(() => {
+    Exec.register("entry", Script { steps: [:stdout("Form\u{1b}[6n"), :read_to_end] })
+    coach = start_teaching()
+
+    // The last two shut the menu, and let go of any keys that are held.
+    strokes = typing + [(:hint, :instant), (:interrupt, :short)]
+    for (stroke, gap) in strokes {
+      coach.type_text(stroke.bytes)
+      _ = tasks.sleep(gap.time)
+    }
+
+    coach.type_text("{coach_key}q")
+    expect coach.wait_for_exit(10s) == 0
+    expect Exec.stdin_of(0) == "\u{1b}[1;5R{passed_on(strokes.map(typed => typed.0))}"
   })
 }
 

@@ -37,6 +37,8 @@ pub type Practice { child: exec.Child, terminal: net.ConnId, unsent: List<u8> = 
 pub type Output = bytes(List<u8>) | nothing | closed
 
 pub fn Practice.start(setup: Setup, folder: Path) -> Practice {
+  claim if succeeds { result.unsent.is_empty() }
+
   options = exec.Start {
     input: :terminal,
     output: :terminal,
@@ -87,6 +89,16 @@ pub fn Practice.pending_output(self) -> Output {
 // Never waits, so a program that has stopped reading can't freeze the coach. What doesn't fit is
 // kept for the next call.
 pub fn Practice.send(edit self, input: [u8]) {
+  // Each byte is written once and in order, and none is dropped until the terminal closes.
+  claim Net.write_some.calls.size == if (old @unsent + input).is_empty() { 0 } else { 1 }
+  claim never uses network except [Net.write_some]
+  claim before Net.write_some(_, bytes) { bytes == old @unsent + input }
+  claim every Net.write_some(_, bytes) returned outcome {
+    if outcome is :sent(count) { @unsent == bytes[count..] } else { @unsent.is_empty() }
+  }
+
+  claim if (old @unsent + input).is_empty() { @unsent.is_empty() }
+
   @unsent.extend(input)
   if @unsent.is_empty() { return }
   match Net.write_some(@terminal, @unsent) {
@@ -98,6 +110,8 @@ pub fn Practice.send(edit self, input: [u8]) {
 
 // A terminal drops its replies to a program that asks without reading, and so does this.
 pub fn Practice.reply(edit self, replies: Str) {
+  claim before Practice.send(_, input) { input == replies.bytes and not Practice.send called }
+
   if @unsent.size < chunk_size { @send(replies) }
 }
 

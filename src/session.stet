@@ -2,6 +2,7 @@
 import io
 import tasks
 import terminal
+import extra/tui { Event }
 import ./activity { Activity }
 import ./controls
 import ./desk { Desk }
@@ -82,6 +83,23 @@ fn Session.run(edit self, screen: terminal.Screen, edit window: Window) -> Exit 
 fn Session.handle_keys(edit self, edit window: Window, is_visible: Bool) -> Exit? {
   claim before Desk.ask_for_hint(_) { last controls.action_for returned :hint }
 
+  // Each of the learner's events is looked at once, and queued once if it's for the program.
+  claim before controls.action_for(event, coach_key, _) {
+    last Window.next_event returned some(typed)
+      and typed == event
+      and coach_key == old @desk.setup.coach_key
+      and controls.action_for.calls.size == Window.next_event.calls.size - 1
+  }
+
+  claim before Desk.press(_, key) {
+    last controls.action_for(event, _, _) returned :send_to_program
+      and event == key
+      and is_visible
+      and Desk.press.calls.size == keys_for_program() - 1
+  }
+
+  claim if is_visible and old @ending is none { Desk.press.calls.size == keys_for_program() }
+
   while window.next_event() is some(event) {
     action = controls.action_for(event, @desk.setup.coach_key, @is_menu_open)
     match action {
@@ -100,6 +118,10 @@ fn Session.handle_keys(edit self, edit window: Window, is_visible: Bool) -> Exit
   none
 }
 
+spec fn keys_for_program() -> Int {
+  controls.action_for.calls.count(call => call.result == :send_to_program)
+}
+
 fn Session.look(edit self, is_paused: Bool) {
   // The program is taken to be at work, unless the kernel said otherwise and no output followed.
   claim before Desk.look(_, activity, is_held_up, _) {
@@ -112,6 +134,14 @@ fn Session.look(edit self, is_paused: Bool) {
 
   claim before Practice.pending_output(_) { probe.activity_of returned _ }
 
+  // The keys that the desk lets go are sent, once.
+  claim before Session.send_keys(_, keys) {
+    last Desk.look returned released and keys == released and not Session.send_keys called
+  }
+
+  claim Desk.look.calls.size <= 1
+  claim after Desk.look(_, _, _, _) returned _ { Session.send_keys called }
+
   found = probe.activity_of(@program.pid())
 
   // The probe comes first. If the program was waiting then, and has no output unread now, the
@@ -121,6 +151,15 @@ fn Session.look(edit self, is_paused: Bool) {
   if @ending is not none { return }
   activity: Activity = if output == :nothing { found } else { :working }
   keys = @desk.look(activity, is_paused, Clock.monotonic())
+  @send_keys(keys)
+}
+
+fn Session.send_keys(edit self, keys: [Event]) {
+  claim Practice.send.calls.size == 1
+  claim before Practice.send(_, input) {
+    input == keys.flat_map(key => (old @desk.pane).encode_event(key, 0, 0))
+  }
+
   @program.send(keys.flat_map(key => @desk.pane.encode_event(key, 0, 0)))
 }
 
@@ -131,6 +170,15 @@ fn Session.wait_for_output(self) -> Output {
 }
 
 fn Session.receive(edit self, output: Output) {
+  // The only replies are the terminal's, to what the program wrote.
+  claim before Practice.reply(_, replies) {
+    output is :bytes(bytes)
+      and last Desk.receive(_, received, _) returned answer
+      and received == bytes
+      and replies == answer
+      and not Practice.reply called
+  }
+
   match output {
     :bytes(bytes) => @program.reply(@desk.receive(bytes, Clock.monotonic()))
     :nothing => {}
