@@ -65,8 +65,9 @@
 - The program sees an xterm-256color of the course's size. It gets no mouse, and its bell is silent.
 - A skill needs practice if it took a hint when it was last used, or the learner skipped the
   exercise while one of its goals was due. Doing it unaided clears that.
-- A skipped exercise comes back later. Quitting or restarting keeps the hints on the record, but
-  doesn't count as a try.
+- A skipped exercise comes back later. If it's `extra`, or was finished before, that's only while
+  one of its skills needs practice. Quitting or restarting keeps the hints on the record, but doesn't
+  count as a try.
 - An exercise is recorded when the learner leaves it, or the coach is told to stop or loses its
   terminal. It's finished if all its goals count then. A SIGKILL loses the one that was under way.
 - A link or a special file in `practice/` is refused. A damaged record is refused and left as it is.

@@ -199,10 +199,19 @@ pub fn Attempt.hint_text(self) -> Text? {
 
 // How many different hints were given for a goal and its mistakes.
 pub fn Attempt.hints_needed(self, goal: Size) -> Int {
+  claim result >= 0 and (result > 0) == @was_hinted(goal)
+
   @given.count(hint => match hint.topic {
     :goal(at) => at == goal
     :mistake(at) => @progress.exercise.mistakes[at].goal == goal
   })
+}
+
+pub spec fn Attempt.was_hinted(self, goal: Int) -> Bool {
+  any hint in @given {
+    (hint.topic is :goal(at) and at == goal)
+      or (hint.topic is :mistake(at) and @progress.exercise.mistakes[at].goal == goal)
+  }
 }
 
 // The most hints that there can have been on a topic if the learner only waits from now on: no

@@ -36,7 +36,14 @@ pub data Exercise {
     },
     every mistake in mistakes { mistake.goal < goals.size and mistake.until < goals.size }
 
-pub fn Exercise.skills(self) -> List<Text> { Set.of(@goals.map(goal => goal.skill)).keys() }
+pub fn Exercise.skills(self) -> List<Text> {
+  claim every goal in @goals { result.has(goal.skill) }
+  claim every skill in result {
+    any goal in @goals { goal.skill == skill }
+  }
+
+  Set.of(@goals.map(goal => goal.skill)).keys()
+}
 
 pub type Command = List<Text> where it.size > 0
 

@@ -1,11 +1,14 @@
 // Chooses a learner's next exercise.
 import ./lesson { Exercise }
-import ./record { Record }
+import ./record { Record, latest_help }
 
 // How a learner stands with one exercise. `need` is the help that its skills last needed.
 data Standing { is_owed: Bool, need: Int, tries: Int }
 
 fn Standing.of(exercise: Exercise, record: Record) -> Standing {
+  claim result.need == need_for(exercise, record) and result.tries == tries_at(exercise, record)
+  claim is_worth_doing(result) == is_wanted(exercise, record)
+
   Standing {
     is_owed: not exercise.is_extra and not record.has_finished(exercise.name),
     need: exercise.skills().sum(skill => record.need(skill)),
@@ -15,6 +18,21 @@ fn Standing.of(exercise: Exercise, record: Record) -> Standing {
 
 // Returns the exercise's position, or none when the course is complete.
 pub fn next_exercise(exercises: [Exercise], record: Record) -> Size? {
+  // The course doesn't end while a skill needs practice, and nothing is set without a reason.
+  claim if result is none {
+    every exercise in exercises { not is_wanted(exercise, record) }
+  }
+
+  claim if result is some(chosen) {
+    chosen < exercises.size and is_wanted(exercises[chosen], record)
+  }
+
+  claim if result is some(chosen) {
+    every other in exercises {
+      if is_wanted(other, record) { not is_more_urgent(other, exercises[chosen], record) }
+    }
+  }
+
   choose(exercises.map(exercise => Standing.of(exercise, record)))
 }
 
@@ -65,4 +83,29 @@ pub fn summary(exercises: [Exercise], record: Record) -> Text {
   })
 
   line
+}
+
+// It's required and has never been finished, or one of its skills needed help when last used.
+spec fn is_wanted(exercise: Exercise, record: Record) -> Bool {
+  is_done = any visit in record.visits {
+    visit.exercise == exercise.name and visit.ending == :finished
+  }
+
+  not (exercise.is_extra or is_done)
+    or any goal in exercise.goals { latest_help(record.visits, goal.skill) > 0 }
+}
+
+spec fn is_more_urgent(a: Exercise, b: Exercise, record: Record) -> Bool {
+  tries_at(a, record) < tries_at(b, record)
+    or (tries_at(a, record) == tries_at(b, record) and need_for(a, record) > need_for(b, record))
+}
+
+spec fn tries_at(exercise: Exercise, record: Record) -> Int {
+  record.visits.count(
+    visit => visit.exercise == exercise.name and visit.ending is :finished | :skipped
+  )
+}
+
+spec fn need_for(exercise: Exercise, record: Record) -> Int {
+  exercise.skills().sum(skill => latest_help(record.visits, skill))
 }

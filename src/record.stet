@@ -2,6 +2,7 @@
 import io
 import json { Json }
 import ./attempt { Attempt }
+import ./credit { all_reached }
 
 // An exercise is `left` if the learner quits or starts it again, and `skipped` if they give it up.
 pub type Ending = finished | skipped | left
@@ -22,12 +23,42 @@ Damaged is Shown {
 }
 
 pub fn Visit.of(attempt: Attempt, gave_up: Bool) -> Visit {
+  spec goals = attempt.progress.exercise.goals
+
+  // Work that's in doubt doesn't count.
+  claim result.exercise == attempt.progress.exercise.name
+  claim (result.ending == :finished)
+    == every status in attempt.progress.fallback { status == :reached }
+  claim result.ending != if gave_up { :left } else { :skipped }
+
+  // A skill is marked just if it needed help, and only cleared if all its goals were reached.
+  claim every used in result.skills { is_truthful(used, attempt, gave_up) }
+  claim every goal in goals {
+    if needed_help(attempt, gave_up, goal.skill) or has_shown(attempt, goal.skill) {
+      mentions(result.skills, goal.skill)
+    }
+  }
+
   var progress = copy attempt.progress
   progress.settle()  // Work whose save hasn't shown by now was left unsaved.
+  names = progress.exercise.skills()
   var skills = List<SkillResult>()
-  for skill in progress.exercise.skills() {
+  for done, skill in names {
+    invariant every used in skills { is_truthful(used, attempt, gave_up) }
+    invariant every name in names[..done] {
+      if needed_help(attempt, gave_up, name) or has_shown(attempt, name) { mentions(skills, name) }
+    }
+
     var help = 0, is_shown = true
     for at, goal in progress.exercise.goals {
+      invariant help >= 0
+        and (help > 0) == any earlier in 0..at {
+          goals[earlier].skill == skill and was_hard(attempt, gave_up, earlier)
+        }
+
+      invariant is_shown
+        == every earlier in 0..at { goals[earlier].skill != skill or progress.counts(earlier) }
+
       if goal.skill != skill { continue }
       help += attempt.hints_needed(at)
       if gave_up and progress.is_due(at) { help += 1 }
@@ -50,7 +81,11 @@ pub fn Visit.of(attempt: Attempt, gave_up: Bool) -> Visit {
 
 // The help that a skill needed when it was last used, so doing it unaided clears it.
 pub fn Record.need(self, skill: Str) -> Int {
-  for _, visit in reverse @visits {
+  claim result == latest_help(@visits, skill)
+
+  for at, visit in reverse @visits {
+    invariant latest_help(@visits, skill) == latest_help(@visits[..at], skill)
+
     if visit.skills.first_where(used => used.skill == skill) is some(used) { return used.help }
   }
 
@@ -82,4 +117,45 @@ pub fn add(path: Path, visits: [Visit]) -> Record {
 
 fn decode(path: Path, saved: [u8]) -> Record {
   json.decode_saved<Record>(saved) catch cause { fail Damaged { path: "{path}", cause } }
+}
+
+// The help in the latest visit that says anything about the skill.
+pub spec fn latest_help(visits: [Visit], skill: Str) -> Int {
+  claim result >= 0
+
+  latest = visits.last() else return 0
+  if latest.skills.first_where(used => used.skill == skill) is some(used) { return used.help }
+  latest_help(visits[..visits.size - 1], skill)
+}
+
+spec fn is_truthful(used: SkillResult, attempt: Attempt, gave_up: Bool) -> Bool {
+  if needed_help(attempt, gave_up, used.skill) {
+    used.help > 0
+  } else {
+    used.help == 0 and has_shown(attempt, used.skill)
+  }
+}
+
+spec fn needed_help(attempt: Attempt, gave_up: Bool, skill: Str) -> Bool {
+  any at, goal in attempt.progress.exercise.goals {
+    goal.skill == skill and was_hard(attempt, gave_up, at)
+  }
+}
+
+// The goal took a hint, or was due when the learner gave up.
+spec fn was_hard(attempt: Attempt, gave_up: Bool, goal: Int) -> Bool {
+  statuses = attempt.progress.fallback
+  is_due = statuses[goal] != :reached
+    and all_reached(statuses, attempt.progress.exercise.goals[goal].after)
+  attempt.was_hinted(goal) or (gave_up and is_due)
+}
+
+spec fn has_shown(attempt: Attempt, skill: Str) -> Bool {
+  every at, goal in attempt.progress.exercise.goals {
+    goal.skill != skill or attempt.progress.fallback[at] == :reached
+  }
+}
+
+spec fn mentions(results: [SkillResult], skill: Str) -> Bool {
+  any used in results { used.skill == skill }
 }
