@@ -1,5 +1,6 @@
 import cli
 import error
+import exec
 import io
 import system
 import terminal
@@ -39,6 +40,17 @@ claim never uses practice.Practice.reply except [session.Session.receive]
 claim never uses session.Session.send_keys except [session.Session.look]
 claim never uses desk.Desk.look except [session.Session.look]
 claim never uses desk.Desk.press except [session.Session.handle_keys]
+
+// The coach writes only to a record, by adding to it, and to an exercise's temporary folder.
+claim never uses files except [
+  files.read,
+  record.add,
+  io.with_temp_folder,
+  practice.copy_files,
+  exec.start,
+]
+
+claim never uses practice.copy_files except [session.run]
 
 fn main() -> u8 {
   options = cli.read<Options>("coach") catch e { return cli.report(e) }
@@ -93,6 +105,26 @@ fn teach_from(
   files: Path,
   record_file: Path,
 ) {
+  // Each exercise that's left goes on the record, once, before anything else is set.
+  claim before record.add(_, visits) {
+    last session.run returned outcome
+      and visits == [outcome.1]
+      and record.add.calls.size == session.run.calls.size - 1
+  }
+
+  claim after session.run returned _ { record.add called }
+  claim if succeeds { record.add never failed }
+
+  // The next exercise is the plan's, for the record as it was just saved.
+  claim before plan.next_exercise(exercises, learner) {
+    exercises == course.exercises and last record.add returned saved and saved == learner
+  }
+
+  claim before session.run(_, _, _, exercise, _) {
+    not (last session.run returned (:next, _))
+      or (last plan.next_exercise returned some(chosen) and exercise == course.exercises[chosen])
+  }
+
   var window = Window.new(), at = start
   loop {
     (exit, visit) = session.run(screen, edit window, course.setup, course.exercises[at], files)

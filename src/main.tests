@@ -1,4 +1,5 @@
 import exec { Script }
+import json
 import tasks
 import extra/tui
 import server/scenarios {
@@ -76,6 +77,43 @@ test "the help that was needed is saved when the coach is told to stop" with sce
     expect coach.wait_for_exit(10s) != 0
     expect run_command("report good ann").stdout
       == "ann: 0 of 1 exercise finished; needs practice in saving; next is save\n"
+  })
+}
+
+const one_visit = `{"visits":[{"exercise":"earlier","ending":"finished","skills":[]}]}`
+
+fn recorded_exercises() -> List<Text> {
+  saved = json.decode<record.Record>(read_file("ann") else "") catch e { panic("{e}") }
+  saved.visits.map(visit => visit.exercise)
+}
+
+test "two coaches with one record keep each other's visits" with scenarios {
+  with_tool(() => {
+    Exec.register("entry", entry())
+    write_file("ann", one_visit)
+    coaches = [start_teaching(), start_teaching()]
+    simulate(only: [], () => {
+      for coach in coaches { coach.type_text("{coach_key}q") }
+      for coach in coaches { expect coach.wait_for_exit(10m) == 0 }
+    })
+
+    expect recorded_exercises() == ["earlier", "save", "save"]
+  })
+}
+
+test "a kill, a power cut or a failing disk loses no visit that was saved" with scenarios {
+  with_tool(() => {
+    Exec.register("entry", entry())
+    write_file("ann", one_visit)
+    coach = start_teaching()
+    exit_code = simulate(() => {
+      coach.type_text("{coach_key}q")
+      coach.wait_for_exit(10m)
+    })
+
+    names = recorded_exercises()
+    expect names == ["earlier", "save"] or (exit_code != 0 and names == ["earlier"])
+    expect read_file("good/practice/households") == "7 Oak St"
   })
 }
 

@@ -105,8 +105,25 @@ pub fn load(path: Path) -> Record { decode(path, io.read(path)) }
 
 // Adds to the record, which is created if it's missing, and returns all of it.
 pub fn add(path: Path, visits: [Visit]) -> Record {
+  claim never uses files except [io.update]
+  claim io.update.calls.size == 1
+  claim if succeeds { io.update returned _ }
+
   var record = Record { visits: [] }
   io.update(path, contents => {
+    // What's saved reads back as every visit that the file had, and then the new ones.
+    claim if succeeds {
+      result.last() == '\n' and json.spells(result[..result.size - 1], record)
+    }
+
+    claim if succeeds {
+      match contents {
+        some(saved) =>
+          json.decode_saved<Record>(saved) returns had and record.visits == had.visits + visits
+        none => record.visits == visits
+      }
+    }
+
     record = if contents is some(saved) { decode(path, saved) } else { Record { visits: [] } }
     record.visits.extend(visits)
     concat([json.encode(record), "\n"])

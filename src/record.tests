@@ -55,7 +55,12 @@ test "sessions that save at the same time keep each other's visits" {
 }
 
 test "a damaged record is refused, and isn't overwritten" {
-  text = each("", `{"visits":[`, `{"name":"another program's"}`)
+  text = each(
+    "",
+    `{"visits":[`,
+    `{"name":"another program's"}`,
+    `{"visits":[],"note":"a newer coach's"}`,
+  )
   io.save("record", text)
   expect add("record", [used("a", 1)]) fails Damaged { .. }
   expect io.read_text("record") == text
@@ -69,4 +74,13 @@ test "a failing disk or a power cut loses no earlier visit" {
 
   Disk.restart(Sim.below(9))
   expect load("record").visits[0] == used("a", 1)
+}
+
+test "any visits that are added read back, in order" (batches: List<List<Visit>>) {
+  var expected = List<Visit>()
+  for visits in batches.first_items(3) {
+    expected.extend(visits)
+    expect add("record", visits).visits == expected
+    expect load("record").visits == expected
+  }
 }

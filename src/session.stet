@@ -32,6 +32,22 @@ pub fn run(
   practice_files: Path,
 ) -> (Exit, Visit) {
   io.with_temp_folder(folder => {
+    // The program starts in the temporary folder, once the practice files have been copied there.
+    claim before practice.copy_files(from, to) {
+      identical(from, practice_files) and identical(to, folder)
+    }
+
+    claim before Practice.start(_, place) {
+      identical(place, folder) and practice.copy_files returned _
+    }
+
+    // Only going on to the next exercise is giving up.
+    claim if succeeds {
+      last Visit.of(_, gave_up) returned visit
+        and visit == result.1
+        and gave_up == (result.0 == :next)
+    }
+
     practice.copy_files(practice_files, folder)
     var session = Session {
       desk: Desk.new(setup, exercise, Clock.monotonic()),
