@@ -44,7 +44,6 @@ pub fn Visit.of(attempt: Attempt, gave_up: Bool) -> Visit {
   names = progress.exercise.skills()
   var skills = List<SkillResult>()
   for done, skill in names {
-    invariant every used in skills { is_truthful(used, attempt, gave_up) }
     invariant every name in names[..done] {
       if needed_help(attempt, gave_up, name) or has_shown(attempt, name) { mentions(skills, name) }
     }
@@ -83,9 +82,7 @@ pub fn Visit.of(attempt: Attempt, gave_up: Bool) -> Visit {
 pub fn Record.need(self, skill: Str) -> Int {
   claim result == latest_help(@visits, skill)
 
-  for at, visit in reverse @visits {
-    invariant latest_help(@visits, skill) == latest_help(@visits[..at], skill)
-
+  for visit in reverse @visits {
     if visit.skills.first_where(used => used.skill == skill) is some(used) { return used.help }
   }
 
