@@ -62,6 +62,7 @@ pub fn Desk.receive(edit self, output: [u8], now: MonotonicTime) -> Text {
 
 pub fn Desk.press(edit self, take key: Event) {
   claim @typeahead.held == old @typeahead.held + [key]
+  claim @has_only_waited_since(old self)
 
   @attempt.note_key()
   if edit @checkpoint is some(checkpoint) { checkpoint.attempt.note_key() }
