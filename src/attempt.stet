@@ -140,6 +140,8 @@ pub fn Attempt.spend(edit self, learner_time: Duration) {
     @hint == old @hint and @given == old @given
   }
 
+  claim (@hint == old @hint and @given == old @given) or (old self).calls_for(@hint)
+
   if learner_time <= 0s { return }
   @idle += learner_time
   @stalled += learner_time
@@ -150,13 +152,7 @@ pub fn Attempt.spend(edit self, learner_time: Duration) {
 pub fn Attempt.give_hint(edit self) {
   claim identical(@progress, old @progress)
   claim if old @mistake is some(mistake) { @hint is some(hint) and hint.topic == :mistake(mistake) }
-  claim if old @mistake is none {
-    every due in 0..@progress.statuses.size {
-      if @progress.is_due(due) {
-        @hint is some(hint) and hint.topic is :goal(goal) and goal <= due and @progress.is_due(goal)
-      }
-    }
-  }
+  claim (old self).calls_for(@hint)
 
   if @mistake is some(mistake) { return @give(:mistake(mistake)) }
   for goal in 0..@progress.statuses.size {
@@ -234,6 +230,15 @@ spec fn list_size(exercise: Exercise, topic: Topic) -> Int {
     :mistake(at) if at < exercise.mistakes.size => exercise.mistakes[at].hints.size
     else => 0
   }
+}
+
+// The hint is about the mistake that's noted, or else the first goal that's due, if there is one.
+spec fn Attempt.calls_for(self, hint: Hint?) -> Bool {
+  if @mistake is some(mistake) { return hint?.topic == :mistake(mistake) }
+  if not any goal in 0..@progress.statuses.size { @progress.is_due(goal) } { return hint == @hint }
+  hint?.topic is some(:goal(goal))
+    and @progress.is_due(goal)
+    and every earlier in 0..goal { not @progress.is_due(earlier) }
 }
 
 spec fn Attempt.has_answered_since(self, was: Attempt) -> Bool {

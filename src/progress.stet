@@ -71,6 +71,7 @@ pub fn Progress.observe(edit self, view: View) {
   claim identical(@exercise, old @exercise)
 
   spec found = (old @exercise).goals.map(goal => Finding.of(goal, view))
+  claim @latest == found
 
   // Goals that were reached in a permitted order count, whether that was now or earlier.
   claim (old self).is_paid_by(found, not view.is_finished, @statuses)

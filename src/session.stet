@@ -68,6 +68,10 @@ fn Session.run(edit self, screen: terminal.Screen, edit window: Window) -> Exit 
     last Layout.fits returned fits and is_paused == (session.is_menu_open or not fits)
   }
 
+  claim before Session.handle_keys(_, _, is_visible) {
+    last Layout.fits returned fits and is_visible == fits
+  }
+
   while not tasks.is_canceled() {
     size = screen.size()
     is_visible = @layout.fits(@desk.setup, size)
@@ -115,6 +119,10 @@ fn Session.handle_keys(edit self, edit window: Window, is_visible: Bool) -> Exit
   }
 
   claim if is_visible and old @ending is none { Desk.press.calls.size == keys_for_program() }
+  claim if result is none {
+    last Window.next_event returned none
+      and controls.action_for.calls.size == Window.next_event.calls.size - 1
+  }
 
   while window.next_event() is some(event) {
     action = controls.action_for(event, @desk.setup.coach_key, @is_menu_open)
