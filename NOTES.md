@@ -60,14 +60,14 @@
   and Ctrl-Z don't wait. Nor does Esc if it's next, unless a `kept-after` goal is due, since that
   work may be the save. A paste goes in whole.
 - Beside a program that the kernel can't vouch for, a key also waits for a screen that would change
-  the credit to be still: for 20 ms if it's `ready`, and otherwise for 0.3 s.
+  the credit or the hints to be still: for 20 ms if it's `ready`, and otherwise for 0.3 s.
 - While the window is too small, keys don't reach the program.
 - The program sees an xterm-256color of the course's size. It gets no mouse, and its bell is silent.
 - A skill needs practice if it took a hint when it was last used, or the learner skipped the
   exercise while one of its goals was due. Doing it unaided clears that.
 - A skipped exercise comes back later. If it's `extra`, or was finished before, that's only while
-  one of its skills needs practice. Quitting or restarting keeps the hints on the record, but doesn't
-  count as a try.
+  one of its skills needs practice. Quitting or restarting keeps the hints on the record, but
+  doesn't count as a try.
 - An exercise is recorded when the learner leaves it, or the coach is told to stop or loses its
   terminal. It's finished if all its goals count then. A SIGKILL loses the one that was under way.
 - A link or a special file in `practice/` is refused. A damaged record is refused and left as it is.

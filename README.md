@@ -103,23 +103,58 @@ from the screen mean anything, so a slow redraw undoes no goal. Two cases need a
   is taken to be waiting for a key whenever its screen has been still for 0.3 s.
 
 ## What's proved, and what's only tested
-Proved:
-- No goal counts unless all the goals that it depends on do.
-- Given what one screen was found to say about each goal, a goal that newly appears while permitted
-  is credited, and counts until it or one before it is undone. Its `undone` text doesn't undo it if
-  its `kept-after` goal was permitted before that screen, and counts after it.
-- On a screen that's taken to be finished, no goal counts that was found to be wrong there, or whose
-  `undone` text was found there while its `kept-after` goal doesn't count.
-- The coach only counts time toward a hint when the program was found to be reading keys on a screen
-  that isn't `busy`, or found to be in doubt on a `ready` one.
-- The queue of keys gives out just the keys that were put in, in their order.
-- A hint that's asked for while a mistake is noted is about that mistake. Each hint is the next in
-  its list, until the last.
-- Given each exercise's tries and need, the next is one that's unfinished or needed, with the fewest
-  tries and then the greatest need. The course only ends when there's none.
+The numbers are those of the rules in NOTES.md. The proofs are about one call at a time, and don't
+rule out a panic. Indexes, sizes and the way that goals refer to each other are checked at run time.
 
-Only tested: reading courses, screens and /proc, carrying credit from one screen to the next, as for
-a save that's drawn after its `undone` text, that typing ahead earns the same credit, noticing
-mistakes, working out tries and need, saving records, drawing, and the event loop, including that
-nothing but those keys and a terminal's replies reaches the program. The scripts in test/ run real
-programs on real pseudo-terminals.
+**Reading a screen.** Proved: `on`, `when` and `undone` mean what the tables above say, as do `and`,
+`not` and alternatives. What a half-drawn screen lacks is never held against a goal. No screen is
+taken to be finished while the program is found to be working or `busy`, and any other on which it's
+found to be reading keys is judged.
+Only tested: reading courses, terminal output and /proc, and finding words and fields on a screen.
+
+**Credit (1, 2, 8, 9, 10).** Proved, for each screen that's judged:
+- No goal counts unless it was seen, and all the goals that it depends on count.
+- A goal that appears while it's permitted, and isn't early, is credited. It counts until it or one
+  before it is undone. While another goal waits for a save, that's proved if it's earned either way.
+- A goal that a finished screen shows too soon is early. It stays so until a finished screen doesn't
+  show it, or shows its `undone` text.
+- `undone` text doesn't undo a goal if its `kept-after` goal was permitted, and is reached there or
+  could still be drawn. If that's drawn before the program waits, both count.
+- On a finished screen, no goal counts that's seen to be wrong, or that's beside its `undone` text
+  while its `kept-after` goal doesn't count. Work that waited for a save which never showed is lost.
+
+Only tested: that typing ahead earns the same credit, and taking back a screen that turns out to
+have been half drawn. For that, output is cut at any byte, with pauses, and has to earn the credit
+and hints of whole screens. NOTES.md has the cases in which these two don't hold.
+
+**Keys (3).** Proved, at each step from a decoded key to the write: the program is sent the keys
+that the learner meant for it while they could see it, once each and in order, and nothing else but
+the terminal's replies to its own output. Only tested: decoding and encoding keys, what those
+replies say, when the menu is open, and how soon a key that's held is sent.
+
+**Waiting (4).** Proved: time counts toward a hint only between two looks that both found the
+program reading keys, or in doubt on a fresh `ready` screen. At both, the screen was still and not
+`busy`, the menu was shut and the window was large enough, and no key was sent between them. While
+no time counts, no key is sent and no hint is asked for, the learner's hints grow by none for a
+goal, and one at most for each mistake. Only tested: what a program is really waiting for, and that
+a timed hint does come.
+
+**Hints (5).** Proved: a screen only brings a new hint about a mistake that it shows, or that showed
+while a save was awaited. On a finished screen, the mistake that's noted is the first that shows and
+is watched for. A hint that's asked for or timed is about that one, or else about the first goal
+that's due. Each is the next in its list, until the last, so none is vaguer than an earlier one that
+wasn't taken back. Only tested: drawing the panel.
+
+**The next exercise (6).** Proved: a visit marks a skill just if one of its goals took a hint, or
+was due when the learner gave up, and clears it just if all its goals were reached unaided. The next
+exercise is one that's required and unfinished, or has a skill whose latest visit marked it, with
+the fewest tries and then the greatest need. The plan only runs out when there's none.
+Only tested: the exact amount of help that a visit notes, a session's first exercise, and `report`.
+
+**Files (7).** Proved: each exercise that the learner leaves is added to the record once, or the
+coach stops with an error. What it saves reads back as all the visits that the file had, and then
+the new one. Its own code writes no other files but the practice copy, in a temporary folder.
+Only tested: that a save survives a kill, a power cut, a failing disk or a second coach, and making
+the copy and starting the program in it. Nothing limits what the program itself writes.
+
+The scripts in test/ run real programs on real pseudo-terminals.
