@@ -185,6 +185,23 @@ test "a program that can't be inspected still has its goals followed, with no ti
   expect not desk.attempt.progress.counts(1) and desk.attempt.hint is none
 }
 
+// An event loop may write this on every tick. It changes nothing on the screen.
+const idle_frame = "\u{1b}[0m"
+
+test "a program that writes on every tick still has its goals followed" {
+  var desk = desk_with(each("", `ready shows "Household 7"`))
+  period = each(10ms, 250ms)
+  for street in ["Elm St", ""] {
+    desk.show(form(street, ""))
+    for _ in 0..1s / period {
+      desk.add(idle_frame)
+      _ = desk.watch(:unsure, period)
+    }
+
+    expect desk.attempt.progress.counts(1) == (street == "Elm St")
+  }
+}
+
 test "a screen is judged before the key that leaves it is released" {
   var desk = desk_with()
   desk.press(enter)
