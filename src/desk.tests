@@ -337,11 +337,12 @@ data Bench {
   unread: List<Event> = [],
   undrawn: List<Text> = [],
   works_until: MonotonicTime,
+  is_ticking: Bool = false,  // It writes an idle frame before each look.
 }
 
-fn Bench.new(style: SaveStyle, witness: Witness = :kernel) -> Bench {
+fn Bench.new(style: SaveStyle, witness: Witness = :kernel, lesson: Str = town_text) -> Bench {
   setting = if witness == :ready_line { `ready shows "OK"` } else { "" }
-  (course, now) = (parsed("{setting}\n{town_text}"), Clock.monotonic())
+  (course, now) = (parsed("{setting}\n{lesson}"), Clock.monotonic())
   desk = Desk.new(course.setup, course.exercises[0], now)
   Bench { desk, entry: Entry { style }, witness, now, works_until: now }
 }
@@ -352,6 +353,7 @@ fn Bench.play(edit self, moves: [Move]) {
   var busy_at = @now
   while @now - busy_at < 500ms {
     @run_program()
+    if @is_ticking { _ = @desk.receive(idle_frame, @now) }
     is_working = not @undrawn.is_empty()
     known: Activity = if is_working { :working } else { :reading_keys }
     @unread.append(@desk.look(if @witness == :kernel { known } else { :unsure }, false, @now))
@@ -408,6 +410,29 @@ test "keys that are typed ahead earn what they would one at a time" (
   ahead.play(keys)
   expect slow.credit() == slow.entry.deserved()
   expect ahead.credit() == slow.credit()
+}
+
+// This mistake can only be seen on a finished screen, since it goes by what's missing.
+const wrong_zip = """
+  hint Type 45356.
+      mistake
+        when field "City" is "Piqua" and not field "ZIP" is "45356"
+        hint The ZIP is still wrong.
+  """
+
+test "output that changes nothing makes no difference to the credit or the hints" (
+  witness: Witness,
+  types_ahead: Bool,
+  moves: Moves,
+) {
+  lesson = town_text.replace("hint Type 45356.", wrong_zip)
+  var silent = Bench.new(:menu_with_message, witness, lesson)
+  var ticking = Bench { ..silent, is_ticking: true }
+  keys = [Move.fix_city, :fix_zip] + moves
+  for move in keys { silent.play([move]) }
+  for burst in keys.chunks(if types_ahead { keys.size } else { 1 }) { ticking.play(burst) }
+  expect ticking.credit() == ticking.entry.deserved()
+  expect ticking.desk.attempt.given == silent.desk.attempt.given
 }
 
 // These screens have words that become a goal's, a mistake's or an `undone` text when they're cut.
