@@ -30,6 +30,7 @@
 - The coach sees only the screen, and leaving a screen undoes nothing. A goal stops counting when a
   screen shows it to be wrong, or shows what the lesson calls `undone`. The goals that came after it
   stop counting too, and have to be done again.
+- Output that changes nothing on the screen, and leaves the cursor where it was, counts as a pause.
 - A screen that the program pauses on is believed at once. If the program then only adds to it, or
   goes on from the middle of a row, it was half drawn: its ticks and hints are taken back, and the
   fuller screen is judged instead. It stands once a key has gone in, a hint has been asked for, or

@@ -79,6 +79,13 @@ pub fn Attempt.observe(edit self, view: View) {
   @watch_for_mistakes(view)
 }
 
+// Whether this screen would change the credit or bring a new hint.
+pub fn Attempt.would_change(self, view: View) -> Bool {
+  var next = copy self
+  next.observe(view)
+  next.progress.statuses != @progress.statuses or next.given != @given
+}
+
 pub fn Attempt.settle(edit self) {
   claim @progress.statuses == old @progress.fallback
   claim @is_within_allowance_of(old self)

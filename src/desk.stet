@@ -29,7 +29,7 @@ pub type Desk {
   has_read_keys: Bool = false,
   is_screen_stale: Bool = false,  // It hasn't changed since the last key was sent.
   keys_in_doubt: Int = 0,         // Those that were sent blind while a goal was in doubt.
-  stirred_at: MonotonicTime,      // The latest output, or key sent.
+  stirred_at: MonotonicTime,      // The latest drawing, or key sent.
   changed_at: MonotonicTime,      // The latest change to what's on the screen.
 }
   claim if @checkpoint is some(earlier) { @attempt.is_within_allowance_of(earlier.attempt) }
@@ -55,9 +55,21 @@ pub fn Desk.receive(edit self, output: [u8], now: MonotonicTime) -> Text {
   claim last tui.Pane.push(_, pushed) returned replies and pushed == output and replies == result
   claim identical(@attempt, old @attempt) and @has_only_waited_since(old self)
 
-  @stirred_at = now
-  @typeahead.note_output(now)
-  @pane.push(output)
+  before = appearance(@pane)
+  replies = @pane.push(output)
+
+  // An event loop may write on every tick and change nothing. That isn't drawing.
+  if appearance(@pane) != before {
+    @stirred_at = now
+    @typeahead.note_drawing(now)
+  }
+
+  replies
+}
+
+fn appearance(pane: tui.Pane) -> (List<List<tui.Run>>, (Int, Int)?) {
+  frame = pane.frame(0)
+  (frame.runs(), frame.cursor)
 }
 
 pub fn Desk.press(edit self, take key: Event) {
@@ -122,7 +134,7 @@ pub fn Desk.look(
   }
 
   claim if activity == :reading_keys and not @looks_busy() {
-    any Attempt.observe(_, view) returned _ { view.is_finished }
+    any Desk.judge(_, is_finished, _) returned _ { is_finished }
   }
 
   @read_screen(now)
@@ -154,6 +166,7 @@ pub fn Desk.look(
 // are taken back, and the fuller one is judged in its place.
 fn Desk.judge(edit self, is_finished: Bool, is_certain: Bool) {
   claim @has_only_waited_since(old self)
+  claim any Attempt.observe(_, view) returned _ { view.is_finished == is_finished }
 
   if @screen != @judged {
     scrolled = @pane.lines_scrolled - @scrolled
@@ -176,9 +189,8 @@ fn Desk.judge(edit self, is_finished: Bool, is_certain: Bool) {
 
 // The program may be saving, or may have finished a screen that the coach can't be sure of yet.
 fn Desk.is_credit_at_stake(self, turn: Turn) -> Bool {
-  progress = @attempt.progress
-  if turn == :program { return progress.is_keeper_due() }
-  @may_take_back() or progress.would_change(View { screen: @screen, is_finished: true })
+  if turn == :program { return @attempt.progress.is_keeper_due() }
+  @may_take_back() or @attempt.would_change(View { screen: @screen, is_finished: true })
 }
 
 fn Desk.may_take_back(self) -> Bool {

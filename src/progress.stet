@@ -50,9 +50,7 @@ pub fn Progress.is_keeper_due(self) -> Bool {
   }
 }
 
-pub fn Progress.would_change(self, view: View) -> Bool { @after(view).statuses != @statuses }
-
-pub fn Progress.after(self, view: View) -> Progress {
+pub spec fn Progress.after(self, view: View) -> Progress {
   var next = copy self
   next.observe(view)
   next

@@ -16,7 +16,7 @@ const longest_hold = 5s
 pub type Typeahead {
   pub readonly held: List<Event> = [],
   sent_at: MonotonicTime,
-  drawn_at: MonotonicTime? = none,  // The latest output since a key was sent.
+  drawn_at: MonotonicTime? = none,  // The latest drawing since a key was sent.
   listened_at: MonotonicTime,       // The latest look at which there was nothing to wait for.
 }
 
@@ -32,7 +32,7 @@ pub fn Typeahead.hold(edit self, take key: Event) {
   @held.push(key)
 }
 
-pub fn Typeahead.note_output(edit self, now: MonotonicTime) {
+pub fn Typeahead.note_drawing(edit self, now: MonotonicTime) {
   claim @held == old @held
 
   @drawn_at = now

@@ -13,7 +13,7 @@ test "a key goes at once, and the next waits for the program to answer it" {
   var keys = holding([a, b], start)
   expect keys.release(:learner, :reading_keys, start) == [a]
   expect keys.release(:learner, :reading_keys, start + 1ms) == []
-  keys.note_output(start + 2ms)
+  keys.note_drawing(start + 2ms)
   expect keys.release(:program, :working, start + 3ms) == []
   expect keys.release(:learner, :reading_keys, start + 4ms) == [b]
 }
