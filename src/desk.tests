@@ -185,6 +185,21 @@ test "a program that can't be inspected still has its goals followed, with no ti
   expect not desk.attempt.progress.counts(1) and desk.attempt.hint is none
 }
 
+test "a program that the kernel only vouched for at its login still has its goals undone" {
+  var desk = desk_with()
+  desk.show("Password:")
+  _ = desk.watch(:reading_keys, 1s)
+  for street in ["Elm St", ""] {
+    desk.press(enter)
+    while desk.watch(:unsure, 1ms).is_empty() {}
+    desk.show(form(street, ""))
+    _ = desk.watch(:unsure, 1m)
+    expect desk.attempt.progress.counts(1) == (street == "Elm St")
+  }
+
+  expect desk.attempt.hint is none
+}
+
 // An event loop may write this on every tick. It changes nothing on the screen.
 const idle_frame = "\u{1b}[0m"
 
