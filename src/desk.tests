@@ -340,8 +340,8 @@ fn Entry.deserved(self) -> List<Bool> {
   [fields.is_city_right, fields.is_zip_right, @has_saved]
 }
 
-// What tells the coach that the program is waiting for a key.
-type Witness = kernel | ready_line | stillness
+// What tells the coach that the program is waiting for a key. The kernel may only do so at a login.
+type Witness = kernel | ready_line | stillness | stillness_after_login
 
 // The coach beside that program, on a clock of their own.
 data Bench {
@@ -358,7 +358,8 @@ data Bench {
 fn Bench.new(style: SaveStyle, witness: Witness = :kernel, lesson: Str = town_text) -> Bench {
   setting = if witness == :ready_line { `ready shows "OK"` } else { "" }
   (course, now) = (parsed("{setting}\n{lesson}"), Clock.monotonic())
-  desk = Desk.new(course.setup, course.exercises[0], now)
+  var desk = Desk.new(course.setup, course.exercises[0], now)
+  if witness == :stillness_after_login { _ = desk.look(:reading_keys, false, now) }
   Bench { desk, entry: Entry { style }, witness, now, works_until: now }
 }
 
@@ -418,7 +419,7 @@ test "keys that are typed ahead earn what they would one at a time" (
   moves: Moves,
 ) {
   // With only stillness to go by, a pause for work looks just like a wait for a key.
-  shown = if witness == :stillness { SaveStyle.menu_with_message } else { style }
+  shown = if witness is :kernel | :ready_line { style } else { SaveStyle.menu_with_message }
   var slow = Bench.new(shown, witness), ahead = Bench.new(shown, witness)
   keys = [Move.fix_city, :fix_zip] + moves
   for move in keys { slow.play([move]) }
