@@ -62,6 +62,9 @@
   work may be the save. A paste goes in whole.
 - Beside a program that the kernel can't vouch for, a key also waits for a screen that would change
   the credit or the hints to be still: for 20 ms if it's `ready`, and otherwise for 0.3 s.
+- With no `ready` line, a program that has read keys plainly is taken to be at work whenever it
+  waits in another way. That ends if it answers a key within 0.3 s after 5 s of this, as when a
+  login is followed by an event loop. So the first key after such a login may wait up to 5 s.
 - While the window is too small, keys don't reach the program.
 - The program sees an xterm-256color of the course's size. It gets no mouse, and its bell is silent.
 - A skill needs practice if it took a hint when it was last used, or the learner skipped the

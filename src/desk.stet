@@ -8,7 +8,7 @@ import ./drawing { was_half_drawn }
 import ./lesson { Exercise, Setup }
 import ./screen { Screen }
 import ./turn { Cue, Stopwatch, Turn, whose_turn }
-import ./typeahead { Typeahead, settling_time }
+import ./typeahead { Typeahead, longest_hold, settling_time }
 
 // A screen that has changed within this time may be showing progress, as a spinner does.
 const stillness = 300ms
@@ -26,11 +26,12 @@ pub type Desk {
   scrolled: Size = 0,                    // How far the pane had scrolled by then.
   checkpoint: Checkpoint? = none,
   stopwatch: Stopwatch = Stopwatch.new(),
-  has_read_keys: Bool = false,
-  is_screen_stale: Bool = false,  // It hasn't changed since the last key was sent.
-  keys_in_doubt: Int = 0,         // Those that were sent blind while a goal was in doubt.
-  stirred_at: MonotonicTime,      // The latest drawing, or key sent.
-  changed_at: MonotonicTime,      // The latest change to what's on the screen.
+  vouched_at: MonotonicTime? = none,  // When it last read keys plainly, if that's still its way.
+  tried_at: MonotonicTime? = none,    // When the last key went in, if it was long after that.
+  is_screen_stale: Bool = false,      // It hasn't changed since the last key was sent.
+  keys_in_doubt: Int = 0,             // Those that were sent blind while a goal was in doubt.
+  stirred_at: MonotonicTime,          // The latest drawing, or key sent.
+  changed_at: MonotonicTime,          // The latest change to what's on the screen.
 }
   claim if @checkpoint is some(earlier) { @attempt.is_within_allowance_of(earlier.attempt) }
   claim every method except [press, look] { @typeahead.held == old @typeahead.held }
@@ -138,8 +139,8 @@ pub fn Desk.look(
   }
 
   @read_screen(now)
-  if activity == :reading_keys { @has_read_keys = true }
-  turn = whose_turn(activity, @cue(), @has_read_keys)
+  @review_way_of_waiting(activity, now)
+  turn = whose_turn(activity, @cue(), has_read_keys: @vouched_at is not none)
   quiet = now - @stirred_at
   is_certain = turn == :learner and activity == :reading_keys
   is_settled = quiet >= settling_time or is_certain
@@ -153,6 +154,8 @@ pub fn Desk.look(
   if not keys.is_empty() {
     @stirred_at = now
     @is_screen_stale = true
+    is_overdue = @vouched_at is some(at) and now - at >= longest_hold
+    @tried_at = if is_overdue and activity == :unsure { now } else { none }
     @checkpoint = none  // What's drawn next may be the answer to this key.
     @stopwatch = Stopwatch.new()
     @attempt.note_key_sent()
@@ -160,6 +163,18 @@ pub fn Desk.look(
 
   @limit_doubt(if activity == :reading_keys { 0 } else { keys.size })
   keys
+}
+
+// A program may read keys plainly at a login, and from then on in a way that looks like work. It's
+// found out when a key that could wait no longer is answered at once.
+fn Desk.review_way_of_waiting(edit self, activity: Activity, now: MonotonicTime) {
+  if activity == :reading_keys {
+    @vouched_at = now
+    @tried_at = none
+  } else if not @is_screen_stale and @tried_at.take() is some(at) and now - at < stillness {
+    @vouched_at = none
+    @typeahead.note_listening(now)
+  }
 }
 
 // A screen is believed at once. If it turns out to have been half drawn, its credit and its hints

@@ -200,6 +200,24 @@ test "a program that the kernel only vouched for at its login still has its goal
   expect desk.attempt.hint is none
 }
 
+test "long work isn't taken for a new way of waiting, unless it answers a key at once" {
+  var desk = desk_with()
+  desk.show(form("Elm St", ""))
+  _ = desk.watch(:reading_keys, 1s)
+  (activity, key, delay) = each(
+    (Activity.unsure, enter, 1s),
+    (Activity.working, enter, 10ms),
+    (Activity.unsure, Event.key(:char('c'), :ctrl), 10ms),  // This doesn't wait for long work.
+  )
+
+  desk.press(key)
+  while desk.watch(activity, 1ms).is_empty() {}
+  _ = desk.watch(activity, delay)
+  desk.show(form("", ""))
+  _ = desk.watch(:unsure, 10s)
+  expect desk.attempt.progress.counts(1)
+}
+
 // An event loop may write this on every tick. It changes nothing on the screen.
 const idle_frame = "\u{1b}[0m"
 

@@ -11,7 +11,7 @@ const unanswered_wait = 25ms  // The wait after a key that draws nothing.
 const drawing_wait = 100ms    // The longest wait for drawing to pause.
 
 // A program that's at work for longer than this may be checking for keys as it goes.
-const longest_hold = 5s
+pub const longest_hold = 5s
 
 pub type Typeahead {
   pub readonly held: List<Event> = [],
@@ -36,6 +36,13 @@ pub fn Typeahead.note_drawing(edit self, now: MonotonicTime) {
   claim @held == old @held
 
   @drawn_at = now
+}
+
+// What was taken for work was a wait for a key, so the keys that follow can be held afresh.
+pub fn Typeahead.note_listening(edit self, now: MonotonicTime) {
+  claim @held == old @held
+
+  @listened_at = now
 }
 
 // Returns the keys that the program should get now. `is_credit_at_stake` is true while a key could
