@@ -292,6 +292,16 @@ test "an Esc that's typed ahead doesn't take a save's message away unseen" {
   expect desk.attempt.progress.is_complete()
 }
 
+test "the key after Esc waits while curses makes sure that it's only Esc" {
+  var desk = desk_saving(town_form())
+  escape = Event.key(:escape, :plain)
+  for key in [escape, enter] { desk.press(key) }
+  expect desk.watch(:reading_keys, 1s) == [escape]
+  desk.show(menu)
+  expect desk.watch(:reading_keys, 1ms) == [enter]
+  expect not desk.attempt.progress.counts(0)
+}
+
 test "where the kernel can't tell, a screen is still judged before the key that leaves it" {
   var desk = desk_with(each("", `ready shows "Household 7"`))
   desk.show(form("Elm St", "Ayr", "Saved"))
