@@ -380,7 +380,9 @@ data Bench {
   unread: List<Event> = [],
   undrawn: List<Text> = [],
   works_until: MonotonicTime,
-  is_ticking: Bool = false,  // It writes an idle frame before each look.
+  is_ticking: Bool = false,     // It writes an idle frame before each look.
+  escape_delay: Duration = 0s,  // It waits this long for another key before it answers Esc.
+  fed_at: MonotonicTime,
 }
 
 fn Bench.new(style: SaveStyle, witness: Witness = :kernel, lesson: Str = town_text) -> Bench {
@@ -388,7 +390,7 @@ fn Bench.new(style: SaveStyle, witness: Witness = :kernel, lesson: Str = town_te
   (course, now) = (parsed("{setting}\n{lesson}"), Clock.monotonic())
   var desk = Desk.new(course.setup, course.exercises[0], now)
   if witness == :stillness_after_login { _ = desk.look(:reading_keys, false, now) }
-  Bench { desk, entry: Entry { style }, witness, now, works_until: now }
+  Bench { desk, entry: Entry { style }, witness, now, works_until: now, fed_at: now }
 }
 
 // Presses these keys all at once, and goes on until the program has been idle for a while.
@@ -400,7 +402,9 @@ fn Bench.play(edit self, moves: [Move]) {
     if @is_ticking { _ = @desk.receive(idle_frame, @now) }
     is_working = not @undrawn.is_empty()
     known: Activity = if is_working { :working } else { :reading_keys }
-    @unread.append(@desk.look(if @witness == :kernel { known } else { :unsure }, false, @now))
+    keys = @desk.look(if @witness == :kernel { known } else { :unsure }, false, @now)
+    if not keys.is_empty() { @fed_at = @now }
+    @unread.append(keys)
     if is_working or not @unread.is_empty() or not @desk.typeahead.held.is_empty() {
       busy_at = @now
     }
@@ -414,6 +418,7 @@ fn Bench.run_program(edit self) {
   while @now >= @works_until {
     if @undrawn.is_empty() {
       if @unread.is_empty() { return }
+      if @unread == [Move.leave.key()] and @now - @fed_at < @escape_delay { return }
       key = @unread.remove(0)
       @undrawn = @entry.answer(Move.all.first_where(move => move.key() == key) else panic("a move"))
     }
@@ -454,6 +459,32 @@ test "keys that are typed ahead earn what they would one at a time" (
   ahead.play(keys)
   expect slow.credit() == slow.entry.deserved()
   expect ahead.credit() == slow.credit()
+}
+
+const left_unsaved = """
+  hint Type Piqua.
+      mistake
+        when shows "MAIN MENU"
+        hint You left without saving.
+        hint Press F2, and not Esc.
+  """
+
+type EscapeDelay = Int where 0 <= it <= 1000  // In milliseconds, up to the default of curses.
+
+test "however long a program takes over Esc, typing ahead earns the same credit and hints" (
+  witness: Witness,
+  delay: EscapeDelay,
+  moves: Moves,
+) {
+  lesson = town_text.replace("hint Type Piqua.", left_unsaved)
+  var slow = Bench.new(:menu_with_message, witness, lesson)
+  slow.escape_delay = Duration.from_ms(delay)
+  var ahead = copy slow
+  keys = [Move.fix_city, :fix_zip] + moves
+  for move in keys { slow.play([move]) }
+  ahead.play(keys)
+  expect ahead.credit() == ahead.entry.deserved()
+  expect ahead.desk.attempt.given == slow.desk.attempt.given
 }
 
 // This mistake can only be seen on a finished screen, since it goes by what's missing.
