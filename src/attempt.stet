@@ -79,11 +79,11 @@ pub fn Attempt.observe(edit self, view: View) {
   @watch_for_mistakes(view)
 }
 
-// Whether this screen would change the credit or bring a new hint.
+// Whether this screen would change the credit, bring a new hint, or show a mistake to be mended.
 pub fn Attempt.would_change(self, view: View) -> Bool {
   var next = copy self
   next.observe(view)
-  next.progress.statuses != @progress.statuses or next.given != @given
+  next.progress.statuses != @progress.statuses or next.given != @given or next.mistake != @mistake
 }
 
 pub fn Attempt.settle(edit self) {
