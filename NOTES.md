@@ -60,6 +60,7 @@
 - Keys that are typed ahead wait in the coach while the program works, for up to 5 s. Ctrl-C, Ctrl-\
   and Ctrl-Z don't wait. Nor does Esc if it's next, unless a `kept-after` goal is due, since that
   work may be the save. A paste goes in whole.
+- The key after Esc waits until Esc has drawn something, for up to 1.1 s, or 0.1 s if it's Esc too.
 - Beside a program that the kernel can't vouch for, a key also waits for a screen that would change
   the credit or the hints to be still: for 20 ms if it's `ready`, and otherwise for 0.3 s.
 - With no `ready` line, a program that has read keys plainly is taken to be at work whenever it

@@ -10,12 +10,17 @@ pub const settling_time = 20ms
 const unanswered_wait = 25ms  // The wait after a key that draws nothing.
 const drawing_wait = 100ms    // The longest wait for drawing to pause.
 
+// Curses waits up to a second after Esc, to see whether it begins a sequence. A key that comes
+// meanwhile is answered along with it, and the screen between them is gone at once.
+const escape_wait = 1.1s
+
 // A program that's at work for longer than this may be checking for keys as it goes.
 pub const longest_hold = 5s
 
 pub type Typeahead {
   pub readonly held: List<Event> = [],
   sent_at: MonotonicTime,
+  was_escape: Bool = false,         // The last key that was sent was Esc.
   drawn_at: MonotonicTime? = none,  // The latest drawing since a key was sent.
   listened_at: MonotonicTime,       // The latest look at which there was nothing to wait for.
 }
@@ -56,7 +61,8 @@ pub fn Typeahead.release(
 ) -> List<Event> {
   // No key is made up, lost or reordered, and none is held for ever.
   claim result + @held == old @held
-  claim if now - old @listened_at >= longest_hold and now - old @sent_at >= drawing_wait {
+  spec longest_wait = if old @was_escape { escape_wait } else { drawing_wait }
+  claim if now - old @listened_at >= longest_hold and now - old @sent_at >= longest_wait {
     result.is_empty() == (old @held).is_empty()
   }
 
@@ -65,6 +71,7 @@ pub fn Typeahead.release(
   count = @ready_count(must_wait, is_credit_at_stake, activity, now)
   if count == 0 { return [] }
   @sent_at = now
+  @was_escape = is_escape(@held[count - 1])
   @drawn_at = none
   released = copy @held[..count]
   @held.remove_range(0, count)
@@ -83,13 +90,23 @@ fn Typeahead.ready_count(
   is_at_work = must_wait and activity != :reading_keys and now - @listened_at < longest_hold
 
   // Esc may be meant to cancel that work.
-  if is_at_work and (is_credit_at_stake or next is not :key(:escape, _)) { return 0 }
-  if @is_answered(activity, now) { 1 } else { 0 }
+  if is_at_work and (is_credit_at_stake or not is_escape(next)) { return 0 }
+  if @is_answered(next, activity, now) { 1 } else { 0 }
 }
 
-fn Typeahead.is_answered(self, activity: Activity, now: MonotonicTime) -> Bool {
-  drawn_at = @drawn_at else return now - @sent_at >= unanswered_wait
+fn Typeahead.is_answered(self, next: Event, activity: Activity, now: MonotonicTime) -> Bool {
+  drawn_at = @drawn_at else return now - @sent_at >= silent_wait(@was_escape, is_escape(next))
   activity == :reading_keys or now - drawn_at >= settling_time or now - @sent_at >= drawing_wait
 }
+
+// How long the next key waits for one that has drawn nothing. Some programs are left by pressing
+// Esc twice in quick succession, so the second can't wait long.
+table silent_wait(was_escape: Bool, is_next_escape: Bool) -> Duration {
+  false | _     => unanswered_wait
+  true  | true  => drawing_wait
+  true  | false => escape_wait
+}
+
+fn is_escape(key: Event) -> Bool { key is :key(:escape, _) }
 
 fn is_interrupt(key: Event) -> Bool { key is :key(:char('c' | '\\' | 'z'), :ctrl) }

@@ -26,6 +26,16 @@ test "a key that draws nothing only holds the next briefly" {
   expect keys.release(turn, :unsure, start + 25ms) == [b]
 }
 
+test "an Esc that draws nothing holds the next key for longer, unless that's Esc too" {
+  start = Clock.monotonic()
+  escape = Event.key(:escape, :plain)
+  (next, wait) = each((a, 1.1s), (escape, 100ms))
+  var keys = holding([escape, next], start)
+  expect keys.release(:learner, :reading_keys, start) == [escape]
+  expect keys.release(:learner, :reading_keys, start + wait - 1ms) == []
+  expect keys.release(:learner, :reading_keys, start + wait) == [next]
+}
+
 test "keys wait while the program works, but not for ever" {
   start = Clock.monotonic()
   var keys = holding([a, b], start)
