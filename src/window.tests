@@ -15,3 +15,28 @@ fn keys_in(typed: Str) -> List<tui.Event> {
 test "Esc and an arrow are two keys, even if they arrive together" {
   expect keys_in("\u{1b}\u{1b}[B") == [:key(:escape, :plain), :key(:down, :plain)]
 }
+
+// What an xterm sends for each kind of key.
+table Stroke | bytes: Str {
+  letter     | "a"
+  accent     | "ñ"
+  enter      | "\r"
+  tab        | "\t"
+  backspace  | "\u{7f}"
+  clear      | "\u{15}"
+  escape     | "\u{1b}"
+  back_tab   | "\u{1b}[Z"
+  down       | "\u{1b}[B"
+  alt_down   | "\u{1b}[1;3B"
+  delete     | "\u{1b}[3~"
+  f2         | "\u{1b}OQ"
+  f12        | "\u{1b}[24~"
+}
+
+test "an xterm's keys reach the program byte for byte, however they run together" (
+  strokes: List<Stroke>,
+) {
+  typed = strokes.map(stroke => stroke.bytes).join("")
+  pane = tui.Pane.new(80, 24, 0)
+  expect keys_in(typed).flat_map(key => pane.encode_event(key, 0, 0)).utf8() == typed
+}
