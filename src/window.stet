@@ -5,7 +5,12 @@ import extra/tui
 // A longer paste arrives in several pieces.
 const paste_piece_size = 1 << 16
 
-pub type Window { parser: tui.InputParser, display: tui.Display, typed_at: MonotonicTime }
+pub type Window {
+  parser: tui.InputParser,
+  display: tui.Display,
+  typed_at: MonotonicTime,
+  after_escape: tui.Event? = none,  // This key arrived along with the Esc that was just returned.
+}
 
 pub fn Window.new() -> Window {
   Window {
@@ -27,8 +32,22 @@ pub fn Window.time_to_next_event(self) -> Duration {
 }
 
 pub fn Window.next_event(edit self) -> tui.Event? {
+  if @after_escape.take() is some(key) { return key }
   if @time_to_next_event() <= 0s { @parser.flush() }
-  @parser.next()
+  event = try @parser.next()
+
+  // The parser reads Esc before a sequence as Alt, which the program would get as another sequence.
+  bytes = @parser.last_bytes()
+  if not bytes.starts_with("\u{1b}\u{1b}") { return event }
+  @after_escape = first_event(bytes[1..])
+  tui.Event.key(:escape, :plain)
+}
+
+fn first_event(bytes: [u8]) -> tui.Event? {
+  var parser = tui.InputParser.new(paste_piece_size)
+  parser.push(bytes)
+  parser.flush()
+  parser.next()
 }
 
 pub fn Window.draw(edit self, take frame: tui.Frame) { write(@display.draw(frame)) }
