@@ -31,6 +31,17 @@ test "a blank field differs from a missing one" {
   expect drawn("Street: [1]").field("Unit") is none
 }
 
+test "a stray bracket is part of the value" {
+  expect drawn("Street: [42 Elm St]oops  ] City: [Ayr]").field("Street") == "42 Elm St]oops"
+}
+
+test "a blank field doesn't take the next field for its value" {
+  row = each("Unit:      City: Ayr", "Unit: ____ City: Ayr", "Unit:      City [Ayr]")
+  expect drawn(row).field("Unit") == ""
+}
+
+test "any border ends a value" { expect drawn("┃ City: Ayr ┃").field("City") == "Ayr" }
+
 test "a highlight is found across changes of style" {
   screen = drawn("Add \u{1b}[7m\u{1b}[1mF\u{1b}[22mind one\u{1b}[m Quit")
   expect screen.has_highlighted("Find one")
