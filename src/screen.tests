@@ -42,6 +42,52 @@ test "a blank field doesn't take the next field for its value" {
 
 test "any border ends a value" { expect drawn("┃ City: Ayr ┃").field("City") == "Ayr" }
 
+// How a form shows where a value goes.
+type Slot = brackets | underscores | spaces
+
+fn Slot.around(self, value: Str) -> Text {
+  match self {
+    :brackets => "[{value.pad_end(14)}]"
+    :underscores => value.pad_end(14, '_')
+    :spaces => value.pad_end(14)
+  }
+}
+
+table Value | text: Str {
+  blank     | ""
+  word      | "Ayr"
+  words     | "42 Elm St"
+  time      | "10:30"
+  accented  | "Peña"
+  stray     | "Elm]"
+  inner     | "Elm]oops"
+  nested    | "Apt [2]"
+}
+
+table Border | text: Str {
+  missing    | ""
+  ascii      | "|"
+  light      | "│"
+  heavy      | "┃"
+  double     | "║"
+  dashed     | "┆"
+  joint      | "┤"
+  block      | "▐"
+}
+
+test "each field in a row reads as what was put in it" (
+  fields: [(Slot, Value); 2],
+  border: Border,
+  is_aligned: Bool,
+) {
+  labels = ["Unit", "Home city"]
+  gap = if is_aligned { "   " } else { " " }
+  var row: Text = border.text
+  for at, (slot, value) in fields { row.add(" {labels[at]}:{gap}{slot.around(value.text)}") }
+  screen = Screen { rows: ["{row.trim_end()} {border.text}"] }
+  for at, (_, value) in fields { expect screen.field(labels[at]) == value.text }
+}
+
 test "a highlight is found across changes of style" {
   screen = drawn("Add \u{1b}[7m\u{1b}[1mF\u{1b}[22mind one\u{1b}[m Quit")
   expect screen.has_highlighted("Find one")
