@@ -87,7 +87,7 @@ matter. A line that starts with `#` is a comment.
 | `shows "TEXT"` | the text is on the screen |
 | `highlights "TEXT"` | it's there in reverse video |
 | `cursor beside "TEXT"` | it's in the cursor's row |
-| `field "LABEL" is "VALUE"`, `field "LABEL" has "TEXT"` | the value after the label's first appearance is that, or has that in it. A value is in `[ ]`, or ends at two spaces or a border. While the label is out of sight, the test is neither true nor false. |
+| `field "LABEL" is "VALUE"`, `field "LABEL" has "TEXT"` | the value after the label's first appearance is that, or has that in it. A value is in `[ ]`, or ends at two spaces, a border or the end of its `_` padding. A gap and then another `Label:` is a blank value. While the label is out of sight, the test is neither true nor false. |
 
 ## Whose turn it is
 The coach asks the kernel, through /proc, what each thread of the program and its children is

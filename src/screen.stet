@@ -41,18 +41,44 @@ pub fn Screen.field(self, label: Str) -> Text? {
   none
 }
 
-// A value is in square brackets, or else ends at a gap of two spaces or at a border. Forms pad
-// their values with underscores, which aren't part of them.
+// Forms pad their values with underscores, which aren't part of them.
 fn field_value(after_label: Str) -> Text {
-  rest = after_label.trim_start().trim_prefix(":").trim_start()
-  value = if rest.strip_prefix("[") is some(inside) {
-    inside.cut(']').0
+  rest = after_label.trim_start().trim_prefix(":")
+  value = if rest.trim_start().strip_prefix("[") is some(inside) {
+    bracketed_value(inside)
   } else {
-    rest.cut_text("  ").0.cut('|').0.cut_text("│").0.cut_text("║").0
+    bare_value(rest)
   }
 
   single_spaced(value.trim().trim_chars("_"))
 }
+
+// The learner may have typed a `]`. The value goes on to the next one, unless a gap or another
+// field comes first.
+fn bracketed_value(inside: Str) -> Str {
+  var end = inside.find(']') else return inside
+  while inside[end + 1..].cut(']') is (more, some(_)) {
+    if more.trim_end().contains("  ") or more.has('[') or has_label(more) { break }
+    end += 1 + more.size
+  }
+
+  inside[..end]
+}
+
+// The value ends at a gap of two spaces, a border or the end of its padding. If there's only a gap
+// and then another label, the field is blank.
+fn bare_value(rest: Str) -> Str {
+  words = rest.trim_start().cut_text("  ").0.cut_text("_ ").0
+  value = unicode.split_prefix_where(words, c => not is_border(c)).0
+  if rest.starts_with("  ") and has_label(value) { "" } else { value }
+}
+
+fn has_label(text: Str) -> Bool {
+  text.ends_with(":") or [": ", ":[", ":_"].any(ending => text.contains(ending))
+}
+
+// The range has Unicode's box drawing characters and blocks.
+fn is_border(c: Char) -> Bool { c is '|' | '─'..='▟' }
 
 pub fn single_spaced(text: Str) -> Text { text.words().list().join(" ") }
 

@@ -33,10 +33,11 @@ test "a blank field differs from a missing one" {
 
 test "a stray bracket is part of the value" {
   expect drawn("Street: [42 Elm St]oops  ] City: [Ayr]").field("Street") == "42 Elm St]oops"
+  expect drawn("City: [Ayr]  Press ] to go on").field("City") == "Ayr"
 }
 
 test "a blank field doesn't take the next field for its value" {
-  row = each("Unit:      City: Ayr", "Unit: ____ City: Ayr", "Unit:      City [Ayr]")
+  row = each("Unit:      City: Ayr", "Unit: ____ City: Ayr", "Unit:      City:[Ayr]")
   expect drawn(row).field("Unit") == ""
 }
 
