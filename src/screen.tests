@@ -10,6 +10,11 @@ test "a phrase matches whole words, whatever the spacing" {
   expect not screen.shows(each("Household 104", "household", "Pe", "042", "Peña 11042"))
 }
 
+test "an accent or a vowel sign is part of its word" {
+  expect not drawn("Jose\u{301}").shows("Jose")
+  expect not drawn("रामा").shows("राम")
+}
+
 test "text that was overwritten isn't on the screen" {
   expect not drawn("Saved\r\u{1b}[KReady").shows("Saved")
 }
