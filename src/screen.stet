@@ -104,4 +104,8 @@ fn splits_word(text: Str, at: Int) -> Bool {
   is_word_char(before) and is_word_char(after)
 }
 
-fn is_word_char(c: Char) -> Bool { c.is_digit() or unicode.is_letter(c) }
+fn is_word_char(c: Char) -> Bool {
+  unicode.is_digit(c)
+    or unicode.is_letter(c)
+    or unicode.category(c) is :nonspacing_mark | :spacing_mark | :enclosing_mark
+}

@@ -10,9 +10,10 @@ test "a phrase matches whole words, whatever the spacing" {
   expect not screen.shows(each("Household 104", "household", "Pe", "042", "Peña 11042"))
 }
 
-test "an accent or a vowel sign is part of its word" {
+test "an accent, a vowel sign or a digit of any script is part of its word" {
   expect not drawn("Jose\u{301}").shows("Jose")
   expect not drawn("रामा").shows("राम")
+  expect not drawn("१०४२").shows("१०४")
 }
 
 test "text that was overwritten isn't on the screen" {
