@@ -17,6 +17,10 @@ test "a sleep isn't taken for a wait on the terminal" {
   expect call(each("230 0x0 0x0", "23 0x0 0x0", "7 0x0 0x0")) == :known(:perhaps_keys)
 }
 
+test "a select with nothing to read is a sleep, however many descriptors it names" {
+  expect call(each("23 0x1 0x0", "270 0x40 0x0")) == :known(:perhaps_keys)
+}
+
 test "a 32-bit program's waitpid isn't taken for a poll" {
   expect parse_call("7 0x10 0x1 0x0 0x0 0x0 0x0 0xffd1c2a8 0xf7f1b549") == :known(:perhaps_keys)
 }
