@@ -6,7 +6,8 @@ import /src/practice { Practice }
 import /src/probe
 
 const prelude = """
-  import curses, os, select, signal, socket, subprocess, threading, time
+  import ctypes, curses, os, select, signal, socket, subprocess, threading, time
+  libc, long_time = ctypes.CDLL(None), (ctypes.c_long * 2)(999, 0)
   def server(): return socket.socketpair()
   def beside(work): threading.Thread(target=work).start()
   def spin():
@@ -36,6 +37,12 @@ table Case         | code: Str                                     | expected: A
   other_terminal   | "os.read(os.openpty()[1], 1)"                 | :working
   epoll_socket     | "s = server(); epoll(s[0])"                   | :working
   sleeps           | "time.sleep(999)"                             | :unsure
+  select_sleeps    | "libc.select(1, None, None, None, long_time)" | :unsure
+  pselect_sleeps   | "libc.pselect(64, None, None, None, long_time, None)" | :unsure
+  select_on_none   | "select.select([], [], [], 999)"              | :unsure
+  poll_on_none     | "libc.poll(None, 0, 999000)"                  | :unsure
+  select_on_errors | "libc.select(1, None, None, (ctypes.c_long * 16)(1), long_time)" | :unsure
+  poll_event       | "poll(os.eventfd(0))"                         | :unsure
   poll_socket      | "s = server(); poll(s[0])"                    | :unsure
   epoll_both       | "s = server(); epoll(0, s[0])"                | :unsure
   thread_on_server | "s = server(); beside(lambda: s[0].recv(1)); input()" | :unsure
