@@ -45,11 +45,12 @@ pub fn parse_call(line: Str) -> Call {
   if stack.size <= "0xffffffff".size { return :known(:perhaps_keys) }
   (some(argument), some(count)) =
     (int_argument(first), int_argument(second)) else return :known(:perhaps_keys)
+  has_read_set = second != "0x0"
   match number.to_int() else return :known(:perhaps_keys) {
-    0 | 19 => :read(argument)                      // read, readv
-    23 | 270 if argument > 0 => :select(argument)  // select, pselect6
-    7 | 271 if count > 0 => :poll                  // poll, ppoll
-    232 | 281 | 441 => :epoll(argument)            // epoll_wait, epoll_pwait, epoll_pwait2
+    0 | 19 => :read(argument)  // read, readv
+    23 | 270 if argument > 0 and has_read_set => :select(argument)  // select, pselect6
+    7 | 271 if count > 0 => :poll  // poll, ppoll
+    232 | 281 | 441 => :epoll(argument)  // epoll_wait, epoll_pwait, epoll_pwait2
 
     // wait4, waitid, futex, pause, rt_sigsuspend, rt_sigtimedwait
     61 | 247 | 202 | 34 | 130 | 128 => :known(:kin)
