@@ -69,6 +69,15 @@ test "an author's slip is reported at its line" {
   expect problem(`"Saved"`, `"Saved`) == "27: a quotation mark isn't closed"
 }
 
+test "a coach key is refused just if a terminal can't send it" {
+  expect problem("f12", each("ctrl+i", "ctrl+m", "ctrl+[", "ctrl+1", "ctrl+shift+g", "ctrl+enter"))
+    == "4: a terminal can't tell this key from another"
+  expect problem(
+    "f12",
+    each("ctrl+G", "ctrl+h", "ctrl+]", "ctrl+space", "alt+h", "shift+f3", "f13"),
+  ) == "none"
+}
+
 test "goals can't depend on each other in a circle" {
   expect problem("after street", "after save") == "26: no goal above this one is called save"
   expect problem("kept-after save", "after save") == "16: no goal above this one is called save"
