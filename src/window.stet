@@ -43,6 +43,12 @@ pub fn Window.next_event(edit self) -> tui.Event? {
   tui.Event.key(:escape, :plain)
 }
 
+// A terminal sends the same bytes for some keys as for others, such as Ctrl-I and Tab.
+pub fn can_be_typed(stroke: tui.Keystroke) -> Bool {
+  bytes = tui.Pane.new(1, 1, 0).encode_event(:key(stroke.key, stroke.mods), 0, 0)
+  first_event(bytes) is some(event) and tui.Keystroke.from_event(event) == stroke
+}
+
 fn first_event(bytes: [u8]) -> tui.Event? {
   var parser = tui.InputParser.new(paste_piece_size)
   parser.push(bytes)

@@ -4,6 +4,7 @@ import time
 import extra/tui
 import /src/condition { Clause, Condition }
 import /src/lesson { Command, Course, Exercise, Goal, Hints, Mistake, Setup }
+import /src/window
 import ./conditions
 import ./outline { Entry }
 
@@ -46,6 +47,9 @@ fn read_setup(file: Entry) -> Setup {
   if file.optional("coach-key") is some(key) {
     setup.coach_key =
       tui.Keystroke.read(key.text) else fail key.problem("expected a key such as ctrl+g or f12")
+    if not window.can_be_typed(setup.coach_key) {
+      fail key.problem("a terminal can't tell this key from another")
+    }
   }
 
   setup
