@@ -4,15 +4,38 @@
 - **May a key that's meant to interrupt cost credit?** Rule 10 says no, but some keys can't wait for
   the program: Ctrl-C and the like, Esc while no `kept-after` goal is due, any key after 5 s of
   work, and the coach's own menu. They still go at once, so a goal whose screen they take away is
-  missed.
+  missed. Keys that are still held when the learner leaves are never sent: in the sample, a right
+  answer and Ctrl-G N, all typed during the search, is recorded as skipped. Next could wait instead.
 - **Can rules 8 and 10 hold beside a program that the kernel can't vouch for?** Only in part. With
   no `ready` line, a pause of 0.3 s passes for a wait for a key, so a save's message that comes
   later than that after the menu is too late, unless it's only added to the menu and no key went in
-  between. And a key that draws nothing in 25 ms is followed by the next.
+  between. And a key that draws nothing in 25 ms is followed by the next. If its screen changes more
+  often than every 0.3 s and it has no `ready` line, undone work goes on counting. If it changes
+  more often than every 20 ms, nothing is credited at all, even with that line.
 - **Is a pause between two rows a screen of its own?** A program that writes over its last screen
   may pause with new rows above old ones, such as one household's number over another's fields. That
   looks just like a message shown above the form on purpose, so the coach believes it, to keep rule
   8. It can bring a tick or a hint that the whole screen wouldn't.
+- **Should `ready` overrule the kernel?** It doesn't. So a program that checks for keys without ever
+  sleeping always seems to be at work: its first key waits 5 s, and undone work goes on counting.
+- **Is a wait that only `busy` could reveal the author's job?** It is today, so rule 4 fails without
+  that line in two cases. One thread reads keys while another sleeps on a lock with a time limit, as
+  Java's do. Or a clock ticks on a `ready` screen while the server answers a key. Doubting every
+  such wait would leave those programs with no timed hints.
+- **Should the key after Esc wait?** It does, for rule 10. That delays it after an Esc that draws
+  nothing, and splits a command that's typed as Esc and then a letter, if the program times it. Esc
+  and a letter or Enter that arrive within 50 ms pass for an Alt key, and go in together, so Esc's
+  screen is missed. So it is when Esc is pressed twice, and the program takes over 0.1 s.
+- **Should keys that the coach doesn't know be passed on?** They're dropped: the keypad's middle
+  key, Shift-F1 to Shift-F4 where they're sent as `ESC O 2 P` to `S`, and text that isn't UTF-8.
+  Passed on, most would reach the program as Esc and some letters.
+- **Should the coach tell a form's data from its own words?** It can't. In the sample, typing
+  "Record 1042 saved" into a field earns the save. And the street "1 City Rd" hides a `City` field
+  below it, unless the lesson writes that label as `"City:"`.
+- **Should a restart wipe out the need for practice?** A learner can read every hint, restart, and
+  follow them. That counts as unaided, though the hints stay on the record.
+- **Should the practice copy of a read-only file be writable?** It keeps its permissions, so a
+  course whose files were made read-only can't be saved in.
 
 ## Rules that must always hold
 1. If I reach the goals in a permitted order, by any route, I get the credit.
@@ -75,5 +98,6 @@
   doesn't count as a try.
 - An exercise is recorded when the learner leaves it, or the coach is told to stop or loses its
   terminal. It's finished if all its goals count then. A SIGKILL loses the one that was under way.
+- A `coach-key` that a terminal can't tell from another key, such as Ctrl-I from Tab, is refused.
 - A link or a special file in `practice/` is refused. A damaged record is refused and left as it is.
 - The exit code is 1 for a bad course, record or program, and 2 for a bad command line.

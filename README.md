@@ -24,7 +24,8 @@ Hint: Compare the number at the top of the form with the one in the task.
     tmp/main report sample tmp/*.json    # one line for each learner
 
 Every key goes to the program, except Ctrl-G, which opens the coach's menu: **H**int, **N**ext
-exercise, **R**estart or **Q**uit. Pressing it twice sends it to the program.
+exercise, **R**estart or **Q**uit. Pressing it twice sends it to the program. NOTES.md lists a
+few rare keys that are dropped.
 
 ## Writing a course
 A course is a folder with `course.txt` and `practice/`. Each exercise starts the program in a fresh
@@ -100,7 +101,8 @@ from the screen mean anything, so a slow redraw undoes no goal. Two cases need a
 - **`ready`** describes the screens that await a key, for a program that the kernel can't vouch for:
   one that waits on a socket and the terminal together (ssh, or an event loop), sleeps between
   checks for keys, is setuid, or isn't x86-64. Without it, such a program gets no timed hints, and
-  is taken to be waiting for a key whenever its screen has been still for 0.3 s.
+  is taken to be waiting for a key whenever its screen has been still for 0.3 s. If it starts with
+  a plain prompt, such as for a password, that only holds once it has answered a later key.
 
 ## What's proved, and what's only tested
 The numbers are those of the rules in NOTES.md. The proofs are about one call at a time, and don't
@@ -110,7 +112,8 @@ rule out a panic. Indexes, sizes and the way that goals refer to each other are 
 `not` and alternatives. What a half-drawn screen lacks is never held against a goal. No screen is
 taken to be finished while the program is found to be working or `busy`, and any other on which it's
 found to be reading keys is judged.
-Only tested: reading courses, terminal output and /proc, and finding words and fields on a screen.
+Only tested: reading courses, terminal output and /proc, finding words and fields on a screen, and
+that a screen is judged at all beside a program that the kernel can't vouch for.
 
 **Credit (1, 2, 8, 9, 10).** Proved, for each screen that's judged:
 - No goal counts unless it was seen, and all the goals that it depends on count.
@@ -129,8 +132,9 @@ and hints of whole screens. NOTES.md has the cases in which these two don't hold
 
 **Keys (3).** Proved, at each step from a decoded key to the write: the program is sent the keys
 that the learner meant for it while they could see it, once each and in order, and nothing else but
-the terminal's replies to its own output. Only tested: decoding and encoding keys, what those
-replies say, when the menu is open, and how soon a key that's held is sent.
+the terminal's replies to its own output. A key that's still held when the exercise or the program
+ends is never sent. Only tested: decoding and encoding keys, what those replies say, when the menu
+is open, and how soon a key that's held is sent.
 
 **Waiting (4).** Proved: time counts toward a hint only between two looks that both found the
 program reading keys, or in doubt on a fresh `ready` screen. At both, the screen was still and not
