@@ -80,6 +80,24 @@ test "the help that was needed is saved when the coach is told to stop" with sce
   })
 }
 
+// The save takes this long.
+fn slow_entry(delay: Duration) -> Script {
+  Script {
+    steps: [:stdout("Form "), :read_until("s"), :sleep(delay), :stdout("Saved"), :read_to_end],
+  }
+}
+
+test "keys that were typed before leaving still earn their credit" with scenarios {
+  with_tool(() => {
+    Exec.register("entry", slow_entry(2s))
+    coach = start_teaching()
+    coach.type_text("as{coach_key}{each("n", "q")}")
+    expect coach.wait_for_exit(31s) == 0
+    expect run_command("report good ann").stdout
+      == "ann: 1 of 1 exercise finished; the course is complete\n"
+  })
+}
+
 const one_visit = `{"visits":[{"exercise":"earlier","ending":"finished","skills":[]}]}`
 
 fn recorded_exercises() -> List<Text> {

@@ -1,5 +1,6 @@
 // Takes the sample course on its real curses program, with mistakes, detours and typing ahead.
 import io
+import /src/record { SkillResult, Visit }
 import ./driver { Coach, coach_key }
 
 const course: [u8] = embed "../sample/course.txt"
@@ -11,6 +12,7 @@ const down = "\u{1b}[B"
 const save = "\u{1b}OQ"
 const clear = "\u{15}"
 const backspace = "\u{7f}"
+const right_answer = "\r1042\r\t{clear}42 Elm St{save}"
 
 fn main() {
   // The learner's only hints are then for mistakes, however slow this machine is.
@@ -20,7 +22,17 @@ fn main() {
   io.save("sample/practice/entry.py", program)
   io.save("sample/practice/households.csv", households)
 
-  var coach = Coach.teach("sample")
+  take_the_course()
+  leaving_keeps_what_was_typed_ahead()
+}
+
+fn new_learner() -> Coach {
+  io.remove("record")
+  Coach.teach("sample")
+}
+
+fn take_the_course() {
+  var coach = new_learner()
   correct_street(edit coach)
   start_again(edit coach)
   move_town(edit coach)
@@ -78,4 +90,21 @@ fn move_town(edit coach: Coach) {
   coach.wait_for("Hint: A ZIP code is exactly five digits.")
   coach.press("{clear}45356\u{1b}[A{clear}Piqua{save}")
   coach.wait_for("Well done!")
+}
+
+fn leaving_keeps_what_was_typed_ahead() {
+  skills = ["finding", "editing", "saving"].map(skill => SkillResult { skill, help: 0 })
+  unaided = Visit { exercise: "correct-street", ending: :finished, skills }
+  for goes_on in [true, false] {
+    var coach = new_learner()
+    coach.wait_for("MAIN MENU")
+    coach.press(right_answer)
+    if goes_on {
+      coach.press("{coach_key}n")
+      coach.wait_for("move-town  0/4")
+    }
+
+    coach.quit()
+    coach.check(record.load("record").visits[0] == unaided, "expected it to be finished unaided")
+  }
 }
