@@ -100,10 +100,12 @@ test "keys that were typed before leaving still earn their credit" with scenario
 
 const one_visit = `{"visits":[{"exercise":"earlier","ending":"finished","skills":[]}]}`
 
-fn recorded_exercises() -> List<Text> {
+fn recorded_visits() -> List<record.Visit> {
   saved = json.decode<record.Record>(read_file("ann") else "") catch e { panic("{e}") }
-  saved.visits.map(visit => visit.exercise)
+  saved.visits
 }
+
+fn recorded_exercises() -> List<Text> { recorded_visits().map(visit => visit.exercise) }
 
 test "two coaches with one record keep each other's visits" with scenarios {
   with_tool(() => {
@@ -181,6 +183,42 @@ test "the program gets the learner's keys and a terminal's reply, and nothing el
     coach.type_text("{coach_key}q")
     expect coach.wait_for_exit(10s) == 0
     expect Exec.stdin_of(0) == "\u{1b}[1;5R{passed_on(strokes.map(typed => typed.0))}"
+  })
+}
+
+table Choice | key: Str {
+  next       | "n"
+  restart    | "r"
+  quit       | "q"
+}
+
+type Delay = Int where 0 <= it <= 24  // In seconds. The keys may first be held for 5 more.
+type Gaps = List<Gap> where it.size <= 3
+
+test "however soon the learner leaves, the keys before that go in and count, and no later ones" (
+  gaps: Gaps,
+  last_gap: Gap,
+  delay: Delay,
+  does_program_end: Bool,
+  choice: Choice,
+) with scenarios {
+  with_tool(() => {
+    var script = slow_entry(Duration.from_seconds(delay))
+    if does_program_end { _ = script.steps.pop() }
+    Exec.register("entry", script)
+    coach = start_teaching()
+    for gap in gaps {
+      coach.type_text("a")
+      _ = tasks.sleep(gap.time)
+    }
+
+    coach.type_text("s")
+    _ = tasks.sleep(last_gap.time)
+    coach.type_text("{coach_key}{choice.key}z")
+    expect becomes_true(31s, () => not recorded_visits().is_empty())
+    skills = [record.SkillResult { skill: "saving", help: 0 }]
+    expect recorded_visits() == [record.Visit { exercise: "save", ending: :finished, skills }]
+    expect Exec.stdin_of(0) == "{"a".repeat(gaps.size)}s"
   })
 }
 
