@@ -1,11 +1,12 @@
 # Notes
 
 ## Open questions about the spec
+- **When has a key been answered, if the kernel can't vouch for the program?** A key that draws
+  nothing may have been ignored, or may be a slow save. A learner who leaves waits until 2 s after
+  it went in, and not the full 30 s, unless the screen is `busy` or isn't `ready`.
 - **May a key that's meant to interrupt cost credit?** Rule 10 says no, but some keys can't wait for
-  the program: Ctrl-C and the like, Esc while no `kept-after` goal is due, any key after 5 s of
-  work, and the coach's own menu. They still go at once, so a goal whose screen they take away is
-  missed. Keys that are still held when the learner leaves are never sent: in the sample, a right
-  answer and Ctrl-G N, all typed during the search, is recorded as skipped. Next could wait instead.
+  the program: Ctrl-C and the like, Esc while no `kept-after` goal is due, and any key after 5 s of
+  work. They still go at once, so a goal whose screen they take away is missed.
 - **Can rules 8 and 10 hold beside a program that the kernel can't vouch for?** Only in part. With
   no `ready` line, a pause of 0.3 s passes for a wait for a key, so a save's message that comes
   later than that after the menu is too late, unless it's only added to the menu and no key went in
@@ -48,6 +49,8 @@
 8. If I do an exercise right and save it, I get the credit, whichever screen the save leaves me on.
 9. Work that I left without saving doesn't count.
 10. The same keys earn the same credit, whether I type them slowly or ahead.
+11. Keys that I typed before I chose to leave earn the same credit as if I had waited for each.
+12. I can always leave, even if the program never answers.
 
 ## Other rules that a user would notice
 - The coach sees only the screen, and leaving a screen undoes nothing. A goal stops counting when a
@@ -96,6 +99,8 @@
 - A skipped exercise comes back later. If it's `extra`, or was finished before, that's only while
   one of its skills needs practice. Quitting or restarting keeps the hints on the record, but
   doesn't count as a try.
+- While the coach waits to leave, a hint can still be asked for, and a mistake still brings one.
+  Ctrl-C is dropped like any other key. A signal or a lost terminal then counts as quitting.
 - An exercise is recorded when the learner leaves it, or the coach is told to stop or loses its
   terminal. It's finished if all its goals count then. A SIGKILL loses the one that was under way.
 - A `coach-key` that a terminal can't tell from another key, such as Ctrl-I from Tab, is refused.

@@ -27,6 +27,10 @@ Every key goes to the program, except Ctrl-G, which opens the coach's menu: **H*
 exercise, **R**estart or **Q**uit. Pressing it twice sends it to the program. NOTES.md lists a
 few rare keys that are dropped.
 
+Next, Restart and Quit first wait until the learner's earlier keys have gone in and the program has
+answered them or ended, for 30 s at most. Meanwhile the panel says so, no timed hint comes, and
+further keys go to no program. Choosing any of the three again leaves at once, as that choice says.
+
 ## Writing a course
 A course is a folder with `course.txt` and `practice/`. Each exercise starts the program in a fresh
 temporary copy of `practice/`. The program runs with the learner's rights and isn't sandboxed, so
@@ -135,6 +139,12 @@ that the learner meant for it while they could see it, once each and in order, a
 the terminal's replies to its own output. A key that's still held when the exercise or the program
 ends is never sent. Only tested: decoding and encoding keys, what those replies say, when the menu
 is open, and how soon a key that's held is sent.
+
+**Leaving (11, 12).** Proved: once the learner has chosen to leave, no further key is queued, and
+the coach goes just when they choose again, 30 s have passed, the program has ended, or no key is
+held and the last is taken to be answered. That's only ever on a finished screen that was judged.
+Only tested: that this screen is really the answer, which choice is taken, and that a signal or a
+lost terminal doesn't wait.
 
 **Waiting (4).** Proved: time counts toward a hint only between two looks that both found the
 program reading keys, or in doubt on a fresh `ready` screen. At both, the screen was still and not

@@ -128,6 +128,12 @@ pub fn Desk.look(
     @has_only_waited_since(old self)
   }
 
+  // A key is only taken to be answered on a finished screen, which has been judged.
+  claim if not result.is_empty() { @typeahead.is_answer_due }
+  claim if old @typeahead.is_answer_due and not @typeahead.is_answer_due {
+    any Desk.judge(_, is_finished, _) returned _ { is_finished }
+  }
+
   // A screen isn't finished while the program works, and one that it waits on is judged.
   claim @screen == Screen.of(@pane.frame(0))
   claim every Attempt.observe(_, view) returned _ {
@@ -146,6 +152,9 @@ pub fn Desk.look(
   is_settled = quiet >= settling_time or is_certain
   is_finished = is_settled and (turn == :learner or (turn == :unknown and quiet >= stillness))
   if is_settled { @judge(is_finished, is_certain) }
+  if is_finished {
+    @typeahead.note_finished(activity, is_still: quiet >= stillness, now)
+  }
 
   is_learners = turn == :learner and not is_paused and now - @changed_at >= stillness
   if is_certain or is_learners { @checkpoint = none }
@@ -228,6 +237,11 @@ pub fn Desk.look_last(edit self) {
 
   @screen = Screen.of(@pane.frame(0))
   @judge(is_finished: true, is_certain: true)
+}
+
+// Every key that the learner pressed has gone in, and the program's answer has been judged.
+pub fn Desk.is_caught_up(self) -> Bool {
+  @typeahead.held.is_empty() and not @typeahead.is_answer_due
 }
 
 // The kernel can't say when a program starts to wait, so the coach looks often while things happen.

@@ -393,11 +393,12 @@ fn Bench.new(style: SaveStyle, witness: Witness = :kernel, lesson: Str = town_te
   Bench { desk, entry: Entry { style }, witness, now, works_until: now, fed_at: now }
 }
 
-// Presses these keys all at once, and goes on until the program has been idle for a while.
-fn Bench.play(edit self, moves: [Move]) {
+// Presses these keys all at once, and goes on until the program has been idle for a while. A
+// learner who `leaves` only stays until the coach has caught up.
+fn Bench.play(edit self, moves: [Move], leaves: Bool = false) {
   for move in moves { @desk.press(move.key()) }
   var busy_at = @now
-  while @now - busy_at < 500ms {
+  while @now - busy_at < if leaves { 3s } else { 500ms } {
     @run_program()
     if @is_ticking { _ = @desk.receive(idle_frame, @now) }
     is_working = not @undrawn.is_empty()
@@ -409,8 +410,11 @@ fn Bench.play(edit self, moves: [Move]) {
       busy_at = @now
     }
 
+    if leaves and @desk.is_caught_up() { return }
     @now += if @now - busy_at < 40ms { 20ms } else { 200ms }
   }
+
+  expect not leaves
 }
 
 // Keys that came while it worked are answered at once, faster than the coach can look.
@@ -485,6 +489,46 @@ test "however long a program takes over Esc, typing ahead earns the same credit 
   ahead.play(keys)
   expect ahead.credit() == ahead.entry.deserved()
   expect ahead.desk.attempt.given == slow.desk.attempt.given
+}
+
+test "by the time that the coach has caught up, the keys have earned all that they will" (
+  style: SaveStyle,
+  witness: Witness,
+  delay: EscapeDelay,
+  moves: Moves,
+) {
+  shown = if witness is :kernel | :ready_line { style } else { SaveStyle.menu_with_message }
+  var bench = Bench.new(shown, witness)
+  bench.escape_delay = Duration.from_ms(delay)
+  bench.play([Move.fix_city, :fix_zip] + moves, leaves: true)
+  expect bench.unread.is_empty() and bench.undrawn.is_empty()
+  expect bench.credit() == bench.entry.deserved()
+}
+
+test "there's nothing to wait for if the program works with no key to answer" {
+  var desk = desk_with()
+  if each(false, true) { desk.press(enter) }
+  _ = desk.watch(:reading_keys, 1s)
+  _ = desk.watch(:working, 1s)
+  expect desk.is_caught_up()
+}
+
+test "where the kernel can't tell, a key is answered by a still screen, or else after a while" {
+  var desk = desk_with(`ready shows "Menu"`)
+  desk.show("Menu")
+  desk.press(enter)
+  while desk.watch(:unsure, 1ms).is_empty() {}
+  (frames, wait) = each((1, 300ms), (0, 2s), (30, 2s))
+  for tick in 0..wait / 100ms + 2 {
+    if tick < wait / 100ms { expect not desk.is_caught_up() }
+    if tick < frames { desk.show("Menu {tick}") }
+    for _ in 0..4 {
+      _ = desk.look(:unsure, false, Clock.monotonic())
+      _ = tasks.sleep(25ms)
+    }
+  }
+
+  expect desk.is_caught_up()
 }
 
 // This mistake can only be seen on a finished screen, since it goes by what's missing.

@@ -9,6 +9,7 @@ import server/scenarios {
 const course = """
   program entry
   size 60x5
+  busy shows "Working"
   exercise save
     task Save the form.
     goal save
@@ -18,8 +19,8 @@ const course = """
       hint Press s.
   """
 
-// The simulated machine has no /proc, so the program always seems to be at work. The scripts in
-// test/ cover what depends on that.
+// The simulated machine's kernel can't vouch for a program, so the coach goes by the screen. The
+// scripts in test/ cover what depends on the kernel.
 fn with_tool(scene: fn()) {
   files = [
     ("good/course.txt", course.bytes),
@@ -83,7 +84,14 @@ test "the help that was needed is saved when the coach is told to stop" with sce
 // The save takes this long.
 fn slow_entry(delay: Duration) -> Script {
   Script {
-    steps: [:stdout("Form "), :read_until("s"), :sleep(delay), :stdout("Saved"), :read_to_end],
+    steps: [
+      :stdout("Form "),
+      :read_until("s"),
+      :stdout("Working"),
+      :sleep(delay),
+      :stdout("\r\u{1b}[KForm Saved"),
+      :read_to_end,
+    ],
   }
 }
 
@@ -192,7 +200,7 @@ table Choice | key: Str {
   quit       | "q"
 }
 
-type Delay = Int where 0 <= it <= 24  // In seconds. The keys may first be held for 5 more.
+type Delay = Int where 0 <= it <= 29  // In seconds.
 type Gaps = List<Gap> where it.size <= 3
 
 test "however soon the learner leaves, the keys before that go in and count, and no later ones" (
@@ -219,6 +227,57 @@ test "however soon the learner leaves, the keys before that go in and count, and
     skills = [record.SkillResult { skill: "saving", help: 0 }]
     expect recorded_visits() == [record.Visit { exercise: "save", ending: :finished, skills }]
     expect Exec.stdin_of(0) == "{"a".repeat(gaps.size)}s"
+  })
+}
+
+fn start_leaving(choice: Str) -> HostProcess {
+  coach = start_teaching()
+  press(coach, "s{coach_key}{choice}", "waiting")
+  coach
+}
+
+fn recorded_endings() -> List<record.Ending> { recorded_visits().map(visit => visit.ending) }
+
+test "a program that doesn't answer is left after 30 s" with scenarios {
+  with_tool(() => {
+    Exec.register("entry", slow_entry(100s))
+    _ = start_leaving("n")
+    _ = tasks.sleep(29s)
+    expect recorded_endings() == []
+    _ = tasks.sleep(1.5s)
+    expect recorded_endings() == [:skipped]
+  })
+}
+
+test "choosing again leaves at once, as that choice says" with scenarios {
+  with_tool(() => {
+    Exec.register("entry", slow_entry(100s))
+    coach = start_leaving(each(Choice.all).key)
+    choice = each(Choice.all)
+    coach.type_text("{coach_key}{choice.key}")
+    _ = tasks.sleep(1s)
+    expect recorded_endings() == [if choice == :next { :skipped } else { :left }]
+    expect (coach.wait_for_exit(1s) == 0) == (choice == :quit)
+  })
+}
+
+test "a signal doesn't wait for the program" with scenarios {
+  with_tool(() => {
+    Exec.register("entry", slow_entry(100s))
+    coach = start_leaving("n")
+    coach.signal(each(:term, :hup))
+    expect coach.wait_for_exit(1s) is some(code) and code != 0
+    expect recorded_endings() == [:left]
+  })
+}
+
+test "keys that are typed during the wait don't reach the next program either" with scenarios {
+  with_tool(() => {
+    Exec.register("entry", slow_entry(100s))
+    coach = start_leaving("r")
+    coach.type_text("a\u{3}{coach_key}{coach_key}")
+    _ = tasks.sleep(40s)
+    expect (Exec.stdin_of(0), Exec.stdin_of(1)) == ("s", "")
   })
 }
 

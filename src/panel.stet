@@ -12,6 +12,7 @@ const hint_style = Style { color: :yellow, bold: true }
 const done_message = "Well done! That's every goal."
 const early_message = "A goal marked [!] was done too soon. Do it again now."
 const menu = "H hint   N next exercise   R restart   Q quit   Esc back"
+const waiting_message = "Still waiting. Choose again to go now."
 
 // The rows that each part of the panel takes. They're fixed for an exercise, so nothing jumps about
 // or is cut off when a hint comes.
@@ -27,7 +28,10 @@ pub fn Layout.of(setup: Setup, exercise: Exercise) -> Layout {
     task: height([exercise.task], columns),
     goals: checklist(Progress.new(exercise), columns).size,
     message: height(messages, columns),
-    keys: height([menu, invitation(setup, false), invitation(setup, true)], columns),
+    keys: height(
+      [menu, waiting_message, invitation(setup, false), invitation(setup, true)],
+      columns,
+    ),
   }
 }
 
@@ -41,18 +45,22 @@ pub fn Layout.fits(self, setup: Setup, window: (Int, Int)) -> Bool {
   columns <= window.0 and rows <= window.1
 }
 
-// `ending` says how the program ended, if it has.
+// `ending` says how the program ended, if it has. `is_leaving` is true while a learner who has
+// chosen to leave waits for it.
 pub fn Layout.draw(
   self,
   desk: Desk,
   window: (Int, Int),
   is_menu_open: Bool,
   ending: Text?,
+  is_leaving: Bool = false,
 ) -> Frame {
   var frame = Frame.new(window)
   progress = desk.attempt.progress
   keys = if is_menu_open {
     Run { text: menu, style: bar_style }
+  } else if is_leaving {
+    Run { text: waiting_message, style: hint_style }
   } else {
     Run { text: invitation(desk.setup, progress.is_complete()), style: Style { dim: true } }
   }
@@ -69,7 +77,8 @@ pub fn Layout.draw(
   frame.cursor = if is_menu_open or ending is not none { none } else { screen.cursor }
 
   var row: Int = desk.setup.rows
-  frame.put(0, row, tui.truncate(bar(progress, ending).pad_end(@columns), @columns), bar_style)
+  news: Text? = if is_leaving { "Waiting for the program." } else { ending }
+  frame.put(0, row, tui.truncate(bar(progress, news).pad_end(@columns), @columns), bar_style)
   row += 1
   put_rows(edit frame, row, tui.wrap([Run { text: progress.exercise.task }], @columns))
   row += @task
@@ -88,10 +97,10 @@ fn height(texts: [Text], columns: Size) -> Size {
   texts.map(text => tui.wrap([Run { text }], columns).size).max() else 0
 }
 
-fn bar(progress: Progress, ending: Text?) -> Text {
+fn bar(progress: Progress, news: Text?) -> Text {
   reached = progress.statuses.count(status => status == :reached)
   title = " PRACTICE  {progress.exercise.name}  {reached}/{progress.statuses.size}"
-  if ending is some(how) { "{title}  {how}" } else { title }
+  if news is some(words) { "{title}  {words}" } else { title }
 }
 
 fn invitation(setup: Setup, is_complete: Bool) -> Text {

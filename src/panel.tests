@@ -53,3 +53,16 @@ test "a window that's too small says what it needs, and still has the menu" {
 test "any window can be drawn in" (columns: u8, rows: u8) {
   expect drawn(desk_after([]), (Int(columns) + 1, Int(rows) + 1)).rows == Int(rows) + 1
 }
+
+test "the panel says that it's waiting, in a window of any size and with the menu open" {
+  desk = desk_after(["Menu"])
+  (window, is_menu_open) = each(((40, 12), false), ((40, 12), true), ((39, 12), false))
+  frame = Layout.of(desk.setup, exercise()).draw(desk, window, is_menu_open, none, is_leaving: true)
+  expect frame.text().lower_ascii().contains("waiting")
+}
+
+test "saying so needs no larger a window than the other lines of keys do" {
+  columns = each(10..100)
+  expect height([waiting_message], columns)
+    <= height([menu, invitation(course().setup, false)], columns)
+}

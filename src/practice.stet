@@ -108,6 +108,8 @@ pub fn Practice.send(edit self, input: [u8]) {
   }
 }
 
+pub fn Practice.has_unsent_input(self) -> Bool { not @unsent.is_empty() }
+
 // A terminal drops its replies to a program that asks without reading, and so does this.
 pub fn Practice.reply(edit self, replies: Str) {
   claim before Practice.send(_, input) { input == replies.bytes and not Practice.send called }

@@ -16,12 +16,18 @@ import ./window { Window }
 // How the learner left an exercise. A signal or a closed terminal counts as `quit`.
 pub type Exit = next | restart | quit
 
+// A learner who chooses to leave waits this long at most for the program to answer their keys.
+const longest_leaving = 30s
+
+data Leaving { exit: Exit, since: MonotonicTime }
+
 type Session {
   desk: Desk,
   program: Practice,
   layout: Layout,
   is_menu_open: Bool = false,
   ending: Text? = none,  // How the program ended, once it has.
+  leaving: Leaving? = none,
 }
 
 pub fn run(
@@ -63,21 +69,8 @@ pub fn run(
 }
 
 fn Session.run(edit self, screen: terminal.Screen, edit window: Window) -> Exit {
-  // The coach is paused just while its menu is open or the window is too small.
-  claim before Session.look(session, is_paused) {
-    last Layout.fits returned fits and is_paused == (session.is_menu_open or not fits)
-  }
-
-  claim before Session.handle_keys(_, _, is_visible) {
-    last Layout.fits returned fits and is_visible == fits
-  }
-
   while not tasks.is_canceled() {
-    size = screen.size()
-    is_visible = @layout.fits(@desk.setup, size)
-    if @handle_keys(edit window, is_visible) is some(exit) { return exit }
-    if @ending is none { @look(is_paused: @is_menu_open or not is_visible) }
-    window.draw(@layout.draw(@desk, size, @is_menu_open, @ending))
+    if @update(edit window, screen.size(), Clock.monotonic()) is some(exit) { return exit }
 
     pause = min(@desk.time_to_next_look(Clock.monotonic()), window.time_to_next_event())
     (output, input, was_resized, _) = tasks.race(
@@ -99,7 +92,66 @@ fn Session.run(edit self, screen: terminal.Screen, edit window: Window) -> Exit 
   :quit
 }
 
-// The program gets no keys while the learner can't see it.
+// Acts on what has happened since the last call, and returns an exit once it's time to take it.
+fn Session.update(edit self, edit window: Window, size: (Int, Int), now: MonotonicTime) -> Exit? {
+  // The coach is paused just while its menu is open, the window is too small or it's leaving.
+  claim before Session.look(session, is_paused) {
+    last Layout.fits returned fits
+      and is_paused == (session.is_menu_open or not fits or session.leaving is not none)
+  }
+
+  claim before Session.handle_keys(_, _, is_visible) {
+    last Layout.fits returned fits and is_visible == fits
+  }
+
+  // A learner who has chosen to leave goes just when the program has answered their keys, they
+  // choose again, or 30 s have passed.
+  claim (result is not none)
+    == (choices_since(old self) >= 2
+      or (choices_since(old self) == 1 and @is_caught_up())
+      or (old @leaving is some(leaving) and now - leaving.since >= 30s))
+  claim if old @leaving is some(leaving) {
+    @leaving == leaving
+  } else if result is none {
+    @leaving?.since == if choices_since(old self) == 0 { none } else { now }
+  }
+
+  is_visible = @layout.fits(@desk.setup, size)
+  while @handle_keys(edit window, is_visible) is some(exit) {
+    invariant choices_since(old self) == if @leaving is none { 0 } else { 1 }
+    invariant if old @leaving is none {
+      (@leaving?.since else now) == now
+    } else {
+      @leaving == old @leaving
+    }
+
+    if @leaving is not none or @is_caught_up() { return exit }
+    @leaving = Leaving { exit, since: now }
+    @is_menu_open = false
+  }
+
+  is_leaving = @leaving is not none
+  if @ending is none {
+    @look(is_paused: @is_menu_open or not is_visible or is_leaving)
+  }
+
+  if @leaving is some(leaving) and (@is_caught_up() or now - leaving.since >= longest_leaving) {
+    return leaving.exit
+  }
+
+  window.draw(@layout.draw(@desk, size, @is_menu_open, @ending, is_leaving))
+  none
+}
+
+// How often the learner has chosen to leave, counting a choice that was already being waited on.
+spec fn choices_since(was: Session) -> Int {
+  Session.handle_keys.calls.count(call => call.result is some(some(_)))
+    + if was.leaving is none { 0 } else { 1 }
+}
+
+fn Session.is_caught_up(self) -> Bool { @ending is not none or @desk.is_caught_up() }
+
+// The program gets no keys while the learner can't see it, or once they've chosen to leave.
 fn Session.handle_keys(edit self, edit window: Window, is_visible: Bool) -> Exit? {
   claim before Desk.ask_for_hint(_) { last controls.action_for returned :hint }
 
@@ -115,10 +167,14 @@ fn Session.handle_keys(edit self, edit window: Window, is_visible: Bool) -> Exit
     last controls.action_for(event, _, _) returned :send_to_program
       and event == key
       and is_visible
+      and old @leaving is none
       and Desk.press.calls.size == keys_for_program() - 1
   }
 
-  claim if is_visible and old @ending is none { Desk.press.calls.size == keys_for_program() }
+  claim if is_visible and old @ending is none and old @leaving is none {
+    Desk.press.calls.size == keys_for_program()
+  }
+
   claim if result is none {
     last Window.next_event returned none
       and controls.action_for.calls.size == Window.next_event.calls.size - 1
@@ -127,7 +183,9 @@ fn Session.handle_keys(edit self, edit window: Window, is_visible: Bool) -> Exit
   while window.next_event() is some(event) {
     action = controls.action_for(event, @desk.setup.coach_key, @is_menu_open)
     match action {
-      :send_to_program => if is_visible and @ending is none { @desk.press(event) }
+      :send_to_program => if is_visible and @ending is none and @leaving is none {
+        @desk.press(event)
+      }
       :hint => @desk.ask_for_hint()
       :open_menu | :close_menu => {}
       :ignore => continue
@@ -169,11 +227,12 @@ fn Session.look(edit self, is_paused: Bool) {
   found = probe.activity_of(@program.pid())
 
   // The probe comes first. If the program was waiting then, and has no output unread now, the
-  // screen is all that it drew before it began to wait.
+  // screen is all that it drew before it began to wait. The rest of a long paste is still to come.
   output = @program.pending_output()
   @receive(output)
   if @ending is not none { return }
-  activity: Activity = if output == :nothing { found } else { :working }
+  is_idle = output == :nothing and not @program.has_unsent_input()
+  activity: Activity = if is_idle { found } else { :working }
   keys = @desk.look(activity, is_paused, Clock.monotonic())
   @send_keys(keys)
 }

@@ -17,8 +17,12 @@ const escape_wait = 1.1s
 // A program that's at work for longer than this may be checking for keys as it goes.
 pub const longest_hold = 5s
 
+// Without the kernel's word, a program may be slow to answer a key, or may have ignored it.
+const unvouched_wait = 2s
+
 pub type Typeahead {
   pub readonly held: List<Event> = [],
+  pub readonly is_answer_due: Bool = false,  // The program may still be busy with the last key.
   sent_at: MonotonicTime,
   was_escape: Bool = false,         // The last key that was sent was Esc.
   drawn_at: MonotonicTime? = none,  // The latest drawing since a key was sent.
@@ -50,6 +54,17 @@ pub fn Typeahead.note_listening(edit self, now: MonotonicTime) {
   @listened_at = now
 }
 
+// The program's screen is finished, which may be its answer to the last key. Without the kernel's
+// word, it may be the answer to an earlier one, so it also has to be still.
+pub fn Typeahead.note_finished(edit self, activity: Activity, is_still: Bool, now: MonotonicTime) {
+  claim @held == old @held
+
+  is_last = activity == :reading_keys
+    or (is_still and @drawn_at is not none)
+    or now - @sent_at >= unvouched_wait
+  if is_last and @is_answered(false, activity, now) { @is_answer_due = false }
+}
+
 // Returns the keys that the program should get now. `is_credit_at_stake` is true while a key could
 // take away a screen that the credit depends on before it has been judged.
 pub fn Typeahead.release(
@@ -61,6 +76,7 @@ pub fn Typeahead.release(
 ) -> List<Event> {
   // No key is made up, lost or reordered, and none is held for ever.
   claim result + @held == old @held
+  claim @is_answer_due == (old @is_answer_due or not result.is_empty())
   spec longest_wait = if old @was_escape { escape_wait } else { drawing_wait }
   claim if now - old @listened_at >= longest_hold and now - old @sent_at >= longest_wait {
     result.is_empty() == (old @held).is_empty()
@@ -71,6 +87,7 @@ pub fn Typeahead.release(
   count = @ready_count(must_wait, is_credit_at_stake, activity, now)
   if count == 0 { return [] }
   @sent_at = now
+  @is_answer_due = true
   @was_escape = is_escape(@held[count - 1])
   @drawn_at = none
   released = copy @held[..count]
@@ -91,11 +108,16 @@ fn Typeahead.ready_count(
 
   // Esc may be meant to cancel that work.
   if is_at_work and (is_credit_at_stake or not is_escape(next)) { return 0 }
-  if @is_answered(next, activity, now) { 1 } else { 0 }
+  if @is_answered(is_escape(next), activity, now) { 1 } else { 0 }
 }
 
-fn Typeahead.is_answered(self, next: Event, activity: Activity, now: MonotonicTime) -> Bool {
-  drawn_at = @drawn_at else return now - @sent_at >= silent_wait(@was_escape, is_escape(next))
+fn Typeahead.is_answered(
+  self,
+  is_next_escape: Bool,
+  activity: Activity,
+  now: MonotonicTime,
+) -> Bool {
+  drawn_at = @drawn_at else return now - @sent_at >= silent_wait(@was_escape, is_next_escape)
   activity == :reading_keys or now - drawn_at >= settling_time or now - @sent_at >= drawing_wait
 }
 

@@ -31,6 +31,7 @@ fn main() {
   only_the_learner_types()
   a_flood_can_be_interrupted()
   a_deaf_program_is_stopped()
+  a_long_paste_goes_in_before_leaving()
   the_last_screen_counts()
   a_link_to_real_data_is_refused()
 }
@@ -109,10 +110,31 @@ fn a_deaf_program_is_stopped() {
   leftovers = coach.text().lines()[0].words().map(word => "{word}")
   coach.press("\u{1b}[200~{"x".repeat(1_000_000)}\u{1b}[201~{coach_key}h")
   coach.wait_for("Hint: Think.")
+  coach.press("{coach_key}n")
+  coach.wait_for("waiting")
   coach.quit()
   for path in leftovers {
     coach.check(not io.exists(system.any_path(path)), "{path} was left")
   }
+}
+
+// The paste is more than the terminal holds, and the program draws nothing until it has all of it.
+fn a_long_paste_goes_in_before_leaving() {
+  var coach = teach(
+    "paste",
+    """
+      tty.setraw(0)
+      os.write(1, b"Ready ")
+      while b"!" not in os.read(0, 4096): pass
+      os.write(1, b"Finished")
+      os.read(0, 1)
+      """,
+  )
+
+  coach.wait_for("Ready")
+  coach.press("\u{1b}[200~{"x".repeat(200_000)}!\u{1b}[201~")
+  coach.quit()
+  coach.wait_for("1 of 1 exercise finished")
 }
 
 fn the_last_screen_counts() {
