@@ -262,6 +262,16 @@ fn desk_saving(screen: Str, setting: Str = "") -> Desk {
   desk
 }
 
+test "a key waits for a slow save, and then goes in once" {
+  var desk = desk_saving(menu)
+  (down, is_saved) = (Event.key(:down, :plain), each(true, false))
+  desk.press(down)
+  expect desk.watch(each(Activity.working, :unsure), each(6s, 20s)).is_empty()
+  if is_saved { desk.show(menu_saved) }
+  expect desk.watch(:reading_keys, 1s) == [down]
+  expect desk.attempt.progress.statuses.all(status => (status == :reached) == is_saved)
+}
+
 test "a slow save outlasts one key that couldn't wait, but two may have made a new save" {
   var desk = desk_saving(menu)
   count = each(0, 1, 2)

@@ -1,5 +1,6 @@
 // Runs the coach beside a program whose save returns to the menu, with keys typed both ways.
 import io
+import tasks
 import /src/record { SkillResult }
 import ./driver { Coach }
 
@@ -97,6 +98,17 @@ fn main() {
       unsaved_work_does_not(Learner.start(pause, types_ahead))
     }
   }
+
+  a_key_waits_for_a_slow_save(Learner.start(pause: 6, types_ahead: true))
+}
+
+fn a_key_waits_for_a_slow_save(take learner: Learner) {
+  learner.earns(correct_both, "2/3")
+  learner.coach.press(save)
+  learner.keys_pressed += 1
+  _ = tasks.sleep(1s)
+  learner.earns([down], "3/3")
+  learner.coach.quit()
 }
 
 fn a_save_counts(take learner: Learner) {
