@@ -393,7 +393,12 @@ data Bench {
   is_ticking: Bool = false,     // It writes an idle frame before each look.
   escape_delay: Duration = 0s,  // It waits this long for another key before it answers Esc.
   fed_at: MonotonicTime,
+  next_work: Work? = none,  // This takes the place of its next brief spell of work.
+  at_work: Activity = :working,
 }
+
+// A spell of work, and what the kernel says of the program meanwhile.
+data Work { time: Duration = 400ms, activity: Activity = :working }
 
 fn Bench.new(style: SaveStyle, witness: Witness = :kernel, lesson: Str = town_text) -> Bench {
   setting = if witness == :ready_line { `ready shows "OK"` } else { "" }
@@ -412,7 +417,7 @@ fn Bench.play(edit self, moves: [Move], leaves: Bool = false) {
     @run_program()
     if @is_ticking { _ = @desk.receive(idle_frame, @now) }
     is_working = not @undrawn.is_empty()
-    known: Activity = if is_working { :working } else { :reading_keys }
+    known: Activity = if is_working { @at_work } else { :reading_keys }
     keys = @desk.look(if @witness == :kernel { known } else { :unsure }, false, @now)
     if not keys.is_empty() { @fed_at = @now }
     @unread.append(keys)
@@ -439,7 +444,10 @@ fn Bench.run_program(edit self) {
 
     screen = @undrawn.remove(0)
     _ = @desk.receive(drawing(if @undrawn.is_empty() { "{screen} OK" } else { screen }), @now)
-    if not @undrawn.is_empty() { @works_until = @now + 400ms }
+    if @undrawn.is_empty() { continue }
+    work = @next_work.take() else Work {}
+    @works_until = @now + work.time
+    @at_work = work.activity
   }
 }
 
@@ -473,6 +481,21 @@ test "keys that are typed ahead earn what they would one at a time" (
   ahead.play(keys)
   expect slow.credit() == slow.entry.deserved()
   expect ahead.credit() == slow.credit()
+}
+
+type SaveTime = Int where 0 <= it <= 30  // In seconds.
+
+test "a save of up to 30 s earns the same credit whatever is typed meanwhile" (
+  seconds: SaveTime,
+  activity: Activity,
+  moves: Moves,
+) {
+  style = each(SaveStyle.stays, :menu_then_message, :past_the_menu)
+  var bench = Bench.new(style, :kernel, "busy not shows \"OK\"\n{town_text}")
+  _ = bench.desk.receive(drawing("OK"), bench.now)
+  bench.next_work = Work { time: Duration.from_seconds(seconds), activity }
+  bench.play([Move.fix_city, :fix_zip, :save] + moves)
+  expect bench.credit() == bench.entry.deserved()
 }
 
 const left_unsaved = """
