@@ -5,8 +5,8 @@
   nothing may have been ignored, or may be a slow save. A learner who leaves waits until 2 s after
   it went in, and not the full 30 s, unless the screen is `busy` or isn't `ready`.
 - **May a key that's meant to interrupt cost credit?** Rule 10 says no, but some keys can't wait for
-  the program: Ctrl-C and the like, Esc while no `kept-after` goal is due, and any key after 5 s of
-  work. They still go at once, so a goal whose screen they take away is missed.
+  the program: Ctrl-C and the like, Esc while no `kept-after` goal is due, and any key that has waited
+  its limit. They still go at once, so a goal whose screen they take away is missed.
 - **Can rules 8 and 10 hold beside a program that the kernel can't vouch for?** Only in part. With
   no `ready` line, a pause of 0.3 s passes for a wait for a key, so a save's message that comes
   later than that after the menu is too late, unless it's only added to the menu and no key went in
@@ -48,7 +48,9 @@
 7. Practice never changes the course's own files, and nothing that's in my record is ever lost.
 8. If I do an exercise right and save it, I get the credit, whichever screen the save leaves me on.
 9. Work that I left without saving doesn't count.
-10. The same keys earn the same credit, whether I type them slowly or ahead.
+10. The same keys earn the same credit, whether I type them slowly or ahead. Beside a program
+    that the kernel vouches for, a save of up to 30 s keeps its credit whatever I type, except for
+    Ctrl-C, Ctrl-\ and Ctrl-Z.
 11. Keys that I typed before I chose to leave earn the same credit as if I had waited for each.
 12. I can always leave, even if the program never answers.
 
@@ -86,6 +88,8 @@
 - Keys that are typed ahead wait in the coach while the program works, for up to 5 s. Ctrl-C, Ctrl-\
   and Ctrl-Z don't wait. Nor does Esc if it's next, unless a `kept-after` goal is due, since that
   work may be the save. A paste goes in whole.
+- While a `kept-after` goal is due, they wait for up to 31 s, even on a `busy` screen that listens
+  for keys. That's only if the kernel found the program waiting for the key before them.
 - The key after Esc waits until Esc has drawn something, for up to 1.1 s, or 0.1 s if it's Esc too.
 - Beside a program that the kernel can't vouch for, a key also waits for a screen that would change
   the credit or the hints to be still: for 20 ms if it's `ready`, and otherwise for 0.3 s.

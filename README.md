@@ -137,8 +137,9 @@ and hints of whole screens. NOTES.md has the cases in which these two don't hold
 **Keys (3).** Proved, at each step from a decoded key to the write: the program is sent the keys
 that the learner meant for it while they could see it, once each and in order, and nothing else but
 the terminal's replies to its own output. A key that's still held when the exercise or the program
-ends is never sent. Only tested: decoding and encoding keys, what those replies say, when the menu
-is open, and how soon a key that's held is sent.
+ends is never sent. While the program is taken to be saving, no key goes in for 30 s unless an
+interrupt does. Only tested: decoding and encoding keys, what those replies say, when the menu is
+open, when a save is taken to be under way, and how soon a key that's held is sent.
 
 **Leaving (11, 12).** Proved: once the learner has chosen to leave, no further key is queued, and
 the coach goes just when they choose again, 30 s have passed, the program has ended, or no key is

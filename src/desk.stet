@@ -8,7 +8,7 @@ import ./drawing { was_half_drawn }
 import ./lesson { Exercise, Setup }
 import ./screen { Screen }
 import ./turn { Cue, Stopwatch, Turn, whose_turn }
-import ./typeahead { Typeahead, longest_hold, settling_time }
+import ./typeahead { Stake, Typeahead, longest_hold, settling_time }
 
 // A screen that has changed within this time may be showing progress, as a spinner does.
 const stillness = 300ms
@@ -28,6 +28,7 @@ pub type Desk {
   stopwatch: Stopwatch = Stopwatch.new(),
   vouched_at: MonotonicTime? = none,  // When it last read keys plainly, if that's still its way.
   tried_at: MonotonicTime? = none,    // When the last key went in, if it was long after that.
+  is_in_step: Bool = false,           // It was surely waiting when the last key went in, or since.
   is_screen_stale: Bool = false,      // It hasn't changed since the last key was sent.
   keys_in_doubt: Int = 0,             // Those that were sent blind while a goal was in doubt.
   stirred_at: MonotonicTime,          // The latest drawing, or key sent.
@@ -152,15 +153,19 @@ pub fn Desk.look(
   is_settled = quiet >= settling_time or is_certain
   is_finished = is_settled and (turn == :learner or (turn == :unknown and quiet >= stillness))
   if is_settled { @judge(is_finished, is_certain) }
-  if is_finished {
-    @typeahead.note_finished(activity, is_still: quiet >= stillness, now)
-  }
+  if is_certain { @is_in_step = true }
 
   is_learners = turn == :learner and not is_paused and now - @changed_at >= stillness
   if is_certain or is_learners { @checkpoint = none }
   @attempt.spend(@stopwatch.lap(is_learners, now))
-  keys = @typeahead.release(turn, activity, now, not is_finished and @is_credit_at_stake(turn))
+  stake = @stake(turn, is_finished)
+  if is_finished and stake == :nothing {
+    @typeahead.note_finished(activity, is_still: quiet >= stillness, now)
+  }
+
+  keys = @typeahead.release(turn, activity, now, stake)
   if not keys.is_empty() {
+    @is_in_step = is_certain
     @stirred_at = now
     @is_screen_stale = true
     is_overdue = @vouched_at is some(at) and now - at >= longest_hold
@@ -212,9 +217,18 @@ fn Desk.judge(edit self, is_finished: Bool, is_certain: Bool) {
 }
 
 // The program may be saving, or may have finished a screen that the coach can't be sure of yet.
-fn Desk.is_credit_at_stake(self, turn: Turn) -> Bool {
-  if turn == :program { return @attempt.progress.is_keeper_due() }
-  @may_take_back() or @attempt.would_change(View { screen: @screen, is_finished: true })
+// Keys only wait out a long save if the kernel can be relied on to say when it's over.
+fn Desk.stake(self, turn: Turn, is_finished: Bool) -> Stake {
+  may_be_saving = turn != :learner and @attempt.progress.is_keeper_due()
+  if may_be_saving and @is_in_step { return :save }
+  if is_finished { return :nothing }
+  is_at_stake = if turn == :program {
+    may_be_saving
+  } else {
+    @may_take_back() or @attempt.would_change(View { screen: @screen, is_finished: true })
+  }
+
+  if is_at_stake { :screen } else { :nothing }
 }
 
 fn Desk.may_take_back(self) -> Bool {

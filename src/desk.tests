@@ -272,11 +272,37 @@ test "a key waits for a slow save, and then goes in once" {
   expect desk.attempt.progress.statuses.all(status => (status == :reached) == is_saved)
 }
 
+test "so it does if the save leaves a ready screen as it was, and so does leaving" {
+  var desk = desk_saving(town_form(), `ready shows "HOUSEHOLD"`)
+  desk.press(enter)
+  expect desk.watch(:reading_keys, 1ms) == [enter]
+  if each(false, true) { desk.press(enter) }
+  expect desk.watch(:unsure, 29s).is_empty() and not desk.is_caught_up()
+}
+
+test "an interrupt doesn't wait for a save" {
+  var desk = desk_saving(menu)
+  interrupt = Event.key(:char(each('c', '\\', 'z')), :ctrl)
+  for key in [enter, interrupt] { desk.press(key) }
+  expect desk.watch(:working, 1ms) == [enter, interrupt]
+}
+
+test "a key only waits 5 s if no save is due, or the kernel can't say when one is over" {
+  var desk = desk_saving(town_form(), `ready shows "HOUSEHOLD"`)
+  (screen, activity) = each((town_form("Troy"), Activity.reading_keys), ("{town_form()}.", :unsure))
+  desk.show(screen)
+  desk.press(enter)
+  expect desk.watch(activity, 50ms) == [enter]
+  desk.show("Working")
+  desk.press(enter)
+  expect desk.watch(:unsure, 5.1s) == [enter]
+}
+
 test "a slow save outlasts one key that couldn't wait, but two may have made a new save" {
   var desk = desk_saving(menu)
   count = each(0, 1, 2)
   for _ in 0..count { desk.press(enter) }
-  expect desk.watch(:working, 6s).size == count
+  expect desk.watch(:working, 32s).size == count
   desk.show(menu_saved)
   _ = desk.watch(:reading_keys, 1ms)
   expect desk.attempt.progress.is_complete() == (count < 2)
@@ -286,7 +312,8 @@ test "a save that's drawn after a busy screen counts, whatever keys that screen 
   var desk = desk_saving(menu, `busy shows "Please wait"`)
   desk.show("{menu}\nPlease wait")
   for _ in 0..3 { desk.press(enter) }
-  expect desk.watch(:reading_keys, 1s).size == 3
+  expect desk.watch(:reading_keys, 30s).is_empty()
+  expect desk.watch(:reading_keys, 2s).size == 3
   desk.show(menu_saved)
   _ = desk.watch(:reading_keys, 1ms)
   expect desk.attempt.progress.is_complete()

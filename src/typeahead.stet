@@ -17,6 +17,14 @@ const escape_wait = 1.1s
 // A program that's at work for longer than this may be checking for keys as it goes.
 pub const longest_hold = 5s
 
+// What a key could take away before it has been judged: a screen that the credit depends on, or the
+// message of a save that's under way. A save may take 30 s, and needs time to start and to draw.
+pub table Stake | patience: Duration {
+  nothing       | longest_hold
+  screen        | longest_hold
+  save          | 31s
+}
+
 // Without the kernel's word, a program may be slow to answer a key, or may have ignored it.
 const unvouched_wait = 2s
 
@@ -65,26 +73,31 @@ pub fn Typeahead.note_finished(edit self, activity: Activity, is_still: Bool, no
   if is_last and @is_answered(false, activity, now) { @is_answer_due = false }
 }
 
-// Returns the keys that the program should get now. `is_credit_at_stake` is true while a key could
-// take away a screen that the credit depends on before it has been judged.
+// Returns the keys that the program should get now.
 pub fn Typeahead.release(
   edit self,
   turn: Turn,
   activity: Activity,
   now: MonotonicTime,
-  is_credit_at_stake: Bool = false,
+  stake: Stake = :nothing,
 ) -> List<Event> {
   // No key is made up, lost or reordered, and none is held for ever.
   claim result + @held == old @held
   claim @is_answer_due == (old @is_answer_due or not result.is_empty())
   spec longest_wait = if old @was_escape { escape_wait } else { drawing_wait }
-  claim if now - old @listened_at >= longest_hold and now - old @sent_at >= longest_wait {
+  spec longest_work = if stake == :save { 31s } else { 5s }
+  claim if now - old @listened_at >= longest_work and now - old @sent_at >= longest_wait {
     result.is_empty() == (old @held).is_empty()
   }
 
-  must_wait = turn == :program or is_credit_at_stake
+  // Only an interrupt gets past a save of up to 30 s.
+  claim if stake == :save and now - old @listened_at <= 30s and not (old @held).any(is_interrupt) {
+    result.is_empty()
+  }
+
+  must_wait = turn == :program or stake != :nothing
   if not must_wait { @listened_at = now }
-  count = @ready_count(must_wait, is_credit_at_stake, activity, now)
+  count = @ready_count(must_wait, stake, activity, now)
   if count == 0 { return [] }
   @sent_at = now
   @is_answer_due = true
@@ -98,16 +111,19 @@ pub fn Typeahead.release(
 fn Typeahead.ready_count(
   self,
   must_wait: Bool,
-  is_credit_at_stake: Bool,
+  stake: Stake,
   activity: Activity,
   now: MonotonicTime,
 ) -> Size {
   next = @held.first() else return 0
   if @held.find_where(is_interrupt) is some(at) { return at + 1 }
-  is_at_work = must_wait and activity != :reading_keys and now - @listened_at < longest_hold
+
+  // A program may read keys while it saves, and only answer them afterward.
+  is_listening = activity == :reading_keys and stake != :save
+  is_at_work = must_wait and not is_listening and now - @listened_at < stake.patience
 
   // Esc may be meant to cancel that work.
-  if is_at_work and (is_credit_at_stake or not is_escape(next)) { return 0 }
+  if is_at_work and (stake != :nothing or not is_escape(next)) { return 0 }
   if @is_answered(is_escape(next), activity, now) { 1 } else { 0 }
 }
 
