@@ -81,6 +81,19 @@ test "the help that was needed is saved when the coach is told to stop" with sce
   })
 }
 
+test "a hint still counts after a restart" with scenarios {
+  with_tool(() => {
+    Exec.register("entry", entry())
+    coach = start_teaching()
+    press(coach, "{coach_key}h", "Hint: Press s.")
+    press(coach, "{coach_key}rs", "Well done!")
+    coach.type_text("{coach_key}q")
+    expect coach.wait_for_exit(10s) == 0
+    expect run_command("report good ann").stdout
+      == "ann: 1 of 1 exercise finished; needs practice in saving; next is save\n"
+  })
+}
+
 // The save takes this long.
 fn slow_entry(delay: Duration) -> Script {
   Script {

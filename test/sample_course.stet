@@ -24,6 +24,8 @@ fn main() {
 
   take_the_course()
   leaving_keeps_what_was_typed_ahead()
+  hints_outlast_leaving(by_quitting: false)
+  hints_outlast_leaving(by_quitting: true)
 }
 
 fn new_learner() -> Coach {
@@ -107,4 +109,30 @@ fn leaving_keeps_what_was_typed_ahead() {
     coach.quit()
     coach.check(record.load("record").visits[0] == unaided, "expected it to be finished unaided")
   }
+}
+
+fn hints_outlast_leaving(by_quitting: Bool) {
+  var coach = new_learner()
+  coach.press("{coach_key}h".repeat(3))
+  coach.wait_for("Hint: From the main menu")
+  for _ in 0..2 {
+    if by_quitting {
+      coach.quit()
+      coach = Coach.teach("sample")
+    } else {
+      coach.press("{coach_key}r")
+    }
+  }
+
+  coach.wait_for("MAIN MENU")
+  coach.press(right_answer)
+  coach.wait_for("correct-street  3/3")
+  coach.quit()
+  coach.wait_for("1 of 2 exercises finished; needs practice in finding; next is move-town")
+
+  coach = Coach.teach("sample")
+  coach.wait_for("MAIN MENU")
+  coach.press("\r3307\r\t\t{clear}Piqua\t{clear}45356{save}")
+  coach.quit()
+  coach.wait_for("2 of 2 exercises finished; the course is complete")
 }
