@@ -243,6 +243,78 @@ test "however soon the learner leaves, the keys before that go in and count, and
   })
 }
 
+const two_goals = """
+  program entry
+  size 60x5
+  exercise save
+    task Save the form.
+    goal open
+      title Open
+      skill finding
+      when shows "Opened"
+      hint Look for it.
+      hint Try a letter.
+      hint Press o.
+    goal save
+      title Save
+      skill saving
+      after open
+      when shows "Saved"
+      hint It isn't kept yet.
+      hint Press s.
+  exercise other
+    task Do anything.
+    goal only
+      title Anything
+      skill resting
+      when shows "Saved"
+      hint Press o and s.
+  """
+
+type Break = restart | quit | hang_up
+
+// A learner asks for some hints about finding, and perhaps opens the form and asks for more.
+data Spell { before: Few, after: Few?, ends_by: Break }
+type Few = Int where 0 <= it <= 2
+type Spells = List<Spell> where it.size <= 4
+
+test "however often the learner leaves and comes back, each hint counts once, as if they hadn't" (
+  spells: Spells,
+  finishes: Bool,
+) with scenarios {
+  with_tool(() => {
+    write_file("good/course.txt", two_goals)
+    steps: List<exec.ScriptStep> = [:stdout("Form "), :read_until("o"), :stdout("Opened ")]
+    Exec.register("entry", Script { steps: steps + entry().steps[1..] })
+    var coach = start_teaching(), finding = 0, saving = 0
+    for done, spell in spells {
+      coach.type_text("{coach_key}h".repeat(spell.before))
+      finding += spell.before
+      if spell.after is some(count) {
+        press(coach, "o", "[x] Open")
+        coach.type_text("{coach_key}h".repeat(count))
+        saving += count
+      }
+
+      _ = tasks.sleep(1s)
+      match spell.ends_by {
+        :restart => coach.type_text("{coach_key}r")
+        :quit => coach.type_text("{coach_key}q")
+        :hang_up => coach.signal(:hup)
+      }
+
+      expect becomes_true(5s, () => recorded_visits().size == done + 1)
+      if spell.ends_by != :restart { coach = start_teaching() }
+    }
+
+    coach.type_text(if finishes { "os{coach_key}q" } else { "{coach_key}n" })
+    expect becomes_true(5s, () => recorded_visits().size == spells.size + 1)
+    learner = record.Record { visits: recorded_visits() }
+    expect learner.need("finding") == min(finding, 3) + if finishes { 0 } else { 1 }
+    expect learner.need("saving") == min(saving, 2)
+  })
+}
+
 fn start_leaving(choice: Str) -> HostProcess {
   coach = start_teaching()
   press(coach, "s{coach_key}{choice}", "waiting")
