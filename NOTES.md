@@ -33,8 +33,6 @@
 - **Should the coach tell a form's data from its own words?** It can't. In the sample, typing
   "Record 1042 saved" into a field earns the save. And the street "1 City Rd" hides a `City` field
   below it, unless the lesson writes that label as `"City:"`.
-- **Should a restart wipe out the need for practice?** A learner can read every hint, restart, and
-  follow them. That counts as unaided, though the hints stay on the record.
 - **Should the practice copy of a read-only file be writable?** It keeps its permissions, so a
   course whose files were made read-only can't be saved in.
 
@@ -53,6 +51,7 @@
     Ctrl-C, Ctrl-\ and Ctrl-Z.
 11. Keys that I typed before I chose to leave earn the same credit as if I had waited for each.
 12. I can always leave, even if the program never answers.
+13. Restarting or quitting never makes me look as if I needed less help.
 
 ## Other rules that a user would notice
 - The coach sees only the screen, and leaving a screen undoes nothing. A goal stops counting when a
@@ -101,8 +100,12 @@
 - A skill needs practice if it took a hint when it was last used, or the learner skipped the
   exercise while one of its goals was due. Doing it unaided clears that.
 - A skipped exercise comes back later. If it's `extra`, or was finished before, that's only while
-  one of its skills needs practice. Quitting or restarting keeps the hints on the record, but
-  doesn't count as a try.
+  one of its skills needs practice. Quitting or restarting doesn't count as a try.
+- If the learner restarts or quits an unfinished exercise, and the next that they take up is that
+  same one, its hints count as if they hadn't left, each once. So the next hint goes on from the
+  last one that they read. Finishing it, skipping it or taking up another ends this.
+- An older record doesn't say which hints were read. They start again from the first, and a skill's
+  help is the most that any of those visits took.
 - While the coach waits to leave, a hint can still be asked for, and a mistake still brings one.
   Ctrl-C is dropped like any other key. A signal or a lost terminal then counts as quitting.
 - An exercise is recorded when the learner leaves it, or the coach is told to stop or loses its

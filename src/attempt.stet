@@ -1,4 +1,5 @@
 // One try at one exercise: when to give a hint, and which.
+import json { Json }
 import ./condition { View }
 import ./credit { all_reached }
 import ./lesson { Exercise, Hints, Mistake }
@@ -6,6 +7,7 @@ import ./progress { Progress }
 
 // What a hint is about, by its position in the exercise.
 pub type Topic = goal(Size) | mistake(Size)
+pub Topic is Json
 
 // `level` is the hint's position among its topic's hints.
 pub data Hint { topic: Topic, level: Size }
@@ -43,8 +45,26 @@ pub type Attempt {
   // Only a screen changes the credit, or the end of a doubt.
   claim every method except [observe, settle] { identical(@progress, old @progress) }
 
-pub fn Attempt.new(take exercise: Exercise, patience: Duration) -> Attempt {
-  Attempt { progress: Progress.new(exercise), patience }
+// `earlier` has the topic of each hint that the learner had before they left this exercise and came
+// back. The course may have lost some of those since.
+pub fn Attempt.new(take exercise: Exercise, patience: Duration, earlier: [Topic] = []) -> Attempt {
+  claim every topic: Topic {
+    count_about(result.given, topic)
+      == min(earlier.count(other => other == topic), list_size(old exercise, topic))
+  }
+
+  var given = List<Hint>()
+  for topic in earlier {
+    level = given.count(hint => hint.topic == topic)
+    hints = match topic {
+      :goal(at) => exercise.goals.get(at)?.hints.size
+      :mistake(at) => exercise.mistakes.get(at)?.hints.size
+    }
+
+    if hints is some(size) and level < size { given.push(Hint { topic, level }) }
+  }
+
+  Attempt { progress: Progress.new(exercise), given, patience }
 }
 
 pub fn Attempt.observe(edit self, view: View) {

@@ -152,3 +152,13 @@ test "no hint is vaguer than an earlier one on its topic, or skips a step" (step
     levels[hint.topic] = hint.level
   }
 }
+
+test "hints go on from those before a restart, but for any that the course no longer has" {
+  earlier: List<Topic> = [:goal(0), :mistake(0), :goal(2), :goal(2), :goal(9), :mistake(9)]
+  var attempt = Attempt.new(exercise(), 10s, earlier)
+  expect attempt.hint is none and (attempt.hints_needed(0), attempt.hints_needed(2)) == (2, 1)
+  attempt.give_hint()
+  expect attempt.hint_text() == "Type 7."
+  attempt.observe(view("Household 8"))
+  expect attempt.hint_text() == "That's 8, not 7." and attempt.hints_needed(0) == 4
+}

@@ -2,7 +2,7 @@
 // the program, and keeps the attempt up to date. It has no I/O of its own.
 import extra/tui { Event }
 import ./activity { Activity }
-import ./attempt { Attempt }
+import ./attempt { Attempt, Topic }
 import ./condition { View }
 import ./drawing { was_half_drawn }
 import ./lesson { Exercise, Setup }
@@ -37,12 +37,17 @@ pub type Desk {
   claim if @checkpoint is some(earlier) { @attempt.is_within_allowance_of(earlier.attempt) }
   claim every method except [press, look] { @typeahead.held == old @typeahead.held }
 
-pub fn Desk.new(take setup: Setup, take exercise: Exercise, now: MonotonicTime) -> Desk {
+pub fn Desk.new(
+  take setup: Setup,
+  take exercise: Exercise,
+  now: MonotonicTime,
+  earlier_hints: [Topic] = [],
+) -> Desk {
   claim result.typeahead.held.is_empty()
 
   Desk {
     pane: tui.Pane.new(setup.columns, setup.rows, 0),
-    attempt: Attempt.new(exercise, setup.patience),
+    attempt: Attempt.new(exercise, setup.patience, earlier_hints),
     typeahead: Typeahead.new(now),
     screen: Screen { rows: [] },
     stirred_at: now,

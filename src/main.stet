@@ -85,7 +85,7 @@ fn teach(folder: Path, record_file: Path, first_name: Text?) -> u8 {
   learner = record.add(record_file, [])
   if (first else plan.next_exercise(course.exercises, learner)) is some(start) {
     (_, signal) = terminal.full_screen(5s, screen => {
-      teach_from(start, screen, course, "{folder}/practice", record_file)
+      teach_from(start, screen, course, "{folder}/practice", record_file, learner)
     })
 
     if signal is some(kind) {
@@ -104,6 +104,7 @@ fn teach_from(
   course: Course,
   files: Path,
   record_file: Path,
+  at_start: record.Record,
 ) {
   // Each exercise that's left goes on the record, once, before anything else is set.
   claim before record.add(_, visits) {
@@ -120,14 +121,24 @@ fn teach_from(
     exercises == course.exercises and last record.add returned saved and saved == learner
   }
 
-  claim before session.run(_, _, _, exercise, _) {
+  // An exercise carries on from the record as it stands.
+  claim before session.run(_, _, _, _, _, learner) {
+    if record.add called {
+      last record.add returned saved and saved == learner
+    } else {
+      learner == at_start
+    }
+  }
+
+  claim before session.run(_, _, _, exercise, _, _) {
     not (last session.run returned (:next, _))
       or (last plan.next_exercise returned some(chosen) and exercise == course.exercises[chosen])
   }
 
-  var window = Window.new(), at = start
+  var window = Window.new(), at = start, learner = copy at_start
   loop {
-    (exit, visit) = session.run(screen, edit window, course.setup, course.exercises[at], files)
+    (exit, visit) =
+      session.run(screen, edit window, course.setup, course.exercises[at], files, learner)
     learner = as_cleanup(() => record.add(record_file, [copy visit]))
     match exit {
       :next => at = plan.next_exercise(course.exercises, learner) else break

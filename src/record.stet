@@ -1,7 +1,7 @@
 // A learner's record: the exercises that they've tried, and the help that each skill needed.
 import io
 import json { Json }
-import ./attempt { Attempt }
+import ./attempt { Attempt, Topic }
 import ./credit { all_reached }
 
 // An exercise is `left` if the learner quits or starts it again, and `skipped` if they give it up.
@@ -10,8 +10,15 @@ pub type Ending = finished | skipped | left
 // `help` counts hints, and one more for each goal that the learner was facing when they gave up.
 pub data SkillResult { skill: Text, help: u32 }
 
-// `skills` leaves out those that the visit says nothing about.
-pub data Visit { exercise: Text, ending: Ending, skills: List<SkillResult> }
+// `skills` leaves out those that the visit says nothing about. If the exercise was `left` after
+// some hints, `hints` has the topic of each, for when the learner comes back. Older records lack
+// it.
+pub data Visit {
+  exercise: Text,
+  ending: Ending,
+  skills: List<SkillResult>,
+  hints: List<Topic>? = none,
+}
 
 pub data Record { visits: List<Visit> }
 pub Record is Json { is_saved = true }
@@ -30,6 +37,9 @@ pub fn Visit.of(attempt: Attempt, gave_up: Bool) -> Visit {
   claim (result.ending == :finished)
     == every status in attempt.progress.fallback { status == :reached }
   claim result.ending != if gave_up { :left } else { :skipped }
+  claim if result.ending == :left {
+    (result.hints else []) == attempt.given.map(hint => hint.topic)
+  }
 
   // A skill is marked just if it needed help, and only cleared if all its goals were reached.
   claim every used in result.skills { is_truthful(used, attempt, gave_up) }
@@ -75,7 +85,62 @@ pub fn Visit.of(attempt: Attempt, gave_up: Bool) -> Visit {
     :left
   }
 
-  Visit { exercise: progress.exercise.name, ending, skills }
+  var visit = Visit { exercise: progress.exercise.name, ending, skills }
+  if ending == :left and not attempt.given.is_empty() {
+    visit.hints = attempt.given.map(hint => hint.topic)
+  }
+
+  visit
+}
+
+// Raises each skill's help to the most that the earlier visits noted. Their hints have usually been
+// counted already, but not if an older coach wrote them, a second one did, or the course changed.
+pub fn Visit.continuing(self, earlier: [Visit]) -> Visit {
+  claim identical(result, Visit { ..self, skills: result.skills })
+  claim if earlier.is_empty() { result == self }
+  claim every visit in earlier {
+    every used in visit.skills { result.help_with(used.skill) >= used.help }
+  }
+
+  claim every skill: Text { result.help_with(skill) >= @help_with(skill) }
+
+  var raised = copy self
+  for visit in earlier {
+    for used in visit.skills { raised.raise(used) }
+  }
+
+  raised
+}
+
+fn Visit.raise(edit self, least: SkillResult) {
+  claim identical(self, Visit { ..old self, skills: @skills })
+  claim every skill: Text {
+    @help_with(skill)
+      == max((old self).help_with(skill), if skill == least.skill { least.help } else { 0 })
+  }
+
+  if @skills.find_where(used => used.skill == least.skill) is some(at) {
+    @skills[at].help = max(@skills[at].help, least.help)
+  } else if least.help > 0 {
+    @skills.push(least)
+  }
+}
+
+pub spec fn Visit.help_with(self, skill: Str) -> Int {
+  @skills.first_where(used => used.skill == skill)?.help else 0
+}
+
+// The visits that the learner carries on from if they take up this exercise now. They left it each
+// time, and have done nothing else since.
+pub fn Record.unfinished_visits(self, exercise: Str) -> [Visit] {
+  claim result.size <= @visits.size and result == @visits[@visits.size - result.size..]
+  claim every visit in result { visit.exercise == exercise and visit.ending == :left }
+  claim if @visits.get(@visits.size - result.size - 1) is some(before) {
+    before.exercise != exercise or before.ending != :left
+  }
+
+  other = @visits.find_last_where(visit => visit.exercise != exercise or visit.ending != :left)
+  @visits[if other is some(at) { at + 1 } else { 0 }..]
 }
 
 // The help that a skill needed when it was last used, so doing it unaided clears it.

@@ -84,3 +84,24 @@ test "any visits that are added read back, in order" (batches: List<List<Visit>>
     expect load("record").visits == expected
   }
 }
+
+fn left_with(help: u32, exercise: Str = "move") -> Visit {
+  Visit { ..used("a", help), exercise, ending: :left }
+}
+
+test "finishing, skipping or taking up another exercise ends what a visit carries on from" {
+  ended = each(used("a", 1), Visit { ..used("a", 1), ending: :skipped }, left_with(0, "other"))
+  record = Record { visits: [left_with(3), ended, left_with(2), left_with(0)] }
+  expect record.unfinished_visits("move") == [left_with(2), left_with(0)]
+  expect record.unfinished_visits("other").is_empty()
+}
+
+test "a record that doesn't say which hints were read still opens, and their help counts" {
+  visit = `{"exercise":"move","ending":"left","skills":[{"skill":"a","help":3}]}`
+  io.save("record", "\{\"visits\":[{visit}]}")
+  record = add("record", [left_with(0)])
+  expect io.read_text("record").contains(visit)
+  (help, expected) = each((u32(0), u32(3)), (1, 3), (4, 4))
+  expect used("a", help).continuing(record.unfinished_visits("move")) == used("a", expected)
+  expect results(used("b", 0).continuing(record.visits)) == [("b", 0), ("a", 3)]
+}

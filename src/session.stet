@@ -10,7 +10,7 @@ import ./lesson { Exercise, Setup }
 import ./panel { Layout }
 import ./practice { Output, Practice }
 import ./probe
-import ./record { Visit }
+import ./record { Record, Visit }
 import ./window { Window }
 
 // How the learner left an exercise. A signal or a closed terminal counts as `quit`.
@@ -36,6 +36,7 @@ pub fn run(
   setup: Setup,
   exercise: Exercise,
   practice_files: Path,
+  learner: Record,
 ) -> (Exit, Visit) {
   io.with_temp_folder(folder => {
     // The program starts in the temporary folder, once the practice files have been copied there.
@@ -50,19 +51,20 @@ pub fn run(
     // Only going on to the next exercise is giving up.
     claim if succeeds {
       last Visit.of(_, gave_up) returned visit
-        and visit == result.1
         and gave_up == (result.0 == :next)
+        and result.1 == visit.continuing(learner.unfinished_visits(exercise.name))
     }
 
     practice.copy_files(practice_files, folder)
+    earlier = learner.unfinished_visits(exercise.name)
     var session = Session {
-      desk: Desk.new(setup, exercise, Clock.monotonic()),
+      desk: Desk.new(setup, exercise, Clock.monotonic(), earlier.last()?.hints else []),
       program: Practice.start(setup, folder),
       layout: Layout.of(setup, exercise),
     }
 
     exit = session.run(screen, edit window)
-    visit = Visit.of(session.desk.attempt, gave_up: exit == :next)
+    visit = Visit.of(session.desk.attempt, gave_up: exit == :next).continuing(earlier)
     (take session.program).stop()
     (exit, visit)
   })
