@@ -33,6 +33,7 @@ fn main() {
   a_deaf_program_is_stopped()
   a_long_paste_goes_in_before_leaving()
   the_last_screen_counts()
+  a_read_only_course_can_be_saved_in()
   a_link_to_real_data_is_refused()
 }
 
@@ -144,6 +145,36 @@ fn the_last_screen_counts() {
   coach.wait_for("The program has ended with code 3.")
   coach.wait_for("Well done!")
   coach.quit()
+}
+
+// This goes by the modes, since root could write to the copies whatever those are.
+fn a_read_only_course_can_be_saved_in() {
+  io.make_folders("locked/practice/folder")
+  for name in ["data", "tool", "folder/data"] { io.save(in_locked_course(name), "") }
+  modes = [("data", 0o444), ("tool", 0o555), ("folder/data", 0o444), ("folder", 0o555)]
+  for (name, mode) in modes { file_details.chmod(in_locked_course(name), mode) }
+  var coach = teach(
+    "locked",
+    """
+      import stat
+      names = ["data", "tool", "folder/data", "folder"]
+      input(" ".join(stat.filemode(os.stat(name).st_mode)[:4] for name in names) + " Listed")
+      """,
+  )
+
+  coach.wait_for("Listed")
+  listing = coach.text()
+  coach.quit()
+  kept =
+    modes.map(((name, _)) => file_details.metadata(in_locked_course(name), follow: false)?.mode)
+  file_details.chmod(in_locked_course("folder"), 0o755)  // Or it couldn't be cleared away.
+  coach.check(listing.contains("-rw- -rwx -rw- drwx"), "expected writable copies")
+  coach.check(kept == modes.map(((_, mode)) => some(mode)), "the course's modes were changed")
+}
+
+fn in_locked_course(name: Str) -> Path {
+  folder: Path = "locked/practice"
+  folder.inside(name) else panic("a plain name")
 }
 
 fn a_link_to_real_data_is_refused() {
