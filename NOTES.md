@@ -33,8 +33,6 @@
 - **Should the coach tell a form's data from its own words?** It can't. In the sample, typing
   "Record 1042 saved" into a field earns the save. And the street "1 City Rd" hides a `City` field
   below it, unless the lesson writes that label as `"City:"`.
-- **Should the practice copy of a read-only file be writable?** It keeps its permissions, so a
-  course whose files were made read-only can't be saved in.
 
 ## Rules that must always hold
 1. If I reach the goals in a permitted order, by any route, I get the credit.

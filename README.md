@@ -33,8 +33,9 @@ further keys go to no program. Choosing any of the three again leaves at once, a
 
 ## Writing a course
 A course is a folder with `course.txt` and `practice/`. Each exercise starts the program in a fresh
-temporary copy of `practice/`. The program runs with the learner's rights and isn't sandboxed, so
-trust a course as you would a script, and don't point it at real data.
+temporary copy of `practice/`. The learner can write to every copy, even if the course is read-only,
+and can run whatever could be run. The program runs with the learner's rights and isn't sandboxed,
+so trust a course as you would a script, and don't point it at real data.
 
 ```text
 program python3 entry.py 1.5

@@ -2,6 +2,7 @@
 // files.
 import error
 import exec
+import file_details
 import io
 import net
 import system
@@ -19,8 +20,18 @@ pub fn copy_files(from: Path, to: Path) {
       io.make_folders(target, durable: false)
     } else {
       io.copy_file(entry.path, target, durable: false)
+      file_details.chmod(target, mode_of(target) | learners_rights(mode_of(entry.path)))
     }
   }
+}
+
+// The learner owns the copy, and may read and write it. They may run it if anyone could.
+fn learners_rights(original_mode: Int) -> Int {
+  if (original_mode & 0o111) == 0 { 0o600 } else { 0o700 }
+}
+
+fn mode_of(file: Path) -> Int {
+  (file_details.metadata(file, follow: false) else fail io.error(file, :missing)).mode
 }
 
 pub fn files_in(folder: Path) -> List<io.WalkEntry> {
