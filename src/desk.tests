@@ -185,6 +185,17 @@ test "a program that can't be inspected still has its goals followed, with no ti
   expect not desk.attempt.progress.counts(1) and desk.attempt.hint is none
 }
 
+test "a program that never sleeps is followed on its ready screens, with no timed hints" {
+  var desk = desk_with(`ready shows "Household 7"`)
+  desk.show(form("Elm St", ""))
+  desk.press(enter)
+  expect desk.watch(:working, 100ms) == [enter]
+  expect desk.attempt.progress.counts(1)
+  desk.show(form("Elm Stx", ""))
+  _ = desk.watch(:working, 1m)
+  expect not desk.attempt.progress.counts(1) and desk.attempt.hint is none
+}
+
 test "a program that the kernel only vouched for at its login still has its goals undone" {
   var desk = desk_with()
   desk.show("Password:")

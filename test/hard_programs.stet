@@ -2,6 +2,7 @@
 import file_details
 import io
 import system
+import tasks
 import ./driver { Coach, coach_key }
 
 const lesson = """
@@ -18,10 +19,10 @@ const lesson = """
       hint Type go.
   """
 
-fn teach(name: Str, code: Str) -> Coach {
+fn teach(name: Str, code: Str, course: Str = lesson) -> Coach {
   io.remove("record")
   io.make_folders("./{name}/practice")
-  io.save("./{name}/course.txt", lesson)
+  io.save("./{name}/course.txt", course)
   io.save("./{name}/practice/entry.py", "import os, socket, subprocess, sys, time, tty\n{code}")
   Coach.teach(name)
 }
@@ -32,6 +33,7 @@ fn main() {
   a_flood_can_be_interrupted()
   a_deaf_program_is_stopped()
   a_long_paste_goes_in_before_leaving()
+  a_program_that_never_sleeps_is_followed()
   the_last_screen_counts()
   a_read_only_course_can_be_saved_in()
   a_link_to_real_data_is_refused()
@@ -136,6 +138,52 @@ fn a_long_paste_goes_in_before_leaving() {
   coach.press("\u{1b}[200~{"x".repeat(200_000)}!\u{1b}[201~")
   coach.quit()
   coach.wait_for("1 of 1 exercise finished")
+}
+
+const city_lesson = """
+  program python3 entry.py
+  size 80x10
+  patience 300ms
+  ready shows "FORM"
+  exercise only
+    task The city is Troy.
+    goal city
+      title City
+      skill editing
+      on shows "FORM"
+      when field "City" is "Troy"
+      hint Type Troy.
+  """
+
+// It sleeps as it starts, which isn't waiting on its terminal.
+fn a_program_that_never_sleeps_is_followed() {
+  var coach = teach(
+    "restless",
+    """
+      import select
+      time.sleep(0.3)
+      tty.setraw(0)
+      city = b""
+      while True:
+        os.write(1, b"\\x1b[HFORM\\r\\nCity: [%s]" % city)
+        while not select.select([0], [], [], 0)[0]: pass
+        city += os.read(0, 1)
+      """,
+    city_lesson,
+  )
+
+  coach.wait_for("FORM")
+  pressed_at = Clock.monotonic()
+  coach.press("T")
+  coach.wait_for("[T]")
+  coach.check(Clock.monotonic() - pressed_at < 1s, "the first key was held")
+  coach.press("roy")
+  coach.wait_for("only  1/1")
+  coach.press("x")
+  coach.wait_for("only  0/1")
+  _ = tasks.sleep(2s)
+  coach.quit()
+  coach.wait_for("0 of 1 exercise finished; next is only")  // A hint would mark its skill.
 }
 
 fn the_last_screen_counts() {
