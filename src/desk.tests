@@ -417,7 +417,16 @@ fn Entry.deserved(self) -> List<Bool> {
 }
 
 // What tells the coach that the program is waiting for a key. The kernel may only do so at a login.
-type Witness = kernel | ready_line | stillness | stillness_after_login
+type Witness = kernel | ready_line | ready_line_while_running | stillness | stillness_after_login
+
+fn Witness.is_ready_line(self) -> Bool { self is :ready_line | :ready_line_while_running }
+
+// What the kernel says of a program that's really doing this.
+table reported(witness: Witness, known: Activity) -> Activity {
+  :kernel                   | _ => known
+  :ready_line_while_running | _ => :working
+  _                         | _ => :unsure
+}
 
 // The coach beside that program, on a clock of their own.
 data Bench {
@@ -439,7 +448,7 @@ data Bench {
 data Work { time: Duration = 400ms, activity: Activity = :working }
 
 fn Bench.new(style: SaveStyle, witness: Witness = :kernel, lesson: Str = town_text) -> Bench {
-  setting = if witness == :ready_line { `ready shows "OK"` } else { "" }
+  setting = if witness.is_ready_line() { `ready shows "OK"` } else { "" }
   (course, now) = (parsed("{setting}\n{lesson}"), Clock.monotonic())
   var desk = Desk.new(course.setup, course.exercises[0], now)
   if witness == :stillness_after_login { _ = desk.look(:reading_keys, false, now) }
@@ -456,7 +465,7 @@ fn Bench.play(edit self, moves: [Move], leaves: Bool = false) {
     if @is_ticking { _ = @desk.receive(idle_frame, @now) }
     is_working = not @undrawn.is_empty()
     known: Activity = if is_working { @at_work } else { :reading_keys }
-    keys = @desk.look(if @witness == :kernel { known } else { :unsure }, false, @now)
+    keys = @desk.look(reported(@witness, known), false, @now)
     if not keys.is_empty() { @fed_at = @now }
     @unread.append(keys)
     if is_working or not @unread.is_empty() or not @desk.typeahead.held.is_empty() {
@@ -512,7 +521,12 @@ test "keys that are typed ahead earn what they would one at a time" (
   moves: Moves,
 ) {
   // With only stillness to go by, a pause for work looks just like a wait for a key.
-  shown = if witness is :kernel | :ready_line { style } else { SaveStyle.menu_with_message }
+  shown = if witness == :kernel or witness.is_ready_line() {
+    style
+  } else {
+    SaveStyle.menu_with_message
+  }
+
   var slow = Bench.new(shown, witness), ahead = Bench.new(shown, witness)
   keys = [Move.fix_city, :fix_zip] + moves
   for move in keys { slow.play([move]) }
@@ -568,7 +582,12 @@ test "by the time that the coach has caught up, the keys have earned all that th
   delay: EscapeDelay,
   moves: Moves,
 ) {
-  shown = if witness is :kernel | :ready_line { style } else { SaveStyle.menu_with_message }
+  shown = if witness == :kernel or witness.is_ready_line() {
+    style
+  } else {
+    SaveStyle.menu_with_message
+  }
+
   var bench = Bench.new(shown, witness)
   bench.escape_delay = Duration.from_ms(delay)
   bench.play([Move.fix_city, :fix_zip] + moves, leaves: true)
