@@ -17,8 +17,9 @@
   may pause with new rows above old ones, such as one household's number over another's fields. That
   looks just like a message shown above the form on purpose, so the coach believes it, to keep rule
   8. It can bring a tick or a hint that the whole screen wouldn't.
-- **Should `ready` overrule the kernel?** It doesn't. So a program that checks for keys without ever
-  sleeping always seems to be at work: its first key waits 5 s, and undone work goes on counting.
+- **Does a program that sleeps between checks for keys get timed hints?** It's never found waiting
+  on its terminal, so its `ready` screens are judged even while it runs. But the time that it sleeps
+  on one still counts toward a hint, as it did before that rule. Only time spent running doesn't.
 - **Is a wait that only `busy` could reveal the author's job?** It is today, so rule 4 fails without
   that line in two cases. One thread reads keys while another sleeps on a lock with a time limit, as
   Java's do. Or a clock ticks on a `ready` screen while the server answers a key. Doubting every

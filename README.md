@@ -109,16 +109,21 @@ from the screen mean anything, so a slow redraw undoes no goal. Two cases need a
   is taken to be waiting for a key whenever its screen has been still for 0.3 s. If it starts with
   a plain prompt, such as for a password, that only holds once it has answered a later key.
 
+A program may check for keys without ever sleeping, and so always seem to be at work. While it has
+never been found waiting on its terminal, its `ready` screens are judged, and keys go in on them, as
+for an event loop. It gets no timed hints, since nobody can tell when it's working.
+
 ## What's proved, and what's only tested
 The numbers are those of the rules in NOTES.md. The proofs are about one call at a time, and don't
 rule out a panic. Indexes, sizes and the way that goals refer to each other are checked at run time.
 
 **Reading a screen.** Proved: `on`, `when` and `undone` mean what the tables above say, as do `and`,
 `not` and alternatives. What a half-drawn screen lacks is never held against a goal. No screen is
-taken to be finished while the program is found to be working or `busy`, and any other on which it's
-found to be reading keys is judged.
+taken to be finished if it's `busy`, and any other on which the program is found to be reading keys
+is judged. Nor is one while the program is found to be working, except that a still `ready` screen
+is judged if the program has never been found waiting on its terminal.
 Only tested: reading courses, terminal output and /proc, finding words and fields on a screen, and
-that a screen is judged at all beside a program that the kernel can't vouch for.
+that a screen is judged at all beside any other program that the kernel can't vouch for.
 
 **Credit (1, 2, 8, 9, 10).** Proved, for each screen that's judged:
 - No goal counts unless it was seen, and all the goals that it depends on count.

@@ -1,11 +1,12 @@
 // Works out whether a program is waiting for a key, from what each of its threads is blocked on.
 
 // `unsure` covers a program that may be listening for keys, but may be waiting for something else.
-pub type Activity = reading_keys | unsure | working
+// One that's `asleep` isn't waiting on its terminal, but may check for a key each time it wakes.
+pub type Activity = reading_keys | unsure | asleep | working
 
 // What one thread is waiting for. `kin` is another of the program's threads or processes, so it's
 // that one's wait that matters.
-pub type Wait = running | keys | perhaps_keys | kin | elsewhere
+pub type Wait = running | keys | perhaps_keys | timer | kin | elsewhere
 
 pub fn of_threads(waits: [Wait]) -> Activity {
   claim (result == :reading_keys)
@@ -14,7 +15,8 @@ pub fn of_threads(waits: [Wait]) -> Activity {
 
   if waits.has(:running) { return :working }
   if waits.has(:keys) and waits.all(wait => wait is :keys | :kin) { return :reading_keys }
-  if waits.has(:keys) or waits.has(:perhaps_keys) { :unsure } else { :working }
+  if waits.has(:keys) or waits.has(:perhaps_keys) { return :unsure }
+  if waits.has(:timer) { :asleep } else { :working }
 }
 
 // What a file descriptor is open on. Nothing waits for long on a `plain_file`, while a `channel`
@@ -55,9 +57,9 @@ pub fn parse_call(line: Str) -> Call {
     // wait4, waitid, futex, pause, rt_sigsuspend, rt_sigtimedwait
     61 | 247 | 202 | 34 | 130 | 128 => :known(:kin)
 
-    // A program that sleeps, as it can by a select or a poll on nothing, may check for a key each
-    // time it wakes. The rest are nanosleep, clock_nanosleep, restart_syscall and io_uring_enter.
-    23 | 270 | 7 | 271 | 35 | 230 | 219 | 426 => :known(:perhaps_keys)
+    // A select or a poll on nothing, nanosleep, clock_nanosleep and restart_syscall
+    23 | 270 | 7 | 271 | 35 | 230 | 219 => :known(:timer)
+    426 => :known(:perhaps_keys)  // io_uring_enter
     else => :known(:elsewhere)
   }
 }

@@ -14,11 +14,11 @@ test "a thread's system call is recognized" {
 }
 
 test "a sleep isn't taken for a wait on the terminal" {
-  expect call(each("230 0x0 0x0", "23 0x0 0x0", "7 0x0 0x0")) == :known(:perhaps_keys)
+  expect call(each("230 0x0 0x0", "23 0x0 0x0", "7 0x0 0x0")) == :known(:timer)
 }
 
 test "a select with nothing to read is a sleep, however many descriptors it names" {
-  expect call(each("23 0x1 0x0", "270 0x40 0x0")) == :known(:perhaps_keys)
+  expect call(each("23 0x1 0x0", "270 0x40 0x0")) == :known(:timer)
 }
 
 test "a 32-bit program's waitpid isn't taken for a poll" {
@@ -44,6 +44,7 @@ test "a program is judged by all of its threads" {
   expect of_threads([:kin, :keys]) == :reading_keys
   expect of_threads([:keys, :running]) == :working
   expect of_threads([:kin, :elsewhere]) == :working
-  expect of_threads([:keys, each(Wait.elsewhere, :perhaps_keys)]) == :unsure
+  expect of_threads([:keys, each(Wait.elsewhere, :perhaps_keys, :timer)]) == :unsure
+  expect of_threads([:timer, each(Wait.elsewhere, :kin)]) == :asleep
   expect of_threads([]) == :working
 }

@@ -26,6 +26,7 @@ pub type Desk {
   scrolled: Size = 0,                    // How far the pane had scrolled by then.
   checkpoint: Checkpoint? = none,
   stopwatch: Stopwatch = Stopwatch.new(),
+  has_waited: Bool = false,           // It has been found waiting on its terminal, alone or not.
   vouched_at: MonotonicTime? = none,  // When it last read keys plainly, if that's still its way.
   tried_at: MonotonicTime? = none,    // When the last key went in, if it was long after that.
   is_in_step: Bool = false,           // It was surely waiting when the last key went in, or since.
@@ -110,7 +111,7 @@ pub fn Desk.look(
   claim before Attempt.spend(_, time) {
     time == 0s
       or (activity == :reading_keys and Desk.cue returned :ready | :stale | :not_ready | :silent)
-      or (activity == :unsure and Desk.cue returned :ready)
+      or (activity is :unsure | :asleep and Desk.cue returned :ready)
   }
 
   // It's just the time since the last look, and the clock stops if either look finds a reason to.
@@ -140,19 +141,29 @@ pub fn Desk.look(
     any Desk.judge(_, is_finished, _) returned _ { is_finished }
   }
 
-  // A screen isn't finished while the program works, and one that it waits on is judged.
+  // A screen isn't finished while the program works, unless it's `ready` and the program has never
+  // waited on its terminal. One that it waits on is judged.
+  claim @has_waited == (old @has_waited or activity is :reading_keys | :unsure)
   claim @screen == Screen.of(@pane.frame(0))
   claim every Attempt.observe(_, view) returned _ {
-    view.screen == @screen and not (view.is_finished and (activity == :working or @looks_busy()))
+    view.screen == @screen and not (view.is_finished and @is_at_work(activity))
   }
 
   claim if activity == :reading_keys and not @looks_busy() {
     any Desk.judge(_, is_finished, _) returned _ { is_finished }
   }
 
+  // So is any `ready` screen of one that has never waited, once it has been still for a moment.
+  claim if not @has_waited
+      and @looks_ready()
+      and not @looks_busy()
+      and now - old @stirred_at >= 300ms {
+    any Desk.judge(_, is_finished, _) returned _ { is_finished }
+  }
+
   @read_screen(now)
   @review_way_of_waiting(activity, now)
-  turn = whose_turn(activity, @cue(), has_read_keys: @vouched_at is not none)
+  turn = whose_turn(activity, @cue(), @has_waited, has_read_keys: @vouched_at is not none)
   quiet = now - @stirred_at
   is_certain = turn == :learner and activity == :reading_keys
   is_settled = quiet >= settling_time or is_certain
@@ -160,7 +171,9 @@ pub fn Desk.look(
   if is_settled { @judge(is_finished, is_certain) }
   if is_certain { @is_in_step = true }
 
-  is_learners = turn == :learner and not is_paused and now - @changed_at >= stillness
+  // Nobody can tell whether a program that's running on a `ready` screen is at work.
+  is_learners =
+    turn == :learner and activity != :working and not is_paused and now - @changed_at >= stillness
   if is_certain or is_learners { @checkpoint = none }
   @attempt.spend(@stopwatch.lap(is_learners, now))
   stake = @stake(turn, is_finished)
@@ -174,7 +187,7 @@ pub fn Desk.look(
     @stirred_at = now
     @is_screen_stale = true
     is_overdue = @vouched_at is some(at) and now - at >= longest_hold
-    @tried_at = if is_overdue and activity == :unsure { now } else { none }
+    @tried_at = if is_overdue and activity is :unsure | :asleep { now } else { none }
     @checkpoint = none  // What's drawn next may be the answer to this key.
     @stopwatch = Stopwatch.new()
     @attempt.note_key_sent()
@@ -187,6 +200,7 @@ pub fn Desk.look(
 // A program may read keys plainly at a login, and from then on in a way that looks like work. It's
 // found out when a key that could wait no longer is answered at once.
 fn Desk.review_way_of_waiting(edit self, activity: Activity, now: MonotonicTime) {
+  if activity is :reading_keys | :unsure { @has_waited = true }
   if activity == :reading_keys {
     @vouched_at = now
     @tried_at = none
@@ -288,10 +302,17 @@ spec fn Desk.looks_busy(self) -> Bool {
   @setup.busy.is_true(View { screen: @screen, is_finished: true })
 }
 
+spec fn Desk.looks_ready(self) -> Bool {
+  @setup.ready.is_true(View { screen: @screen, is_finished: true })
+}
+
+spec fn Desk.is_at_work(self, activity: Activity) -> Bool {
+  @looks_busy() or (activity == :working and (@has_waited or not @looks_ready()))
+}
+
 spec fn Desk.awaits_key(self, activity: Activity) -> Bool {
-  looks_ready =
-    @setup.ready.is_true(View { screen: @screen, is_finished: true }) and not @is_screen_stale
-  not @looks_busy() and (activity == :reading_keys or (activity == :unsure and looks_ready))
+  is_fresh = @looks_ready() and not @is_screen_stale
+  not @looks_busy() and (activity == :reading_keys or (activity is :unsure | :asleep and is_fresh))
 }
 
 // No topic's allowance of hints has grown, even for an attempt that goes back to its checkpoint.

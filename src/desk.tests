@@ -35,7 +35,7 @@ test "the learner's time brings a hint, and the program's doesn't add to it" {
   var desk = desk_with()
   desk.show("Menu")
   _ = desk.watch(:reading_keys, 9s)
-  _ = desk.watch(each(Activity.working, :unsure), 1m)
+  _ = desk.watch(each(Activity.working, :unsure, :asleep), 1m)
   _ = desk.watch(:reading_keys, 1s)
   expect desk.attempt.hint is none
   expect desk.watch(:reading_keys, 1s).is_empty()
@@ -75,14 +75,15 @@ test "a spinner is the program's time, but a clock doesn't stop hints" {
 
 test "where the kernel can't tell, only a fresh ready screen makes it the learner's turn" {
   var desk = desk_with(`ready shows "Menu"`)
+  activity = each(Activity.unsure, :asleep)
   desk.show("Connecting")
-  _ = desk.watch(:unsure, 1m)
+  _ = desk.watch(activity, 1m)
   desk.show("Menu")
   desk.press(enter)
-  expect desk.watch(:unsure, 1m) == [enter]
+  expect desk.watch(activity, 1m) == [enter]
   expect desk.attempt.hint is none
   desk.show("Menu\nNothing was found")
-  _ = desk.watch(:unsure, 11s)
+  _ = desk.watch(activity, 11s)
   expect desk.attempt.hint_text() == "Find it."
 }
 
@@ -169,7 +170,7 @@ test "a slow redraw undoes nothing, but a field that stays blank does" {
   desk.show(form("Elm St", ""))
   _ = desk.watch(:reading_keys, 1s)
   desk.show(form("", ""))
-  _ = desk.watch(each(Activity.working, :unsure), 10s)
+  _ = desk.watch(each(Activity.working, :unsure, :asleep), 10s)
   expect desk.attempt.progress.counts(1)
   _ = desk.watch(:reading_keys, 1ms)
   expect not desk.attempt.progress.counts(1)
@@ -187,6 +188,7 @@ test "a program that can't be inspected still has its goals followed, with no ti
 
 test "a program that never sleeps is followed on its ready screens, with no timed hints" {
   var desk = desk_with(`ready shows "Household 7"`)
+  _ = desk.watch(each(Activity.working, :asleep), 1s)
   desk.show(form("Elm St", ""))
   desk.press(enter)
   expect desk.watch(:working, 100ms) == [enter]
@@ -194,6 +196,23 @@ test "a program that never sleeps is followed on its ready screens, with no time
   desk.show(form("Elm Stx", ""))
   _ = desk.watch(:working, 1m)
   expect not desk.attempt.progress.counts(1) and desk.attempt.hint is none
+}
+
+test "a program that runs is still at work if it has waited on its terminal, or isn't ready" {
+  (setting, earlier) = each(
+    (`ready shows "Household 7"`, Activity.reading_keys),
+    (`ready shows "Household 7"`, :unsure),
+    (`ready shows "Menu"`, :working),
+    ("", :working),
+  )
+
+  var desk = desk_with(setting)
+  desk.show(form("Elm St", ""))
+  _ = desk.watch(earlier, 1s)
+  desk.show(form("", ""))
+  desk.press(enter)
+  expect desk.watch(:working, 3s).is_empty()
+  expect desk.attempt.progress.counts(1)
 }
 
 test "a program that the kernel only vouched for at its login still has its goals undone" {

@@ -36,12 +36,12 @@ table Case         | code: Str                                     | expected: A
   pipe_read        | "os.read(os.pipe()[0], 1)"                    | :working
   other_terminal   | "os.read(os.openpty()[1], 1)"                 | :working
   epoll_socket     | "s = server(); epoll(s[0])"                   | :working
-  sleeps           | "time.sleep(999)"                             | :unsure
-  select_sleeps    | "libc.select(1, None, None, None, long_time)" | :unsure
-  pselect_sleeps   | "libc.pselect(64, None, None, None, long_time, None)" | :unsure
-  select_on_none   | "select.select([], [], [], 999)"              | :unsure
-  poll_on_none     | "libc.poll(None, 0, 999000)"                  | :unsure
-  select_on_errors | "libc.select(1, None, None, (ctypes.c_long * 16)(1), long_time)" | :unsure
+  sleeps           | "time.sleep(999)"                             | :asleep
+  select_sleeps    | "libc.select(1, None, None, None, long_time)" | :asleep
+  pselect_sleeps   | "libc.pselect(64, None, None, None, long_time, None)" | :asleep
+  select_on_none   | "select.select([], [], [], 999)"              | :asleep
+  poll_on_none     | "libc.poll(None, 0, 999000)"                  | :asleep
+  select_on_errors | "libc.select(1, None, None, (ctypes.c_long * 16)(1), long_time)" | :asleep
   poll_event       | "poll(os.eventfd(0))"                         | :unsure
   poll_socket      | "s = server(); poll(s[0])"                    | :unsure
   epoll_both       | "s = server(); epoll(0, s[0])"                | :unsure
