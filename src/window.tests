@@ -16,6 +16,15 @@ test "Esc and an arrow are two keys, even if they arrive together" {
   expect keys_in("\u{1b}\u{1b}[B") == [:key(:escape, :plain), :key(:down, :plain)]
 }
 
+fn passed_on(typed: Str) -> Text? {
+  pane = tui.Pane.new(80, 24, 0)
+  keys_in(typed).flat_map(key => pane.encode_event(key, 0, 0)).into_text()
+}
+
+test "Shift-F1 and Shift-F4 reach the program as an xterm sends them" {
+  expect passed_on("\u{1b}O2P\u{1b}O2Sa") == "\u{1b}[1;2P\u{1b}[1;2Sa"
+}
+
 // What an xterm sends for each kind of key.
 table Stroke | bytes: Str {
   letter     | "a"
@@ -37,6 +46,5 @@ test "an xterm's keys reach the program byte for byte, however they run together
   strokes: List<Stroke>,
 ) {
   typed = strokes.map(stroke => stroke.bytes).join("")
-  pane = tui.Pane.new(80, 24, 0)
-  expect keys_in(typed).flat_map(key => pane.encode_event(key, 0, 0)).utf8() == typed
+  expect passed_on(typed) == typed
 }
