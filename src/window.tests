@@ -48,3 +48,22 @@ test "an xterm's keys reach the program byte for byte, however they run together
   typed = strokes.map(stroke => stroke.bytes).join("")
   expect passed_on(typed) == typed
 }
+
+// A key that terminals spell in different ways. An xterm's way is the one that the program expects.
+table Variant | bytes: Str   | as_xterm: Str {
+  shift_f1    | "\u{1b}O2P"  | "\u{1b}[1;2P"
+  shift_f2    | "\u{1b}O2Q"  | "\u{1b}[1;2Q"
+  shift_f3    | "\u{1b}O2R"  | "\u{1b}[1;2R"
+  shift_f4    | "\u{1b}O2S"  | "\u{1b}[1;2S"
+  rxvt_f2     | "\u{1b}[12~" | "\u{1b}OQ"
+  keypad_down | "\u{1b}OB"   | "\u{1b}[B"
+  unknown     | "\u{1b}O2T"  | ""
+}
+
+test "other terminals' keys reach the program as an xterm's would, among any others" (
+  pairs: List<(Stroke, Variant)>,
+) {
+  typed = pairs.map(((stroke, variant)) => "{stroke.bytes}{variant.bytes}").join("")
+  expect passed_on(typed)
+    == pairs.map(((stroke, variant)) => "{stroke.bytes}{variant.as_xterm}").join("")
+}
