@@ -29,7 +29,7 @@
   and a letter or Enter that arrive within 50 ms pass for an Alt key, and go in together, so Esc's
   screen is missed. So it is when Esc is pressed twice, and the program takes over 0.1 s.
 - **Should keys that the coach doesn't know be passed on?** They're dropped: the keypad's middle
-  key, Shift-F1 to Shift-F4 where they're sent as `ESC O 2 P` to `S`, and text that isn't UTF-8.
+  key, and text that isn't UTF-8.
   Passed on, most would reach the program as Esc and some letters.
 - **Should the coach tell a form's data from its own words?** It can't. In the sample, typing
   "Record 1042 saved" into a field earns the save. And the street "1 City Rd" hides a `City` field

@@ -34,13 +34,24 @@ pub fn Window.time_to_next_event(self) -> Duration {
 pub fn Window.next_event(edit self) -> tui.Event? {
   if @after_escape.take() is some(key) { return key }
   if @time_to_next_event() <= 0s { @parser.flush() }
-  event = try @parser.next()
+  event = recognized(try @parser.next())
 
   // The parser reads Esc before a sequence as Alt, which the program would get as another sequence.
   bytes = @parser.last_bytes()
   if not bytes.starts_with("\u{1b}\u{1b}") { return event }
   @after_escape = first_event(bytes[1..])
   tui.Event.key(:escape, :plain)
+}
+
+// The parser doesn't know how some terminals send Shift-F1 to Shift-F4.
+fn recognized(take event: tui.Event) -> tui.Event {
+  if event is :unknown(bytes)
+      and bytes.strip_prefix("\u{1b}O2") is some([letter])
+      and letter is 'P'..='S' {
+    return :key(:function(letter - 'P' + 1), :shift)
+  }
+
+  event
 }
 
 // A terminal sends the same bytes for some keys as for others, such as Ctrl-I and Tab.
