@@ -3,39 +3,17 @@
 ## Open questions about the spec
 - **When has a key been answered, if the kernel can't vouch for the program?** A key that draws
   nothing may have been ignored, or may be a slow save. A learner who leaves waits until 2 s after
-  it went in, and not the full 30 s, unless the screen is `busy` or isn't `ready`.
-- **May a key that's meant to interrupt cost credit?** Rule 10 says no, but some keys can't wait for
-  the program: Ctrl-C and the like, Esc while no `kept-after` goal is due, and any key that has waited
-  its limit. They still go at once, so a goal whose screen they take away is missed.
-- **Can rules 8 and 10 hold beside a program that the kernel can't vouch for?** Only in part. With
-  no `ready` line, a pause of 0.3 s passes for a wait for a key, so a save's message that comes
-  later than that after the menu is too late, unless it's only added to the menu and no key went in
-  between. And a key that draws nothing in 25 ms is followed by the next. If its screen changes more
-  often than every 0.3 s and it has no `ready` line, undone work goes on counting. If it changes
-  more often than every 20 ms, nothing is credited at all, even with that line.
-- **Is a pause between two rows a screen of its own?** A program that writes over its last screen
-  may pause with new rows above old ones, such as one household's number over another's fields. That
-  looks just like a message shown above the form on purpose, so the coach believes it, to keep rule
-  8. It can bring a tick or a hint that the whole screen wouldn't.
+  it went in, and not the full 30 s, unless the screen is `busy` or isn't `ready`. If it drew
+  something, they wait until the screen has been still for 0.3 s, or until those 2 s are over.
 - **Does a program that sleeps between checks for keys get timed hints?** It's never found waiting
   on its terminal, so its `ready` screens are judged even while it runs. But the time that it sleeps
-  on one still counts toward a hint, as it did before that rule. Only time spent running doesn't.
-- **Is a wait that only `busy` could reveal the author's job?** It is today, so rule 4 fails without
-  that line in two cases. One thread reads keys while another sleeps on a lock with a time limit, as
-  Java's do. Or a clock ticks on a `ready` screen while the server answers a key. Doubting every
-  such wait would leave those programs with no timed hints.
-- **Should the key after Esc wait?** It does, for rule 10. That delays it after an Esc that draws
-  nothing, and splits a command that's typed as Esc and then a letter, if the program times it. Esc
-  and a letter or Enter that arrive within 50 ms pass for an Alt key, and go in together, so Esc's
-  screen is missed. So it is when Esc is pressed twice, and the program takes over 0.1 s.
-- **Should keys that the coach doesn't know be passed on?** They're dropped: the keypad's middle
-  key, and text that isn't UTF-8.
-  Passed on, most would reach the program as Esc and some letters.
-- **Should the coach tell a form's data from its own words?** It can't. In the sample, typing
-  "Record 1042 saved" into a field earns the save. And the street "1 City Rd" hides a `City` field
-  below it, unless the lesson writes that label as `"City:"`.
+  on one still counts toward a hint, since `ready` is meant for such programs too.
+- **Should hints start again after a restart?** They go on from the last one that was read, so that
+  the count is what it would have been. So the first hint after a restart may be a specific one.
 
 ## Rules that must always hold
+These hold within the limits that README.md gives.
+
 1. If I reach the goals in a permitted order, by any route, I get the credit.
 2. I get no credit for a goal before the goals that it depends on, or for one that I've undone.
 3. The coach never types for me. The program gets my keys, in my order, and no others.
@@ -88,7 +66,6 @@
   work may be the save. A paste goes in whole.
 - While a `kept-after` goal is due, they wait for up to 31 s, even on a `busy` screen that listens
   for keys. That's only if the kernel found the program waiting for the key before them.
-- The key after Esc waits until Esc has drawn something, for up to 1.1 s, or 0.1 s if it's Esc too.
 - Beside a program that the kernel can't vouch for, a key also waits for a screen that would change
   the credit or the hints to be still: for 20 ms if it's `ready`, and otherwise for 0.3 s.
 - With no `ready` line, a program that has read keys plainly is taken to be at work whenever it
@@ -101,8 +78,8 @@
 - A skipped exercise comes back later. If it's `extra`, or was finished before, that's only while
   one of its skills needs practice. Quitting or restarting doesn't count as a try.
 - If the learner restarts or quits an unfinished exercise, and the next that they take up is that
-  same one, its hints count as if they hadn't left, each once. So the next hint goes on from the
-  last one that they read. Finishing it, skipping it or taking up another ends this.
+  same one, its hints count as if they hadn't left, each once. Finishing it, skipping it or taking
+  up another ends this.
 - An older record doesn't say which hints were read. They start again from the first, and a skill's
   help is the most that any of those visits took.
 - While the coach waits to leave, a hint can still be asked for, and a mistake still brings one.

@@ -24,8 +24,8 @@ Hint: Compare the number at the top of the form with the one in the task.
     tmp/main report sample tmp/*.json    # one line for each learner
 
 Every key goes to the program, except Ctrl-G, which opens the coach's menu: **H**int, **N**ext
-exercise, **R**estart or **Q**uit. Pressing it twice sends it to the program. NOTES.md lists a
-few rare keys that are dropped.
+exercise, **R**estart or **Q**uit. Pressing it twice sends it to the program. A few rare keys
+are dropped, as "Limits" says.
 
 Next, Restart and Quit first wait until the learner's earlier keys have gone in and the program has
 answered them or ended, for 30 s at most. Meanwhile the panel says so, no timed hint comes, and
@@ -113,6 +113,18 @@ A program may check for keys without ever sleeping, and so always seem to be at 
 never been found waiting on its terminal, its `ready` screens are judged, and keys go in on them, as
 for an event loop. It gets no timed hints, since nobody can tell when it's working.
 
+## Limits
+| Limit | What an author can do |
+|-|-|
+| **Keys that are meant to interrupt go at once.** Those are Ctrl-C, Ctrl-\ and Ctrl-Z, with any keys before them, and Esc while no `kept-after` goal is due. So does any key after 5 s of work, or 31 s of a save that the kernel can watch. A goal whose screen they take away is missed. | Name the save as a `kept-after` goal. Keep the practice data small, so that other work takes under 5 s. |
+| **Beside a program that the kernel can't vouch for, the coach goes by pauses.** With no `ready` line, one of 0.3 s passes for a wait for a key. A save's message that comes later than that after the menu is too late, unless it's only added to the menu and no key went in between. A key that draws nothing in 25 ms is followed by the next, and after 2 s it doesn't hold up leaving. | Give a `ready` line that only fits screens which await a key, and a `busy` line for what shows during a save. |
+| **Such a program mustn't animate quickly.** If its screen changes more often than every 0.3 s and it has no `ready` line, undone work goes on counting, and leaving may take the full wait. If it changes more often than every 20 ms, nothing is credited at all, even with that line. | Give a `ready` line, and turn clocks and spinners off in the practice copy. |
+| **A pause between two rows is believed.** A program that writes over its last screen may pause with new rows above old ones, such as one household's number over another's fields. That can bring a tick or a hint that the whole screen wouldn't. | Have the condition also test something low on the new screen, or a field that tells the two apart. |
+| **Some waits look like the learner's turn,** and bring hints. One thread may read keys while another sleeps on a lock with a time limit, as Java's do. Or a clock may tick on a `ready` screen while a server answers a key. | Describe what shows during that wait in a `busy` line. |
+| **The key after Esc may wait 1.1 s** for Esc to draw something, or 0.1 s if it's Esc too. That splits a command that's typed as Esc and then a letter, if the program times it. Esc's screen is missed if a letter or Enter arrives within 50 ms, since they pass for an Alt key, or if Esc is pressed twice and the program takes over 0.1 s. | Shorten the program's own wait, as with `program env ESCDELAY=25 entry`. Teach such commands as Alt and the letter. |
+| **Keys that the coach doesn't know are dropped,** such as the keypad's middle key, and text that isn't UTF-8. | Teach a route that doesn't need them, and have learners use a UTF-8 terminal. |
+| **A form's data isn't told from its own words.** In the sample, typing "Record 1042 saved" into a field earns the save. The street "1 City Rd" hides a `City` field below it. | Write the label with its colon, as `"City:"`. Keep such words out of the practice data, and tie a message to a screen that has no fields where you can. |
+
 ## What's proved, and what's only tested
 The numbers are those of the rules in NOTES.md. The proofs are about one call at a time, and don't
 rule out a panic. Indexes, sizes and the way that goals refer to each other are checked at run time.
@@ -138,7 +150,7 @@ that a screen is judged at all beside any other program that the kernel can't vo
 
 Only tested: that typing ahead earns the same credit, and taking back a screen that turns out to
 have been half drawn. For that, output is cut at any byte, with pauses, and has to earn the credit
-and hints of whole screens. NOTES.md has the cases in which these two don't hold.
+and hints of whole screens. "Limits" has the cases in which these two don't hold.
 
 **Keys (3).** Proved, at each step from a decoded key to the write: the program is sent the keys
 that the learner meant for it while they could see it, once each and in order, and nothing else but
