@@ -178,12 +178,12 @@ is watched for. A hint that's asked for or timed is about that one, or else abou
 that's due. Each is the next in its list, until the last, so none is vaguer than an earlier one that
 wasn't taken back. Only tested: drawing the panel.
 
-**The next exercise (6, 13).** Proved: a visit marks a skill if one of its goals took a hint, or
-was due when the learner gave up, and only clears it if all its goals were reached unaided. After a
-restart or a quit, a visit to the same exercise notes at least as much help with each skill as the
-ones that it carries on from. No skill is marked otherwise in a visit that starts afresh. The next
-exercise is one that's required and unfinished, or has a skill whose latest visit marked it, with
-the fewest tries and then the greatest need. The plan only runs out when there's none.
+**The next exercise (6, 13).** Proved: a visit that starts afresh marks a skill just if one of its
+goals took a hint, or was due when the learner gave up, and clears it just if all its goals were
+reached unaided. One that carries on after a restart or a quit notes at least as much help with each
+skill as the visits before it did. The next exercise is one that's required and unfinished, or has a
+skill whose latest visit marked it, with the fewest tries and then the greatest need. The plan only
+runs out when there's none.
 Only tested: the exact amount of help that a visit notes, and so that each hint counts once, a
 session's first exercise, and `report`.
 

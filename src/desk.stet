@@ -37,6 +37,7 @@ pub type Desk {
 }
   claim if @checkpoint is some(earlier) { @attempt.is_within_allowance_of(earlier.attempt) }
   claim every method except [press, look] { @typeahead.held == old @typeahead.held }
+  claim every method except [look] { @typeahead.is_answer_due == old @typeahead.is_answer_due }
 
 pub fn Desk.new(
   take setup: Setup,

@@ -71,6 +71,10 @@ pub fn run(
 }
 
 fn Session.run(edit self, screen: terminal.Screen, edit window: Window) -> Exit {
+  // The loop ends as soon as there's an exit to take. Otherwise it only ever quits.
+  claim Session.update.calls.count(call => call.result is some(some(_))) <= 1
+  claim if last Session.update returned some(exit) { result == exit } else { result == :quit }
+
   while not tasks.is_canceled() {
     if @update(edit window, screen.size(), Clock.monotonic()) is some(exit) { return exit }
 
@@ -110,7 +114,7 @@ fn Session.update(edit self, edit window: Window, size: (Int, Int), now: Monoton
   // choose again, or 30 s have passed.
   claim (result is not none)
     == (choices_since(old self) >= 2
-      or (choices_since(old self) == 1 and @is_caught_up())
+      or (choices_since(old self) == 1 and not @has_keys_outstanding())
       or (old @leaving is some(leaving) and now - leaving.since >= 30s))
   claim if old @leaving is some(leaving) {
     @leaving == leaving
@@ -149,6 +153,10 @@ fn Session.update(edit self, edit window: Window, size: (Int, Int), now: Monoton
 spec fn choices_since(was: Session) -> Int {
   Session.handle_keys.calls.count(call => call.result is some(some(_)))
     + if was.leaving is none { 0 } else { 1 }
+}
+
+spec fn Session.has_keys_outstanding(self) -> Bool {
+  @ending is none and (@desk.typeahead.held.size > 0 or @desk.typeahead.is_answer_due)
 }
 
 fn Session.is_caught_up(self) -> Bool { @ending is not none or @desk.is_caught_up() }
