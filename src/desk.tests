@@ -614,6 +614,13 @@ test "by the time that the coach has caught up, the keys have earned all that th
   expect bench.credit() == bench.entry.deserved()
 }
 
+test "the answer to an earlier key doesn't pass for the answer to Esc" {
+  var bench = Bench.new(:past_the_menu, each(Witness.kernel, :ready_line))
+  bench.escape_delay = 1s
+  bench.play([:fix_city, :fix_zip, each(Move.leave, :save), :leave], leaves: true)
+  expect bench.unread.is_empty()
+}
+
 test "there's nothing to wait for if the program works with no key to answer" {
   var desk = desk_with()
   if each(false, true) { desk.press(enter) }

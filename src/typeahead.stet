@@ -33,6 +33,7 @@ pub type Typeahead {
   pub readonly is_answer_due: Bool = false,  // The program may still be busy with the last key.
   sent_at: MonotonicTime,
   was_escape: Bool = false,         // The last key that was sent was Esc.
+  was_escape_early: Bool = false,   // That Esc went in before the program had finished.
   drawn_at: MonotonicTime? = none,  // The latest drawing since a key was sent.
   listened_at: MonotonicTime,       // The latest look at which there was nothing to wait for.
 }
@@ -67,6 +68,8 @@ pub fn Typeahead.note_listening(edit self, now: MonotonicTime) {
 pub fn Typeahead.note_finished(edit self, activity: Activity, is_still: Bool, now: MonotonicTime) {
   claim @held == old @held
 
+  // Curses may still be waiting on that Esc, while what it drew answers an earlier key.
+  if @was_escape_early and now - @sent_at < escape_wait { return }
   is_last = activity == :reading_keys
     or (is_still and @drawn_at is not none)
     or now - @sent_at >= unvouched_wait
@@ -100,8 +103,9 @@ pub fn Typeahead.release(
   count = @ready_count(must_wait, stake, activity, now)
   if count == 0 { return [] }
   @sent_at = now
-  @is_answer_due = true
   @was_escape = is_escape(@held[count - 1])
+  @was_escape_early = @was_escape and (must_wait or @is_answer_due)
+  @is_answer_due = true
   @drawn_at = none
   released = copy @held[..count]
   @held.remove_range(0, count)
