@@ -116,7 +116,7 @@ for an event loop. It gets no timed hints, since nobody can tell when it's worki
 ## Limits
 | Limit | What an author can do |
 |-|-|
-| **Keys that are meant to interrupt go at once.** Those are Ctrl-C, Ctrl-\ and Ctrl-Z, with any keys before them, and Esc while no `kept-after` goal is due. So does any key after 5 s of work, or 31 s of a save that the kernel can watch. A goal whose screen they take away is missed. | Name the save as a `kept-after` goal. Keep the practice data small, so that other work takes under 5 s. |
+| **Keys that are meant to interrupt go at once.** Those are Ctrl-C, Ctrl-\ and Ctrl-Z, with any keys before them, and Esc while no `kept-after` goal is due. So does any key after 5 s of work, or 31 s of a save that the kernel can watch. A screen that they take away is missed, with any goal that it reached or undid. | Name the save as a `kept-after` goal. Keep the practice data small, so that other work takes under 5 s. |
 | **Beside a program that the kernel can't vouch for, the coach goes by pauses.** With no `ready` line, one of 0.3 s passes for a wait for a key. A save's message that comes later than that after the menu is too late, unless it's only added to the menu and no key went in between. A key that draws nothing in 25 ms is followed by the next, and after 2 s it doesn't hold up leaving. | Give a `ready` line that only fits screens which await a key, and a `busy` line for what shows during a save. |
 | **Such a program mustn't animate quickly.** If its screen changes more often than every 0.3 s and it has no `ready` line, undone work goes on counting, and leaving may take the full wait. If it changes more often than every 20 ms, nothing is credited at all, even with that line. | Give a `ready` line, and turn clocks and spinners off in the practice copy. |
 | **A pause between two rows is believed.** A program that writes over its last screen may pause with new rows above old ones, such as one household's number over another's fields. That can bring a tick or a hint that the whole screen wouldn't. | Have the condition also test something low on the new screen, or a field that tells the two apart. |
