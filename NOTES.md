@@ -1,15 +1,12 @@
 # Notes
 
 ## Open questions about the spec
-- **When has a key been answered, if the kernel can't vouch for the program?** A key that draws
-  nothing may have been ignored, or may be a slow save. A learner who leaves waits until 2 s after
-  it went in, and not the full 30 s, unless the screen is `busy` or isn't `ready`. If it drew
-  something, they wait until the screen has been still for 0.3 s, or until those 2 s are over.
-- **Does a program that sleeps between checks for keys get timed hints?** It's never found waiting
-  on its terminal, so its `ready` screens are judged even while it runs. But the time that it sleeps
-  on one still counts toward a hint, since `ready` is meant for such programs too.
-- **Should hints start again after a restart?** They go on from the last one that was read, so that
-  the count is what it would have been. So the first hint after a restart may be a specific one.
+- **If a save damages a field again, is that the newest damage?** No. Damage dates from the save
+  that began it, so the hint names the field that was added. Keys do wait for such a save.
+- **Does a mistake that was made while damage stood get its hint after the mend?** Only by asking,
+  by the usual timing, or by making it again. Mending may mean opening the wrong record on purpose.
+- **What clears a skill that a form shares with a goal?** Reaching all its goals unaided still does,
+  even if the exercise isn't finished, so long as the form brought no hint.
 
 ## Rules that must always hold
 These hold within the limits that README.md gives.
@@ -29,6 +26,9 @@ These hold within the limits that README.md gives.
 11. Keys that I typed before I chose to leave earn the same credit as if I had waited for each.
 12. I can always leave, even if the program never answers.
 13. Restarting or quitting never makes me look as if I needed less help.
+14. An exercise is never finished while a change that I saved, and the task didn't ask for, still
+    stands.
+15. I'm never blamed for a change that I didn't save, or that the task asked for.
 
 ## Other rules that a user would notice
 - The coach sees only the screen, and leaving a screen undoes nothing. A goal stops counting when a
@@ -58,34 +58,51 @@ These hold within the limits that README.md gives.
   in the course is chosen.
 - Other hints come after `patience` without a key, or three times that without reaching a goal.
   They're about the mistake on the screen, or else the first goal that's due.
-- A hint stays up until the next hint or the next goal reached.
+- A hint stays up until the next hint or the next goal reached, unless it's about damage.
+- A form's fields are only read on finished screens, but a save is noticed on any. If the program is
+  still drawing then, and a field seems to have changed since the last finished screen, the save is
+  judged once that's no longer so, the screen is finished or a key goes in. The exercise isn't
+  finished meanwhile.
+- A save's message has to go before it can be another save: a finished screen doesn't fit `saved`,
+  or any screen shows what `saved` puts `not` before. So a slow redraw isn't a save.
+- While damage stands, the hint is about the newest, and goals and mistakes bring none. If a mend
+  leaves only another form's damage, that form's last hint comes back.
+- A hint about damage gives labels as the course writes them. If it's too long to be broken between
+  words, it's broken at the window's edge.
 - Time doesn't count while the menu is open, the window is too small, or the screen has changed in
   the last 0.3 s. So a program that animates faster than that gets no timed hints.
+- A program that sleeps between checks for keys gets timed hints on its `ready` screens.
 - Keys that are typed ahead wait in the coach while the program works, for up to 5 s. Ctrl-C, Ctrl-\
-  and Ctrl-Z don't wait. Nor does Esc if it's next, unless a `kept-after` goal is due, since that
-  work may be the save. A paste goes in whole.
-- While a `kept-after` goal is due, they wait for up to 31 s, even on a `busy` screen that listens
-  for keys. That's only if the kernel found the program waiting for the key before them.
+  and Ctrl-Z don't wait. Nor does Esc if it's next, unless a save is due, since that work may be the
+  save. One is due while a `kept-after` goal is, or while a save would damage or mend. A paste goes
+  in whole.
+- While a save is due, they wait for up to 31 s, even on a `busy` screen that listens for keys.
+  That's only if the kernel found the program waiting for the key before them.
 - Beside a program that the kernel can't vouch for, a key also waits for a screen that would change
-  the credit or the hints to be still: for 20 ms if it's `ready`, and otherwise for 0.3 s.
+  the credit, the hints or what a save would do to be still: for 20 ms if it's `ready`, and
+  otherwise for 0.3 s.
+- Beside such a program, a learner who leaves waits until 2 s after their last key went in, unless
+  the screen is `busy` or isn't `ready`. If the key drew something, 0.3 s of stillness is enough.
 - With no `ready` line, a program that has read keys plainly is taken to be at work whenever it
   waits in another way. That ends if it answers a key within 0.3 s after 5 s of this, as when a
   login is followed by an event loop. So the first key after such a login may wait up to 5 s.
 - While the window is too small, keys don't reach the program.
 - The program sees an xterm-256color of the course's size. It gets no mouse, and its bell is silent.
 - A skill needs practice if it took a hint when it was last used, or the learner skipped the
-  exercise while one of its goals was due. Doing it unaided clears that.
+  exercise while one of its goals was due. Doing it unaided clears that. Skipping adds no help with
+  a form's skill beyond its hints.
 - A skipped exercise comes back later. If it's `extra`, or was finished before, that's only while
   one of its skills needs practice. Quitting or restarting doesn't count as a try.
 - If the learner restarts or quits an unfinished exercise, and the next that they take up is that
-  same one, its hints count as if they hadn't left, each once. Finishing it, skipping it or taking
-  up another ends this.
+  same one, its hints go on from the last that was read, and each counts once. Finishing it,
+  skipping it or taking up another ends this.
 - An older record doesn't say which hints were read. They start again from the first, and a skill's
   help is the most that any of those visits took.
 - While the coach waits to leave, a hint can still be asked for, and a mistake still brings one.
   Ctrl-C is dropped like any other key. A signal or a lost terminal then counts as quitting.
 - An exercise is recorded when the learner leaves it, or the coach is told to stop or loses its
-  terminal. It's finished if all its goals count then. A SIGKILL loses the one that was under way.
+  terminal. It's finished if all its goals count then and no damage stands. A SIGKILL loses the one
+  that was under way.
 - A `coach-key` that a terminal can't tell from another key, such as Ctrl-I from Tab, is refused.
 - A link or a special file in `practice/` is refused. A damaged record is refused and left as it is.
 - The exit code is 1 for a bad course, record or program, and 2 for a bad command line.
