@@ -20,13 +20,24 @@ pub data Goal {
 // A mistake is watched for from when `goal` is permitted, for as long as `until` doesn't count.
 pub data Mistake { goal: Size, until: Size, when: Condition, hints: Hints }
 
+// One of the program's forms. `record` and `fields` are labels on its screen.
+pub data Form { record: Text, fields: List<Text>, saved: Condition, skill: Text }
+
+// One record in the program's data. `form` is a position among the course's forms.
+pub data RecordId { form: Size, key: Text }
+
+// `field` is a position among the fields of that record's form.
+pub data FieldId { record: RecordId, field: Size }
+
 // A goal can only come after earlier ones, so there's always an order in which to reach them all.
 pub data Exercise {
   name: Text,
   task: Text,
   goals: List<Goal>,
   mistakes: List<Mistake> = [],
-  is_extra: Bool = false,  // It's only set for learners who need one of its skills.
+  is_extra: Bool = false,       // It's only set for learners who need one of its skills.
+  forms: List<Form> = [],       // All of the course's, since any of them may be damaged.
+  changes: List<FieldId> = [],  // What the task is meant to alter.
 }
   where every at in 0..goals.size {
     every earlier in goals[at].after { earlier < at }
@@ -34,7 +45,8 @@ pub data Exercise {
     every goal in goals {
       if goal.kept_after is some(keeper) { keeper < goals.size }
     },
-    every mistake in mistakes { mistake.goal < goals.size and mistake.until < goals.size }
+    every mistake in mistakes { mistake.goal < goals.size and mistake.until < goals.size },
+    every change in changes { change.record.form < forms.size }
 
 pub fn Exercise.skills(self) -> List<Text> {
   claim every goal in @goals { result.has(goal.skill) }

@@ -1,9 +1,11 @@
-// Reads one alternative of a condition, such as `shows "Saved" and not field "Unit" is ""`.
+// Reads one alternative of a condition, such as `shows "Saved" and not field "Unit" is ""`. Other
+// lines quote their text in the same way.
 import /src/condition { Clause, Test }
 
 pub table BadCondition | message: Str {
   open_quote           | "a quotation mark isn't closed"
   no_test              | "expected shows, highlights, cursor beside or field, with text in quotes"
+  not_quoted           | "expected text in quotes"
   blank_phrase         | "the text to look for is blank"
 }
 
@@ -18,6 +20,17 @@ pub fn parse(text: Str) -> List<Clause> {
   }
 
   clauses
+}
+
+// Reads a line such as `"Street" "City"`.
+pub fn parse_phrases(text: Str) -> List<Text> {
+  var phrases = List<Text>()
+  for token in tokens(text) {
+    :quoted(inside) = token else fail BadCondition.not_quoted
+    phrases.push(phrase(inside))
+  }
+
+  phrases
 }
 
 fn parse_test(part: [Token]) -> Test {

@@ -3,21 +3,35 @@ import shlex
 import time
 import extra/tui
 import /src/condition { Clause, Condition }
-import /src/lesson { Command, Course, Exercise, Goal, Hints, Mistake, Setup }
+import /src/lesson {
+  Command, Course, Exercise, FieldId, Form, Goal, Hints, Mistake, RecordId, Setup,
+}
+import /src/screen { single_spaced }
 import /src/window
 import ./conditions
 import ./outline { Entry }
 
 pub fn parse(text: Str) -> Course {
   file = outline.parse(text)
-  file.allow(["program", "size", "patience", "coach-key", "busy", "ready"], ["exercise"])
+  file.allow(["program", "size", "patience", "coach-key", "busy", "ready"], ["form", "exercise"])
   setup = read_setup(file)
+  form_entries = file.all("form")
+  form_names = names(form_entries)
+  var forms = List<Form>()
+  for entry in form_entries { forms.push(read_form(entry)) }
   entries = file.at_least_one("exercise")
   _ = names(entries)
   var exercises = List<Exercise>()
-  for entry in entries { exercises.push(read_exercise(entry)) }
+  for entry in entries { exercises.push(read_exercise(entry, forms, form_names)) }
   if exercises.all(exercise => exercise.is_extra) {
     fail file.problem("every exercise is extra, so none would ever be set")
+  }
+
+  // No exercise would practice its skill, so a learner who needed help could never clear it.
+  for at, entry in form_entries {
+    if not exercises.any(exercise => exercise.changes.any(change => change.record.form == at)) {
+      fail entry.problem("no `changes` line names this form")
+    }
   }
 
   Course { setup, exercises }
@@ -60,8 +74,49 @@ fn parse_size(text: Str) -> (tui.Dimension, tui.Dimension)? {
   (try tui.Dimension.of(try columns.to_int()), try tui.Dimension.of(try (try rows).to_int()))
 }
 
-fn read_exercise(entry: Entry) -> Exercise {
-  entry.allow(["task", "extra"], ["goal"])
+fn read_form(entry: Entry) -> Form {
+  entry.allow(["record", "fields", "saved", "skill"])
+  (record, fields) = (entry.one("record"), entry.one("fields"))
+  [label] = phrases(record, record.text) else fail record.problem("expected one label in quotes")
+  labels = phrases(fields, fields.required_text())
+  for at, field in labels {
+    if labels[..at].has(field) { fail fields.problem("the field {field} is given twice") }
+  }
+
+  Form {
+    record: label,
+    fields: labels,
+    saved: read_condition(entry.at_least_one("saved")),
+    skill: entry.one("skill").required_text(),
+  }
+}
+
+fn read_changes(entry: Entry, forms: [Form], form_names: [Text]) -> List<FieldId> {
+  text = entry.required_text()
+  name = text.words().first() else panic("the text isn't blank")
+  form = form_names.find_where(other => other == name)
+    else fail entry.problem("no form is called {name}")
+  quoted = phrases(entry, text[name.size..])
+  if quoted.size < 2 {
+    fail entry.problem("expected a record and its fields, each in quotes")
+  }
+
+  record = RecordId { form, key: single_spaced(quoted[0]) }
+  var changes = List<FieldId>()
+  for label in quoted[1..] {
+    field = forms[form].fields.find(label) else fail entry.problem("{name} has no field {label}")
+    changes.push(FieldId { record, field })
+  }
+
+  changes
+}
+
+fn phrases(entry: Entry, text: Str) -> List<Text> {
+  conditions.parse_phrases(text) catch bad { fail entry.problem(bad.message) }
+}
+
+fn read_exercise(entry: Entry, forms: [Form], form_names: [Text]) -> Exercise {
+  entry.allow(["task", "extra", "changes"], ["goal"])
   goal_entries = entry.at_least_one("goal")
   goal_names = names(goal_entries)
   var goals = List<Goal>(), mistakes = List<Mistake>()
@@ -75,8 +130,10 @@ fn read_exercise(entry: Entry) -> Exercise {
     fail line.problem("`extra` stands alone on its line")
   }
 
+  var changes = List<FieldId>()
+  for line in entry.all("changes") { changes.append(read_changes(line, forms, form_names)) }
   task = texts(entry, "task").join(" ")
-  Exercise { name: entry.text, task, goals, mistakes, is_extra: extra is not none }
+  Exercise { name: entry.text, task, goals, mistakes, is_extra: extra is not none, forms, changes }
 }
 
 fn read_goal(entry: Entry, goal_names: [Text], at: Size) -> Goal {

@@ -47,8 +47,8 @@ test "an exercise's goals and mistakes are read" {
   expect exercise.mistakes.map(mistake => (mistake.goal, mistake.until)) == [(0, 1)]
 }
 
-fn problem(right: Str, wrong: Str) -> Text {
-  _ = parse(course.replace(right, wrong)) catch e { return "{e.line}: {e.message}" }
+fn problem(right: Str, wrong: Str, text: Str = course) -> Text {
+  _ = parse(text.replace(right, wrong)) catch e { return "{e.line}: {e.message}" }
   "none"
 }
 
@@ -83,12 +83,67 @@ test "goals can't depend on each other in a circle" {
   expect problem("kept-after save", "after save") == "16: no goal above this one is called save"
 }
 
+const with_forms = """
+  program entry
+  form household
+    record "Household"
+    fields "Street" 'City:'
+    saved shows "Saved"
+    saved shows "Stored"
+    skill care
+  form person
+    record "Person"
+    fields "Age"
+    saved shows "Done"
+    skill tact
+  exercise move
+    task Move them.
+    changes person "Ann  Lee" "Age"
+    changes household "7" "City:" "Street"
+    goal save
+      title Save
+      skill saving
+      when shows "Saved"
+      hint Press F2.
+  """
+
+test "forms are read, and what an exercise changes in them" {
+  exercise = parse(with_forms).exercises[0]
+  expect exercise.forms.map(form => (form.record, form.fields, form.skill))
+    == [("Household", ["Street", "City:"], "care"), ("Person", ["Age"], "tact")]
+  expect exercise.forms[0].saved.alternatives.size == 2
+  expect exercise.changes.map(change => (change.record.form, change.record.key, change.field))
+    == [(1, "Ann Lee", 0), (0, "7", 1), (0, "7", 0)]
+}
+
+fn form_problem(right: Str, wrong: Str) -> Text { problem(right, wrong, with_forms) }
+
+test "a bad form is refused at its line" {
+  keyword = each("record", "fields", "saved", "skill")
+  expect form_problem("  {keyword} ", "# ") == "2: this form has no `{keyword}`"
+  expect form_problem(`"Household"`, each("", `"A" "B"`)) == "3: expected one label in quotes"
+  expect form_problem(`"Household"`, "Household") == "3: expected text in quotes"
+  expect form_problem("'City:'", "' Street'") == "4: the field Street is given twice"
+  expect form_problem("form person", "form household") == "8: another form has this name"
+  expect form_problem("changes person", "#") == "8: no `changes` line names this form"
+  expect form_problem(`fields "Age"`, "fields") == "10: `fields` needs something after it"
+}
+
+test "a bad `changes` line is refused" {
+  expect form_problem("changes person", "changes pet") == "15: no form is called pet"
+  expect form_problem(`Lee" "Age"`, `Lee" "Street"`) == "15: person has no field Street"
+  expect form_problem(`Lee" "Age"`, `Lee"`)
+    == "15: expected a record and its fields, each in quotes"
+  expect form_problem(`"7"`, `" "`) == "16: the text to look for is blank"
+}
+
 test "a damaged course is read, or refused at one of its lines" (position: u16, byte: u8?) {
-  var damaged = copy course.bytes
+  text = each(course, with_forms)
+  var damaged = copy text.bytes
   at = Int(position) % damaged.size
   if byte is some(value) { damaged[at] = value } else { damaged.truncate(at) }
   _ = parse(damaged.utf8_lossy()) catch e {
-    expect 1 <= e.line <= 29
+    expect 1 <= e.line <= text.lines().size + 1
     return
   }
 }
