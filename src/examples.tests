@@ -107,3 +107,47 @@ pub fn town_exercise() -> Exercise { parsed(town_text).exercises[0] }
 pub fn town_form(city: Str = "Piqua", zip: Str = "45356") -> Text {
   "HOUSEHOLD 3307\nCity: [{city}]\nZIP: [{zip}]"
 }
+
+// This has two forms. The task allows a change to the street of household 7, and the age of Ann.
+pub const care_text = """
+  program entry
+  size 40x4
+  patience 10s
+  form household
+    record "Household"
+    fields "Street" "City"
+    saved shows "Saved"
+    skill care
+  form person
+    record "Person"
+    fields "Age"
+    saved shows "Stored"
+    skill tact
+  exercise move
+    task Move household 7 to Elm St.
+    changes household "7" "Street"
+    changes person "Ann" "Age"
+    goal street
+      title Street
+      skill editing
+      on shows "Household 7"
+      when field "Street" is "Elm St"
+      hint Type Elm St.
+      mistake
+        until save
+        when shows "Household 8"
+        hint Wrong household.
+        hint That's 8, not 7.
+    goal save
+      title Save
+      skill saving
+      after street
+      when shows "Saved"
+      hint Press F2.
+  """
+
+pub fn care_exercise() -> Exercise { parsed(care_text).exercises[0] }
+
+pub fn household(number: Int, street: Str, city: Str, message: Str = "") -> Text {
+  form(street, city, message).replace("Household 7", "Household {number}")
+}
