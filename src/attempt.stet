@@ -2,11 +2,12 @@
 import json { Json }
 import ./condition { View }
 import ./credit { all_reached }
-import ./lesson { Exercise, Hints, Mistake }
+import ./damage { Watch }
+import ./lesson { Exercise, Mistake }
 import ./progress { Progress }
 
 // What a hint is about, by its position in the exercise.
-pub type Topic = goal(Size) | mistake(Size)
+pub type Topic = goal(Size) | mistake(Size) | form(Size)
 pub Topic is Json
 
 // `level` is the hint's position among its topic's hints.
@@ -17,6 +18,7 @@ const wandering_factor = 3
 
 pub type Attempt {
   pub readonly progress: Progress,
+  pub readonly watch: Watch,
   pub readonly hint: Hint? = none,      // This is the one on display.
   pub readonly mistake: Size? = none,   // This is the one on the program's screen.
   pub readonly given: List<Hint> = [],  // A hint that's repeated is only listed once.
@@ -59,21 +61,27 @@ pub fn Attempt.new(take exercise: Exercise, patience: Duration, earlier: [Topic]
     hints = match topic {
       :goal(at) => exercise.goals.get(at)?.hints.size
       :mistake(at) => exercise.mistakes.get(at)?.hints.size
+      :form(at) => if at < exercise.forms.size { damage.hint_count } else { none }
     }
 
     if hints is some(size) and level < size { given.push(Hint { topic, level }) }
   }
 
-  Attempt { progress: Progress.new(exercise), given, patience }
+  watch = Watch.new(exercise.forms, exercise.changes)
+  Attempt { progress: Progress.new(exercise), watch, given, patience }
 }
+
+pub fn Attempt.is_finished(self) -> Bool { @progress.is_complete() and @watch.is_clear() }
 
 pub fn Attempt.observe(edit self, view: View) {
   claim identical(@progress, (old @progress).after(view))
   claim @is_within_allowance_of(old self)
 
-  // A screen only brings a hint about a mistake that it shows, or one that waited on a doubt.
+  // A screen only brings a hint about a mistake that it shows, or one that waited on a doubt, or
+  // about a save that damages a further field.
   claim every hint in @given {
     (old @given).has(hint)
+      or (hint.topic is :form(_) and @has_more_damage_than(old self))
       or (hint.topic is :mistake(at)
         and (old @suspected == at or @progress.exercise.mistakes[at].when.is_true(view)))
   }
@@ -85,13 +93,18 @@ pub fn Attempt.observe(edit self, view: View) {
   // On a finished screen, the mistake that's noted is the first that's watched for and shows.
   claim if view.is_finished { @is_first_made(@mistake, view) }
 
-  // A mistake that's newly made gets its hint at once.
+  // A mistake that's newly made gets its hint at once, unless damage stands.
   claim if old @suspected is none { @has_answered_since(old self) }
+
+  // This comes first, so that a save which does damage brings no hint about a mistake as well.
+  var watch = copy @watch
+  watch.observe(view)
+  @follow(watch)
 
   before = @progress.statuses
   @progress.observe(view)
   if any goal in 0..before.size { before[goal] != :reached and @progress.counts(goal) } {
-    @hint = none
+    if @watch.damage.is_empty() { @hint = none }
     @restart_clocks()
   }
 
@@ -112,6 +125,20 @@ pub fn Attempt.settle(edit self) {
 
   @progress.settle()
   @review_suspicion()
+}
+
+// Takes the watch's next state, and keeps the hint on the newest damage that stands.
+fn Attempt.follow(edit self, take watch: Watch) {
+  stood = @watch.damage
+  @watch = watch
+  newest = @watch.damage.first() else {
+    if not stood.is_empty() { @hint = none }
+    return
+  }
+
+  topic = Topic.form(newest.record.form)
+  if not stood.has(newest) { return @give(topic) }
+  @hint = Hint { topic, level: @given.count(hint => hint.topic == topic) - 1 }
 }
 
 fn Attempt.watch_for_mistakes(edit self, view: View) {
@@ -144,7 +171,7 @@ fn Attempt.note(edit self, seen: Size?) {
   mistake = seen else return
   if @answered.has(mistake) { return }
   @answered.push(mistake)
-  @give(:mistake(mistake))
+  if @watch.damage.is_empty() { @give(:mistake(mistake)) }
 }
 
 // This goes by the fallback, since the screen that shows a mistake may be gone when a doubt ends.
@@ -156,8 +183,12 @@ fn Attempt.is_watched(self, mistake: Mistake) -> Bool {
 pub fn Attempt.note_key(edit self) { @idle = 0s }
 
 // A key that goes to the program may make any mistake again, but the one that's still showing.
+// What it types is no part of an earlier save.
 pub fn Attempt.note_key_sent(edit self) {
   @answered = if @mistake is some(mistake) { [mistake] } else { [] }
+  var watch = copy @watch
+  watch.settle()
+  @follow(watch)
 }
 
 // Counts time in which it was the learner's turn. No other time may be passed here.
@@ -175,12 +206,17 @@ pub fn Attempt.spend(edit self, learner_time: Duration) {
   if @idle >= @patience or @stalled >= @patience * wandering_factor { @give_hint() }
 }
 
-// Gives the next hint for the mistake that's on the screen, or else for the first goal that's due.
+// Gives the next hint for the newest damage, or else the mistake that's on the screen, or else the
+// first goal that's due.
 pub fn Attempt.give_hint(edit self) {
   claim identical(@progress, old @progress)
-  claim if old @mistake is some(mistake) { @hint is some(hint) and hint.topic == :mistake(mistake) }
+  claim if old @mistake is some(mistake) and @watch.damage.is_empty() {
+    @hint is some(hint) and hint.topic == :mistake(mistake)
+  }
+
   claim (old self).calls_for(@hint)
 
+  if @watch.damage.first() is some(newest) { return @give(:form(newest.record.form)) }
   if @mistake is some(mistake) { return @give(:mistake(mistake)) }
   for goal in 0..@progress.statuses.size {
     if @progress.is_due(goal) { return @give(:goal(goal)) }
@@ -191,12 +227,11 @@ fn Attempt.give(edit self, topic: Topic) {
   // Each hint goes one step past those already given, until the last, which is repeated.
   claim @hint is some(hint)
     and hint.topic == topic
-    and hint.level
-      == min((old @given).count(other => other.topic == topic), @hints_for(topic).size - 1)
+    and hint.level == min((old @given).count(other => other.topic == topic), @hint_count(topic) - 1)
   claim @hint is some(hint)
     and @given == if (old @given).has(hint) { old @given } else { old @given + [hint] }
 
-  level = min(@given.count(other => other.topic == topic), @hints_for(topic).size - 1)
+  level = min(@given.count(other => other.topic == topic), @hint_count(topic) - 1)
   hint = Hint { topic, level }
   @given.push_unique(hint)
   @hint = hint
@@ -208,16 +243,21 @@ fn Attempt.restart_clocks(edit self) {
   @stalled = 0s
 }
 
-fn Attempt.hints_for(self, topic: Topic) -> read Hints {
+fn Attempt.hint_count(self, topic: Topic) -> Size {
   match topic {
-    :goal(goal) => @progress.exercise.goals[goal].hints
-    :mistake(mistake) => @progress.exercise.mistakes[mistake].hints
+    :goal(goal) => @progress.exercise.goals[goal].hints.size
+    :mistake(mistake) => @progress.exercise.mistakes[mistake].hints.size
+    :form(_) => damage.hint_count
   }
 }
 
 pub fn Attempt.hint_text(self) -> Text? {
   hint = try @hint
-  @hints_for(hint.topic)[hint.level]
+  match hint.topic {
+    :goal(goal) => @progress.exercise.goals[goal].hints[hint.level]
+    :mistake(mistake) => @progress.exercise.mistakes[mistake].hints[hint.level]
+    :form(_) => (@watch.hints() else panic("this hint goes when its damage does"))[hint.level]
+  }
 }
 
 // How many different hints were given for a goal and its mistakes.
@@ -227,6 +267,7 @@ pub fn Attempt.hints_needed(self, goal: Size) -> Int {
   @given.count(hint => match hint.topic {
     :goal(at) => at == goal
     :mistake(at) => @progress.exercise.mistakes[at].goal == goal
+    :form(_) => false
   })
 }
 
@@ -245,8 +286,15 @@ pub spec fn Attempt.allowance(self, topic: Topic) -> Int {
   count_about(@given, topic) + if topic is :mistake(at) and not @answered.has(at) { 1 } else { 0 }
 }
 
+// A form's hints have no such allowance, since they come with the saves that the program shows.
 pub spec fn Attempt.is_within_allowance_of(self, earlier: Attempt) -> Bool {
-  every topic: Topic { @allowance(topic) <= earlier.allowance(topic) }
+  every topic: Topic {
+    topic is :form(_) or @allowance(topic) <= earlier.allowance(topic)
+  }
+}
+
+spec fn Attempt.has_more_damage_than(self, was: Attempt) -> Bool {
+  @watch.damage.first() is some(newest) and not was.watch.damage.has(newest)
 }
 
 spec fn count_about(hints: [Hint], topic: Topic) -> Int { hints.count(hint => hint.topic == topic) }
@@ -255,12 +303,15 @@ spec fn list_size(exercise: Exercise, topic: Topic) -> Int {
   match topic {
     :goal(at) if at < exercise.goals.size => exercise.goals[at].hints.size
     :mistake(at) if at < exercise.mistakes.size => exercise.mistakes[at].hints.size
+    :form(at) if at < exercise.forms.size => 3
     else => 0
   }
 }
 
-// The hint is about the mistake that's noted, or else the first goal that's due, if there is one.
+// The hint is about the newest damage, or else the mistake that's noted, or else the first goal
+// that's due, if there is one.
 spec fn Attempt.calls_for(self, hint: Hint?) -> Bool {
+  if @watch.damage.first() is some(newest) { return hint?.topic == :form(newest.record.form) }
   if @mistake is some(mistake) { return hint?.topic == :mistake(mistake) }
   if not any goal in 0..@progress.statuses.size { @progress.is_due(goal) } { return hint == @hint }
   hint?.topic is some(:goal(goal))
@@ -270,6 +321,7 @@ spec fn Attempt.calls_for(self, hint: Hint?) -> Bool {
 
 spec fn Attempt.has_answered_since(self, was: Attempt) -> Bool {
   at = @mistake else return true
+  if not @watch.damage.is_empty() { return true }
   was.mistake == at or was.answered.has(at) or (@hint is some(hint) and hint.topic == :mistake(at))
 }
 

@@ -1,4 +1,6 @@
-import ./examples { exercise, form, menu, menu_saved, parsed, town_form, town_text, view }
+import ./examples {
+  care_exercise, household, exercise, form, menu, menu_saved, parsed, town_form, town_text, view,
+}
 
 // Each screen is the answer to a key.
 fn after(screens: [Text]) -> Attempt {
@@ -161,4 +163,79 @@ test "hints go on from those before a restart, but for any that the course no lo
   expect attempt.hint_text() == "Type 7."
   attempt.observe(view("Household 8"))
   expect attempt.hint_text() == "That's 8, not 7." and attempt.hints_needed(0) == 4
+}
+
+fn Attempt.see(edit self, screens: [Text]) {
+  for text in screens {
+    @note_key_sent()
+    @observe(view(text))
+  }
+}
+
+fn careless(screens: [Text], earlier: [Topic] = []) -> Attempt {
+  var attempt = Attempt.new(care_exercise(), 10s, earlier)
+  attempt.see(screens)
+  attempt
+}
+
+const first_hint = "You saved a change that the task didn't ask for."
+const city_erased: List<Text> = [form("Oak St", "Ayr"), form("Elm St", "", "Saved")]
+
+test "damage keeps an exercise from being finished, and its hint stays until it's mended" {
+  var attempt = careless(city_erased)
+  expect attempt.progress.is_complete() and not attempt.is_finished()
+  expect attempt.hint_text() == first_hint
+  attempt.give_hint()
+  expect attempt.hint_text() == "Look at City in Household 7."
+  for _ in 0..2 {
+    attempt.spend(10s)
+    expect attempt.hint_text() == `In Household 7, put City back to "Ayr", and save.`
+  }
+
+  attempt.see([form("Elm", "Ayr"), form("Elm St", "Ayr")])
+  expect attempt.hint?.level == 2
+  attempt.see([form("Elm St", "Ayr", "Saved")])
+  expect attempt.is_finished() and attempt.hint is none and attempt.given.size == 3
+}
+
+test "only a save that damages a further field brings the next hint" {
+  var attempt = careless(city_erased + [form("Elm St", "x"), form("Elm St", "x", "Saved")])
+  expect attempt.hint_text() == first_hint
+  attempt.see([household(9, "a", "b"), household(9, "", "", "Saved")])
+  expect attempt.hint_text() == "Look at Street in Household 9."
+  attempt.see([household(9, "a", ""), "Saved"])
+  expect attempt.hint_text() == "Look at City in Household 9." and attempt.given.size == 2
+}
+
+test "each form has its own hints, and a mend goes back to the other's" {
+  var attempt = careless(city_erased)
+  attempt.give_hint()
+  attempt.see(["Person Bo\nAge: 3", "Person Bo\nAge: 4\nStored"])
+  expect attempt.hint_text() == first_hint
+  attempt.see(["Person Bo\nAge: 3", "Stored"])
+  expect attempt.hint_text() == "Look at City in Household 7." and attempt.given.size == 3
+}
+
+test "a mistake brings no hint while damage stands, or just because it's mended" {
+  (wrong, spoiled) = (household(8, "a", "b"), household(8, "", "b", "Saved"))
+  var attempt = careless([wrong, spoiled, "Menu", wrong])
+  expect attempt.hint_text() == first_hint
+  attempt.see([household(8, "a", "b", "Saved")])
+  expect attempt.hint is none and attempt.hints_needed(0) == 1
+  attempt.give_hint()
+  expect attempt.hint_text() == "That's 8, not 7."
+}
+
+test "what's typed after a save that's pending is no part of it" {
+  var attempt = careless([form("Elm St", "Ayr")])
+  attempt.observe(view(form("Elm St", "", "Saved"), is_finished: false))
+  expect not attempt.is_finished()
+  attempt.see([form("Elm St", "Ayrx", "Saved")])
+  expect attempt.is_finished() and attempt.given.is_empty()
+}
+
+test "hints about damage go on from those before a restart" {
+  expect careless([], [:form(0)]).hint is none
+  attempt = careless(city_erased, [:form(0), :form(1), :form(2)])
+  expect attempt.hint_text() == "Look at City in Household 7." and attempt.given.size == 3
 }

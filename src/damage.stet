@@ -3,6 +3,8 @@ import ./condition { View }
 import ./lesson { FieldId, Form, RecordId }
 import ./screen { Screen }
 
+pub const hint_count = 3  // For each form.
+
 // Only whether a field differs matters, so typing on in one that already does changes nothing here.
 pub data Reading { original: Text, is_changed: Bool = false }
 
@@ -58,6 +60,22 @@ pub fn Watch.settle(edit self) {
 
 // Whether all that the learner has saved is known to be what the task asked for.
 pub fn Watch.is_clear(self) -> Bool { @damage.is_empty() and not @is_save_pending }
+
+// The hints about the newest damage, from the most general to the most specific.
+pub fn Watch.hints(self) -> [Text; hint_count]? {
+  field = try @damage.first()
+  reading = @readings.get(field) else panic("only a field that was read can be damaged")
+  record = "{@forms[field.record.form].record} {field.record.key}"
+  hints_about(record, @label(field), reading.original)
+}
+
+fn hints_about(record: Str, label: Str, original: Str) -> [Text; hint_count] {
+  [
+    "You saved a change that the task didn't ask for.",
+    "Look at {label} in {record}.",
+    "In {record}, put {label} back to \"{original}\", and save.",
+  ]
+}
 
 fn record_on(forms: [Form], screen: Screen) -> RecordId? {
   for form, described in forms {

@@ -62,7 +62,7 @@ pub fn Layout.draw(
   } else if is_leaving {
     Run { text: waiting_message, style: hint_style }
   } else {
-    Run { text: invitation(desk.setup, progress.is_complete()), style: Style { dim: true } }
+    Run { text: invitation(desk.setup, desk.attempt.is_finished()), style: Style { dim: true } }
   }
 
   if not @fits(desk.setup, window) {
@@ -103,8 +103,8 @@ fn bar(progress: Progress, news: Text?) -> Text {
   if news is some(words) { "{title}  {words}" } else { title }
 }
 
-fn invitation(setup: Setup, is_complete: Bool) -> Text {
-  if is_complete { return "Press {setup.coach_key}, then N, to go on." }
+fn invitation(setup: Setup, is_finished: Bool) -> Text {
+  if is_finished { return "Press {setup.coach_key}, then N, to go on." }
   "Press {setup.coach_key} for a hint, or to skip, restart or quit."
 }
 
@@ -112,7 +112,7 @@ fn labeled(hint: Str) -> Text { "Hint: {hint}" }
 
 fn message(attempt: Attempt) -> Run {
   progress = attempt.progress
-  if progress.is_complete() { return Run { text: done_message, style: done_style } }
+  if attempt.is_finished() { return Run { text: done_message, style: done_style } }
   if attempt.hint_text() is some(hint) { return Run { text: labeled(hint), style: hint_style } }
   has_early = any goal in 0..progress.statuses.size { must_repeat(progress, goal) }
   Run { text: if has_early { early_message } else { "" }, style: hint_style }

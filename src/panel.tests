@@ -1,8 +1,8 @@
-import ./examples { course, exercise, form }
+import ./examples { care_exercise, course, exercise, form }
 
-fn desk_after(screens: [Text]) -> Desk {
+fn desk_after(screens: [Text], lesson: Exercise = exercise()) -> Desk {
   now = Clock.monotonic()
-  var desk = Desk.new(course().setup, exercise(), now)
+  var desk = Desk.new(course().setup, lesson, now)
   for text in screens {
     _ = desk.receive("\u{1b}[H\u{1b}[2J{text.replace("\n", "\r\n")}", now)
     _ = desk.look(:reading_keys, false, now)
@@ -12,7 +12,7 @@ fn desk_after(screens: [Text]) -> Desk {
 }
 
 fn drawn(desk: Desk, window: (Int, Int) = (40, 12), is_menu_open: Bool = false) -> Frame {
-  Layout.of(desk.setup, exercise()).draw(desk, window, is_menu_open, none)
+  Layout.of(desk.setup, desk.attempt.progress.exercise).draw(desk, window, is_menu_open, none)
 }
 
 test "the task, the goals and the hint are beneath the program" {
@@ -43,6 +43,13 @@ test "a goal that was done too soon is pointed out once it's due" {
 test "a finished exercise says how to go on" {
   text = drawn(desk_after([form("Elm St", "Ayr", "Saved")])).text()
   expect text.contains("Well done!") and text.contains("then N")
+}
+
+test "with damage, every goal may be ticked and the exercise not be finished" {
+  desk = desk_after([form("Oak St", "Ayr"), form("Elm St", "", "Saved")], care_exercise())
+  text = drawn(desk, (40, 14)).text()
+  expect text.contains("2/2") and text.contains("Hint: You saved a change")
+  expect not text.contains("Well done!") and not text.contains("then N")
 }
 
 test "a window that's too small says what it needs, and still has the menu" {

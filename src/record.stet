@@ -34,8 +34,7 @@ pub fn Visit.of(attempt: Attempt, gave_up: Bool) -> Visit {
 
   // Work that's in doubt doesn't count.
   claim result.exercise == attempt.progress.exercise.name
-  claim (result.ending == :finished)
-    == every status in attempt.progress.fallback { status == :reached }
+  claim (result.ending == :finished) == is_done(attempt)
   claim result.ending != if gave_up { :left } else { :skipped }
   claim if result.ending == :left {
     (result.hints else []) == attempt.given.map(hint => hint.topic)
@@ -77,7 +76,7 @@ pub fn Visit.of(attempt: Attempt, gave_up: Bool) -> Visit {
     if help > 0 or is_shown { skills.push(SkillResult { skill, help: u32(help) }) }
   }
 
-  ending: Ending = if progress.is_complete() {
+  ending: Ending = if progress.is_complete() and attempt.watch.is_clear() {
     :finished
   } else if gave_up {
     :skipped
@@ -205,6 +204,13 @@ pub spec fn latest_help(visits: [Visit], skill: Str) -> Int {
   latest = visits.last() else return 0
   if latest.skills.first_where(used => used.skill == skill) is some(used) { return used.help }
   latest_help(visits[..visits.size - 1], skill)
+}
+
+// Every goal counts, no damage stands, and no save is still to be judged.
+spec fn is_done(attempt: Attempt) -> Bool {
+  (every status in attempt.progress.fallback { status == :reached })
+    and attempt.watch.damage.is_empty()
+    and not attempt.watch.is_save_pending
 }
 
 spec fn is_truthful(used: SkillResult, attempt: Attempt, gave_up: Bool) -> Bool {

@@ -1,7 +1,9 @@
 import sim
 import system { FakeDisk }
 import tasks
-import ./examples { exercise, form, menu, menu_saved, town_exercise, town_form, view }
+import ./examples {
+  care_exercise, exercise, form, menu, menu_saved, town_exercise, town_form, view,
+}
 
 with Fs, Disk, FileInfo, FileControl = FakeDisk.new()
 
@@ -35,6 +37,20 @@ test "a save that returns to the menu is recorded once it shows, and not before"
   attempt.observe(view(menu_saved))
   saved = Visit.of(attempt, gave_up: true)
   expect saved.ending == :finished and results(saved) == [("editing", 0), ("saving", 0)]
+}
+
+fn careless(screens: [Text]) -> Attempt {
+  var attempt = Attempt.new(care_exercise(), 10s)
+  for text in screens { attempt.observe(view(text)) }
+  attempt
+}
+
+const city_erased: List<Text> = [form("Oak St", "Ayr"), form("Elm St", "", "Saved")]
+
+test "an exercise isn't recorded as finished while damage stands" {
+  expect Visit.of(careless(city_erased), gave_up: true).ending == :skipped
+  left = Visit.of(careless(city_erased), gave_up: false)
+  expect left.ending == :left and left.hints == [:form(0)]
 }
 
 fn used(skill: Str, help: u32) -> Visit {
