@@ -69,6 +69,13 @@ pub fn Watch.hints(self) -> [Text; hint_count]? {
   hints_about(record, @label(field), reading.original)
 }
 
+// The most columns that a hint can take. It names a record and a field, and each of those shared a
+// row of the screen with its label.
+pub fn widest_hint(columns: Size) -> Size {
+  [first, _, last] = hints_about(" ", "", "")
+  max(first.size, last.size + 2 * columns)
+}
+
 fn hints_about(record: Str, label: Str, original: Str) -> [Text; hint_count] {
   [
     "You saved a change that the task didn't ask for.",

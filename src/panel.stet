@@ -1,6 +1,8 @@
 // Draws the window: the program's screen, and the coach's panel beneath it.
+import unicode
 import extra/tui { Frame, Run, Style }
 import ./attempt { Attempt }
+import ./damage
 import ./desk { Desk }
 import ./lesson { Exercise, Setup }
 import ./progress { Progress }
@@ -23,11 +25,17 @@ pub fn Layout.of(setup: Setup, exercise: Exercise) -> Layout {
   hints = exercise.goals.flat_map(goal => goal.hints)
     + exercise.mistakes.flat_map(mistake => mistake.hints)
   messages = hints.map(hint => labeled(hint)) + [done_message, early_message]
+  damage_rows = if exercise.forms.is_empty() {
+    0
+  } else {
+    packed_height(labeled("").size + damage.widest_hint(columns), columns)
+  }
+
   Layout {
     columns,
     task: height([exercise.task], columns),
     goals: checklist(Progress.new(exercise), columns).size,
-    message: height(messages, columns),
+    message: max(height(messages, columns), damage_rows),
     keys: height(
       [menu, waiting_message, invitation(setup, false), invitation(setup, true)],
       columns,
@@ -84,7 +92,7 @@ pub fn Layout.draw(
   row += @task
   put_rows(edit frame, row, checklist(progress, @columns))
   row += @goals
-  put_rows(edit frame, row, tui.wrap([message(desk.attempt)], @columns))
+  put_rows(edit frame, row, fitted(message(desk.attempt), @columns, @message))
   put_rows(edit frame, row + @message, tui.wrap([keys], @columns))
   frame
 }
@@ -96,6 +104,27 @@ fn put_rows(edit frame: Frame, top: Int, rows: [List<Run>]) {
 fn height(texts: [Text], columns: Size) -> Size {
   texts.map(text => tui.wrap([Run { text }], columns).size).max() else 0
 }
+
+// A hint about damage quotes the screen. If its words are too long to wrap in the rows that it has,
+// each row is filled to the edge instead.
+fn fitted(message: Run, columns: Size, height: Size) -> List<List<Run>> {
+  wrapped = tui.wrap([message], columns)
+  if wrapped.size <= height { return wrapped }
+  var rows = List<Text>(), row = ""
+  for grapheme in unicode.graphemes(message.text) {
+    if not row.is_empty() and tui.display_width(row + grapheme) > columns {
+      rows.push(replace(edit row, ""))
+    }
+
+    row.add(grapheme)
+  }
+
+  rows.push(row)
+  rows.map(text => [Run { text, style: message.style }])
+}
+
+// A row's last column stays empty if a wide character comes next.
+fn packed_height(width: Size, columns: Size) -> Size { width.ceil_div(max(columns - 1, 1)) }
 
 fn bar(progress: Progress, news: Text?) -> Text {
   reached = progress.statuses.count(status => status == :reached)

@@ -52,6 +52,46 @@ test "with damage, every goal may be ticked and the exercise not be finished" {
   expect not text.contains("Well done!") and not text.contains("then N")
 }
 
+// The words of a value, each of which is a letter that's repeated.
+type Words = List<(Letter, u8)> where it.size <= 6
+
+table Letter | text: Str {
+  narrow     | "x"
+  wide       | "界"
+  marked     | "e\u{301}"
+}
+
+fn value_of(words: Words, room: Size) -> Text {
+  var value = "a"
+  for (letter, count) in words {
+    for part in [" "] + List.filled(Int(count) % 40 + 1, letter.text) {
+      if tui.display_width(value + part) <= room { value.add(part) }
+    }
+  }
+
+  value.trim()
+}
+
+test "a hint about damage is shown whole, however long the values on the screen are" (
+  key_words: Words,
+  city_words: Words,
+) {
+  (key, city) = (value_of(key_words, 30), value_of(city_words, 35))
+  screens: List<Text> = ["Household {key}\nCity {city}", "Household {key}\nCity\nSaved"]
+  var desk = desk_after(screens, care_exercise())
+  for _ in 0..2 { desk.ask_for_hint() }
+  text = drawn(desk, Layout.of(desk.setup, care_exercise()).window_size(desk.setup)).text()
+  hint = "Hint: In Household {key}, put City back to \"{city}\", and save. Press ctrl+g"
+  expect text.words().list().join("").contains(hint.replace(" ", ""))
+}
+
+test "a message is only broken inside a word if it wouldn't fit otherwise" {
+  message = Run { text: "a bcdef ghijk" }
+  expect fitted(message, 7, 2).map(row => row[0].text) == ["a bcdef ", "ghijk"]
+  expect fitted(message, 6, 3).map(row => row[0].text) == ["a ", "bcdef ", "ghijk"]
+  expect fitted(Run { text: "a bcdef gh" }, 5, 2).map(row => row[0].text) == ["a bcd", "ef gh"]
+}
+
 test "a window that's too small says what it needs, and still has the menu" {
   text = drawn(desk_after(["Menu"]), each((39, 12), (80, 11)), is_menu_open: true).text()
   expect text.replace("\n", " ").contains("40 columns and 12 rows") and text.contains("R restart")
