@@ -112,12 +112,19 @@ pub fn Attempt.observe(edit self, view: View) {
   @watch_for_mistakes(view)
 }
 
-// Whether this screen would change the credit, bring a new hint, or show a mistake to be mended.
+// Whether this screen would change the credit, bring a new hint, show a mistake to be mended, or
+// bear on what a save does.
 pub fn Attempt.would_change(self, view: View) -> Bool {
   var next = copy self
   next.observe(view)
-  next.progress.statuses != @progress.statuses or next.given != @given or next.mistake != @mistake
+  next.progress.statuses != @progress.statuses
+    or next.given != @given
+    or next.mistake != @mistake
+    or next.watch != @watch
 }
+
+// Whether the outcome may hang on a save's message.
+pub fn Attempt.is_save_due(self) -> Bool { @progress.is_keeper_due() or @watch.is_save_due() }
 
 pub fn Attempt.settle(edit self) {
   claim @progress.statuses == old @progress.fallback

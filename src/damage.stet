@@ -61,6 +61,12 @@ pub fn Watch.settle(edit self) {
 // Whether all that the learner has saved is known to be what the task asked for.
 pub fn Watch.is_clear(self) -> Bool { @damage.is_empty() and not @is_save_pending }
 
+// Whether a save would damage or mend, or one is still to be judged.
+pub fn Watch.is_save_due(self) -> Bool {
+  record = @current else return false
+  @is_save_pending or @watched(record).any(field => @is_changed(field) or @damage.has(field))
+}
+
 // The hints about the newest damage, from the most general to the most specific.
 pub fn Watch.hints(self) -> [Text; hint_count]? {
   field = try @damage.first()

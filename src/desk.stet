@@ -239,7 +239,7 @@ fn Desk.judge(edit self, is_finished: Bool, is_certain: Bool) {
 // The program may be saving, or may have finished a screen that the coach can't be sure of yet.
 // Keys only wait out a long save if the kernel can be relied on to say when it's over.
 fn Desk.stake(self, turn: Turn, is_finished: Bool) -> Stake {
-  may_be_saving = turn != :learner and @attempt.progress.is_keeper_due()
+  may_be_saving = turn != :learner and @attempt.is_save_due()
   if may_be_saving and @is_in_step { return :save }
   if is_finished { return :nothing }
   is_at_stake = if turn == :program {
@@ -255,6 +255,7 @@ fn Desk.may_take_back(self) -> Bool {
   earlier = @checkpoint else return false
   earlier.attempt.progress.fallback != @attempt.progress.fallback
     or earlier.attempt.given != @attempt.given
+    or earlier.attempt.watch != @attempt.watch
 }
 
 // Keys that go in while the program isn't reading them may be answered before the coach can look.

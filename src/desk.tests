@@ -1,7 +1,7 @@
 import random
 import tasks
 import ./course_file/reader
-import ./examples { course_text, form, menu, menu_saved, parsed, town_form, town_text }
+import ./examples { care_text, course_text, form, menu, menu_saved, parsed, town_form, town_text }
 
 fn desk_with(setting: Str = "") -> Desk {
   course = reader.parse("{setting}\n{course_text}") catch e { panic("{e.message}") }
@@ -577,6 +577,83 @@ test "a save of up to 30 s keeps its credit whatever is typed meanwhile" (
   }
 }
 
+// The task is about another household, so any change to this one is damage.
+const elsewhere = """
+  program entry
+  size 40x4
+  form household
+    record "HOUSEHOLD"
+    fields "City" "ZIP"
+    saved shows "saved"
+    skill care
+  exercise other
+    task Household 1 is in Piqua.
+    changes household "1" "City"
+    goal save
+      title Save
+      skill saving
+      when shows "Record 1 saved"
+      hint Press F2.
+  """
+
+fn Bench.expect_damage_as_saved(self) {
+  damaged = @desk.attempt.watch.damage.map(field => field.field)
+  expect (damaged.has(0), damaged.has(1)) == (@entry.saved.is_city_right, @entry.saved.is_zip_right)
+}
+
+test "whatever screen a save ends on, just what's saved is damage, even if it's typed ahead" (
+  style: SaveStyle,
+  witness: Witness,
+  moves: Moves,
+) {
+  shown = if witness == :kernel or witness.is_ready_line() {
+    style
+  } else {
+    SaveStyle.menu_with_message
+  }
+
+  var slow = Bench.new(shown, witness, elsewhere)
+  var ahead = copy slow
+  keys = [Move.open, :fix_city] + moves
+  for move in keys {
+    slow.play([move])
+    slow.expect_damage_as_saved()
+  }
+
+  ahead.play(keys, leaves: true)
+  expect ahead.desk.attempt.watch.damage == slow.desk.attempt.watch.damage
+  expect ahead.desk.attempt.given == slow.desk.attempt.given
+}
+
+test "a save of up to 30 s damages or mends whatever is typed meanwhile" (
+  seconds: SaveTime,
+  activity: Activity,
+  is_mend: Bool,
+  moves: Moves,
+) {
+  style = each(SaveStyle.stays, :menu_then_message)
+  var bench = Bench.new(style, :kernel, "busy not shows \"OK\"\n{elsewhere}")
+  _ = bench.desk.receive(drawing("OK"), bench.now)
+  bench.play([:open, :fix_city])
+  if is_mend { bench.play([:save, :open, :spoil_city]) }
+  bench.next_work = Work { time: Duration.from_seconds(seconds), activity }
+  bench.play([Move.save] + moves)
+  bench.expect_damage_as_saved()
+}
+
+test "Esc only waits for work if a save would damage or mend" {
+  (record, city) = each(("3307", "Troy"), ("1", "Piqua"), ("3307", "Piqua"))
+  course = parsed(elsewhere)
+  var desk = Desk.new(course.setup, course.exercises[0], Clock.monotonic())
+  for value in ["Troy", city] {
+    desk.show(town_form(value).replace("3307", record))
+    _ = desk.watch(:reading_keys, 1ms)
+  }
+
+  desk.press(Event.key(:escape, :plain))
+  expect desk.watch(:working, 30s).is_empty() == ((record, city) == ("3307", "Piqua"))
+}
+
 const left_unsaved = """
   hint Type Piqua.
       mistake
@@ -774,6 +851,7 @@ fn Viewer.see(edit self, rows: [Text], painter: Painter, cuts: [(Int, Pause)]) {
 fn expect_same_outcome(cut: Attempt, whole: Attempt) {
   expect cut.progress.statuses == whole.progress.statuses
   expect (cut.hint, cut.mistake, cut.given) == (whole.hint, whole.mistake, whole.given)
+  expect cut.watch == whole.watch
 }
 
 type Pauses = List<Pause> where it.size <= 4
@@ -807,6 +885,24 @@ test "so does output that pauses after every byte" (
     rows = page.rows()
     whole.see(rows, painter, [])
     cut.see(rows, painter, List.filled_by(painter.output(rows).size, at => (at, Pause.long)))
+    expect_same_outcome(cut.desk.attempt, whole.desk.attempt)
+  }
+}
+
+test "output that's cut anywhere does the damage of whole screens" (
+  pages: CutPages,
+  painter: Painter,
+  is_inspected: Bool,
+  seed: u64,
+) {
+  course = parsed(care_text)
+  var rng = random.new(seed), now = Clock.monotonic()
+  var whole = Viewer { desk: Desk.new(course.setup, course.exercises[0], now), is_inspected, now }
+  var cut = copy whole
+  for (page, pauses) in pages {
+    rows = page.rows()
+    whole.see(rows, painter, [])
+    cut.see(rows, painter, pauses.map(pause => (rng.below(painter.output(rows).size), pause)))
     expect_same_outcome(cut.desk.attempt, whole.desk.attempt)
   }
 }
