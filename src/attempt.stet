@@ -278,6 +278,19 @@ pub fn Attempt.hints_needed(self, goal: Size) -> Int {
   })
 }
 
+// How many different hints were given about damage to the forms that have this skill.
+pub fn Attempt.damage_hints(self, skill: Str) -> Int {
+  claim result >= 0 and (result > 0) == @was_careless_in(skill)
+
+  @given.count(hint => hint.topic is :form(at) and @progress.exercise.forms[at].skill == skill)
+}
+
+pub spec fn Attempt.was_careless_in(self, skill: Str) -> Bool {
+  any hint in @given {
+    hint.topic is :form(at) and @progress.exercise.forms[at].skill == skill
+  }
+}
+
 pub spec fn Attempt.was_hinted(self, goal: Int) -> Bool {
   any hint in @given {
     (hint.topic is :goal(at) and at == goal)

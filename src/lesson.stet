@@ -48,13 +48,22 @@ pub data Exercise {
     every mistake in mistakes { mistake.goal < goals.size and mistake.until < goals.size },
     every change in changes { change.record.form < forms.size }
 
+// The skills that it practices: those of its goals, and then those of the forms that it changes.
 pub fn Exercise.skills(self) -> List<Text> {
   claim every goal in @goals { result.has(goal.skill) }
-  claim every skill in result {
-    any goal in @goals { goal.skill == skill }
-  }
+  claim every change in @changes { result.has(@forms[change.record.form].skill) }
+  claim every skill in result { @has_goal_with(skill) or @changes_form_with(skill) }
 
-  Set.of(@goals.map(goal => goal.skill)).keys()
+  of_forms = @changes.map(change => @forms[change.record.form].skill)
+  Set.of(@goals.map(goal => goal.skill) + of_forms).keys()
+}
+
+pub spec fn Exercise.has_goal_with(self, skill: Str) -> Bool {
+  any goal in @goals { goal.skill == skill }
+}
+
+pub spec fn Exercise.changes_form_with(self, skill: Str) -> Bool {
+  any change in @changes { @forms[change.record.form].skill == skill }
 }
 
 pub type Command = List<Text> where it.size > 0

@@ -93,6 +93,9 @@ spec fn is_wanted(exercise: Exercise, record: Record) -> Bool {
 
   not (exercise.is_extra or is_done)
     or any goal in exercise.goals { latest_help(record.visits, goal.skill) > 0 }
+    or any change in exercise.changes {
+      latest_help(record.visits, exercise.forms[change.record.form].skill) > 0
+    }
 }
 
 spec fn is_more_urgent(a: Exercise, b: Exercise, record: Record) -> Bool {

@@ -1,4 +1,5 @@
 import ./condition { Condition }
+import ./examples { care_exercise }
 import ./lesson { Goal }
 import ./record { Ending, SkillResult, Visit }
 
@@ -57,4 +58,13 @@ test "the summary names the weak skills" {
   record = Record { visits: [Visit { exercise: "edit", ending: :finished, skills }] }
   expect summary(course(), record)
     == "1 of 3 exercises finished; needs practice in editing; next is edit-drill"
+}
+
+test "a form's skill is practiced by an exercise that changes it, and by no other" {
+  changing = Exercise { ..care_exercise(), name: "changing", is_extra: true }
+  exercises = [Exercise { ..care_exercise(), changes: [] }, changing]
+  skills = [SkillResult { skill: "care", help: 1 }]
+  record = Record { visits: [Visit { exercise: "move", ending: :finished, skills }] }
+  expect summary(exercises, record)
+    == "1 of 1 exercise finished; needs practice in care; next is changing"
 }

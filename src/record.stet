@@ -40,49 +40,50 @@ pub fn Visit.of(attempt: Attempt, gave_up: Bool) -> Visit {
     (result.hints else []) == attempt.given.map(hint => hint.topic)
   }
 
-  // A skill is marked just if it needed help, and only cleared if all its goals were reached.
+  // A skill is marked just if it needed help, and cleared just if it was shown without any.
   claim every used in result.skills { is_truthful(used, attempt, gave_up) }
-  claim every goal in goals {
-    if needed_help(attempt, gave_up, goal.skill) or has_shown(attempt, goal.skill) {
-      mentions(result.skills, goal.skill)
+  claim every skill: Text {
+    if needed_help(attempt, gave_up, skill) or has_shown(attempt, skill) {
+      mentions(result.skills, skill)
     }
   }
 
   var progress = copy attempt.progress
   progress.settle()  // Work whose save hasn't shown by now was left unsaved.
-  names = progress.exercise.skills()
+  is_finished = progress.is_complete() and attempt.watch.is_clear()
+
+  // A form may take hints in an exercise that doesn't practice its skill.
+  practiced = progress.exercise.skills()
+  names = Set.of(practiced + progress.exercise.forms.map(form => form.skill)).keys()
   var skills = List<SkillResult>()
   for done, skill in names {
     invariant every name in names[..done] {
       if needed_help(attempt, gave_up, name) or has_shown(attempt, name) { mentions(skills, name) }
     }
 
-    var help = 0, is_shown = true
+    var help = 0, are_all_reached = true
     for at, goal in progress.exercise.goals {
       invariant help >= 0
         and (help > 0) == any earlier in 0..at {
           goals[earlier].skill == skill and was_hard(attempt, gave_up, earlier)
         }
 
-      invariant is_shown
+      invariant are_all_reached
         == every earlier in 0..at { goals[earlier].skill != skill or progress.counts(earlier) }
 
       if goal.skill != skill { continue }
       help += attempt.hints_needed(at)
       if gave_up and progress.is_due(at) { help += 1 }
-      is_shown = is_shown and progress.counts(at)
+      are_all_reached = are_all_reached and progress.counts(at)
     }
 
+    help += attempt.damage_hints(skill)
+    has_goal = progress.exercise.goals.any(goal => goal.skill == skill)
+    is_shown = if has_goal { are_all_reached } else { is_finished and practiced.has(skill) }
     if help > 0 or is_shown { skills.push(SkillResult { skill, help: u32(help) }) }
   }
 
-  ending: Ending = if progress.is_complete() and attempt.watch.is_clear() {
-    :finished
-  } else if gave_up {
-    :skipped
-  } else {
-    :left
-  }
+  ending: Ending = if is_finished { :finished } else if gave_up { :skipped } else { :left }
 
   var visit = Visit { exercise: progress.exercise.name, ending, skills }
   if ending == :left and not attempt.given.is_empty() {
@@ -222,7 +223,7 @@ spec fn is_truthful(used: SkillResult, attempt: Attempt, gave_up: Bool) -> Bool 
 }
 
 spec fn needed_help(attempt: Attempt, gave_up: Bool, skill: Str) -> Bool {
-  any at, goal in attempt.progress.exercise.goals {
+  attempt.was_careless_in(skill) or any at, goal in attempt.progress.exercise.goals {
     goal.skill == skill and was_hard(attempt, gave_up, at)
   }
 }
@@ -235,10 +236,15 @@ spec fn was_hard(attempt: Attempt, gave_up: Bool, goal: Int) -> Bool {
   attempt.was_hinted(goal) or (gave_up and is_due)
 }
 
+// It has goals and they were all reached, or the exercise changes a form with it and was finished.
 spec fn has_shown(attempt: Attempt, skill: Str) -> Bool {
-  every at, goal in attempt.progress.exercise.goals {
+  exercise = attempt.progress.exercise
+  are_all_reached = every at, goal in exercise.goals {
     goal.skill != skill or attempt.progress.fallback[at] == :reached
   }
+
+  (exercise.has_goal_with(skill) and are_all_reached)
+    or (exercise.changes_form_with(skill) and is_done(attempt))
 }
 
 spec fn mentions(results: [SkillResult], skill: Str) -> Bool {

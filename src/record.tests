@@ -4,6 +4,7 @@ import tasks
 import ./examples {
   care_exercise, exercise, form, menu, menu_saved, town_exercise, town_form, view,
 }
+import ./lesson { Exercise }
 
 with Fs, Disk, FileInfo, FileControl = FakeDisk.new()
 
@@ -39,8 +40,8 @@ test "a save that returns to the menu is recorded once it shows, and not before"
   expect saved.ending == :finished and results(saved) == [("editing", 0), ("saving", 0)]
 }
 
-fn careless(screens: [Text]) -> Attempt {
-  var attempt = Attempt.new(care_exercise(), 10s)
+fn careless(screens: [Text], take lesson: Exercise = care_exercise()) -> Attempt {
+  var attempt = Attempt.new(lesson, 10s)
   for text in screens { attempt.observe(view(text)) }
   attempt
 }
@@ -51,6 +52,39 @@ test "an exercise isn't recorded as finished while damage stands" {
   expect Visit.of(careless(city_erased), gave_up: true).ending == :skipped
   left = Visit.of(careless(city_erased), gave_up: false)
   expect left.ending == :left and left.hints == [:form(0)]
+}
+
+const done_cleanly: List<Text> = [form("Oak St", "Ayr"), form("Elm St", "Ayr", "Saved")]
+const mended: List<Text> = city_erased + done_cleanly
+
+test "each of a form's hints counts once, and giving up adds nothing to them" {
+  var attempt = careless(city_erased)
+  for _ in 0..5 { attempt.give_hint() }
+  expect results(Visit.of(attempt, gave_up: each(false, true)))
+    == [("editing", 0), ("saving", 0), ("care", 3)]
+}
+
+test "only finishing an exercise that changes a form clears its skill" {
+  expect results(Visit.of(careless(done_cleanly), gave_up: true))
+    == [("editing", 0), ("saving", 0), ("care", 0), ("tact", 0)]
+  expect results(Visit.of(careless([form("Elm St", "")]), gave_up: false)) == [("editing", 0)]
+
+  var lesson = care_exercise()
+  lesson.changes = []
+  unaided = [form("Elm St", "Ayr", "Saved")]
+  expect results(Visit.of(careless(unaided, lesson), gave_up: true))
+    == [("editing", 0), ("saving", 0)]
+  expect results(Visit.of(careless(mended, lesson), gave_up: true))
+    == [("editing", 0), ("saving", 0), ("care", 1)]
+}
+
+test "a skill that a form shares with a goal has the help of both" {
+  var lesson = care_exercise()
+  lesson.forms[0].skill = "editing"
+  (screens, help) = each((done_cleanly, u32(1)), (mended, u32(2)))
+  first: List<Text> = ["Household 8"]
+  expect results(Visit.of(careless(first + screens, lesson), gave_up: true))
+    == [("editing", help), ("saving", 0), ("tact", 0)]
 }
 
 fn used(skill: Str, help: u32) -> Visit {
