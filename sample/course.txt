@@ -3,8 +3,15 @@ program python3 entry.py 1.5
 size 80x16
 patience 15s
 
+form household
+  record "HOUSEHOLD"
+  fields "Surname" "Street" "City" "ZIP" "Residents"
+  saved shows "saved"
+  skill care
+
 exercise correct-street
   task Household 1042 is listed at 24 Elm St, but lives at 42 Elm St. Correct the record.
+  changes household "1042" "Street"
 
   goal open
     title Open 1042
@@ -69,6 +76,7 @@ exercise correct-street
 exercise move-town
   task Household 3307 has been listed in the wrong town. It's in Piqua, ZIP 45356.
   task Correct both fields, in either order.
+  changes household "3307" "City" "ZIP"
 
   goal open
     title Open 3307
@@ -136,6 +144,7 @@ exercise find-by-name
 exercise new-baby
   extra
   task Household 1024 has a new baby, so it now has 3 residents. Update the record.
+  changes household "1024" "Residents"
 
   goal residents
     title Correct the residents

@@ -385,6 +385,35 @@ test "check lists a course's exercises, or says what's wrong" with scenarios {
   })
 }
 
+const sample: [u8] = embed "../sample/course.txt"
+
+test "check lists the sample's skills, and each exercise fits in 80x24" with scenarios {
+  with_tool(() => {
+    write_file("good/course.txt", sample)
+    expect run_command("check good").stdout.trim_end() == """
+      correct-street: finding, editing, saving, care; needs 80x24
+      move-town: finding, editing, saving, care; needs 80x24
+      find-by-name (extra): finding; needs 80x24
+      new-baby (extra): editing, saving, care; needs 80x23
+      """
+  })
+}
+
+test "check names the line of a bad form or `changes` line in the sample" with scenarios {
+  (right, wrong, problem) = each(
+    (`"1042" "Street"`, `"1042" "Stret"`, "14: household has no field Stret"),
+    (`household "1042"`, `person "1042"`, "14: no form is called person"),
+    (`saved shows "saved"`, "", "6: this form has no `saved`"),
+    ("changes household", "#", "6: no `changes` line names this form"),
+  )
+
+  with_tool(() => {
+    write_file("good/course.txt", sample.replace(right, wrong))
+    expect run_command("check good")
+      == CommandResult { exit_code: 1, stderr: "coach: course.txt:{problem}\n" }
+  })
+}
+
 test "report covers every record that it can read" with scenarios {
   with_tool(() => {
     write_file("ann", `{"visits":[{"exercise":"save","ending":"finished","skills":[]}]}`)

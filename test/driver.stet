@@ -11,9 +11,10 @@ pub const coach_key = "\u{7}"
 pub type Coach { process: Practice, pane: tui.Pane, has_ended: Bool = false }
 
 // The learner's record is the file `record`.
-pub fn Coach.teach(course: Str) -> Coach {
+pub fn Coach.teach(course: Str, options: [Text] = []) -> Coach {
   program = Env.get("PROGRAM") else fail error.other("PROGRAM isn't set")
-  setup = Setup { command: ["{program}", "teach", course, "record"] }
+  var setup = Setup { command: ["{program}", "teach", course, "record"] }
+  for option in options { setup.command.push(option) }
   Coach { process: Practice.start(setup, "."), pane: tui.Pane.new(setup.columns, setup.rows, 0) }
 }
 

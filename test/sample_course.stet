@@ -95,7 +95,7 @@ fn move_town(edit coach: Coach) {
 }
 
 fn leaving_keeps_what_was_typed_ahead() {
-  skills = ["finding", "editing", "saving"].map(skill => SkillResult { skill, help: 0 })
+  skills = ["finding", "editing", "saving", "care"].map(skill => SkillResult { skill, help: 0 })
   unaided = Visit { exercise: "correct-street", ending: :finished, skills }
   for goes_on in [true, false] {
     var coach = new_learner()

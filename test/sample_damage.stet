@@ -1,0 +1,193 @@
+// Does damage in the sample course, on its real curses program, and mends some of it.
+import io
+import /src/record { Ending, SkillResult }
+import ./driver { Coach, coach_key }
+
+const course: [u8] = embed "../sample/course.txt"
+const program: [u8] = embed "../sample/practice/entry.py"
+const households: [u8] = embed "../sample/practice/households.csv"
+
+const escape = "\u{1b}"
+const up = "\u{1b}[A"
+const down = "\u{1b}[B"
+const save = "\u{1b}OQ"
+const clear = "\u{15}"
+const backspace = "\u{7f}"
+const ask = "{coach_key}h"
+const next = "{coach_key}n"
+const correct_street = "\r1042\r\t{clear}42 Elm St"
+const move_town = "\r3307\r\t\t{clear}Piqua\t{clear}45356"
+const first_hint = "Hint: You saved a change that the task didn't ask for."
+
+fn main() {
+  damage_is_hinted_at_until_it_is_mended()
+  unsaved_changes_are_no_damage()
+  damage_to_another_household_stands()
+  next_skips_an_exercise_with_damage()
+  for by_quitting in [false, true] {
+    for damages_again in [false, true] { hints_outlast_leaving(by_quitting, damages_again) }
+  }
+
+  for key in [down, escape] { keys_wait_for_a_slow_save(key) }
+  a_save_that_never_shows_is_no_damage()
+  only_an_exercise_that_changes_the_form_clears_its_skill()
+}
+
+// Searches are quicker than in the sample, and by default no hint is timed.
+fn new_learner(exercise: Str, patience: Str = "1h", entry: [u8] = program) -> Coach {
+  io.remove("record")
+  io.make_folders("sample/practice")
+  quick = course.replace("entry.py 1.5", "entry.py 0.1")
+  io.save("sample/course.txt", quick.replace("patience 15s", "patience {patience}"))
+  io.save("sample/practice/entry.py", entry)
+  io.save("sample/practice/households.csv", households)
+  take_up(exercise)
+}
+
+fn take_up(exercise: Str) -> Coach {
+  var coach = Coach.teach("sample", ["--exercise", exercise])
+  coach.wait_for("MAIN MENU")
+  coach
+}
+
+fn sees(edit coach: Coach, keys: Str, expected: [Str]) {
+  coach.press(keys)
+  for text in expected { coach.wait_for(text) }
+  if expected.any(text => text.starts_with("Hint:")) {
+    coach.check(not coach.text().contains("Well done!"), "expected no praise")
+  }
+}
+
+fn ends_with(edit coach: Coach, summary: Str) {
+  coach.quit()
+  coach.wait_for(summary)
+}
+
+fn check_visit(coach: Coach, at: Int, ending: Ending, care: u32) {
+  visit = record.load("record").visits[at]
+  unaided = ["finding", "editing", "saving"].map(skill => SkillResult { skill, help: 0 })
+  coach.check(
+    visit.ending == ending
+      and visit.skills == unaided + [SkillResult { skill: "care", help: care }],
+    "expected it to be {ending}, with help {care} in care alone",
+  )
+}
+
+fn damage_is_hinted_at_until_it_is_mended() {
+  var coach = new_learner("correct-street", patience: "6s")
+  sees(edit coach, "{correct_street}\t\t\t{clear}9{save}", ["3/3", first_hint])
+  sees(edit coach, ask, ["Hint: Look at Residents in HOUSEHOLD 1042."])
+  last_hint = `Hint: In HOUSEHOLD 1042, put Residents back to "4", and save.`
+  sees(edit coach, "", [last_hint])
+  sees(edit coach, "{clear}4", ["Residents: [4 ", last_hint])
+  sees(edit coach, save, ["Well done!"])
+  sees(edit coach, next, ["move-town  0/4"])
+  check_visit(coach, 0, :finished, care: 3)
+  ends_with(edit coach, "1 of 2 exercises finished; needs practice in care; next is move-town")
+
+  coach = take_up("move-town")
+  sees(edit coach, "{move_town}{save}", ["Well done!"])
+  ends_with(edit coach, "2 of 2 exercises finished; the course is complete")
+}
+
+fn unsaved_changes_are_no_damage() {
+  var coach = new_learner("move-town")
+  sees(edit coach, "\r2210\r\t\tx{escape}", ["Changes to 2210 discarded"])
+  sees(edit coach, "\r3307\rx{backspace}\t\t{clear}Piqua\t{clear}45356{save}", ["Well done!"])
+  coach.quit()
+  check_visit(coach, 0, :finished, care: 0)
+}
+
+fn damage_to_another_household_stands() {
+  var coach = new_learner("move-town")
+  sees(edit coach, "{move_town.replace("3307", "2210")}{save}", [first_hint])
+  sees(edit coach, escape, ["MAIN MENU"])
+  sees(edit coach, "{move_town}{save}", ["4/4", first_hint])
+  sees(edit coach, "{ask}{escape}", ["MAIN MENU", "Hint: Look at City in HOUSEHOLD 2210."])
+  sees(edit coach, "\r2210\r\t\t{clear}Xenia{save}", ["Hint: Look at ZIP in HOUSEHOLD 2210."])
+  sees(edit coach, "\t{clear}45385{save}", ["Well done!"])
+  coach.quit()
+  check_visit(coach, 0, :finished, care: 2)
+}
+
+fn next_skips_an_exercise_with_damage() {
+  var coach = new_learner("correct-street")
+  sees(edit coach, "\r1024\r", ["Hint: Compare the number"])
+  sees(edit coach, "\tx{save}", [first_hint])
+  sees(edit coach, escape, ["MAIN MENU"])
+  sees(edit coach, "\r1024\r\tyz", ["Birch Lnxyz", first_hint])
+  sees(edit coach, next, ["move-town  0/4"])
+  ends_with(
+    edit coach,
+    "0 of 2 exercises finished; needs practice in finding, care; next is move-town",
+  )
+
+  coach.check(record.load("record").visits[0].ending == :skipped, "expected it to be skipped")
+}
+
+fn hints_outlast_leaving(by_quitting: Bool, damages_again: Bool) {
+  erase_surname = "{correct_street}{up}{clear}{save}"
+  var coach = new_learner("correct-street")
+  sees(edit coach, erase_surname, [first_hint])
+  if by_quitting {
+    coach.quit()
+    coach = Coach.teach("sample")
+  } else {
+    coach.press("{coach_key}r")
+  }
+
+  sees(edit coach, "", ["MAIN MENU", "correct-street  0/3"])
+  if damages_again {
+    sees(edit coach, erase_surname, ["Hint: Look at Surname in HOUSEHOLD 1042."])
+    coach.quit()
+  } else {
+    sees(edit coach, "{correct_street}{save}", ["Well done!"])
+    coach.quit()
+    check_visit(coach, 1, :finished, care: 1)
+  }
+}
+
+// F2 shows the menu, works for 6 s, and then adds this message.
+fn beside_a_slow_save(message: Str) -> Coach {
+  lines: List<Text> = [
+    "save(form)",
+    `page(screen, "MAIN MENU", "", "")`,
+    "screen.refresh()",
+    "time.sleep(6)",
+    "return '{message}'",
+  ]
+
+  entry = program.replace("save(form)", lines.join("; "))
+  new_learner("move-town", entry: entry)
+}
+
+fn keys_wait_for_a_slow_save(key: Str) {
+  var coach = beside_a_slow_save("Record 2210 saved")
+  sees(edit coach, "\r2210\r{clear}{save}{key}", [first_hint])
+  last_hint = `Hint: In HOUSEHOLD 2210, put Surname back to "Lindqvist", and save.`
+  sees(edit coach, "{ask}{ask}", [last_hint])
+  coach.quit()
+}
+
+fn a_save_that_never_shows_is_no_damage() {
+  var coach = beside_a_slow_save("")
+  coach.press("\r2210\r{clear}{save}{down}")
+  ends_with(edit coach, "0 of 2 exercises finished; next is correct-street")
+}
+
+fn only_an_exercise_that_changes_the_form_clears_its_skill() {
+  summary = "2 of 2 exercises finished; needs practice in care; next is new-baby"
+  var coach = new_learner("correct-street")
+  sees(edit coach, "{correct_street}{save}{next}", ["move-town  0/4"])
+  sees(edit coach, "{move_town}\tx{save}", [first_hint])
+  sees(edit coach, "{backspace}{save}", ["Well done!"])
+  ends_with(edit coach, summary)
+
+  coach = take_up("find-by-name")
+  sees(edit coach, "\r2231\r", ["Well done!"])
+  ends_with(edit coach, summary)
+
+  coach = new_learner("find-by-name")
+  sees(edit coach, "\r2231\rx{save}", ["1/1", first_hint])
+  coach.quit()
+}
