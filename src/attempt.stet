@@ -81,7 +81,7 @@ pub fn Attempt.observe(edit self, view: View) {
   // about a save that damages a further field.
   claim every hint in @given {
     (old @given).has(hint)
-      or (hint.topic is :form(_) and @has_more_damage_than(old self))
+      or (hint.topic is :form(_) and @has_damage_untold_by(old self))
       or (hint.topic is :mistake(at)
         and (old @suspected == at or @progress.exercise.mistakes[at].when.is_true(view)))
   }
@@ -136,16 +136,21 @@ pub fn Attempt.settle(edit self) {
 
 // Takes the watch's next state, and keeps the hint on the newest damage that stands.
 fn Attempt.follow(edit self, take watch: Watch) {
-  stood = @watch.damage
-  @watch = watch
-  newest = @watch.damage.first() else {
-    if not stood.is_empty() { @hint = none }
+  newest = watch.damage.first() else {
+    if not @watch.damage.is_empty() { @hint = none }
+    @watch = watch
     return
   }
 
+  // One screen may bring two saves, so a form can have damage and no hint so far.
   topic = Topic.form(newest.record.form)
-  if not stood.has(newest) { return @give(topic) }
-  @hint = Hint { topic, level: @given.count(hint => hint.topic == topic) - 1 }
+  count = @given.count(hint => hint.topic == topic)
+  is_next = count == 0 or not @watch.damage.has(newest)
+  hint = if is_next { @next_hint(topic) } else { Hint { topic, level: count - 1 } }
+  @given.push_unique(hint)
+  @hint = hint
+  @watch = watch
+  if is_next { @restart_clocks() }
 }
 
 fn Attempt.watch_for_mistakes(edit self, view: View) {
@@ -238,11 +243,14 @@ fn Attempt.give(edit self, topic: Topic) {
   claim @hint is some(hint)
     and @given == if (old @given).has(hint) { old @given } else { old @given + [hint] }
 
-  level = min(@given.count(other => other.topic == topic), @hint_count(topic) - 1)
-  hint = Hint { topic, level }
+  hint = @next_hint(topic)
   @given.push_unique(hint)
   @hint = hint
   @restart_clocks()
+}
+
+fn Attempt.next_hint(self, topic: Topic) -> Hint {
+  Hint { topic, level: min(@given.count(other => other.topic == topic), @hint_count(topic) - 1) }
 }
 
 fn Attempt.restart_clocks(edit self) {
@@ -313,8 +321,10 @@ pub spec fn Attempt.is_within_allowance_of(self, earlier: Attempt) -> Bool {
   }
 }
 
-spec fn Attempt.has_more_damage_than(self, was: Attempt) -> Bool {
-  @watch.damage.first() is some(newest) and not was.watch.damage.has(newest)
+// The newest damage is a further field, or its form had had no hint.
+spec fn Attempt.has_damage_untold_by(self, was: Attempt) -> Bool {
+  newest = @watch.damage.first() else return false
+  not was.watch.damage.has(newest) or count_about(was.given, :form(newest.record.form)) == 0
 }
 
 spec fn count_about(hints: [Hint], topic: Topic) -> Int { hints.count(hint => hint.topic == topic) }

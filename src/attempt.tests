@@ -239,3 +239,12 @@ test "hints about damage go on from those before a restart" {
   attempt = careless(city_erased, [:form(0), :form(1), :form(2)])
   expect attempt.hint_text() == "Look at City in Household 7." and attempt.given.size == 3
 }
+
+test "a form whose damage was never named gets its first hint after another's is mended" {
+  var attempt = careless(["Person Bo\nAge: 3", "Person Bo\nAge: 4", household(9, "a", "b")])
+  attempt.see([household(9, "", "b")])
+  attempt.observe(view(household(9, "", "", "Saved"), is_finished: false))
+  attempt.observe(view("Person Bo\nStored"))
+  attempt.see(["Person Bo\nAge: 3", "Stored"])
+  expect attempt.hint == Hint { topic: :form(0), level: 0 }
+}
