@@ -40,12 +40,26 @@ pub type Attempt {
       and hint.level < list_size(@progress.exercise, hint.topic)
   }
 
+  // The watch goes by the exercise's own forms and `changes` lines.
+  claim identical(@watch.forms, @progress.exercise.forms)
+  claim identical(@watch.allowed, @progress.exercise.changes)
+
+  // While damage stands, the hint on display is about the newest. It goes when none stands.
+  claim if @watch.damage.first() is some(newest) {
+    @hint?.topic == :form(newest.record.form)
+  } else {
+    @hint?.topic is not some(:form(_))
+  }
+
   claim every method {
     identical(@progress.exercise, old @progress.exercise) and (old @given).is_prefix_of(@given)
   }
 
   // Only a screen changes the credit, or the end of a doubt.
   claim every method except [observe, settle] { identical(@progress, old @progress) }
+
+  // Only a screen changes the damage, or a key that ends the wait to judge a save.
+  claim every method except [observe, note_key_sent, follow] { identical(@watch, old @watch) }
 
 // `earlier` has the topic of each hint that the learner had before they left this exercise and came
 // back. The course may have lost some of those since.
@@ -71,10 +85,18 @@ pub fn Attempt.new(take exercise: Exercise, patience: Duration, earlier: [Topic]
   Attempt { progress: Progress.new(exercise), watch, given, patience }
 }
 
-pub fn Attempt.is_finished(self) -> Bool { @progress.is_complete() and @watch.is_clear() }
+pub fn Attempt.is_finished(self) -> Bool {
+  claim result
+    == ((every status in @progress.statuses { status == :reached })
+      and @watch.damage.is_empty()
+      and not @watch.is_save_pending)
+
+  @progress.is_complete() and @watch.is_clear()
+}
 
 pub fn Attempt.observe(edit self, view: View) {
   claim identical(@progress, (old @progress).after(view))
+  claim identical(@watch, (old @watch).after(view))
   claim @is_within_allowance_of(old self)
 
   // A screen only brings a hint about a mistake that it shows, or one that waited on a doubt, or
@@ -84,6 +106,16 @@ pub fn Attempt.observe(edit self, view: View) {
       or (hint.topic is :form(_) and @has_damage_untold_by(old self))
       or (hint.topic is :mistake(at)
         and (old @suspected == at or @progress.exercise.mistakes[at].when.is_true(view)))
+  }
+
+  // A save that damages a further field brings its form's next hint at once.
+  claim if @has_damage_untold_by(old self) {
+    @hint is some(hint) and hint.level == min(count_about(old @given, hint.topic), 2)
+  }
+
+  // While damage stands, goals and mistakes bring no hints.
+  claim if not @watch.damage.is_empty() {
+    every hint in @given { (old @given).has(hint) or hint.topic is :form(_) }
   }
 
   claim if @suspected is some(at) {
@@ -136,6 +168,19 @@ pub fn Attempt.settle(edit self) {
 
 // Takes the watch's next state, and keeps the hint on the newest damage that stands.
 fn Attempt.follow(edit self, take watch: Watch) {
+  proved require identical(watch.forms, @watch.forms) and identical(watch.allowed, @watch.allowed)
+  claim identical(@watch, old watch) and @is_within_allowance_of(old self)
+  claim @mistake == old @mistake and @suspected == old @suspected and @answered == old @answered
+
+  // Further damage brings its form's next hint, and naming other damage after a mend is no hint.
+  claim if @has_damage_untold_by(old self) {
+    @hint is some(hint)
+      and hint.level == min(count_about(old @given, hint.topic), 2)
+      and @given == if (old @given).has(hint) { old @given } else { old @given + [hint] }
+  } else {
+    @given == old @given
+  }
+
   newest = watch.damage.first() else {
     if not @watch.damage.is_empty() { @hint = none }
     @watch = watch
@@ -144,13 +189,18 @@ fn Attempt.follow(edit self, take watch: Watch) {
 
   // One screen may bring two saves, so a form can have damage and no hint so far.
   topic = Topic.form(newest.record.form)
-  count = @given.count(hint => hint.topic == topic)
-  is_next = count == 0 or not @watch.damage.has(newest)
-  hint = if is_next { @next_hint(topic) } else { Hint { topic, level: count - 1 } }
+  latest = @given.filter(hint => hint.topic == topic).max_by(hint => hint.level)
+  if latest is some(hint) and @watch.damage.has(newest) {
+    @hint = hint
+    @watch = watch
+    return
+  }
+
+  hint = @next_hint(topic)
   @given.push_unique(hint)
   @hint = hint
   @watch = watch
-  if is_next { @restart_clocks() }
+  @restart_clocks()
 }
 
 fn Attempt.watch_for_mistakes(edit self, view: View) {
@@ -197,6 +247,9 @@ pub fn Attempt.note_key(edit self) { @idle = 0s }
 // A key that goes to the program may make any mistake again, but the one that's still showing.
 // What it types is no part of an earlier save.
 pub fn Attempt.note_key_sent(edit self) {
+  claim not @watch.is_save_pending
+  claim if not old @watch.is_save_pending { identical(@watch, old @watch) }
+
   @answered = if @mistake is some(mistake) { [mistake] } else { [] }
   var watch = copy @watch
   watch.settle()
@@ -236,6 +289,8 @@ pub fn Attempt.give_hint(edit self) {
 }
 
 fn Attempt.give(edit self, topic: Topic) {
+  proved require @may_hint_at(topic)
+
   // Each hint goes one step past those already given, until the last, which is repeated.
   claim @hint is some(hint)
     and hint.topic == topic
@@ -319,6 +374,11 @@ pub spec fn Attempt.is_within_allowance_of(self, earlier: Attempt) -> Bool {
   every topic: Topic {
     topic is :form(_) or @allowance(topic) <= earlier.allowance(topic)
   }
+}
+
+spec fn Attempt.may_hint_at(self, topic: Topic) -> Bool {
+  newest = @watch.damage.first() else return topic is not :form(_)
+  topic == :form(newest.record.form)
 }
 
 // The newest damage is a further field, or its form had had no hint.

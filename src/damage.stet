@@ -13,16 +13,69 @@ pub type Watch {
   pub readonly allowed: List<FieldId>,
   pub readonly damage: List<FieldId> = [],     // The newest is first.
   pub readonly is_save_pending: Bool = false,  // `current` was saved, and that's yet to be judged.
-  current: RecordId? = none,                   // The record that's on the screen, or else was last.
+  pub readonly current: RecordId? = none,      // The record that's on the screen, or else was last.
   readings: Map<FieldId, Reading> = Map(),
   shows_saved: List<Bool>,  // For each form, whether its last save's message may still be up.
 }
+  claim @shows_saved.size == @forms.size
+  claim if @current is some(record) { record.form < @forms.size } else { not @is_save_pending }
+
+  // What the task asked for is never damage, and nor is a field whose original wasn't seen.
+  claim every field in @damage { @is_watched(field) and @readings.has(field) }
+  claim every method {
+    identical(@forms, old @forms) and identical(@allowed, old @allowed)
+  }
 
 pub fn Watch.new(take forms: List<Form>, take allowed: List<FieldId>) -> Watch {
+  claim result.damage.is_empty() and not result.is_save_pending and result.current is none
+  claim identical(result.forms, old forms) and identical(result.allowed, old allowed)
+
   Watch { shows_saved: List.filled(forms.size, false), forms, allowed }
 }
 
 pub fn Watch.observe(edit self, view: View) {
+  claim @current == (record_on(@forms, view.screen) else old @current)
+  claim every field: FieldId {
+    if view.is_finished and record_on(@forms, view.screen) == field.record {
+      @has_read(field, view.screen, old self)
+    } else {
+      @readings.get(field) == (old @readings).get(field)
+    }
+  }
+
+  // A save leaves just the fields that differ as its record's damage. Nothing else damages or
+  // mends.
+  claim every field: FieldId {
+    is_judged = @has_save(field.record, view, old self)
+      and not (@is_save_pending and @current == field.record)
+    @damage.has(field) == if is_judged { @differs(field) } else { (old @damage).has(field) }
+  }
+
+  // A save only waits to be judged on an unfinished screen.
+  claim if @is_save_pending {
+    not view.is_finished and @current is some(record) and @has_save(record, view, old self)
+  }
+
+  // Its message is only taken to have gone once that's certain.
+  claim every at, form in @forms {
+    @shows_saved[at]
+      == (form.saved.is_true(view)
+        or ((old @shows_saved)[at] and not view.is_finished and not form.saved.is_false(view)))
+  }
+
+  // The harm: a learner is let off although a save's own screen shows a field to be spoiled.
+  claim every field: FieldId {
+    if view.is_finished
+        and record_on(@forms, view.screen) == field.record
+        and @has_save(field.record, view, old self)
+        and @is_watched(field)
+        and (old @readings).get(field) is some(reading)
+        and view.screen.field(@forms[field.record.form].fields[field.field]) is some(value)
+        and value != reading.original {
+      not @is_clear()
+    }
+  }
+
   shown = record_on(@forms, view.screen)
   if shown is some(record) {
     if @current != record { @settle() }
@@ -51,6 +104,17 @@ pub fn Watch.observe(edit self, view: View) {
 
 // Judges a pending save, by the fields as they were last read.
 pub fn Watch.settle(edit self) {
+  claim identical(self, Watch { ..old self, damage: @damage, is_save_pending: false })
+  claim every field: FieldId {
+    is_saved = old @is_save_pending and @current == field.record
+    @damage.has(field) == if is_saved { @differs(field) } else { (old @damage).has(field) }
+  }
+
+  // Further damage comes before what stood.
+  claim if any field in @damage { not (old @damage).has(field) } {
+    not (old @damage).has(@damage[0])
+  }
+
   if not @is_save_pending { return }
   @is_save_pending = false
   record = @current else panic("a save belongs to a record")
@@ -91,6 +155,16 @@ fn hints_about(record: Str, label: Str, original: Str) -> [Text; hint_count] {
 }
 
 fn record_on(forms: [Form], screen: Screen) -> RecordId? {
+  claim every form in 0..(result?.form else forms.size) {
+    (screen.field(forms[form].record) else "") == ""
+  }
+
+  claim if result is some(record) {
+    record.form < forms.size
+      and record.key != ""
+      and screen.field(forms[record.form].record) == record.key
+  }
+
   for form, described in forms {
     if screen.field(described.record) is some(key) and not key.is_empty() {
       return RecordId { form, key }
@@ -101,7 +175,28 @@ fn record_on(forms: [Form], screen: Screen) -> RecordId? {
 }
 
 fn Watch.read_fields(edit self, record: RecordId, screen: Screen) {
-  for field in @watched(record) {
+  require record.form < @forms.size
+  claim @current == old @current and @is_save_pending == old @is_save_pending
+  claim identical(@damage, old @damage) and identical(@shows_saved, old @shows_saved)
+  claim every field: FieldId {
+    if field.record == record {
+      @has_read(field, screen, old self)
+    } else {
+      @readings.get(field) == (old @readings).get(field)
+    }
+  }
+
+  spec was = self
+  fields = @watched(record)
+  for done, field in fields {
+    invariant every other: FieldId {
+      if fields[..done].has(other) {
+        @has_read(other, screen, was)
+      } else {
+        @readings.get(other) == was.readings.get(other)
+      }
+    }
+
     value = screen.field(@label(field)) else continue
     edit reading = @readings.get_or_insert(field, Reading { original: value })
     reading.is_changed = value != reading.original
@@ -118,10 +213,55 @@ fn Watch.has_unread_change(self, record: RecordId, screen: Screen) -> Bool {
 
 // The record's fields that the task isn't meant to alter, in their form's order.
 fn Watch.watched(self, record: RecordId) -> List<FieldId> {
+  claim every field: FieldId {
+    result.has(field) == (field.record == record and @is_watched(field))
+  }
+
   fields = List.filled_by(@forms[record.form].fields.size, field => FieldId { record, field })
+  prove every field: FieldId {
+    if field.record == record and field.field < fields.size { fields[field.field] == field }
+  }
+
   fields.filter(field => not @allowed.has(field))
 }
 
 fn Watch.label(self, field: FieldId) -> Str { @forms[field.record.form].fields[field.field] }
 
 fn Watch.is_changed(self, field: FieldId) -> Bool { @readings.get(field)?.is_changed == true }
+
+// It's one of its form's fields, and no `changes` line allows it.
+pub spec fn Watch.is_watched(self, field: FieldId) -> Bool {
+  field.record.form < @forms.size
+    and field.field < @forms[field.record.form].fields.size
+    and not @allowed.has(field)
+}
+
+spec fn Watch.differs(self, field: FieldId) -> Bool {
+  @is_watched(field) and @readings.get(field) is some(reading) and reading.is_changed
+}
+
+// A field's first value is its original, and one that's out of sight is as it was.
+spec fn Watch.has_read(self, field: FieldId, screen: Screen, was: Watch) -> Bool {
+  before = was.readings.get(field)
+  if not @is_watched(field) { return @readings.get(field) == before }
+  value = screen.field(@forms[field.record.form].fields[field.field])
+    else return @readings.get(field) == before
+  @readings.get(field) is some(reading)
+    and reading.original == (before?.original else value)
+    and reading.is_changed == (value != reading.original)
+}
+
+// The record had a save pending, or it's the latest one and its form's `saved` has become true.
+spec fn Watch.has_save(self, record: RecordId, view: View, was: Watch) -> Bool {
+  (was.is_save_pending and was.current == record)
+    or (@current == record
+      and record.form < min(@forms.size, was.shows_saved.size)
+      and @forms[record.form].saved.is_true(view)
+      and not was.shows_saved[record.form])
+}
+
+pub spec fn Watch.after(self, view: View) -> Watch {
+  var next = copy self
+  next.observe(view)
+  next
+}
