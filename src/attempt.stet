@@ -132,6 +132,9 @@ pub fn Attempt.observe(edit self, view: View) {
   var watch = copy @watch
   watch.observe(view)
   @follow(watch)
+  prove every hint in @given {
+    (old @given).has(hint) or (hint.topic is :form(_) and @has_damage_untold_by(old self))
+  }
 
   before = @progress.statuses
   @progress.observe(view)
