@@ -1,6 +1,6 @@
 // Notices saved changes that the task didn't ask for. Like credit, this goes by the screens alone.
 import ./condition { View }
-import ./lesson { FieldId, Form, RecordId }
+import ./lesson { FieldId, Forms, RecordId }
 import ./screen { Screen }
 
 pub const hint_count = 3  // For each form.
@@ -9,7 +9,7 @@ pub const hint_count = 3  // For each form.
 pub data Reading { original: Text, is_changed: Bool = false }
 
 pub type Watch {
-  pub readonly forms: List<Form>,
+  pub readonly forms: Forms,
   pub readonly allowed: List<FieldId>,
   pub readonly damage: List<FieldId> = [],     // The newest is first.
   pub readonly is_save_pending: Bool = false,  // `current` was saved, and that's yet to be judged.
@@ -26,7 +26,7 @@ pub type Watch {
     identical(@forms, old @forms) and identical(@allowed, old @allowed)
   }
 
-pub fn Watch.new(take forms: List<Form>, take allowed: List<FieldId>) -> Watch {
+pub fn Watch.new(take forms: Forms, take allowed: List<FieldId>) -> Watch {
   claim result.damage.is_empty() and not result.is_save_pending and result.current is none
   claim identical(result.forms, old forms) and identical(result.allowed, old allowed)
 
@@ -154,7 +154,7 @@ fn hints_about(record: Str, label: Str, original: Str) -> [Text; hint_count] {
   ]
 }
 
-fn record_on(forms: [Form], screen: Screen) -> RecordId? {
+fn record_on(forms: Forms, screen: Screen) -> RecordId? {
   claim every form in 0..(result?.form else forms.size) {
     (screen.field(forms[form].record) else "") == ""
   }

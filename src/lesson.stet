@@ -23,6 +23,9 @@ pub data Mistake { goal: Size, until: Size, when: Condition, hints: Hints }
 // One of the program's forms. `record` and `fields` are labels on its screen.
 pub data Form { record: Text, fields: List<Text>, saved: Condition, skill: Text }
 
+// Every exercise has these, so they're shared.
+pub type Forms = List<Frozen<Form>>
+
 // One record in the program's data. `form` is a position among the course's forms.
 pub data RecordId { form: Size, key: Text }
 
@@ -36,7 +39,7 @@ pub data Exercise {
   goals: List<Goal>,
   mistakes: List<Mistake> = [],
   is_extra: Bool = false,       // It's only set for learners who need one of its skills.
-  forms: List<Form> = [],       // All of the course's, since any of them may be damaged.
+  forms: Forms = [],            // All of the course's, since any of them may be damaged.
   changes: List<FieldId> = [],  // What the task is meant to alter.
 }
   where every at in 0..goals.size {

@@ -80,7 +80,7 @@ test "only finishing an exercise that changes a form clears its skill" {
 
 test "a skill that a form shares with a goal has the help of both" {
   var lesson = care_exercise()
-  lesson.forms[0].skill = "editing"
+  lesson.forms[0].edit_value(shared_form => { shared_form.skill = "editing" })
   (screens, help) = each((done_cleanly, u32(1)), (mended, u32(2)))
   first: List<Text> = ["Household 8"]
   expect results(Visit.of(careless(first + screens, lesson), gave_up: true))

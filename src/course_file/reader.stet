@@ -4,7 +4,7 @@ import time
 import extra/tui
 import /src/condition { Clause, Condition }
 import /src/lesson {
-  Command, Course, Exercise, FieldId, Form, Goal, Hints, Mistake, RecordId, Setup,
+  Command, Course, Exercise, FieldId, Form, Forms, Goal, Hints, Mistake, RecordId, Setup,
 }
 import /src/screen { single_spaced }
 import /src/window
@@ -17,8 +17,8 @@ pub fn parse(text: Str) -> Course {
   setup = read_setup(file)
   form_entries = file.all("form")
   form_names = names(form_entries)
-  var forms = List<Form>()
-  for entry in form_entries { forms.push(read_form(entry)) }
+  var forms: Forms = []
+  for entry in form_entries { forms.push(Frozen.of(read_form(entry))) }
   entries = file.at_least_one("exercise")
   _ = names(entries)
   var exercises = List<Exercise>()
@@ -91,7 +91,7 @@ fn read_form(entry: Entry) -> Form {
   }
 }
 
-fn read_changes(entry: Entry, forms: [Form], form_names: [Text]) -> List<FieldId> {
+fn read_changes(entry: Entry, forms: Forms, form_names: [Text]) -> List<FieldId> {
   text = entry.required_text()
   name = text.words().first() else panic("the text isn't blank")
   form = form_names.find_where(other => other == name)
@@ -115,7 +115,7 @@ fn phrases(entry: Entry, text: Str) -> List<Text> {
   conditions.parse_phrases(text) catch bad { fail entry.problem(bad.message) }
 }
 
-fn read_exercise(entry: Entry, forms: [Form], form_names: [Text]) -> Exercise {
+fn read_exercise(entry: Entry, forms: Forms, form_names: [Text]) -> Exercise {
   entry.allow(["task", "extra", "changes"], ["goal"])
   goal_entries = entry.at_least_one("goal")
   goal_names = names(goal_entries)
