@@ -66,7 +66,7 @@ These hold within the limits that README.md gives.
 - A save's message has to go before it can be another save: a finished screen doesn't fit `saved`,
   or any screen shows what `saved` puts `not` before. So a slow redraw isn't a save.
 - While damage stands, the hint is about the newest, and goals and mistakes bring none. If a mend
-  leaves only another form's damage, that form's last hint comes back.
+  leaves another form's damage as the newest, that form's last hint comes back.
 - A hint about damage gives labels as the course writes them. If it's too long to be broken between
   words, it's broken at the window's edge.
 - Time doesn't count while the menu is open, the window is too small, or the screen has changed in

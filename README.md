@@ -2,8 +2,8 @@
 
 Teaches clerks inside a practice copy of their real, keyboard-driven entry program. The coach runs
 the program on a pseudo-terminal, shows a task beneath it, ticks off goals as they appear on the
-screen, gives hints for the mistake that was made, and picks the next exercise from the skills that
-needed help. It runs on Linux.
+screen, gives hints for the mistake that was made, notices saved changes that the task didn't ask
+for, and picks the next exercise from the skills that needed help. It runs on Linux.
 
 ```text
   CENSUS ENTRY - HOUSEHOLD 1024
@@ -41,8 +41,15 @@ so trust a course as you would a script, and don't point it at real data.
 program python3 entry.py 1.5
 size 80x16
 
+form household
+  record "HOUSEHOLD"
+  fields "Surname" "Street" "City" "ZIP" "Residents"
+  saved shows "saved"
+  skill care
+
 exercise correct-street
   task Household 1042 has moved to 42 Elm St.
+  changes household "1042" "Street"
   goal street
     title Correct the street
     skill editing
@@ -68,8 +75,13 @@ exercise correct-street
 | | `patience 30s` | How long a learner may hesitate before a hint. |
 | | `coach-key ctrl+g` | The key for the menu, such as `f12`. |
 | | `busy CONDITION`, `ready CONDITION` | See "Whose turn it is". |
+| `form NAME` | `record "LABEL"` | It's read as a field is. Its value, unless blank, says which record is on the screen. If several forms fit, the first wins. |
+| | `fields "LABEL"...` | The fields that are watched for damage. |
+| | `saved CONDITION` | Each time that this becomes true is a save, on any screen. |
+| | `skill` | The skill that its hints count against. |
 | `exercise NAME` | `task TEXT` | What the learner is asked to do. Several lines are joined. |
 | | `extra` | It's only set if one of its skills needed help. |
+| | `changes FORM "RECORD" "FIELD"...` | What it's meant to alter, in any number of lines. Every form has to be named by one. |
 | `goal NAME` | `title`, `skill` | Its words in the checklist, and the skill that it uses. |
 | | `when CONDITION` | It's reached when this appears. It stays reached on other screens. |
 | | `after NAME...` | Goals above it that have to count first. |
@@ -95,6 +107,25 @@ matter. A line that starts with `#` is a comment.
 | `cursor beside "TEXT"` | it's in the cursor's row |
 | `field "LABEL" is "VALUE"`, `field "LABEL" has "TEXT"` | the value after the label's first appearance is that, or has that in it. A value is in `[ ]`, or ends at two spaces, a border or the end of its `_` padding. A gap and then another `Label:` is a blank value. While the label is out of sight, the test is neither true nor false. |
 
+## Damage
+Every exercise is watched for saved changes that it didn't ask for. A field's original is its value
+on the first finished screen that shows it in that record. Out of sight, it's as it was last seen.
+
+A save belongs to the record that's on the screen, or else was last, if that's of the same form. It
+damages each field that differs from its original, unless a `changes` line allows that, and mends
+each that's back to its original. While any damage stands, goals are ticked as usual, but the
+exercise isn't finished, Next skips it, and the only hints are these, about the newest damage:
+
+1. `You saved a change that the task didn't ask for.`
+2. `Look at Residents in HOUSEHOLD 1042.`
+3. `In HOUSEHOLD 1042, put Residents back to "4", and save.`
+
+The next comes by asking, by the usual timing, or with a save that damages a further field. Each
+counts once as help with the form's skill. An exercise that has a `changes` line for the form
+practices that skill, and finishing it without help clears it. A restart takes the damage away with
+the copy, but the hints still count. The panel keeps room for the longest hint: 3 rows at 80
+columns.
+
 ## Whose turn it is
 The coach asks the kernel, through /proc, what each thread of the program and its children is
 blocked on. It's the learner's turn when one is waiting on the terminal alone and the rest are only
@@ -116,14 +147,18 @@ for an event loop. It gets no timed hints, since nobody can tell when it's worki
 ## Limits
 | Limit | What an author can do |
 |-|-|
-| **Keys that are meant to interrupt go at once.** Those are Ctrl-C, Ctrl-\ and Ctrl-Z, with any keys before them, and Esc while no `kept-after` goal is due. So does any key after 5 s of work, or 31 s of a save that the kernel can watch. A screen that they take away is missed, with any goal that it reached or undid. | Name the save as a `kept-after` goal. Keep the practice data small, so that other work takes under 5 s. |
+| **Keys that are meant to interrupt go at once.** Those are Ctrl-C, Ctrl-\ and Ctrl-Z, with any keys before them, and Esc while no `kept-after` goal is due and no save would damage or mend. So does any key after 5 s of work, or 31 s of a save that the kernel can watch. A screen that they take away is missed, with any goal that it reached or undid, and any field or save that it showed. | Name the save as a `kept-after` goal. Keep the practice data small, so that other work takes under 5 s. |
 | **Beside a program that the kernel can't vouch for, the coach goes by pauses.** With no `ready` line, one of 0.3 s passes for a wait for a key. A save's message that comes later than that after the menu is too late, unless it's only added to the menu and no key went in between. A key that draws nothing in 25 ms is followed by the next, and after 2 s it doesn't hold up leaving. | Give a `ready` line that only fits screens which await a key, and a `busy` line for what shows during a save. |
 | **Such a program mustn't animate quickly.** If its screen changes more often than every 0.3 s and it has no `ready` line, undone work goes on counting, and leaving may take the full wait. If it changes more often than every 20 ms, nothing is credited at all, even with that line. | Give a `ready` line, and turn clocks and spinners off in the practice copy. |
 | **A pause between two rows is believed.** A program that writes over its last screen may pause with new rows above old ones, such as one household's number over another's fields. That can bring a tick or a hint that the whole screen wouldn't. | Have the condition also test something low on the new screen, or a field that tells the two apart. |
 | **Some waits look like the learner's turn,** and bring hints. One thread may read keys while another sleeps on a lock with a time limit, as Java's do. Or a clock may tick on a `ready` screen while a server answers a key. | Describe what shows during that wait in a `busy` line. |
 | **The key after Esc may wait 1.1 s** for Esc to draw something, or 0.1 s if it's Esc too. That splits a command that's typed as Esc and then a letter, if the program times it. Esc's screen is missed if a letter or Enter arrives within 50 ms, since they pass for an Alt key, or if Esc is pressed twice and the program takes over 0.1 s. | Shorten the program's own wait, as with `program env ESCDELAY=25 entry`. Teach such commands as Alt and the letter. |
 | **Keys that the coach doesn't know are dropped,** such as the keypad's middle key, and text that isn't UTF-8. | Teach a route that doesn't need them, and have learners use a UTF-8 terminal. |
-| **A form's data isn't told from its own words.** In the sample, typing "Record 1042 saved" into a field earns the save. The street "1 City Rd" hides a `City` field below it. | Write the label with its colon, as `"City:"`. Keep such words out of the practice data, and tie a message to a screen that has no fields where you can. |
+| **A form's data isn't told from its own words.** In the sample, typing "Record 1042 saved" into a field earns the save. The street "1 City Rd" hides a `City` field below it. Either can bring a hint about damage that wasn't done. | Write the label with its colon, as `"City:"`. Keep such words out of the practice data, and tie a message to a screen that has no fields where you can. |
+| **A message that stays up hides a second save,** so what that save damages or mends is missed. | Give a `saved` condition that stops being true between saves, such as `shows "saved" and not shows "Saving"`, or have the practice copy clear its message at the next key. |
+| **A field that the program changes by itself passes for damage,** such as a total, a time stamp or a name that it puts in capitals. | Leave it out of `fields`, or name it in the `changes` line of each exercise that affects it. |
+| **A field that was abandoned out of sight is taken to be as it was last seen.** If the learner alters a form's second page, leaves without saving, and then saves that record from its first page, they're blamed. Looking at the field and saving again mends that. An unsaved correction can pass for a mend in the same way. | List only the fields that are in sight whenever the record is saved. Have `saved` fit this form's saves alone. |
+| **A save goes to the record that's on the screen.** If the program shows the next record along with its message, damage to the saved one is missed. A box that covers part of a field while the program waits for a key is read as that field's value. | Have the practice copy stay on the record or return to a menu. Leave a field that gets covered out of `fields`. |
 
 ## What's proved, and what's only tested
 The numbers are those of the rules in NOTES.md. The proofs are about one call at a time, and don't
@@ -152,6 +187,18 @@ Only tested: that typing ahead earns the same credit, and taking back a screen t
 have been half drawn. For that, output is cut at any byte, with pauses, and has to earn the credit
 and hints of whole screens. "Limits" has the cases in which these two don't hold.
 
+**Damage (14, 15).** Proved, for each screen that's judged:
+- The record is that of the first form that fits, or else the last one. Fields are only read on a
+  finished screen of their own record, and a field's original never changes.
+- Only a save of its record damages or mends a field. It leaves as damage just those that differed
+  when they were last read, and that no `changes` line allows.
+- A save is judged by the next finished screen or key. Until then, and while any damage stands, the
+  exercise isn't finished, and isn't recorded as finished.
+
+Only tested: that what was last read is what the program stored, which damage is the newest, that
+typing ahead or cutting the output does the same damage, and what the panel says. "Limits" has the
+cases in which the screens mislead the coach.
+
 **Keys (3).** Proved, at each step from a decoded key to the write: the program is sent the keys
 that the learner meant for it while they could see it, once each and in order, and nothing else but
 the terminal's replies to its own output. A key that's still held when the exercise or the program
@@ -169,18 +216,22 @@ lost terminal doesn't wait.
 program reading keys, or in doubt on a fresh `ready` screen. At both, the screen was still and not
 `busy`, the menu was shut and the window was large enough, and no key was sent between them. While
 no time counts, no key is sent and no hint is asked for, the learner's hints grow by none for a
-goal, and one at most for each mistake. Only tested: what a program is really waiting for, and that
-a timed hint does come.
+goal, and one at most for each mistake. A screen only brings a form's hint along with further
+damage, or with damage to a form that has had no hint. Only tested: what a program is really waiting
+for, and that a timed hint does come.
 
-**Hints (5).** Proved: a screen only brings a new hint about a mistake that it shows, or that showed
-while a save was awaited. On a finished screen, the mistake that's noted is the first that shows and
-is watched for. A hint that's asked for or timed is about that one, or else about the first goal
+**Hints (5).** Proved: while damage stands, the hint is one of its form's, and a screen brings none
+about a goal or a mistake. Further damage brings the next, and it goes when none stands. Otherwise
+a screen only brings a new hint about a mistake that it shows, or that showed while a save was
+awaited. On a finished screen, the mistake that's noted is the first that shows and is watched for.
+A hint that's asked for or timed is about the damage, or else that mistake, or else the first goal
 that's due. Each is the next in its list, until the last, so none is vaguer than an earlier one that
-wasn't taken back. Only tested: drawing the panel.
+wasn't taken back. Only tested: the words of a hint about damage, and drawing the panel.
 
 **The next exercise (6, 13).** Proved: a visit that starts afresh marks a skill just if one of its
-goals took a hint, or was due when the learner gave up, and clears it just if all its goals were
-reached unaided. One that carries on after a restart or a quit notes at least as much help with each
+goals or forms took a hint, or one of its goals was due when the learner gave up. Otherwise it
+clears it just if it has goals and all were reached, or the exercise changes one of its forms and
+was finished. One that carries on after a restart or a quit notes at least as much help with each
 skill as the visits before it did. The next exercise is one that's required and unfinished, or has a
 skill whose latest visit marked it, with the fewest tries and then the greatest need. The plan only
 runs out when there's none.
