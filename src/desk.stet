@@ -142,6 +142,9 @@ pub fn Desk.look(
     any Desk.judge(_, is_finished, _) returned _ { is_finished }
   }
 
+  // What a key types is never taken for part of an earlier save.
+  claim if not result.is_empty() { not @attempt.watch.is_save_pending }
+
   // A screen isn't finished while the program works, unless it's `ready` and the program has never
   // waited on its terminal. One that it waits on is judged.
   claim @has_waited == (old @has_waited or activity is :reading_keys | :unsure)
