@@ -1,12 +1,13 @@
 # Notes
 
 ## Open questions about the spec
-- **If a save damages a field again, is that the newest damage?** No. Damage dates from the save
-  that began it, so the hint names the field that was added. Keys do wait for such a save.
-- **Does a mistake that was made while damage stood get its hint after the mend?** Only by asking,
-  by the usual timing, or by making it again. Mending may mean opening the wrong record on purpose.
-- **What clears a skill that a form shares with a goal?** Reaching all its goals unaided still does,
-  even if the exercise isn't finished, so long as the form brought no hint.
+- **Does typing count toward the pace?** Only its pauses do. The pace goes by the same clock as
+  `patience`, which stops for 0.3 s after each change to the screen, since that may be the program
+  at work (rule 4). So a learner always has longer than the pace by a watch.
+- **What if I finish within the pace, and then undo a goal or do damage?** The exercise is no longer
+  finished, so the time goes on from where "Well done" stopped it, and the hint can still come.
+- **Can a restart just before the pace runs out avoid its hint?** Yes, since the time starts again.
+  Rule 13 is taken to be about hints that were given.
 
 ## Rules that must always hold
 These hold within the limits that README.md gives.
@@ -29,6 +30,9 @@ These hold within the limits that README.md gives.
 14. An exercise is never finished while a change that I saved, and the task didn't ask for, still
     stands.
 15. I'm never blamed for a change that I didn't save, or that the task asked for.
+16. If I finish within the pace, I'm never marked as slow. A hint from before a restart or a quit
+    still counts.
+17. Being behind the pace never costs me a tick, a finished exercise or another hint.
 
 ## Other rules that a user would notice
 - The coach sees only the screen, and leaving a screen undoes nothing. A goal stops counting when a
@@ -58,7 +62,8 @@ These hold within the limits that README.md gives.
   in the course is chosen.
 - Other hints come after `patience` without a key, or three times that without reaching a goal.
   They're about the mistake on the screen, or else the first goal that's due.
-- A hint stays up until the next hint or the next goal reached, unless it's about damage.
+- A hint stays up until the next hint or the next goal reached, unless it's about damage or the
+  pace.
 - A form's fields are only read on finished screens, but a save is noticed on any. If the program is
   still drawing then, and a field seems to have changed since the last finished screen, the save is
   judged once that's no longer so, the screen is finished or a key goes in. The exercise isn't
@@ -67,10 +72,16 @@ These hold within the limits that README.md gives.
   or any screen shows what `saved` puts `not` before. So a slow redraw isn't a save.
 - While damage stands, the hint is about the newest, and goals and mistakes bring none. If a mend
   leaves another form's damage as the newest, that form's last hint comes back.
+- Damage dates from the save that began it, so a field that's damaged again doesn't become the
+  newest. Keys do wait for such a save.
+- A mistake that was made while damage stood gets no hint just because that's mended, since mending
+  may mean opening the wrong record on purpose. It gets one by asking, by the usual timing, or by
+  being made again.
 - A hint about damage gives labels as the course writes them. If it's too long to be broken between
   words, it's broken at the window's edge.
 - Time doesn't count while the menu is open, the window is too small, or the screen has changed in
   the last 0.3 s. So a program that animates faster than that gets no timed hints.
+- The hint on pace is a timed hint too, so a program that gets none never makes a learner slow.
 - A program that sleeps between checks for keys gets timed hints on its `ready` screens.
 - Keys that are typed ahead wait in the coach while the program works, for up to 5 s. Ctrl-C, Ctrl-\
   and Ctrl-Z don't wait. Nor does Esc if it's next, unless a save is due, since that work may be the
@@ -90,7 +101,10 @@ These hold within the limits that README.md gives.
 - The program sees an xterm-256color of the course's size. It gets no mouse, and its bell is silent.
 - A skill needs practice if it took a hint when it was last used, or the learner skipped the
   exercise while one of its goals was due. Doing it unaided clears that. Skipping adds no help with
-  a form's skill beyond its hints.
+  a form's skill or with `speed` beyond their hints.
+- If a form or a pace shares its skill with a goal, reaching all that skill's goals clears it, even
+  if the exercise isn't finished, so long as none of them brought a hint. `check` lists a shared
+  skill once, where it first comes.
 - A skipped exercise comes back later. If it's `extra`, or was finished before, that's only while
   one of its skills needs practice. Quitting or restarting doesn't count as a try.
 - If the learner restarts or quits an unfinished exercise, and the next that they take up is that
