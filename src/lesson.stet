@@ -32,6 +32,9 @@ pub data RecordId { form: Size, key: Text }
 // `field` is a position among the fields of that record's form.
 pub data FieldId { record: RecordId, field: Size }
 
+// The skill that an exercise's pace stands for. A goal or a form may use this name too.
+pub const pace_skill = "speed"
+
 // A goal can only come after earlier ones, so there's always an order in which to reach them all.
 pub data Exercise {
   name: Text,
@@ -41,6 +44,7 @@ pub data Exercise {
   is_extra: Bool = false,       // It's only set for learners who need one of its skills.
   forms: Forms = [],            // All of the course's, since any of them may be damaged.
   changes: List<FieldId> = [],  // What the task is meant to alter.
+  pace: Duration? = none,       // How much of the learner's own time it should take.
 }
   where every at in 0..goals.size {
     every earlier in goals[at].after { earlier < at }
@@ -51,14 +55,19 @@ pub data Exercise {
     every mistake in mistakes { mistake.goal < goals.size and mistake.until < goals.size },
     every change in changes { change.record.form < forms.size }
 
-// The skills that it practices: those of its goals, and then those of the forms that it changes.
+// The skills that it practices: its goals', then those of the forms that it changes, then its
+// pace's.
 pub fn Exercise.skills(self) -> List<Text> {
   claim every goal in @goals { result.has(goal.skill) }
   claim every change in @changes { result.has(@forms[change.record.form].skill) }
-  claim every skill in result { @has_goal_with(skill) or @changes_form_with(skill) }
+  claim if @pace is not none { result.has("speed") }
+  claim every skill in result {
+    @has_goal_with(skill) or @changes_form_with(skill) or @has_pace_with(skill)
+  }
 
   of_forms = @changes.map(change => @forms[change.record.form].skill)
-  Set.of(@goals.map(goal => goal.skill) + of_forms).keys()
+  of_pace: List<Text> = if @pace is none { [] } else { [pace_skill] }
+  Set.of(@goals.map(goal => goal.skill) + of_forms + of_pace).keys()
 }
 
 pub spec fn Exercise.has_goal_with(self, skill: Str) -> Bool {
@@ -67,6 +76,10 @@ pub spec fn Exercise.has_goal_with(self, skill: Str) -> Bool {
 
 pub spec fn Exercise.changes_form_with(self, skill: Str) -> Bool {
   any change in @changes { @forms[change.record.form].skill == skill }
+}
+
+pub spec fn Exercise.has_pace_with(self, skill: Str) -> Bool {
+  @pace is not none and skill == "speed"
 }
 
 pub type Command = List<Text> where it.size > 0

@@ -96,6 +96,7 @@ spec fn is_wanted(exercise: Exercise, record: Record) -> Bool {
     or any change in exercise.changes {
       latest_help(record.visits, exercise.forms[change.record.form].skill) > 0
     }
+    or (exercise.pace is not none and latest_help(record.visits, "speed") > 0)
 }
 
 spec fn is_more_urgent(a: Exercise, b: Exercise, record: Record) -> Bool {

@@ -68,3 +68,11 @@ test "a form's skill is practiced by an exercise that changes it, and by no othe
   expect summary(exercises, record)
     == "1 of 1 exercise finished; needs practice in care; next is changing"
 }
+
+test "speed is practiced by an exercise with a pace, and by no other" {
+  paced = Exercise { ..practicing("paced", "finding", is_extra: true), pace: 60s }
+  skills = [SkillResult { skill: "speed", help: 1 }]
+  record = Record { visits: [Visit { exercise: "find", ending: :finished, skills }] }
+  expect summary([practicing("find", "finding"), paced], record)
+    == "1 of 1 exercise finished; needs practice in speed; next is paced"
+}

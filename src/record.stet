@@ -236,7 +236,8 @@ spec fn was_hard(attempt: Attempt, gave_up: Bool, goal: Int) -> Bool {
   attempt.was_hinted(goal) or (gave_up and is_due)
 }
 
-// It has goals and they were all reached, or the exercise changes a form with it and was finished.
+// It has goals and they were all reached, or the exercise was finished and practices it by a form
+// or a pace.
 spec fn has_shown(attempt: Attempt, skill: Str) -> Bool {
   exercise = attempt.progress.exercise
   are_all_reached = every at, goal in exercise.goals {
@@ -244,7 +245,7 @@ spec fn has_shown(attempt: Attempt, skill: Str) -> Bool {
   }
 
   (exercise.has_goal_with(skill) and are_all_reached)
-    or (exercise.changes_form_with(skill) and is_done(attempt))
+    or ((exercise.changes_form_with(skill) or exercise.has_pace_with(skill)) and is_done(attempt))
 }
 
 spec fn mentions(results: [SkillResult], skill: Str) -> Bool {

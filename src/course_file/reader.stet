@@ -52,12 +52,7 @@ fn read_setup(file: Entry) -> Setup {
     setup.rows = rows
   }
 
-  if file.optional("patience") is some(patience) {
-    setup.patience =
-      time.parse_duration(patience.text) else fail patience.problem("expected a time such as 30s")
-    if setup.patience <= 0s { fail patience.problem("the time has to be more than 0s") }
-  }
-
+  if optional_time(file, "patience") is some(patience) { setup.patience = patience }
   if file.optional("coach-key") is some(key) {
     setup.coach_key =
       tui.Keystroke.read(key.text) else fail key.problem("expected a key such as ctrl+g or f12")
@@ -67,6 +62,13 @@ fn read_setup(file: Entry) -> Setup {
   }
 
   setup
+}
+
+fn optional_time(parent: Entry, keyword: Str) -> Duration? {
+  entry = try parent.optional(keyword)
+  length = time.parse_duration(entry.text) else fail entry.problem("expected a time such as 30s")
+  if length <= 0s { fail entry.problem("the time has to be more than 0s") }
+  length
 }
 
 fn parse_size(text: Str) -> (tui.Dimension, tui.Dimension)? {
@@ -116,7 +118,7 @@ fn phrases(entry: Entry, text: Str) -> List<Text> {
 }
 
 fn read_exercise(entry: Entry, forms: Forms, form_names: [Text]) -> Exercise {
-  entry.allow(["task", "extra", "changes"], ["goal"])
+  entry.allow(["task", "extra", "changes", "pace"], ["goal"])
   goal_entries = entry.at_least_one("goal")
   goal_names = names(goal_entries)
   var goals = List<Goal>(), mistakes = List<Mistake>()
@@ -132,8 +134,16 @@ fn read_exercise(entry: Entry, forms: Forms, form_names: [Text]) -> Exercise {
 
   var changes = List<FieldId>()
   for line in entry.all("changes") { changes.append(read_changes(line, forms, form_names)) }
-  task = texts(entry, "task").join(" ")
-  Exercise { name: entry.text, task, goals, mistakes, is_extra: extra is not none, forms, changes }
+  Exercise {
+    name: entry.text,
+    task: texts(entry, "task").join(" "),
+    goals,
+    mistakes,
+    is_extra: extra is not none,
+    forms,
+    changes,
+    pace: optional_time(entry, "pace"),
+  }
 }
 
 fn read_goal(entry: Entry, goal_names: [Text], at: Size) -> Goal {

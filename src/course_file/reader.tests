@@ -137,8 +137,28 @@ test "a bad `changes` line is refused" {
   expect form_problem(`"7"`, `" "`) == "16: the text to look for is blank"
 }
 
+const with_pace = course.replace("task Then save.", "pace 1m30s")
+
+test "an exercise with a pace practices speed, last unless a goal shares it" {
+  expect parse(course).exercises[0].pace is none
+  expect parse(with_pace).exercises[0].pace == 90s
+  expect parse(with_pace).exercises[0].skills() == ["editing", "saving", "speed"]
+  expect parse(with_pace.replace("editing", "speed")).exercises[0].skills() == ["speed", "saving"]
+}
+
+test "a pace that's bad, repeated or out of place is refused at its line" {
+  expect problem("1m30s", each("0s", "-1s"), with_pace) == "8: the time has to be more than 0s"
+  expect problem("1m30s", each("soon", "60", ""), with_pace) == "8: expected a time such as 30s"
+  expect problem("1m30s", "1m\n  pace 1m", with_pace) == "9: `pace` is given twice"
+  expect problem("pace", "  pace", with_pace) == "8: this is indented too far"
+  expect problem("patience", "pace").starts_with("3: expected one of")
+  expect problem("title Street", "pace 1m").starts_with("10: expected one of")
+  expect problem("until save", "pace 1m").starts_with("20: expected one of")
+  expect form_problem("skill care", "pace 1m").starts_with("7: expected one of")
+}
+
 test "a damaged course is read, or refused at one of its lines" (position: u16, byte: u8?) {
-  text = each(course, with_forms)
+  text = each(course, with_forms, with_pace)
   var damaged = copy text.bytes
   at = Int(position) % damaged.size
   if byte is some(value) { damaged[at] = value } else { damaged.truncate(at) }
