@@ -11,3 +11,4 @@ limits src/main.stet
   only src/session, test/driver may use src/practice.Practice.send
   only src/session may use src/practice.Practice.reply, src/desk.Desk.press, src/desk.Desk.ask_for_hint
   only src/desk may use src/typeahead.Typeahead.hold, src/attempt.Attempt.spend
+  only src/desk may use src/attempt.Attempt.spend_on_pace

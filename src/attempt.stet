@@ -22,6 +22,7 @@ pub type Attempt {
   pub readonly hint: Hint? = none,      // This is the one on display.
   pub readonly mistake: Size? = none,   // This is the one on the program's screen.
   pub readonly given: List<Hint> = [],  // A hint that's repeated is only listed once.
+  pub readonly elapsed: Duration = 0s,  // The learner's time toward the pace, since this try began.
   suspected: Size? = none,              // This is only a mistake if a goal in doubt is undone.
   answered: List<Size> = [],            // It would take a key to make these mistakes again.
   patience: Duration,
@@ -272,6 +273,16 @@ pub fn Attempt.spend(edit self, learner_time: Duration) {
   @idle += learner_time
   @stalled += learner_time
   if @idle >= @patience or @stalled >= @patience * wandering_factor { @give_hint() }
+}
+
+// Counts time toward the pace. As for `spend`, it has to have been the learner's turn.
+pub fn Attempt.spend_on_pace(edit self, learner_time: Duration) {
+  if learner_time <= 0s or @is_finished() { return }
+  @elapsed += learner_time
+}
+
+pub fn Attempt.is_behind(self) -> Bool {
+  @progress.exercise.pace is some(pace) and @elapsed >= pace
 }
 
 // Gives the next hint for the newest damage, or else the mistake that's on the screen, or else the

@@ -1,5 +1,6 @@
 import ./examples {
-  care_exercise, household, exercise, form, menu, menu_saved, parsed, town_form, town_text, view,
+  care_exercise, household, exercise, form, menu, menu_saved, paced, parsed, town_form, town_text,
+  view,
 }
 
 // Each screen is the answer to a key.
@@ -247,4 +248,33 @@ test "a form whose damage was never named gets its first hint after another's is
   attempt.observe(view("Person Bo\nStored"))
   attempt.see(["Person Bo\nAge: 3", "Stored"])
   expect attempt.hint == Hint { topic: :form(0), level: 0 }
+}
+
+test "the pace's time isn't started again by a key, a goal or a hint" {
+  var attempt = Attempt.new(paced(), 10s)
+  attempt.spend_on_pace(5s)
+  attempt.note_key()
+  attempt.see(["Household 8", form("", "")])
+  attempt.give_hint()
+  attempt.spend_on_pace(999ms)
+  expect not attempt.is_behind()
+  attempt.spend_on_pace(1ms)
+  expect attempt.is_behind() and attempt.hint_text() == "Look at the street."
+}
+
+test "the pace's time stops while the exercise is finished, and goes on if that's undone" {
+  var attempt = Attempt.new(paced(care_exercise()), 10s)
+  attempt.spend_on_pace(5s)
+  attempt.see([form("Elm St", "Ayr", "Saved")])
+  attempt.spend_on_pace(1h)
+  attempt.see(each([form("Elm", "Ayr")], city_erased))
+  expect not attempt.is_behind()
+  attempt.spend_on_pace(1s)
+  expect attempt.is_behind()
+}
+
+test "nobody is behind in an exercise that has no pace" {
+  var attempt = after(["Menu"])
+  attempt.spend_on_pace(1000h)
+  expect not attempt.is_behind() and attempt.given.is_empty()
 }

@@ -179,7 +179,9 @@ pub fn Desk.look(
   is_learners =
     turn == :learner and activity != :working and not is_paused and now - @changed_at >= stillness
   if is_certain or is_learners { @checkpoint = none }
-  @attempt.spend(@stopwatch.lap(is_learners, now))
+  learner_time = @stopwatch.lap(is_learners, now)
+  @attempt.spend(learner_time)
+  @attempt.spend_on_pace(learner_time)
   stake = @stake(turn, is_finished)
   if is_finished and stake == :nothing {
     @typeahead.note_finished(activity, is_still: quiet >= stillness, now)

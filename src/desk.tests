@@ -1,7 +1,9 @@
 import random
 import tasks
 import ./course_file/reader
-import ./examples { care_text, course_text, form, menu, menu_saved, parsed, town_form, town_text }
+import ./examples {
+  care_text, course_text, form, menu, menu_saved, paced, parsed, town_form, town_text,
+}
 
 fn desk_with(setting: Str = "") -> Desk {
   course = reader.parse("{setting}\n{course_text}") catch e { panic("{e.message}") }
@@ -905,4 +907,43 @@ test "output that's cut anywhere does the damage of whole screens" (
     cut.see(rows, painter, pauses.map(pause => (rng.below(painter.output(rows).size), pause)))
     expect_same_outcome(cut.desk.attempt, whole.desk.attempt)
   }
+}
+
+fn paced_desk() -> Desk {
+  Desk.new(parsed(course_text).setup, paced(), Clock.monotonic())
+}
+
+test "only the learner's own time counts toward the pace" {
+  var desk = paced_desk()
+  desk.show("Menu")
+  _ = desk.watch(:reading_keys, 5s)
+  (screen, activity, is_paused) = each(
+    ("Menu", Activity.working, false),
+    ("Menu", Activity.unsure, false),
+    ("Menu", Activity.reading_keys, true),
+    ("Please wait", Activity.reading_keys, false),
+  )
+
+  desk.show(screen)
+  _ = desk.watch(activity, 1m, is_paused)
+  desk.show("Menu")
+  _ = desk.watch(:reading_keys, 1s)
+  expect not desk.attempt.is_behind()
+  _ = desk.watch(:reading_keys, 1s)
+  expect desk.attempt.is_behind()
+}
+
+test "a learner who presses a key each second falls behind, but not before the pace" {
+  var desk = paced_desk()
+  desk.show("Menu")
+  _ = desk.watch(:reading_keys, 100ms)
+  for second in 1..=11 {
+    desk.press(enter)
+    expect desk.watch(:reading_keys, 1ms) == [enter]
+    desk.show("Menu {second}")
+    _ = desk.watch(:reading_keys, 900ms)
+    if second <= 6 { expect not desk.attempt.is_behind() }
+  }
+
+  expect desk.attempt.is_behind()
 }

@@ -61,6 +61,8 @@ pub fn course() -> Course { parsed(course_text) }
 
 pub fn exercise() -> Exercise { course().exercises[0] }
 
+pub fn paced(take lesson: Exercise = exercise()) -> Exercise { Exercise { ..lesson, pace: 6s } }
+
 pub fn form(street: Str, city: Str, message: Str = "") -> Text {
   "Household 7\nStreet: [{street}]\nCity: [{city}]\n{message}"
 }

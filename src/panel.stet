@@ -31,15 +31,20 @@ pub fn Layout.of(setup: Setup, exercise: Exercise) -> Layout {
     packed_height(labeled("").size + damage.widest_hint(columns), columns)
   }
 
+  var key_lines: List<Text> = [
+    menu,
+    waiting_message,
+    invitation(setup, false),
+    invitation(setup, true),
+  ]
+  if exercise.pace is not none { key_lines.push(pace_hint(setup)) }
+
   Layout {
     columns,
     task: height([exercise.task], columns),
     goals: checklist(Progress.new(exercise), columns).size,
     message: max(height(messages, columns), damage_rows),
-    keys: height(
-      [menu, waiting_message, invitation(setup, false), invitation(setup, true)],
-      columns,
-    ),
+    keys: height(key_lines, columns),
   }
 }
 
@@ -69,6 +74,8 @@ pub fn Layout.draw(
     Run { text: menu, style: bar_style }
   } else if is_leaving {
     Run { text: waiting_message, style: hint_style }
+  } else if desk.attempt.is_behind() and not desk.attempt.is_finished() {
+    Run { text: pace_hint(desk.setup), style: hint_style }
   } else {
     Run { text: invitation(desk.setup, desk.attempt.is_finished()), style: Style { dim: true } }
   }
@@ -135,6 +142,10 @@ fn bar(progress: Progress, news: Text?) -> Text {
 fn invitation(setup: Setup, is_finished: Bool) -> Text {
   if is_finished { return "Press {setup.coach_key}, then N, to go on." }
   "Press {setup.coach_key} for a hint, or to skip, restart or quit."
+}
+
+fn pace_hint(setup: Setup) -> Text {
+  labeled("You're behind the pace for this task. Press {setup.coach_key} for help.")
 }
 
 fn labeled(hint: Str) -> Text { "Hint: {hint}" }

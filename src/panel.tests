@@ -1,4 +1,4 @@
-import ./examples { care_exercise, course, exercise, form }
+import ./examples { care_exercise, course, exercise, form, paced }
 
 fn desk_after(screens: [Text], lesson: Exercise = exercise()) -> Desk {
   now = Clock.monotonic()
@@ -112,4 +112,51 @@ test "saying so needs no larger a window than the other lines of keys do" {
   columns = each(10..100)
   expect height([waiting_message], columns)
     <= height([menu, invitation(course().setup, false)], columns)
+}
+
+fn desk_behind(screens: [Text], setup: Setup = course().setup) -> Desk {
+  var now = Clock.monotonic()
+  var desk = Desk.new(setup, paced(), now)
+  for _ in 0..8 {
+    now += 1s
+    _ = desk.look(:reading_keys, false, now)
+  }
+
+  for text in screens {
+    _ = desk.receive("\u{1b}[H\u{1b}[2J{text.replace("\n", "\r\n")}", now)
+    _ = desk.look(:reading_keys, false, now)
+  }
+
+  desk
+}
+
+fn words_of(frame: Frame) -> Text { frame.text().words().list().join(" ") }
+
+const behind = "Hint: You're behind the pace for this task. Press ctrl+g for help."
+
+test "the hint on pace takes the invitation's place, beside any other hint" {
+  desk = desk_behind([form("", "Elm St")])
+  expect words_of(drawn(desk)).ends_with("Hint: Wrong field. {behind}")
+  expect words_of(drawn(desk, (39, 12))).ends_with("12 rows. {behind}")
+}
+
+test "it gives way to the menu, to waiting, and to finishing" {
+  desk = desk_behind(["Menu"])
+  expect words_of(drawn(desk, is_menu_open: true)).ends_with("Esc back")
+  leaving = Layout.of(desk.setup, paced()).draw(desk, (40, 12), false, none, is_leaving: true)
+  expect words_of(leaving).ends_with(waiting_message)
+  expect words_of(drawn(desk_behind([form("Elm St", "Ayr", "Saved")])))
+    .ends_with("{done_message} Press ctrl+g, then N, to go on.")
+}
+
+test "it names the course's key, and is shown whole at any width" {
+  coach_key = tui.Keystroke { key: :function(12) }
+  desk = desk_behind([], Setup { ..course().setup, columns: each(10..100), coach_key })
+  frame = drawn(desk, Layout.of(desk.setup, paced()).window_size(desk.setup))
+  expect words_of(frame).ends_with(behind.replace("ctrl+g", "f12"))
+}
+
+test "only an exercise with a pace keeps room for that hint" {
+  setup = Setup { ..course().setup, columns: 60 }
+  expect (Layout.of(setup, exercise()).keys, Layout.of(setup, paced()).keys) == (1, 2)
 }
