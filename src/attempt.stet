@@ -3,15 +3,18 @@ import json { Json }
 import ./condition { View }
 import ./credit { all_reached }
 import ./damage { Watch }
-import ./lesson { Exercise, Mistake }
+import ./lesson { Exercise, Mistake, pace_skill }
 import ./progress { Progress }
 
 // What a hint is about, by its position in the exercise.
-pub type Topic = goal(Size) | mistake(Size) | form(Size)
+pub type Topic = goal(Size) | mistake(Size) | form(Size) | pace
 pub Topic is Json
 
 // `level` is the hint's position among its topic's hints.
 pub data Hint { topic: Topic, level: Size }
+
+// This has a row of its own on the panel, so it's never an attempt's `hint`.
+const pace_hint = Hint { topic: :pace, level: 0 }
 
 // A learner who keeps pressing keys gets this many times the patience of one who has stopped.
 const wandering_factor = 3
@@ -77,6 +80,7 @@ pub fn Attempt.new(take exercise: Exercise, patience: Duration, earlier: [Topic]
       :goal(at) => exercise.goals.get(at)?.hints.size
       :mistake(at) => exercise.mistakes.get(at)?.hints.size
       :form(at) => if at < exercise.forms.size { damage.hint_count } else { none }
+      :pace => if exercise.pace is none { none } else { 1 }
     }
 
     if hints is some(size) and level < size { given.push(Hint { topic, level }) }
@@ -279,6 +283,7 @@ pub fn Attempt.spend(edit self, learner_time: Duration) {
 pub fn Attempt.spend_on_pace(edit self, learner_time: Duration) {
   if learner_time <= 0s or @is_finished() { return }
   @elapsed += learner_time
+  if @is_behind() { @given.push_unique(pace_hint) }
 }
 
 pub fn Attempt.is_behind(self) -> Bool {
@@ -332,6 +337,7 @@ fn Attempt.hint_count(self, topic: Topic) -> Size {
     :goal(goal) => @progress.exercise.goals[goal].hints.size
     :mistake(mistake) => @progress.exercise.mistakes[mistake].hints.size
     :form(_) => damage.hint_count
+    :pace => 1
   }
 }
 
@@ -341,6 +347,7 @@ pub fn Attempt.hint_text(self) -> Text? {
     :goal(goal) => @progress.exercise.goals[goal].hints[hint.level]
     :mistake(mistake) => @progress.exercise.mistakes[mistake].hints[hint.level]
     :form(_) => (@watch.hints() else panic("this hint goes when its damage does"))[hint.level]
+    :pace => panic("the hint on pace has a row of its own")
   }
 }
 
@@ -351,7 +358,7 @@ pub fn Attempt.hints_needed(self, goal: Size) -> Int {
   @given.count(hint => match hint.topic {
     :goal(at) => at == goal
     :mistake(at) => @progress.exercise.mistakes[at].goal == goal
-    :form(_) => false
+    :form(_) | :pace => false
   })
 }
 
@@ -360,6 +367,17 @@ pub fn Attempt.damage_hints(self, skill: Str) -> Int {
   claim result >= 0 and (result > 0) == @was_careless_in(skill)
 
   @given.count(hint => hint.topic is :form(at) and @progress.exercise.forms[at].skill == skill)
+}
+
+// The hint on pace counts once, however often it has come.
+pub fn Attempt.pace_hints(self, skill: Str) -> Int {
+  claim result == if @was_slow_in(skill) { 1 } else { 0 }
+
+  if skill == pace_skill and @given.has(pace_hint) { 1 } else { 0 }
+}
+
+pub spec fn Attempt.was_slow_in(self, skill: Str) -> Bool {
+  skill == "speed" and @given.has(Hint { topic: :pace, level: 0 })
 }
 
 pub spec fn Attempt.was_careless_in(self, skill: Str) -> Bool {
@@ -408,6 +426,7 @@ spec fn list_size(exercise: Exercise, topic: Topic) -> Int {
     :goal(at) if at < exercise.goals.size => exercise.goals[at].hints.size
     :mistake(at) if at < exercise.mistakes.size => exercise.mistakes[at].hints.size
     :form(at) if at < exercise.forms.size => 3
+    :pace if exercise.pace is not none => 1
     else => 0
   }
 }

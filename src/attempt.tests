@@ -278,3 +278,43 @@ test "nobody is behind in an exercise that has no pace" {
   attempt.spend_on_pace(1000h)
   expect not attempt.is_behind() and attempt.given.is_empty()
 }
+
+test "a restart starts the pace's time again, and its hint still counts once" {
+  var attempt = Attempt.new(paced(), 10s, [:pace])
+  attempt.spend_on_pace(5s)
+  expect not attempt.is_behind() and attempt.pace_hints("speed") == 1
+  attempt.spend_on_pace(1s)
+  expect attempt.is_behind() and attempt.given == [pace_hint]
+  expect Attempt.new(exercise(), 10s, [:pace]).given.is_empty()
+}
+
+type Deed = ask | hesitate | stray | open | spoil | correct | save_spoiled | save_corrected
+
+fn Attempt.act(edit self, deed: Deed) {
+  match deed {
+    :ask => @give_hint()
+    :hesitate => {
+      @spend(4s)
+      @spend_on_pace(4s)
+    }
+    :stray => @see(["Household 8"])
+    :open => @see([form("Oak St", "Ayr")])
+    :spoil => @see([form("Elm St", "")])
+    :correct => @see([form("Elm St", "Ayr")])
+    :save_spoiled => @see([form("Elm St", "", "Saved")])
+    :save_corrected => @see([form("Elm St", "Ayr", "Saved")])
+  }
+}
+
+test "a pace changes no tick, no finish and no other hint" (deeds: List<Deed>) {
+  var plain = careless([]), timed = Attempt.new(paced(care_exercise()), 10s), unfinished = 0s
+  for deed in deeds {
+    if deed == :hesitate and not plain.is_finished() { unfinished += 4s }
+    plain.act(deed)
+    timed.act(deed)
+    expect timed.progress.statuses == plain.progress.statuses
+    expect (timed.is_finished(), timed.hint_text()) == (plain.is_finished(), plain.hint_text())
+    expect timed.given.filter(hint => hint.topic != :pace) == plain.given
+    expect timed.given.size - plain.given.size == if unfinished >= 6s { 1 } else { 0 }
+  }
+}

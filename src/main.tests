@@ -315,6 +315,32 @@ test "however often the learner leaves and comes back, each hint counts once, as
   })
 }
 
+test "the hint on pace is off the panel after a break, and still counts once" with scenarios {
+  (ends_by, is_slow_again) = (each(Break.all), each(false, true))
+  with_tool(() => {
+    paced = course.replace("  goal save", "  pace 6s\n  goal save")
+    write_file("good/course.txt", `ready shows "Form"` + "\n{paced}")
+    Exec.register("entry", entry())
+    var coach = start_teaching()
+    press(coach, "", "behind the pace")
+    match ends_by {
+      :restart => coach.type_text("{coach_key}r")
+      :quit => coach.type_text("{coach_key}q")
+      :hang_up => coach.signal(:hup)
+    }
+
+    expect becomes_true(5s, () => recorded_visits().size == 1)
+    if ends_by != :restart { coach = start_teaching() }
+    _ = tasks.sleep(5s)
+    press(coach, "", "for a hint, or to skip")
+    if is_slow_again { press(coach, "", "behind the pace") }
+    coach.type_text("s{coach_key}q")
+    expect coach.wait_for_exit(10s) == 0
+    expect recorded_visits()[1].skills.map(used => (used.skill, used.help))
+      == [("saving", 0), ("speed", 1)]
+  })
+}
+
 fn start_leaving(choice: Str) -> HostProcess {
   coach = start_teaching()
   press(coach, "s{coach_key}{choice}", "waiting")

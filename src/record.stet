@@ -77,7 +77,7 @@ pub fn Visit.of(attempt: Attempt, gave_up: Bool) -> Visit {
       are_all_reached = are_all_reached and progress.counts(at)
     }
 
-    help += attempt.damage_hints(skill)
+    help += attempt.damage_hints(skill) + attempt.pace_hints(skill)
     has_goal = progress.exercise.goals.any(goal => goal.skill == skill)
     is_shown = if has_goal { are_all_reached } else { is_finished and practiced.has(skill) }
     if help > 0 or is_shown { skills.push(SkillResult { skill, help: u32(help) }) }
@@ -223,9 +223,11 @@ spec fn is_truthful(used: SkillResult, attempt: Attempt, gave_up: Bool) -> Bool 
 }
 
 spec fn needed_help(attempt: Attempt, gave_up: Bool, skill: Str) -> Bool {
-  attempt.was_careless_in(skill) or any at, goal in attempt.progress.exercise.goals {
-    goal.skill == skill and was_hard(attempt, gave_up, at)
-  }
+  attempt.was_careless_in(skill)
+    or attempt.was_slow_in(skill)
+    or any at, goal in attempt.progress.exercise.goals {
+      goal.skill == skill and was_hard(attempt, gave_up, at)
+    }
 }
 
 // The goal took a hint, or was due when the learner gave up.

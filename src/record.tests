@@ -2,7 +2,7 @@ import sim
 import system { FakeDisk }
 import tasks
 import ./examples {
-  care_exercise, exercise, form, menu, menu_saved, town_exercise, town_form, view,
+  care_exercise, exercise, form, menu, menu_saved, paced, town_exercise, town_form, view,
 }
 import ./lesson { Exercise }
 
@@ -85,6 +85,40 @@ test "a skill that a form shares with a goal has the help of both" {
   first: List<Text> = ["Household 8"]
   expect results(Visit.of(careless(first + screens, lesson), gave_up: true))
     == [("editing", help), ("saving", 0), ("tact", 0)]
+}
+
+fn timed(time: Duration, screens: [Text], take lesson: Exercise = exercise()) -> Attempt {
+  var attempt = Attempt.new(paced(lesson), 10s)
+  for _ in 0..time / 1s { attempt.spend_on_pace(1s) }
+  for text in screens { attempt.observe(view(text)) }
+  attempt
+}
+
+test "the hint on pace counts once, and finishing without it clears speed" {
+  (time, help) = each((5s, u32(0)), (6s, u32(1)), (1m, u32(1)))
+  visit = Visit.of(timed(time, done_cleanly), gave_up: true)
+  expect visit.ending == :finished
+  expect results(visit) == [("finding", 0), ("editing", 0), ("saving", 0), ("speed", help)]
+}
+
+test "skipping or leaving says nothing of speed, unless that hint came" {
+  expect results(Visit.of(timed(5s, []), gave_up: true)) == [("finding", 1)]
+  expect results(Visit.of(timed(5s, []), gave_up: false)) == []
+  expect results(Visit.of(timed(6s, []), gave_up: true)) == [("finding", 1), ("speed", 1)]
+  left = Visit.of(timed(6s, []), gave_up: false)
+  expect results(left) == [("speed", 1)] and left.hints == [:pace]
+}
+
+test "a pace shares speed with a goal or a form that has that skill" {
+  var lesson = care_exercise()
+  lesson.goals[0].skill = "speed"
+  expect results(Visit.of(timed(5s, [form("Elm St", "")], lesson), gave_up: false))
+    == [("speed", 0)]
+  lesson.forms[0].edit_value(shared_form => { shared_form.skill = "speed" })
+  (time, help) = each((5s, u32(2)), (6s, u32(3)))
+  first: List<Text> = ["Household 8"]
+  expect results(Visit.of(timed(time, first + mended, lesson), gave_up: true))
+    == [("speed", help), ("saving", 0), ("tact", 0)]
 }
 
 fn used(skill: Str, help: u32) -> Visit {
