@@ -82,6 +82,8 @@ These hold within the limits that README.md gives.
 - Time doesn't count while the menu is open, the window is too small, or the screen has changed in
   the last 0.3 s. So a program that animates faster than that gets no timed hints.
 - The hint on pace is a timed hint too, so a program that gets none never makes a learner slow.
+- Time doesn't count toward the pace while a key may still be answered. That's up to 1.1 s after an
+  Esc that draws nothing.
 - A program that sleeps between checks for keys gets timed hints on its `ready` screens.
 - Keys that are typed ahead wait in the coach while the program works, for up to 5 s. Ctrl-C, Ctrl-\
   and Ctrl-Z don't wait. Nor does Esc if it's next, unless a save is due, since that work may be the

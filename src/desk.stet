@@ -181,7 +181,10 @@ pub fn Desk.look(
   if is_certain or is_learners { @checkpoint = none }
   learner_time = @stopwatch.lap(is_learners, now)
   @attempt.spend(learner_time)
-  @attempt.spend_on_pace(learner_time)
+
+  // Curses seems to be reading keys while it takes a second over Esc. No key starts the pace's time
+  // again, so those seconds would add up.
+  if not @typeahead.is_answer_due { @attempt.spend_on_pace(learner_time) }
   stake = @stake(turn, is_finished)
   if is_finished and stake == :nothing {
     @typeahead.note_finished(activity, is_still: quiet >= stillness, now)

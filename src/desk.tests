@@ -947,3 +947,11 @@ test "a learner who presses a key each second falls behind, but not before the p
 
   expect desk.attempt.is_behind()
 }
+
+test "the time that curses takes over Esc doesn't count toward the pace" {
+  var bench = Bench.new(:stays, :kernel, town_text.replace("  goal city", "  pace 3s\n  goal city"))
+  bench.escape_delay = 1s
+  for _ in 0..6 { bench.play([:leave, :open], leaves: true) }
+  bench.play([:fix_city, :fix_zip, :save])
+  expect bench.desk.attempt.is_finished() and bench.desk.attempt.given.is_empty()
+}
