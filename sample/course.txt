@@ -77,6 +77,7 @@ exercise move-town
   task Household 3307 has been listed in the wrong town. It's in Piqua, ZIP 45356.
   task Correct both fields, in either order.
   changes household "3307" "City" "ZIP"
+  pace 60s
 
   goal open
     title Open 3307
@@ -145,6 +146,7 @@ exercise new-baby
   extra
   task Household 1024 has a new baby, so it now has 3 residents. Update the record.
   changes household "1024" "Residents"
+  pace 60s
 
   goal residents
     title Correct the residents

@@ -418,9 +418,9 @@ test "check lists the sample's skills, and each exercise fits in 80x24" with sce
     write_file("good/course.txt", sample)
     expect run_command("check good").stdout.trim_end() == """
       correct-street: finding, editing, saving, care; needs 80x24
-      move-town: finding, editing, saving, care; needs 80x24
+      move-town: finding, editing, saving, care, speed; needs 80x24
       find-by-name (extra): finding; needs 80x24
-      new-baby (extra): editing, saving, care; needs 80x23
+      new-baby (extra): editing, saving, care, speed; needs 80x23
       """
   })
 }
@@ -437,6 +437,22 @@ test "check names the line of a bad form or `changes` line in the sample" with s
     write_file("good/course.txt", sample.replace(right, wrong))
     expect run_command("check good")
       == CommandResult { exit_code: 1, stderr: "coach: course.txt:{problem}\n" }
+  })
+}
+
+test "check names the line of a bad `pace` in the sample" with scenarios {
+  (right, wrong, problem) = each(
+    ("pace 60s", "pace 0s", "80: the time has to be more than 0s"),
+    ("pace 60s", "pace soon", "80: expected a time such as 30s"),
+    ("pace 60s", "pace 60s\n  pace 60s", "81: `pace` is given twice"),
+    ("title Open 3307", "pace 60s", "83: expected one of: title,"),
+    ("patience 15s", "pace 60s", "4: expected one of: program,"),
+  )
+
+  with_tool(() => {
+    write_file("good/course.txt", sample.replace(right, wrong))
+    checked = run_command("check good")
+    expect checked.exit_code == 1 and checked.stderr.starts_with("coach: course.txt:{problem}")
   })
 }
 

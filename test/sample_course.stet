@@ -16,7 +16,7 @@ const right_answer = "\r1042\r\t{clear}42 Elm St{save}"
 
 fn main() {
   // The learner's only hints are then for mistakes, however slow this machine is.
-  patient_course = course.replace("patience 15s", "patience 1h")
+  patient_course = course.replace("patience 15s", "patience 1h").replace("pace 60s", "pace 1h")
   io.make_folders("sample/practice")
   io.save("sample/course.txt", patient_course)
   io.save("sample/practice/entry.py", program)

@@ -37,7 +37,7 @@ fn main() {
 fn new_learner(exercise: Str, patience: Str = "1h", entry: [u8] = program) -> Coach {
   io.remove("record")
   io.make_folders("sample/practice")
-  quick = course.replace("entry.py 1.5", "entry.py 0.1")
+  quick = course.replace("entry.py 1.5", "entry.py 0.1").replace("pace 60s", "pace 1h")
   io.save("sample/course.txt", quick.replace("patience 15s", "patience {patience}"))
   io.save("sample/practice/entry.py", entry)
   io.save("sample/practice/households.csv", households)
@@ -66,9 +66,10 @@ fn ends_with(edit coach: Coach, summary: Str) {
 fn check_visit(coach: Coach, at: Int, ending: Ending, care: u32) {
   visit = record.load("record").visits[at]
   unaided = ["finding", "editing", "saving"].map(skill => SkillResult { skill, help: 0 })
+  var skills = unaided + [SkillResult { skill: "care", help: care }]
+  if visit.exercise == "move-town" { skills.push(SkillResult { skill: "speed", help: 0 }) }
   coach.check(
-    visit.ending == ending
-      and visit.skills == unaided + [SkillResult { skill: "care", help: care }],
+    visit.ending == ending and visit.skills == skills,
     "expected it to be {ending}, with help {care} in care alone",
   )
 }
