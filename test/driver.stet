@@ -10,10 +10,10 @@ pub const coach_key = "\u{7}"
 
 pub type Coach { process: Practice, pane: tui.Pane, has_ended: Bool = false }
 
-// The learner's record is the file `record`.
-pub fn Coach.teach(course: Str, options: [Text] = []) -> Coach {
+// The learner's record is the file that `learner` names.
+pub fn Coach.teach(course: Str, options: [Text] = [], learner: Str = "record") -> Coach {
   program = Env.get("PROGRAM") else fail error.other("PROGRAM isn't set")
-  var setup = Setup { command: ["{program}", "teach", course, "record"] }
+  var setup = Setup { command: ["{program}", "teach", course, learner] }
   for option in options { setup.command.push(option) }
   Coach { process: Practice.start(setup, "."), pane: tui.Pane.new(setup.columns, setup.rows, 0) }
 }
@@ -28,6 +28,12 @@ pub fn Coach.wait_for(edit self, expected: Str) {
     @check(Clock.monotonic() < deadline and not @has_ended, "expected to see {expected}")
     @read()
   }
+}
+
+// Presses nothing for this long.
+pub fn Coach.idle(edit self, time: Duration) {
+  end = Clock.monotonic() + time
+  while Clock.monotonic() < end { @read() }
 }
 
 pub fn Coach.quit(edit self) {

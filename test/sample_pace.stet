@@ -1,0 +1,148 @@
+// Falls behind the pace in the sample course, on its real curses program, and keeps up with it.
+import io
+import tasks
+import /src/record { Ending }
+import ./driver { Coach, coach_key }
+
+const course: [u8] = embed "../sample/course.txt"
+const program: [u8] = embed "../sample/practice/entry.py"
+const households: [u8] = embed "../sample/practice/households.csv"
+
+const escape = "\u{1b}"
+const up = "\u{1b}[A"
+const save = "\u{1b}OQ"
+const clear = "\u{15}"
+const next = "{coach_key}n"
+const move_town = "\r3307\r\t\t{clear}Piqua\t{clear}45356{save}"
+const invitation = "Press ctrl+g for a hint, or to skip, restart or quit."
+const behind = "Hint: You're behind the pace for this task. Press ctrl+g for help."
+const go_on = "Press ctrl+g, then N, to go on."
+
+// The cases are mostly waiting, so they run side by side, each with a record of its own.
+fn main() {
+  io.make_folders("sample/practice")
+  quick = course.replace("entry.py 1.5", "entry.py 0").replace("pace 60s", "pace 6s")
+  io.save("sample/course.txt", quick.replace("patience 15s", "patience 1h"))
+  io.save("sample/practice/entry.py", program)
+  io.save("sample/practice/households.csv", households)
+
+  _ = tasks.map(Case.all, case => match case {
+    :keeps_up => keeping_up_clears_speed(case.name)
+    :skips => only_a_pace_clears_speed(case.name)
+    :presses_keys => keys_do_not_put_the_hint_off(case.name)
+    :errs => other_hints_show_beside_it(case.name)
+    :restarts | :restarts_slowly | :quits => the_hint_outlasts_leaving(case)
+  })
+}
+
+type Case = keeps_up | skips | presses_keys | errs | restarts | restarts_slowly | quits
+
+fn start(learner: Str) -> Coach {
+  var coach = Coach.teach("sample", ["--exercise", "move-town"], learner)
+  coach.wait_for("MAIN MENU")
+  coach
+}
+
+fn sees(edit coach: Coach, keys: Str, expected: Str, last_row: Str) {
+  coach.press(keys)
+  coach.wait_for(expected)
+  coach.wait_for(last_row)
+  ends_in(coach, last_row)
+}
+
+fn ends_in(coach: Coach, last_row: Str) {
+  coach.check(coach.text().trim_end().ends_with(last_row), "expected the last row to be {last_row}")
+}
+
+fn check_visit(coach: Coach, learner: Str, at: Int, ending: Ending, expected: Str) {
+  visit = record.load("./{learner}").visits[at]
+  help = visit.skills.map(used => "{used.skill} {used.help}").join(", ")
+  coach.check(
+    visit.ending == ending and help == expected,
+    "expected {learner} to have it {ending} with {expected}, and not {visit.ending} with {help}",
+  )
+}
+
+const only_slow = "finding 0, editing 0, saving 0, care 0, speed 1"
+
+// Leaves the learner at the start of new-baby.
+fn finish_late(learner: Str) -> Coach {
+  var coach = start(learner)
+  coach.idle(4s)
+  ends_in(coach, invitation)
+  coach.idle(4s)
+  ends_in(coach, behind)
+  coach.check(coach.text().count("Hint:") == 1, "expected no other hint")
+  sees(edit coach, move_town, "Well done!", go_on)
+  sees(edit coach, next, "new-baby  0/2", invitation)
+  check_visit(coach, learner, 0, :finished, only_slow)
+  coach.quit()
+  coach.wait_for("1 of 2 exercises finished; needs practice in speed; next is new-baby")
+
+  coach = Coach.teach("sample", [], learner)
+  sees(edit coach, "", "MAIN MENU", invitation)
+  coach
+}
+
+fn keeping_up_clears_speed(learner: Str) {
+  var coach = finish_late(learner)
+  sees(edit coach, "\r1024\r{up}{clear}3{save}", "Well done!", go_on)
+  coach.idle(10s)
+  ends_in(coach, go_on)
+  sees(edit coach, next, "correct-street  0/3", invitation)
+  coach.quit()
+  coach.wait_for("1 of 2 exercises finished; next is correct-street")
+}
+
+fn only_a_pace_clears_speed(learner: Str) {
+  var coach = finish_late(learner)
+  sees(edit coach, next, "correct-street  0/3", invitation)
+  check_visit(coach, learner, 2, :skipped, "editing 1")
+  coach.idle(8s)
+  coach.check(not coach.text().contains("Hint:"), "expected no hint")
+  sees(edit coach, "\r1042\r\t{clear}42 Elm St{save}", "Well done!", go_on)
+  coach.quit()
+  coach.wait_for("2 of 2 exercises finished; needs practice in speed; next is move-town")
+}
+
+fn keys_do_not_put_the_hint_off(learner: Str) {
+  var coach = start(learner)
+  sees(edit coach, "\r3307\r", "HOUSEHOLD 3307", invitation)
+  for _ in 0..12 {
+    coach.idle(1s)
+    coach.press("\t")
+  }
+
+  ends_in(coach, behind)
+  coach.quit()
+}
+
+fn other_hints_show_beside_it(learner: Str) {
+  var coach = start(learner)
+  sees(edit coach, "\r3307\r\t\t{clear}piqua", "Hint: Write the name", invitation)
+  sees(edit coach, "", "Hint: Write the name", behind)
+  coach.check(coach.text().contains("Hint: Write the name"), "expected both hints")
+  sees(edit coach, "{up}{up}x{save}", "Hint: You saved a change", behind)
+  sees(edit coach, coach_key, "Hint: You saved a change", "Q quit   Esc back")
+  sees(edit coach, escape, "Hint: You saved a change", behind)
+  sees(edit coach, next, "new-baby  0/2", invitation)
+  check_visit(coach, learner, 0, :skipped, "finding 0, editing 3, care 1, speed 1")
+  coach.quit()
+}
+
+fn the_hint_outlasts_leaving(case: Case) {
+  var coach = start(case.name)
+  coach.wait_for(behind)
+  if case == :quits {
+    coach.quit()
+    coach = start(case.name)
+  } else {
+    coach.press("{coach_key}r")
+  }
+
+  sees(edit coach, "", "MAIN MENU", invitation)
+  if case == :restarts_slowly { coach.wait_for(behind) }
+  sees(edit coach, move_town, "Well done!", go_on)
+  coach.quit()
+  check_visit(coach, case.name, 1, :finished, only_slow)
+}
