@@ -55,6 +55,15 @@ pub type Attempt {
     @hint?.topic is not some(:form(_))
   }
 
+  // The hint on pace never takes another's place, and it's on the record whenever it shows.
+  claim @hint?.topic != :pace and count_about(@given, :pace) <= 1
+  claim if @elapsed > 0s and @is_behind() { @was_slow_in("speed") }
+
+  // Only time moves the pace's clock or brings its hint, and nothing starts that clock again.
+  claim every method except [spend_on_pace] {
+    @elapsed == old @elapsed and @was_slow_in("speed") == (old self).was_slow_in("speed")
+  }
+
   claim every method {
     identical(@progress.exercise, old @progress.exercise) and (old @given).is_prefix_of(@given)
   }
@@ -72,6 +81,8 @@ pub fn Attempt.new(take exercise: Exercise, patience: Duration, earlier: [Topic]
     count_about(result.given, topic)
       == min(earlier.count(other => other == topic), list_size(old exercise, topic))
   }
+
+  claim result.elapsed == 0s
 
   var given = List<Hint>()
   for topic in earlier {
@@ -281,9 +292,23 @@ pub fn Attempt.spend(edit self, learner_time: Duration) {
 
 // Counts time toward the pace. As for `spend`, it has to have been the learner's turn.
 pub fn Attempt.spend_on_pace(edit self, learner_time: Duration) {
+  claim @elapsed
+    == old @elapsed
+      + if learner_time > 0s and not (old self).is_finished() { learner_time } else { 0s }
+
+  // The hint is never given within the pace, or for an exercise that has none.
+  claim @given == old @given
+    or (@given == old @given + [Hint { topic: :pace, level: 0 }]
+      and @progress.exercise.pace is some(pace)
+      and @elapsed >= pace)
+
+  // The harm: being slow costs a tick, a finish, the hint on display or the time toward the next.
+  claim identical(self, Attempt { ..old self, elapsed: @elapsed, given: @given })
+  claim if learner_time <= 0s { identical(self, old self) }
+
   if learner_time <= 0s or @is_finished() { return }
   @elapsed += learner_time
-  if @is_behind() { @given.push_unique(pace_hint) }
+  if @progress.exercise.pace is some(pace) and @elapsed >= pace { @given.push_unique(pace_hint) }
 }
 
 pub fn Attempt.is_behind(self) -> Bool {
@@ -409,7 +434,7 @@ pub spec fn Attempt.is_within_allowance_of(self, earlier: Attempt) -> Bool {
 }
 
 spec fn Attempt.may_hint_at(self, topic: Topic) -> Bool {
-  newest = @watch.damage.first() else return topic is not :form(_)
+  newest = @watch.damage.first() else return topic is :goal(_) | :mistake(_)
   topic == :form(newest.record.form)
 }
 

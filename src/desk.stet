@@ -36,6 +36,11 @@ pub type Desk {
   changed_at: MonotonicTime,          // The latest change to what's on the screen.
 }
   claim if @checkpoint is some(earlier) { @attempt.is_within_allowance_of(earlier.attempt) }
+
+  // Taking a screen back never changes the time toward the pace, which only a look can add to.
+  claim if @checkpoint is some(earlier) { earlier.attempt.elapsed == @attempt.elapsed }
+  claim every method except [look] { @attempt.elapsed == old @attempt.elapsed }
+
   claim every method except [press, look] { @typeahead.held == old @typeahead.held }
   claim every method except [look] { @typeahead.is_answer_due == old @typeahead.is_answer_due }
 
@@ -121,6 +126,13 @@ pub fn Desk.look(
     time == 0s
       or (not is_paused and old @stopwatch.running_since is some(start) and time == now - start)
   }
+
+  // The pace goes by that same time, and counts it unless a key may still be answered.
+  claim before Attempt.spend_on_pace(_, time) {
+    last Attempt.spend(_, counted) returned _ and time == counted
+  }
+
+  claim Attempt.spend_on_pace.calls.size == if old @typeahead.is_answer_due { 0 } else { 1 }
 
   claim if @stopwatch.running_since is some(start) {
     start == now

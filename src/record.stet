@@ -48,6 +48,15 @@ pub fn Visit.of(attempt: Attempt, gave_up: Bool) -> Visit {
     }
   }
 
+  // The harm: a learner who finished without the hint on pace is marked as slow. That name may
+  // still take the help of a goal or a form that shares it.
+  claim if is_done(attempt)
+      and not attempt.given.any(hint => hint.topic == :pace)
+      and not attempt.progress.exercise.has_goal_with("speed")
+      and not attempt.was_careless_in("speed") {
+    every used in result.skills { used.skill != "speed" or used.help == 0 }
+  }
+
   var progress = copy attempt.progress
   progress.settle()  // Work whose save hasn't shown by now was left unsaved.
   is_finished = progress.is_complete() and attempt.watch.is_clear()
