@@ -50,7 +50,7 @@ pub fn Desk.new(
   now: MonotonicTime,
   earlier_hints: [Topic] = [],
 ) -> Desk {
-  claim result.typeahead.held.is_empty()
+  claim result.typeahead.held.is_empty() and result.attempt.elapsed == 0s
 
   Desk {
     pane: tui.Pane.new(setup.columns, setup.rows, 0),
@@ -133,6 +133,12 @@ pub fn Desk.look(
   }
 
   claim Attempt.spend_on_pace.calls.size == if old @typeahead.is_answer_due { 0 } else { 1 }
+
+  // The harm: the pace's clock is set back, or runs faster than a real one.
+  claim @attempt.elapsed >= old @attempt.elapsed
+  claim @attempt.elapsed == old @attempt.elapsed
+    or (old @stopwatch.running_since is some(start)
+      and @attempt.elapsed == old @attempt.elapsed + (now - start))
 
   claim if @stopwatch.running_since is some(start) {
     start == now
