@@ -3,7 +3,8 @@
 Teaches clerks inside a practice copy of their real, keyboard-driven entry program. The coach runs
 the program on a pseudo-terminal, shows a task beneath it, ticks off goals as they appear on the
 screen, gives hints for the mistake that was made, notices saved changes that the task didn't ask
-for, and picks the next exercise from the skills that needed help. It runs on Linux.
+for, tells a learner who is behind the pace, and picks the next exercise from the skills that needed
+help. It runs on Linux.
 
 ```text
   CENSUS ENTRY - HOUSEHOLD 1024
@@ -82,6 +83,7 @@ exercise correct-street
 | `exercise NAME` | `task TEXT` | What the learner is asked to do. Several lines are joined. |
 | | `extra` | It's only set if one of its skills needed help. |
 | | `changes FORM "RECORD" "FIELD"...` | What it's meant to alter, in any number of lines. Every form has to be named by one. |
+| | `pace 60s` | How long it should take. See "Pace". |
 | `goal NAME` | `title`, `skill` | Its words in the checklist, and the skill that it uses. |
 | | `when CONDITION` | It's reached when this appears. It stays reached on other screens. |
 | | `after NAME...` | Goals above it that have to count first. |
@@ -126,6 +128,17 @@ practices that skill, and finishing it without help clears it. A restart takes t
 the copy, but the hints still count. The panel keeps room for the longest hint: 3 rows at 80
 columns.
 
+## Pace
+Once the learner has spent an exercise's `pace` on it without finishing, the panel's last row says
+`Hint: You're behind the pace for this task. Press ctrl+g for help.` where it would offer a hint.
+The other hints come and go as usual. Only the learner's own time counts, as for `patience`, but no
+key, goal or hint starts it again. It stops while "Well done" shows.
+
+The hint counts once as help with the skill `speed`, which a goal or a form may share. An exercise
+with a `pace` practices that skill, and finishing it without the hint clears it. Skipping adds no
+help with it. A restart or a quit starts the time again and takes the hint away, but it still
+counts.
+
 ## Whose turn it is
 The coach asks the kernel, through /proc, what each thread of the program and its children is
 blocked on. It's the learner's turn when one is waiting on the terminal alone and the rest are only
@@ -152,6 +165,7 @@ for an event loop. It gets no timed hints, since nobody can tell when it's worki
 | **Such a program mustn't animate quickly.** If its screen changes more often than every 0.3 s and it has no `ready` line, undone work goes on counting, and leaving may take the full wait. If it changes more often than every 20 ms, nothing is credited at all, even with that line. | Give a `ready` line, and turn clocks and spinners off in the practice copy. |
 | **A pause between two rows is believed.** A program that writes over its last screen may pause with new rows above old ones, such as one household's number over another's fields. That can bring a tick or a hint that the whole screen wouldn't. | Have the condition also test something low on the new screen, or a field that tells the two apart. |
 | **Some waits look like the learner's turn,** and bring hints. One thread may read keys while another sleeps on a lock with a time limit, as Java's do. Or a clock may tick on a `ready` screen while a server answers a key. | Describe what shows during that wait in a `busy` line. |
+| **The pace measures hesitation more than typing.** Its clock stops for 0.3 s whenever the screen changes, so steady typing takes none of it. Beside a program that gets no timed hints, nobody is ever behind, and finishing clears `speed` however long it took. | Set the pace by trying the exercise in the coach, and not by a watch. Give a `ready` line if the kernel can't vouch for the program. |
 | **The key after Esc may wait 1.1 s** for Esc to draw something, or 0.1 s if it's Esc too. That splits a command that's typed as Esc and then a letter, if the program times it. Esc's screen is missed if a letter or Enter arrives within 50 ms, since they pass for an Alt key, or if Esc is pressed twice and the program takes over 0.1 s. | Shorten the program's own wait, as with `program env ESCDELAY=25 entry`. Teach such commands as Alt and the letter. |
 | **Keys that the coach doesn't know are dropped,** such as the keypad's middle key, and text that isn't UTF-8. | Teach a route that doesn't need them, and have learners use a UTF-8 terminal. |
 | **A form's data isn't told from its own words.** In the sample, typing "Record 1042 saved" into a field earns the save. The street "1 City Rd" hides a `City` field below it. Either can bring a hint about damage that wasn't done. | Write the label with its colon, as `"City:"`. Keep such words out of the practice data, and tie a message to a screen that has no fields where you can. |
@@ -215,8 +229,8 @@ lost terminal doesn't wait.
 **Waiting (4).** Proved: time counts toward a hint only between two looks that both found the
 program reading keys, or in doubt on a fresh `ready` screen. At both, the screen was still and not
 `busy`, the menu was shut and the window was large enough, and no key was sent between them. While
-no time counts, no key is sent and no hint is asked for, the learner's hints grow by none for a
-goal, and one at most for each mistake. A screen only brings a form's hint along with further
+no time counts, no key is sent and no hint is asked for, the learner's hints grow by none for a goal
+or the pace, and one at most for each mistake. A screen only brings a form's hint along with further
 damage, or with damage to a form that has had no hint. Only tested: what a program is really waiting
 for, and that a timed hint does come.
 
@@ -228,13 +242,22 @@ A hint that's asked for or timed is about the damage, or else that mistake, or e
 that's due. Each is the next in its list, until the last, so none is vaguer than an earlier one that
 wasn't taken back. Only tested: the words of a hint about damage, and drawing the panel.
 
+**Pace (16, 17).** Proved: its clock starts at nothing on each try, is never set back, and never
+gains more than the time since the last look. It gets just the time that counts toward a hint, less
+any while the exercise is finished or a key may still be answered. Its hint is given just when that
+reaches the pace. A visit that starts afresh and is finished without that hint notes no help with
+`speed`, unless a goal or a form shares the name. Counting that time changes no tick, no damage, no
+other hint and no wait for one, and this hint never takes another's place.
+Only tested: that a whole exercise goes on to earn the same with a pace as without, and what the
+panel's last row says.
+
 **The next exercise (6, 13).** Proved: a visit that starts afresh marks a skill just if one of its
-goals or forms took a hint, or one of its goals was due when the learner gave up. Otherwise it
-clears it just if it has goals and all were reached, or the exercise changes one of its forms and
-was finished. One that carries on after a restart or a quit notes at least as much help with each
-skill as the visits before it did. The next exercise is one that's required and unfinished, or has a
-skill whose latest visit marked it, with the fewest tries and then the greatest need. The plan only
-runs out when there's none.
+goals, its forms or its pace took a hint, or one of its goals was due when the learner gave up.
+Otherwise it clears it just if it has goals and all were reached, or the exercise practices it by a
+form or a pace and was finished. One that carries on after a restart or a quit notes at least as
+much help with each skill as the visits before it did. The next exercise is one that's required and
+unfinished, or has a skill whose latest visit marked it, with the fewest tries and then the greatest
+need. The plan only runs out when there's none.
 Only tested: the exact amount of help that a visit notes, and so that each hint counts once, a
 session's first exercise, and `report`.
 
