@@ -223,6 +223,15 @@ fn Attempt.follow(edit self, take watch: Watch) {
 }
 
 fn Attempt.watch_for_mistakes(edit self, view: View) {
+  claim every hint in @given {
+    (old @given).has(hint)
+      or (hint.topic is :mistake(at) and @progress.exercise.mistakes[at].when.is_true(view))
+  }
+
+  claim if @suspected is some(at) {
+    old @suspected == at or @progress.exercise.mistakes[at].when.is_true(view)
+  }
+
   claim if view.is_finished and not @progress.is_in_doubt() { @is_first_made(@mistake, view) }
 
   mistakes = @progress.exercise.mistakes
@@ -238,6 +247,10 @@ fn Attempt.watch_for_mistakes(edit self, view: View) {
 }
 
 fn Attempt.review_suspicion(edit self) {
+  claim every hint in @given {
+    (old @given).has(hint) or (hint.topic is :mistake(at) and old @suspected == at)
+  }
+
   if @progress.is_in_doubt() { return }
   at = @suspected.take() else return
   if @is_watched(@progress.exercise.mistakes[at]) { @note(at) }
