@@ -175,21 +175,34 @@ for an event loop. It gets no timed hints, since nobody can tell when it's worki
 | **A save goes to the record that's on the screen.** If the program shows the next record along with its message, damage to the saved one is missed. A box that covers part of a field while the program waits for a key is read as that field's value. | Have the practice copy stay on the record or return to a menu. Leave a field that gets covered out of `fields`. |
 
 ## What's proved, and what's only tested
-The numbers are those of the rules in NOTES.md. The proofs are about one call at a time, and don't
+The numbers are those of the rules in NOTES.md. The proofs are about one step at a time, and don't
 rule out a panic. Indexes, sizes and the way that goals refer to each other are checked at run time.
 
-**Reading a screen.** Proved: `on`, `when` and `undone` mean what the tables above say, as do `and`,
-`not` and alternatives. What a half-drawn screen lacks is never held against a goal. No screen is
-taken to be finished if it's `busy`, and any other on which the program is found to be reading keys
-is judged. Nor is one while the program is found to be working, except that a still `ready` screen
-is judged if the program has never been found waiting on its terminal.
-Only tested: reading courses, terminal output and /proc, finding words and fields on a screen, and
-that a screen is judged at all beside any other program that the kernel can't vouch for.
+The coach *judges* a screen when it checks it for goals, mistakes and saves. A screen is *finished*
+if the coach takes the program to be waiting for a key on it. The proofs go by what the coach has
+read, and these parts are only tested for every rule:
+- Reading courses, keys, terminal output and /proc, and so what a program is really waiting for.
+- Finding words and fields on a screen. A field is read without extra spaces, or `_` at either end.
+- That a screen is judged at all, but for the two cases under "Reading a screen". A message that
+  only shows while the program works can be missed.
+- That typing ahead, or output that pauses halfway, gives the same credit, damage and hints.
+- What the panel says.
 
-**Credit (1, 2, 8, 9, 10).** Proved, for each screen that's judged:
+"Limits" and REVIEWS.md have the known cases in which these go wrong.
+
+**Reading a screen.** Proved:
+- `on`, `when`, `undone`, `and`, `not` and alternatives mean what the tables above say.
+- What an unfinished screen lacks is never held against a goal.
+- Until the program ends, a `busy` screen is never finished. Nor is one on which it's found to be
+  working, unless that's `ready` and it has never been found waiting on its terminal.
+- Unless it's `busy`, a screen is judged in two cases: the program is found reading keys, or it has
+  never been found waiting on its terminal and the screen is still and `ready`.
+
+**Credit (1, 2, 8, 9).** Proved, for each screen that's judged:
 - No goal counts unless it was seen, and all the goals that it depends on count.
 - A goal that appears while it's permitted, and isn't early, is credited. It counts until it or one
-  before it is undone. While another goal waits for a save, that's proved if it's earned either way.
+  before it is undone. While another goal waits for a save, this is only proved for goals that are
+  earned whether or not that save comes.
 - A goal that a finished screen shows too soon is early. It stays so until a finished screen doesn't
   show it, or shows its `undone` text.
 - `undone` text doesn't undo a goal if its `kept-after` goal was permitted, and is reached there or
@@ -197,74 +210,92 @@ that a screen is judged at all beside any other program that the kernel can't vo
 - On a finished screen, no goal counts that's seen to be wrong, or that's beside its `undone` text
   while its `kept-after` goal doesn't count. Work that waited for a save which never showed is lost.
 
-Only tested: that typing ahead earns the same credit, and taking back a screen that turns out to
-have been half drawn. For that, output is cut at any byte, with pauses, and has to earn the credit
-and hints of whole screens. "Limits" has the cases in which these two don't hold.
+So unsaved work only stops counting when a screen shows that it's gone. Quitting doesn't undo it.
 
 **Damage (14, 15).** Proved, for each screen that's judged:
-- The record is that of the first form that fits, or else the last one. Fields are only read on a
-  finished screen of their own record, and a field's original never changes.
-- Only a save of its record damages or mends a field. It leaves as damage just those that differed
-  when they were last read, and that no `changes` line allows.
+- The record is that of the first form that fits, or else the last record that showed. Fields are
+  only read on a finished screen of their own record, and a field's original never changes.
+- Only a save of its record damages or mends a field. After it, the damaged fields are just those
+  that differed from their originals when they were last read, and that no `changes` line allows.
 - A save is judged by the next finished screen or key. Until then, and while any damage stands, the
   exercise isn't finished, and isn't recorded as finished.
 
-Only tested: that what was last read is what the program stored, which damage is the newest, that
-typing ahead or cutting the output does the same damage, and what the panel says. "Limits" has the
-cases in which the screens mislead the coach.
+Only tested: that a field's original and its last reading are what the program had stored, and which
+damage is the newest.
 
-**Keys (3).** Proved, at each step from a decoded key to the write: the program is sent the keys
-that the learner meant for it while they could see it, once each and in order, and nothing else but
-the terminal's replies to its own output. A key that's still held when the exercise or the program
-ends is never sent. While the program is taken to be saving, no key goes in for 30 s unless an
-interrupt does. Only tested: decoding and encoding keys, what those replies say, when the menu is
-open, when a save is taken to be under way, and how soon a key that's held is sent.
+**Keys (3, 10).** Proved:
+- The program is sent the keys that the learner meant for it while they could see it, once each and
+  in order. A key that's still held when the exercise or the program ends is never sent.
+- It's sent nothing else but the terminal's replies to its own output.
+- While it's taken to be saving, no key goes in for 30 s unless an interrupt does.
 
-**Leaving (11, 12).** Proved: once the learner has chosen to leave, no further key is queued, and
-the coach goes just when they choose again, 30 s have passed, the program has ended, or no key is
-held and the last is taken to be answered. That's only ever on a finished screen that was judged.
+Only tested: the bytes that stand for a key or a reply, when the menu is open, when a save is taken
+to be under way, and how soon a key that's held is sent.
+
+**Leaving (11, 12).** Proved:
+- Once the learner has chosen to leave, no further key is queued.
+- The coach then goes just when they choose again, 30 s have passed, the program has ended, or all
+  their keys have gone in and the last is taken to be answered.
+- A key is only taken to be answered on a finished screen that was judged.
+
 Only tested: that this screen is really the answer, which choice is taken, and that a signal or a
 lost terminal doesn't wait.
 
-**Waiting (4).** Proved: time counts toward a hint only between two looks that both found the
-program reading keys, or in doubt on a fresh `ready` screen. At both, the screen was still and not
-`busy`, the menu was shut and the window was large enough, and no key was sent between them. While
-no time counts, no key is sent and no hint is asked for, the learner's hints grow by none for a goal
-or the pace, and one at most for each mistake. A screen only brings a form's hint along with further
-damage, or with damage to a form that has had no hint. Only tested: what a program is really waiting
-for, and that a timed hint does come.
+**Waiting (4).** Proved:
+- Time only counts toward a hint between two checks of the program, with no key sent in between.
+  Both must find it reading keys. If the kernel can't tell, both must find a `ready` screen whose
+  text, highlights or cursor row have changed since the last key.
+- At both, the screen is still and not `busy`, the menu is shut and the window is large enough.
+- While no time counts and the learner does nothing, no hint comes for a goal or the pace, and one
+  at most for each mistake.
+- A screen only brings a form's hint with further damage, or if that form is damaged and has had
+  none.
 
-**Hints (5).** Proved: while damage stands, the hint is one of its form's, and a screen brings none
-about a goal or a mistake. Further damage brings the next, and it goes when none stands. Otherwise
-a screen only brings a new hint about a mistake that it shows, or that showed while a save was
-awaited. On a finished screen, the mistake that's noted is the first that shows and is watched for.
-A hint that's asked for or timed is about the damage, or else that mistake, or else the first goal
-that's due. Each is the next in its list, until the last, so none is vaguer than an earlier one that
-wasn't taken back. Only tested: the words of a hint about damage, and drawing the panel.
+Only tested: that the learner's time counts at all, and so that a timed hint or the hint on pace
+ever comes. After some keys it doesn't, as REVIEWS.md says.
 
-**Pace (16, 17).** Proved: its clock starts at nothing on each try, is never set back, and never
-gains more than the time since the last look. It gets just the time that counts toward a hint, less
-any while the exercise is finished or a key may still be answered. Its hint is given just when that
-reaches the pace. A visit that starts afresh and is finished without that hint notes no help with
-`speed`, unless a goal or a form shares the name. Counting that time changes no tick, no damage, no
-other hint and no wait for one, and this hint never takes another's place.
-Only tested: that a whole exercise goes on to earn the same with a pace as without, and what the
-panel's last row says.
+**Hints (5).** Proved, for all but the hint on pace:
+- While damage stands, the hint is one of its form's, and a screen brings none about a goal or a
+  mistake. Further damage brings the next, and it goes when none stands.
+- Otherwise a screen only brings a hint about a mistake that it shows, or that showed while a save
+  was awaited. On a finished screen, that's the first mistake that shows and is watched for.
+- A hint that's asked for or timed is about the damage, or else that mistake, or else the first goal
+  that's due.
+- Each is the next in its list, until the last. So none is vaguer than an earlier one, unless that
+  was taken back with a half-drawn screen.
 
-**The next exercise (6, 13).** Proved: a visit that starts afresh marks a skill just if one of its
-goals, its forms or its pace took a hint, or one of its goals was due when the learner gave up.
-Otherwise it clears it just if it has goals and all were reached, or the exercise practices it by a
-form or a pace and was finished. One that carries on after a restart or a quit notes at least as
-much help with each skill as the visits before it did. The next exercise is one that's required and
-unfinished, or has a skill whose latest visit marked it, with the fewest tries and then the greatest
-need. The plan only runs out when there's none.
-Only tested: the exact amount of help that a visit notes, and so that each hint counts once, a
-session's first exercise, and `report`.
+**Pace (16, 17).** Proved:
+- Its clock starts at nothing on each try, is never set back, and never runs faster than a real one.
+- It counts just the time that counts under "Waiting", and none while the exercise is finished or a
+  key may still be answered. Its hint is given just when that time reaches the pace.
+- Finishing without that hint notes no help with `speed`, unless a goal or a form shares the name,
+  or help is carried over from before a restart or a quit.
+- Counting that time changes no tick, no damage, no other hint and no wait for one, and this hint
+  never takes another's place.
 
-**Files (7).** Proved: each exercise that the learner leaves is added to the record once, or the
-coach stops with an error. What it saves reads back as all the visits that the file had, and then
-the new one. Its own code writes no other files but the practice copy, in a temporary folder.
-Only tested: that a save survives a kill, a power cut, a failing disk or a second coach, and making
-the copy and starting the program in it. Nothing limits what the program itself writes.
+Only tested: that a whole exercise goes on to earn the same with a pace as without.
+
+**The next exercise (6, 13).** A visit is one try at an exercise, as the record has it. Proved:
+- A fresh visit marks a skill for practice just if one of that skill's goals, forms or its pace took
+  a hint, or one of its goals was due when the learner skipped.
+- Otherwise it clears the skill just if all its goals there were reached, saved or not, or the
+  exercise was finished and practices it by a form or a pace.
+- If the learner restarts or quits, and the same exercise comes next, that visit notes at least as
+  much help with each skill. Nothing promises that it does come next after a quit.
+- The next exercise is one that's required and unfinished, or has a skill that's still marked. Of
+  those, it has the fewest tries and then the greatest need. The plan only runs out if there's none.
+
+Only tested: the exact amount of help that a visit notes, and so that each hint counts once; a
+session's first exercise; and `report`.
+
+**Files (7).** Proved:
+- Each exercise that the learner leaves is added to the record once, or the coach stops with an
+  error. What it saves reads back as all the visits that the file had, and then the new one.
+- Only two parts of the coach's code write files: one adds to the record, and the other is given a
+  temporary folder to make the practice copy in.
+
+Only tested: that making the copy leaves the course's own files alone, that the program runs in that
+copy, and that a save survives a kill, a power cut, a failing disk or a second coach. Nothing limits
+what the program itself writes.
 
 The scripts in test/ run real programs on real pseudo-terminals.
