@@ -49,6 +49,11 @@ test "a save belongs to the last record, and only if that's of its form" {
   expect after(["Saved"]).is_clear()
 }
 
+test "a menu with the record's label in its title or its message is no record" {
+  menu = each("Household menu\nSaved", "Menu\nHousehold 7 Saved")
+  expect after([opened, form("Oak St", ""), menu]).named() == ["7 City"]
+}
+
 test "the first form that fits a screen wins" {
   expect after(["Person Bo\nAge: 3", "Person Bo\nAge: 4\nStored"]).named() == ["Bo Age"]
   expect after(["Person Bo\nAge: 3", "Person Bo\nAge: 4\nHousehold 7\nStored"]).is_clear()

@@ -31,13 +31,20 @@ fn main() {
   for key in [down, escape] { keys_wait_for_a_slow_save(key) }
   a_save_that_never_shows_is_no_damage()
   only_an_exercise_that_changes_the_form_clears_its_skill()
+  a_menu_is_no_record(title: "HOUSEHOLD MENU", noun: "Record")
+  a_menu_is_no_record(title: "MAIN MENU", noun: "HOUSEHOLD")
 }
 
 // Searches are quicker than in the sample, and by default no hint is timed.
-fn new_learner(exercise: Str, patience: Str = "1h", entry: [u8] = program) -> Coach {
+fn new_learner(
+  exercise: Str,
+  patience: Str = "1h",
+  entry: [u8] = program,
+  lesson: [u8] = course,
+) -> Coach {
   io.remove("record")
   io.make_folders("sample/practice")
-  quick = course.replace("entry.py 1.5", "entry.py 0.1").replace("pace 60s", "pace 1h")
+  quick = lesson.replace("entry.py 1.5", "entry.py 0.1").replace("pace 60s", "pace 1h")
   io.save("sample/course.txt", quick.replace("patience 15s", "patience {patience}"))
   io.save("sample/practice/entry.py", entry)
   io.save("sample/practice/households.csv", households)
@@ -46,7 +53,7 @@ fn new_learner(exercise: Str, patience: Str = "1h", entry: [u8] = program) -> Co
 
 fn take_up(exercise: Str) -> Coach {
   var coach = Coach.teach("sample", ["--exercise", exercise])
-  coach.wait_for("MAIN MENU")
+  coach.wait_for("Find by number")
   coach
 }
 
@@ -191,4 +198,22 @@ fn only_an_exercise_that_changes_the_form_clears_its_skill() {
   coach = new_learner("find-by-name")
   sees(edit coach, "\r2231\rx{save}", ["1/1", first_hint])
   coach.quit()
+}
+
+// F2 returns to a menu with this title, and a message that begins with this noun.
+fn a_menu_is_no_record(title: Str, noun: Str) {
+  leaves = "save(form); return '{noun} %s saved.' % form['Number']"
+  var coach = new_learner(
+    "move-town",
+    entry: program.replace("save(form)", leaves).replace("MAIN MENU", title),
+    lesson: course.replace("Record 3307 saved", "{noun} 3307 saved"),
+  )
+
+  sees(edit coach, "\r2210\rx{escape}", ["Changes to 2210 discarded"])
+  sees(edit coach, "{move_town}{save}", ["Well done!"])
+  sees(edit coach, "\r3307\rx{save}", [title, "4/4", first_hint])
+  sees(edit coach, ask, ["Hint: Look at Surname in HOUSEHOLD 3307."])
+  sees(edit coach, "\r3307\r{backspace}{save}", ["Well done!"])
+  coach.quit()
+  check_visit(coach, 0, :finished, care: 2)
 }
