@@ -1,6 +1,6 @@
 // Notices saved changes that the task didn't ask for. Like credit, this goes by the screens alone.
 import ./condition { View }
-import ./lesson { FieldId, Forms, RecordId }
+import ./lesson { FieldId, Form, Forms, RecordId }
 import ./screen { Screen }
 
 pub const hint_count = 3  // For each form.
@@ -74,6 +74,11 @@ pub fn Watch.observe(edit self, view: View) {
         and value != reading.original {
       not @is_clear()
     }
+  }
+
+  // The harm: a screen that has no data on it takes a save away from the record that was edited.
+  claim if @current != old @current {
+    @current is some(record) and shows_a_field(view.screen, @forms[record.form])
   }
 
   shown = record_on(@forms, view.screen)
@@ -228,6 +233,10 @@ fn Watch.watched(self, record: RecordId) -> List<FieldId> {
 fn Watch.label(self, field: FieldId) -> Str { @forms[field.record.form].fields[field.field] }
 
 fn Watch.is_changed(self, field: FieldId) -> Bool { @readings.get(field)?.is_changed == true }
+
+spec fn shows_a_field(screen: Screen, form: Form) -> Bool {
+  any label in form.fields { screen.field(label) is not none }
+}
 
 // It's one of its form's fields, and no `changes` line allows it.
 pub spec fn Watch.is_watched(self, field: FieldId) -> Bool {

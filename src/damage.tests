@@ -119,10 +119,21 @@ test "a `not` in `saved` can tell a second save from the first" {
 type Digit = Int where 0 <= it <= 1
 type Move = open(Digit) | enter(field: Digit, value: Digit) | save | leave | read_help
 
+// What a screen that isn't a form may say, in its title or its message.
+table Wording  | text: Str {
+  plain        | "Menu"
+  own_label    | "Household menu"
+  this_record  | "Household 7"
+  other_record | "Household: [8]"
+  other_form   | "Person Bo"
+}
+
 // The model is the program's own data, which the coach can't see.
 test "the damage is just what the program has stored, that the task didn't ask for" (
   moves: List<Move>,
   does_save_leave: Bool,
+  title: Wording,
+  preamble: Wording,
   seed: u64,
 ) {
   var rng = random.new(seed), watch = after([])
@@ -144,10 +155,10 @@ test "the damage is just what the program has stored, that the task didn't ask f
     screen = if opened_at is some(at) {
       household(7 + at, ["Oak St", ""][typed[0]], ["Ayr", "Ayrshire"][typed[1]], message)
     } else {
-      "Menu\n{message}"
+      "{title.text}\n{preamble.text} {message}"
     }
 
-    if move == :read_help { watch.observe(view("Help")) }
+    if move == :read_help { watch.observe(view("Help for {title.text}")) }
     for _ in 0..rng.below(3) { watch.glimpse(screen[..rng.below(screen.size + 1)]) }
     watch.observe(view(screen))
     expected = [("7 City", stored[0][1]), ("8 City", stored[1][1]), ("8 Street", stored[1][0])]
