@@ -76,7 +76,7 @@ exercise correct-street
 | | `patience 30s` | How long a learner may hesitate before a hint. |
 | | `coach-key ctrl+g` | The key for the menu, such as `f12`. |
 | | `busy CONDITION`, `ready CONDITION` | See "Whose turn it is". |
-| `form NAME` | `record "LABEL"` | It's read as a field is. Its value, unless blank, says which record is on the screen. If several forms fit, the first wins. |
+| `form NAME` | `record "LABEL"` | It's read as a field is. Its value, unless blank, says which record is on the screen, so long as one of the form's `fields` shows too. If several forms fit, the first wins. |
 | | `fields "LABEL"...` | The fields that are watched for damage. |
 | | `saved CONDITION` | Each time that this becomes true is a save, on any screen. |
 | | `skill` | The skill that its hints count against. |
@@ -173,6 +173,7 @@ for an event loop. It gets no timed hints, since nobody can tell when it's worki
 | **A field that the program changes by itself passes for damage,** such as a total, a time stamp or a name that it puts in capitals. | Leave it out of `fields`, or name it in the `changes` line of each exercise that affects it. |
 | **A field that was abandoned out of sight is taken to be as it was last seen.** If the learner alters a form's second page, leaves without saving, and then saves that record from its first page, they're blamed. Looking at the field and saving again mends that. An unsaved correction can pass for a mend in the same way. | List only the fields that are in sight whenever the record is saved. Have `saved` fit this form's saves alone. |
 | **A save goes to the record that's on the screen.** If the program shows the next record along with its message, damage to the saved one is missed. A box that covers part of a field while the program waits for a key is read as that field's value. | Have the practice copy stay on the record or return to a menu. Leave a field that gets covered out of `fields`. |
+| **A screen shows a record just if it has the record's label and one of the form's fields.** So "HOUSEHOLD MENU" still passes for a record if it offers "Find by Surname", and damage that's saved on the way to it is missed. A page with none of the fields shows no record, so a save there goes to the last record that showed. | Write the fields' labels with their colons, as `"Surname:"`. List a field from every page that a record can be saved on. |
 
 ## What's proved, and what's only tested
 The numbers are those of the rules in NOTES.md. The proofs are about one step at a time, and don't
@@ -213,8 +214,10 @@ read, and these parts are only tested for every rule:
 So unsaved work only stops counting when a screen shows that it's gone. Quitting doesn't undo it.
 
 **Damage (14, 15).** Proved, for each screen that's judged:
-- The record is that of the first form that fits, or else the last record that showed. Fields are
-  only read on a finished screen of their own record, and a field's original never changes.
+- The record is that of the first form that fits, or else the last record that showed. A screen with
+  none of a form's fields never changes it to one of that form's.
+- Fields are only read on a finished screen of their own record, and a field's original never
+  changes.
 - Only a save of its record damages or mends a field. After it, the damaged fields are just those
   that differed from their originals when they were last read, and that no `changes` line allows.
 - A save is judged by the next finished screen or key. Until then, and while any damage stands, the

@@ -159,19 +159,23 @@ fn hints_about(record: Str, label: Str, original: Str) -> [Text; hint_count] {
   ]
 }
 
+// A menu or a message may have the record's label in it too, but none of the form's fields.
 fn record_on(forms: Forms, screen: Screen) -> RecordId? {
   claim every form in 0..(result?.form else forms.size) {
-    (screen.field(forms[form].record) else "") == ""
+    (screen.field(forms[form].record) else "") == "" or not shows_a_field(screen, forms[form])
   }
 
   claim if result is some(record) {
     record.form < forms.size
       and record.key != ""
       and screen.field(forms[record.form].record) == record.key
+      and shows_a_field(screen, forms[record.form])
   }
 
   for form, described in forms {
-    if screen.field(described.record) is some(key) and not key.is_empty() {
+    if screen.field(described.record) is some(key)
+        and not key.is_empty()
+        and described.fields.any(label => screen.field(label) is not none) {
       return RecordId { form, key }
     }
   }

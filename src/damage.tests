@@ -45,7 +45,7 @@ test "a save belongs to the last record, and only if that's of its form" {
   spoiled = [opened, form("Oak St", "")]
   expect after(spoiled + [each("Menu", "Household []\nCity: [Ayr]"), "Saved"]).named() == ["7 City"]
   expect after(spoiled + ["Stored"]).is_clear()
-  expect after(spoiled + [each("Household 8", "Person Bo"), "Saved"]).is_clear()
+  expect after(spoiled + [each("Household 8\nCity: []", "Person Bo\nAge: 3"), "Saved"]).is_clear()
   expect after(["Saved"]).is_clear()
 }
 
@@ -56,7 +56,9 @@ test "a menu with the record's label in its title or its message is no record" {
 
 test "the first form that fits a screen wins" {
   expect after(["Person Bo\nAge: 3", "Person Bo\nAge: 4\nStored"]).named() == ["Bo Age"]
-  expect after(["Person Bo\nAge: 3", "Person Bo\nAge: 4\nHousehold 7\nStored"]).is_clear()
+  aged = "Person Bo\nAge: 4\nHousehold 7\nStored"
+  expect after(["Person Bo\nAge: 3", "{aged}\nCity: [Ayr]"]).is_clear()
+  expect after(["Person Bo\nAge: 3", aged]).named() == ["Bo Age"]
 }
 
 test "a field that's out of sight is as it was last seen in its record" {
@@ -65,8 +67,9 @@ test "a field that's out of sight is as it was last seen in its record" {
     "Household 7\nCity: [Ayr]",
     "Household 7\nCity: [Oban]",
   ]
-  expect after(pages + [household(8, "a", "Ayr"), "Household 7\nSaved"]).named() == ["7 City"]
-  expect after(pages[..2] + [household(8, "a", "Oban"), "Household 7\nSaved"]).is_clear()
+  saved = "{pages[0]}\nSaved"
+  expect after(pages + [household(8, "a", "Ayr"), saved]).named() == ["7 City"]
+  expect after(pages[..2] + [household(8, "a", "Oban"), saved]).is_clear()
 }
 
 test "an unfinished screen gives no original, and changes no field" {
