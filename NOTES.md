@@ -15,7 +15,8 @@ These hold within the limits that README.md gives.
 1. If I reach the goals in a permitted order, by any route, I get the credit.
 2. I get no credit for a goal before the goals that it depends on, or for one that I've undone.
 3. The coach never types for me. The program gets my keys, in my order, and no others.
-4. Time that I spend waiting for the program never brings a hint.
+4. Time that I spend waiting for the program, or for its helpers, never brings a hint or marks me
+   as slow.
 5. A hint is about the mistake that I made, and the next hint about it is never vaguer.
 6. My later exercises practice the skills that I needed help with.
 7. Practice never changes the course's own files, and nothing that's in my record is ever lost.

@@ -142,8 +142,9 @@ counts.
 ## Whose turn it is
 The coach asks the kernel, through /proc, what each thread of the program and its children is
 blocked on. It's the learner's turn when one is waiting on the terminal alone and the rest are only
-waiting for each other. Only that time counts toward a hint, and only then does something missing
-from the screen mean anything, so a slow redraw undoes no goal. Two cases need a line in the course:
+waiting for each other, as a helper does on a pipe from the program. Only that time counts toward a
+hint, and only then does something missing from the screen mean anything, so a slow redraw undoes no
+goal. Two cases need a line in the course:
 
 - **`busy`** describes a screen on which the program is working although it still listens for keys,
   such as "Please wait. Esc cancels".
@@ -164,7 +165,8 @@ for an event loop. It gets no timed hints, since nobody can tell when it's worki
 | **Beside a program that the kernel can't vouch for, the coach goes by pauses.** With no `ready` line, one of 0.3 s passes for a wait for a key. A save's message that comes later than that after the menu is too late, unless it's only added to the menu and no key went in between. A key that draws nothing in 25 ms is followed by the next, and after 2 s it doesn't hold up leaving. | Give a `ready` line that only fits screens which await a key, and a `busy` line for what shows during a save. |
 | **Such a program mustn't animate quickly.** If its screen changes more often than every 0.3 s and it has no `ready` line, undone work goes on counting, and leaving may take the full wait. If it changes more often than every 20 ms, nothing is credited at all, even with that line. | Give a `ready` line, and turn clocks and spinners off in the practice copy. |
 | **A pause between two rows is believed.** A program that writes over its last screen may pause with new rows above old ones, such as one household's number over another's fields. That can bring a tick or a hint that the whole screen wouldn't. | Have the condition also test something low on the new screen, or a field that tells the two apart. |
-| **Some waits look like the learner's turn,** and bring hints. One thread may read keys while another sleeps on a lock with a time limit, as Java's do. Or a clock may tick on a `ready` screen while a server answers a key. | Describe what shows during that wait in a `busy` line. |
+| **Some waits look like the learner's turn,** and bring hints. One thread may read keys while another sleeps on a lock with a time limit, as Java's do. A program may poll a helper that has ignored its request. Or a clock may tick on a `ready` screen while a server answers a key. | Describe what shows during that wait in a `busy` line. |
+| **The kernel can't vouch for a program beside some helpers.** Those are a helper that waits on a socket or in an event loop, and one that wakes on a timer, as Java's do, if the program may be listening to it. It may be if it reads keys with a time limit, or waits for keys and replies together. Nor can it if the program waits for both in a `select` with a time limit. | Give a `ready` line. |
 | **The pace measures hesitation more than typing.** Its clock stops for 0.3 s whenever the screen changes, so steady typing takes none of it. Beside a program that gets no timed hints, nobody is ever behind, and finishing clears `speed` however long it took. | Set the pace by trying the exercise in the coach, and not by a watch. Give a `ready` line if the kernel can't vouch for the program. |
 | **The key after Esc may wait 1.1 s** for Esc to draw something, or 0.1 s if it's Esc too. That splits a command that's typed as Esc and then a letter, if the program times it. Esc's screen is missed if a letter or Enter arrives within 50 ms, since they pass for an Alt key, or if Esc is pressed twice and the program takes over 0.1 s. | Shorten the program's own wait, as with `program env ESCDELAY=25 entry`. Teach such commands as Alt and the letter. |
 | **Keys that the coach doesn't know are dropped,** such as the keypad's middle key, and text that isn't UTF-8. | Teach a route that doesn't need them, and have learners use a UTF-8 terminal. |

@@ -40,6 +40,61 @@ test "a wait is only surely for keys if nothing else could end it" {
   expect wait_among([:plain_file, :channel]) == :elsewhere
 }
 
+test "a wait on the program's own pipes is a wait for its other processes" {
+  expect wait_among([:inner_pipe]) == :kin
+  expect wait_among([:inner_pipe, :terminal]) == :keys
+  expect wait_among([:inner_pipe, :channel]) == :elsewhere
+}
+
+fn guess(call: Call, sources: [Source], has_time_limit: Bool) -> Wait {
+  descriptors =
+    List.filled_by(sources.size, number => Descriptor { number, source: sources[number] })
+  wait_in(call, descriptors, has_time_limit)
+}
+
+test "a poll beside a helper's pipe is only for keys if the terminal is open as an input" {
+  is_timed = each(false, true)
+  expect guess(:poll, [:terminal, :inner_pipe, :terminal], is_timed) == :keys
+  expect guess(:poll, [:inner_pipe, :terminal, :terminal, :terminal], is_timed) == :keys
+  expect guess(:poll, [:inner_pipe, :terminal, :terminal], is_timed) == :kin
+  expect guess(:poll, [:plain_file, :terminal, :terminal], is_timed) == :keys
+}
+
+test "a timed select on a helper's pipe is only for keys if another thread surely waits for them" {
+  expect guess(:select(2), [:terminal, :inner_pipe], has_time_limit: false) == :keys
+  expect guess(:select(2), [:terminal, :inner_pipe], has_time_limit: true) == :kin_or_keys
+  expect of_threads([:kin_or_keys, :kin]) == :unsure
+  expect of_threads([:kin_or_keys, :keys]) == :reading_keys
+}
+
+test "a wait's time limit is found wherever its call has it" {
+  (number, timed, endless) = each(
+    (7, "0x0 0x0 0x0", "0xffffffff 0x1 0x1"),
+    (232, "0xffffffff 0x64 0xffffffff", "0x1 0xffffffffffffffff 0x1"),
+    (271, "0x7ffc925a4100 0x0 0x0", "0x0 0x1 0x1"),
+    (202, "0x0 0x7ffc925a4100 0x0", "0x1 0x0 0x1"),
+    (270, "0x0 0x0 0x7ffc925a4100", "0x1 0x1 0x0"),
+  )
+
+  for (arguments, expected) in [(timed, true), (endless, false)] {
+    expect has_time_limit("{number} 0x1 0x1 {arguments} 0x0 0x7fffa1e6f1f8 0x7f375ad1") == expected
+  }
+}
+
+expect parse_sleep_count("Name:\ta\nvoluntary_ctxt_switches:\t12\nnonvoluntary_ctxt_switches:\t3\n")
+  == 12
+
+test "a helper's timed wait is only work if the program may be waiting for its reply" {
+  reader = Thread { process: 1, wait: :keys, has_time_limit: each(false, true) }
+  listener = Thread { process: 1, wait: :kin, is_on_pipe: true, has_time_limit: each(false, true) }
+  idle = Thread { process: 2, wait: :kin, is_on_pipe: true }
+  timed = Thread { ..idle, has_time_limit: true }
+  expect of_program([reader, each(idle, timed)]) == :reading_keys
+  expect of_program([reader, listener, idle]) == :reading_keys
+  expect of_program([reader, listener, timed]) == :unsure
+  expect of_program([listener, each(idle, timed)]) == :working
+}
+
 test "a program is judged by all of its threads" {
   expect of_threads([:kin, :keys]) == :reading_keys
   expect of_threads([:keys, :running]) == :working

@@ -3,33 +3,75 @@ import file_details
 import io
 import system
 import unix
-import ./activity { Activity, Source, ThreadStatus, Wait }
+import ./activity { Activity, Descriptor, Source, Thread, ThreadStatus }
 
 // These are devices' major and minor numbers.
 const controlling_terminal = (5, 0)  // /dev/tty
 const memory_devices = 1             // /dev/null, /dev/urandom and the like
 
+// A process, and one of its threads.
+type ThreadId = (Int, Int)
+
+// A pipe's device and inode.
+type PipeId = (Int, Int)
+
+data PipeEnd { pipe: PipeId, process: Int, reads: Bool, writes: Bool }
+
+data Program {
+  terminal: (Int, Int),
+  threads: List<ThreadId>,
+  inner_pipes: Set<PipeId>? = none,  // These are only looked for if a thread may be on a pipe.
+}
+
 pub fn activity_of(leader: Int) -> Activity {
   if Process.uname(:machine) != :ok("x86_64") { return :unsure }
-  activity.of_threads(all_waits(leader)) catch e {
+  inspect(leader) catch e {
     // A file goes missing when a process ends or closes something, which takes work. Otherwise the
     // program can't be inspected, as when it's setuid.
     if e.reason is :missing { :working } else { :unsure }
   }
 }
 
-fn all_waits(leader: Int) -> List<Wait> {
-  terminal = status_of(leader, leader).terminal
-  var waits = List<Wait>(), pending: List<Int> = [leader]
+fn inspect(leader: Int) -> Activity {
+  var program = Program.of(leader)
+  threads = program.waits()
+  found = activity.of_program(threads)
+  if found != :reading_keys or not threads.any(thread => thread.is_on_pipe) { return found }
+
+  // Threads are looked at one by one, and work that passes along a pipe can slip between two looks.
+  // They were all waiting at once if they're found so again, and none has gone to sleep meanwhile.
+  before = program.sleep_counts()
+  program = Program.of(leader)
+  found_again = activity.of_program(program.waits())
+  if program.sleep_counts() == before { found_again } else { :working }
+}
+
+fn Program.of(leader: Int) -> Program {
+  var threads = List<ThreadId>(), pending: List<Int> = [leader]
   while pending.pop() is some(process) {
     for thread in numbered_entries("/proc/{process}/task") {
-      waits.push(wait_of(process, thread, terminal))
+      threads.push((process, thread))
       children = io.read_text("/proc/{process}/task/{thread}/children")
       pending.append(children.words().filter_map(word => word.to_int()))
     }
   }
 
+  Program { terminal: status_of(leader, leader).terminal, threads }
+}
+
+fn Program.waits(edit self) -> List<Thread> {
+  var waits = List<Thread>()
+  for (process, thread) in copy @threads { waits.push(@wait_of(process, thread)) }
   waits
+}
+
+fn Program.sleep_counts(self) -> List<(Int, Int)> {
+  @threads.map(((process, thread)) => {
+    path: Path = "/proc/{process}/task/{thread}/status"
+    count =
+      activity.parse_sleep_count(io.read(path).utf8_lossy()) else fail io.error(path, :invalid)
+    (thread, count)
+  })
 }
 
 fn status_of(process: Int, thread: Int) -> ThreadStatus {
@@ -37,15 +79,16 @@ fn status_of(process: Int, thread: Int) -> ThreadStatus {
   activity.parse_status(io.read(path).utf8_lossy()) else fail io.error(path, :invalid)
 }
 
-fn wait_of(process: Int, thread: Int, terminal: (Int, Int)) -> Wait {
+fn Program.wait_of(edit self, process: Int, thread: Int) -> Thread {
   status = status_of(process, thread)
-  if status.state is "Z" | "X" { return :kin }
+  if status.state is "Z" | "X" { return Thread { process, wait: :kin } }
 
   // A thread that's stopped, or waiting for the disk, can't take a key either.
-  if status.state != "S" { return :running }
-  call = activity.parse_call(io.read_text("/proc/{process}/task/{thread}/syscall"))
+  if status.state != "S" { return Thread { process, wait: :running } }
+  line = io.read_text("/proc/{process}/task/{thread}/syscall")
+  (call, has_time_limit) = (activity.parse_call(line), activity.has_time_limit(line))
   candidates: List<Int> = match call {
-    :known(wait) => return wait
+    :known(wait) => return Thread { process, wait, has_time_limit }
     :read(descriptor) => [descriptor]
     :epoll(descriptor) =>
       activity.parse_watched(io.read_text("/proc/{process}/fdinfo/{descriptor}"))
@@ -55,25 +98,80 @@ fn wait_of(process: Int, thread: Int, terminal: (Int, Int)) -> Wait {
     :poll => numbered_entries("/proc/{process}/fd")
   }
 
-  var sources = List<Source>()
-  for descriptor in candidates {
-    link: Path = "/proc/{process}/fd/{descriptor}"
-    file = file_details.metadata(link.any_links(), follow: true) else fail io.error(link, :missing)
-    sources.push(source_of(file, terminal, is_attached: status.terminal == terminal))
+  is_attached = status.terminal == @terminal
+  var descriptors = List<Descriptor>()
+  for number in candidates {
+    source = @source_of(details(process, number, follow: true), is_attached)
+    descriptors.push(Descriptor { number, source })
   }
 
-  activity.wait_among(sources)
+  Thread {
+    process,
+    wait: activity.wait_in(call, descriptors, has_time_limit),
+    is_on_pipe: descriptors.any(descriptor => descriptor.source == :inner_pipe),
+    has_time_limit,
+  }
 }
 
-fn source_of(file: unix.Metadata, terminal: (Int, Int), is_attached: Bool) -> Source {
+fn Program.source_of(edit self, file: unix.Metadata, is_attached: Bool) -> Source {
   device = (file.major, file.minor)
   match file.kind {
-    :char_device if device == terminal => :terminal
+    :char_device if device == @terminal => :terminal
     :char_device if device == controlling_terminal and is_attached => :terminal
     :char_device if file.major == memory_devices => :plain_file
     :file | :folder => :plain_file
+    :pipe => if @is_inner((file.device, file.inode)) { :inner_pipe } else { :channel }
     else => :channel
   }
+}
+
+fn Program.is_inner(edit self, pipe: PipeId) -> Bool {
+  if @inner_pipes is none {
+    @inner_pipes = pipes_between(Set.of(@threads.map(id => id.0)).keys())
+  }
+
+  @inner_pipes is some(pipes) and pipes.has(pipe)
+}
+
+// The pipes that one of these processes can write to, and another can read.
+fn pipes_between(processes: [Int]) -> Set<PipeId> {
+  if processes.size < 2 { return Set() }
+  var ends = List<PipeEnd>()
+  for process in processes {
+    // A process can't be inspected once it has begun to end, and its pipes are going.
+    ends.append(pipe_ends(process) catch io.Error { reason: :denied, .. } { [] })
+  }
+
+  var writers = Map<PipeId, List<Int>>()
+  for end in ends {
+    if end.writes { writers.get_or_insert(end.pipe, []).push(end.process) }
+  }
+
+  ends.retain(end => {
+    end.reads and writers.get(end.pipe) is some(all) and all.any(writer => writer != end.process)
+  })
+
+  Set.of(ends.map(end => end.pipe))
+}
+
+fn pipe_ends(process: Int) -> List<PipeEnd> {
+  var ends = List<PipeEnd>()
+  for descriptor in numbered_entries("/proc/{process}/fd") {
+    file = details(process, descriptor, follow: true)
+    if file.kind != :pipe { continue }
+
+    // The link's own mode says which end this is.
+    mode = details(process, descriptor, follow: false).mode
+    (reads, writes) = ((mode & 0o400) != 0, (mode & 0o200) != 0)
+    ends.push(PipeEnd { pipe: (file.device, file.inode), process, reads, writes })
+  }
+
+  ends
+}
+
+fn details(process: Int, descriptor: Int, follow: Bool) -> unix.Metadata {
+  link: Path = "/proc/{process}/fd/{descriptor}"
+  file_details.metadata(link.any_links(), follow) else fail io.error(link, :missing)
 }
 
 fn numbered_entries(folder: Path) -> List<Int> {

@@ -55,13 +55,18 @@ table Case           | code: Str                                     | expected:
 
 // Each of these waits on a pipe from the program in another way. The last passes on its output.
 const idle_helpers = """
-  waits = ['poll(0)', 'epoll(0)', 'select.select([0], [], [], 999)']
-  waits.append('beside(lambda: threading.Event().wait(999)); input()')
-  helpers = [helper('print(flush=True); ' + wait) for wait in waits]
+  helpers = [helper('print(flush=True); ' + wait) for wait in ['poll(0)', 'epoll(0)']]
   for each in helpers: each.stdout.readline()
   helpers.append(spawn('sh', '-c', 'cat; true'))
   tee = subprocess.Popen(['tee', '/dev/null'], stdin=-1)
   os.dup2(tee.stdin.fileno(), 1)
+  """
+
+// These wait on their pipes too, but wake now and then.
+const timed_helpers = """
+  waits = ['select.select([0], [], [], 999)', 'beside(lambda: threading.Event().wait(999)); input()']
+  helpers = [helper('print(flush=True); ' + wait) for wait in waits]
+  for each in helpers: each.stdout.readline()
   """
 
 // How a program waits for its helper's reply. It may listen for keys meanwhile.
@@ -80,6 +85,7 @@ table Delay | code: Str {
   sleeps    | "time.sleep(999)"
   on_a_lock | "threading.Event().wait(999)"
   in_a_poll | "p = select.poll(); p.register(0, select.POLLIN); p.poll(999000)"
+  on_alarm  | "signal.alarm(999); signal.pause()"
   on_server | "s = server(); s[0].recv(1)"
   on_child  | "os.system('sleep 999')"
   is_deaf   | "input()"
@@ -110,10 +116,10 @@ fn settles_as(expected: Activity, program: Practice) -> Bool {
   false
 }
 
-fn never_reads_keys(program: Practice, looks: Int, pause: Duration) -> Bool {
+fn is_never(found: [Activity], program: Practice, looks: Int, pause: Duration) -> Bool {
   for _ in 0..looks {
     _ = tasks.sleep(pause)
-    if probe.activity_of(program.pid()) == :reading_keys { return false }
+    if found.has(probe.activity_of(program.pid())) { return false }
   }
 
   program.pending_output() != :closed
@@ -128,23 +134,35 @@ fn check(holds: Bool, problem: Str) -> Bool {
   holds
 }
 
+// The kernel doesn't say what a poll is for, so it could be for a timed helper's reply.
 fn is_judged_alike_with_idle_helpers(case: Case) -> Bool {
-  [("alone", ""), ("beside idle helpers", idle_helpers)].all(
-    ((company, setup)) => check(
-      settles_as(case.expected, start(setup, case.code)),
-      "{case.name} didn't settle as {case.expected.name} {company}",
+  is_poll = case is :curses_timeout | :poll_with_file
+  companies = [
+    ("alone", "", case.expected),
+    ("beside idle helpers", idle_helpers, case.expected),
+    ("beside timed helpers", timed_helpers, if is_poll { Activity.unsure } else { case.expected }),
+  ]
+
+  not tasks
+    .map(
+      companies,
+      ((company, setup, expected)) => check(
+        settles_as(expected, start(setup, case.code)),
+        "{case.name} didn't settle as {expected.name} {company}",
+      ),
     )
-  )
+    .has(false)
 }
 
 // A program that listens for keys beside a helper with nothing to do is waiting for the learner.
+// One that only polls that helper has hung, but looks just the same, as README.md says.
 fn waiting_for_a_helper_is_work(request: Request, delay: Delay) -> Bool {
   program = start(with_helper(delay.code), request.code)
   check(
-    if request.takes_keys and delay == :is_deaf {
+    if delay == :is_deaf and (request.takes_keys or request == :poll) {
       settles_as(:reading_keys, program)
     } else {
-      never_reads_keys(program, looks: 10, pause: 20ms)
+      is_never([:reading_keys], program, looks: 10, pause: 20ms)
     },
     "{request.name} was misjudged beside a helper that's {delay.name}",
   )
@@ -157,13 +175,16 @@ fn quick_requests_are_work() -> Bool {
     "while True: db.stdin.write(b'x'); select.select([0, reply], [], []); reply.read(1)",
   )
 
-  check(never_reads_keys(program, looks: 2000, pause: 1ms), "quick requests passed for a wait")
+  check(
+    is_never([:reading_keys], program, looks: 2000, pause: 1ms),
+    "quick requests passed for a wait",
+  )
 }
 
 fn main() -> u8 {
   var results = Case.all.map(case => is_judged_alike_with_idle_helpers(case))
   for request in Request.all {
-    for delay in Delay.all { results.push(waiting_for_a_helper_is_work(request, delay)) }
+    results.append(tasks.map(Delay.all, delay => waiting_for_a_helper_is_work(request, delay)))
   }
 
   results.push(quick_requests_are_work())
