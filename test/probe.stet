@@ -181,12 +181,21 @@ fn quick_requests_are_work() -> Bool {
   )
 }
 
+// A wrapper such as this mustn't seem to have waited on the terminal, whichever command is ending.
+fn short_lived_helpers_are_work() -> Bool {
+  program = start("", "os.system('while :; do x=$(echo | cat | cat); done')")
+  check(
+    is_never([:reading_keys, :unsure], program, looks: 2000, pause: 1ms),
+    "a helper that was ending passed for a wait",
+  )
+}
+
 fn main() -> u8 {
   var results = Case.all.map(case => is_judged_alike_with_idle_helpers(case))
   for request in Request.all {
     results.append(tasks.map(Delay.all, delay => waiting_for_a_helper_is_work(request, delay)))
   }
 
-  results.push(quick_requests_are_work())
+  results.append([quick_requests_are_work(), short_lived_helpers_are_work()])
   if results.has(false) { 1 } else { 0 }
 }
