@@ -26,9 +26,10 @@ data Program {
 pub fn activity_of(leader: Int) -> Activity {
   if Process.uname(:machine) != :ok("x86_64") { return :unsure }
   inspect(leader) catch e {
-    // A file goes missing when a process ends or closes something, which takes work. Otherwise the
-    // program can't be inspected, as when it's setuid.
-    if e.reason is :missing { :working } else { :unsure }
+    // A file goes missing when a process ends or closes something, which takes work. If it was open
+    // by then, the reason is `other`. Otherwise the program can't be inspected, as when it's
+    // setuid.
+    if e.reason is :missing | :other { :working } else { :unsure }
   }
 }
 
