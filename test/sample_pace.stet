@@ -13,32 +13,50 @@ const up = "\u{1b}[A"
 const save = "\u{1b}OQ"
 const clear = "\u{15}"
 const next = "{coach_key}n"
-const move_town = "\r3307\r\t\t{clear}Piqua\t{clear}45356{save}"
+const correct_town = "\t\t{clear}Piqua\t{clear}45356{save}"
+const move_town = "\r3307\r{correct_town}"
 const invitation = "Press ctrl+g for a hint, or to skip, restart or quit."
 const behind = "Hint: You're behind the pace for this task. Press ctrl+g for help."
 const go_on = "Press ctrl+g, then N, to go on."
 
 // The cases are mostly waiting, so they run side by side, each with a record of its own.
 fn main() {
-  io.make_folders("sample/practice")
-  quick = course.replace("entry.py 1.5", "entry.py 0").replace("pace 60s", "pace 6s")
-  io.save("sample/course.txt", quick.replace("patience 15s", "patience 1h"))
-  io.save("sample/practice/entry.py", program)
-  io.save("sample/practice/households.csv", households)
-
+  write_course("sample", search_seconds: 0)
+  write_course("slow", search_seconds: 12)
   _ = tasks.map(Case.all, case => match case {
     :keeps_up => keeping_up_clears_speed(case.name)
     :skips => only_a_pace_clears_speed(case.name)
-    :presses_keys => keys_do_not_put_the_hint_off(case.name)
+    :presses_keys => keys_do_not_put_the_hint_off(case.name, gap: 1s)
+    :hunts => keys_do_not_put_the_hint_off(case.name, gap: 250ms)
+    :hunts_quickly => keys_do_not_put_the_hint_off(case.name, gap: 100ms)
+    :hunts_in_a_search => keys_do_not_make_a_search_count(case.name)
     :errs => other_hints_show_beside_it(case.name)
     :restarts | :restarts_slowly | :quits => the_hint_outlasts_leaving(case)
   })
 }
 
-type Case = keeps_up | skips | presses_keys | errs | restarts | restarts_slowly | quits
+type Case =
+  | keeps_up
+  | skips
+  | presses_keys
+  | hunts
+  | hunts_quickly
+  | hunts_in_a_search
+  | errs
+  | restarts
+  | restarts_slowly
+  | quits
 
-fn start(learner: Str) -> Coach {
-  var coach = Coach.teach("sample", ["--exercise", "move-town"], learner)
+fn write_course(name: Str, search_seconds: Int) {
+  io.make_folders("./{name}/practice")
+  paced = course.replace("entry.py 1.5", "entry.py {search_seconds}").replace("pace 60s", "pace 6s")
+  io.save("./{name}/course.txt", paced.replace("patience 15s", "patience 1h"))
+  io.save("./{name}/practice/entry.py", program)
+  io.save("./{name}/practice/households.csv", households)
+}
+
+fn start(learner: Str, folder: Str = "sample") -> Coach {
+  var coach = Coach.teach(folder, ["--exercise", "move-town"], learner)
   coach.wait_for("MAIN MENU")
   coach
 }
@@ -105,16 +123,36 @@ fn only_a_pace_clears_speed(learner: Str) {
   coach.wait_for("2 of 2 exercises finished; needs practice in speed; next is move-town")
 }
 
-fn keys_do_not_put_the_hint_off(learner: Str) {
-  var coach = start(learner)
+// The learner's time can't start before the coach does, and has started once the menu shows.
+fn keys_do_not_put_the_hint_off(learner: Str, gap: Duration) {
+  launched_at = Clock.monotonic()
+  var coach = start(learner), tabs = 0
+  deadline = Clock.monotonic() + 9s
   sees(edit coach, "\r3307\r", "HOUSEHOLD 3307", invitation)
-  for _ in 0..12 {
-    coach.idle(1s)
+  while not coach.text().contains(behind) {
+    coach.check(Clock.monotonic() < deadline, "expected the hint within 9 s, at a key every {gap}")
     coach.press("\t")
+    tabs += 1
+    coach.idle(gap)
   }
 
-  ends_in(coach, behind)
+  coach.check(Clock.monotonic() - launched_at >= 6s, "the hint came within the pace")
+  sees(edit coach, "{up.repeat(tabs % 5)}{correct_town}", "Well done!", go_on)
   coach.quit()
+  check_visit(coach, learner, 0, :finished, only_slow)
+}
+
+fn keys_do_not_make_a_search_count(learner: Str) {
+  var coach = start(learner, "slow")
+  coach.press("\r3307\r")
+  for _ in 0..50 {
+    coach.press("\t")
+    coach.idle(240ms)
+  }
+
+  sees(edit coach, correct_town, "Well done!", go_on)
+  coach.quit()
+  check_visit(coach, learner, 0, :finished, "finding 0, editing 0, saving 0, care 0, speed 0")
 }
 
 fn other_hints_show_beside_it(learner: Str) {
