@@ -955,3 +955,86 @@ test "the time that curses takes over Esc doesn't count toward the pace" {
   bench.play([:fix_city, :fix_zip, :save])
   expect bench.desk.attempt.is_finished() and bench.desk.attempt.given.is_empty()
 }
+
+// Looks as often as the session does, beside a kernel that says this, until the time is up.
+fn Viewer.pass(edit self, activity: Activity, time: Duration) {
+  end = @now + time
+  while @now < end {
+    _ = @desk.look(activity, false, @now)
+    @now += min(end - @now, @desk.time_to_next_look(@now))
+  }
+}
+
+fn Viewer.show(edit self, text: Str) { _ = @desk.receive(drawing(text), @now) }
+
+fn Viewer.press_enter(edit self, activity: Activity = :reading_keys) {
+  @desk.press(enter)
+  expect @desk.look(activity, false, @now) == [enter]
+}
+
+// The menu has been up for a while, and none of that time has counted.
+fn viewer_at_menu(setting: Str = "") -> Viewer {
+  var viewer = Viewer { desk: desk_with(setting), is_inspected: true, now: Clock.monotonic() }
+  viewer.show("Menu")
+  viewer.pass(:working, 1s)
+  viewer
+}
+
+type Millis = Int where 35 <= it <= 700
+
+// The program answers a key, perhaps after some work, and then the learner thinks.
+data Exchange { work: Millis?, does_draw: Bool, thought: Millis }
+type Exchanges = List<Exchange> where it.size <= 12
+
+test "the pace counts the time from each answer to the next key, and none of the work" (
+  exchanges: Exchanges,
+) {
+  var viewer = viewer_at_menu(), learners_time = 0s
+  viewer.press_enter()
+  for count, exchange in exchanges {
+    viewer.pass(:working, Duration.from_ms(exchange.work else 0))
+    if exchange.does_draw { viewer.show("Menu {count}") }
+    viewer.pass(:reading_keys, Duration.from_ms(exchange.thought))
+    learners_time += Duration.from_ms(exchange.thought)
+    viewer.press_enter()
+    expect viewer.desk.attempt.elapsed == learners_time
+  }
+}
+
+type Gaps = List<Millis> where it.size <= 12
+
+test "a spinner is no part of the pace, whatever keys are pressed beside it" (gaps: Gaps) {
+  (period, answer) = (each(100ms, 250ms), each("", "\r\nKey"))
+  var viewer = viewer_at_menu(), frames = 0, frame_at = viewer.now
+  for gap in gaps {
+    key_at = viewer.now + Duration.from_ms(gap)
+    while viewer.now < key_at {
+      // A frame that comes before a key's answer can't be told from that answer.
+      if viewer.now >= frame_at and viewer.desk.is_caught_up() {
+        frames += 1
+        viewer.show("Working {frames}")
+        frame_at = viewer.now + period
+      }
+
+      viewer.pass(:reading_keys, 5ms)
+    }
+
+    viewer.press_enter()
+    _ = viewer.desk.receive(answer, viewer.now)
+  }
+
+  expect viewer.desk.attempt.elapsed == 0s
+}
+
+test "quick keys bring no timed hint, and only count toward the pace if the kernel vouches" {
+  var viewer = viewer_at_menu(`ready shows "Menu"`)
+  activity = each(Activity.reading_keys, :unsure, :asleep)
+  for count in 0..160 {
+    viewer.press_enter(activity)
+    viewer.show("Menu {count}")
+    viewer.pass(activity, 250ms)
+  }
+
+  expect viewer.desk.attempt.given.is_empty()
+  expect viewer.desk.attempt.elapsed == if activity == :reading_keys { 250ms * 159 } else { 0s }
+}
