@@ -1,9 +1,6 @@
 # Notes
 
 ## Open questions about the spec
-- **Does typing count toward the pace?** Only its pauses do. The pace goes by the same clock as
-  `patience`, which stops for 0.3 s after each change to the screen, since that may be the program
-  at work (rule 4). So a learner always has longer than the pace by a watch.
 - **What if I finish within the pace, and then undo a goal or do damage?** The exercise is no longer
   finished, so the time goes on from where "Well done" stopped it, and the hint can still come.
 - **Can a restart just before the pace runs out avoid its hint?** Yes, since the time starts again.
@@ -82,6 +79,9 @@ These hold within the limits that README.md gives.
   words, it's broken at the window's edge.
 - Time doesn't count while the menu is open, the window is too small, or the screen has changed in
   the last 0.3 s. So a program that animates faster than that gets no timed hints.
+- Beside a program that the kernel vouches for, the pace does count the 0.3 s after a key's answer,
+  unless the program draws again before the next key. So it does for a key that draws nothing. A
+  change to the screen that answers no key still stops the pace for 0.3 s.
 - The hint on pace is a timed hint too, so a program that gets none never makes a learner slow.
 - Time doesn't count toward the pace while a key may still be answered. That's up to 1.1 s after an
   Esc that draws nothing.

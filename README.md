@@ -132,7 +132,8 @@ columns.
 Once the learner has spent an exercise's `pace` on it without finishing, the panel's last row says
 `Hint: You're behind the pace for this task. Press ctrl+g for help.` where it would offer a hint.
 The other hints come and go as usual. Only the learner's own time counts, as for `patience`, but no
-key, goal or hint starts it again. It stops while "Well done" shows.
+key, goal or hint starts it again. Beside a program that the kernel vouches for, it also counts from
+each key's answer until the next key, however soon that comes. It stops while "Well done" shows.
 
 The hint counts once as help with the skill `speed`, which a goal or a form may share. An exercise
 with a `pace` practices that skill, and finishing it without the hint clears it. Skipping adds no
@@ -165,9 +166,9 @@ for an event loop. It gets no timed hints, since nobody can tell when it's worki
 | **Beside a program that the kernel can't vouch for, the coach goes by pauses.** With no `ready` line, one of 0.3 s passes for a wait for a key. A save's message that comes later than that after the menu is too late, unless it's only added to the menu and no key went in between. A key that draws nothing in 25 ms is followed by the next, and after 2 s it doesn't hold up leaving. | Give a `ready` line that only fits screens which await a key, and a `busy` line for what shows during a save. |
 | **Such a program mustn't animate quickly.** If its screen changes more often than every 0.3 s and it has no `ready` line, undone work goes on counting, and leaving may take the full wait. If it changes more often than every 20 ms, nothing is credited at all, even with that line. | Give a `ready` line, and turn clocks and spinners off in the practice copy. |
 | **A pause between two rows is believed.** A program that writes over its last screen may pause with new rows above old ones, such as one household's number over another's fields. That can bring a tick or a hint that the whole screen wouldn't. | Have the condition also test something low on the new screen, or a field that tells the two apart. |
-| **Some waits look like the learner's turn,** and bring hints. One thread may read keys while another sleeps on a lock with a time limit, as Java's do. A program may poll a helper that has ignored its request. Or a clock may tick on a `ready` screen while a server answers a key. | Describe what shows during that wait in a `busy` line. |
+| **Some waits look like the learner's turn,** and bring hints. One thread may read keys while another sleeps on a lock with a time limit, as Java's do. A program may poll a helper that has ignored its request. A clock may tick on a `ready` screen while a server answers a key. A spinner that moves on with each key passes for their answers, so quick keys beside it count toward the pace. | Describe what shows during that wait in a `busy` line. |
 | **The kernel can't vouch for a program beside some helpers.** Those are a helper that waits on a socket or in an event loop, and one that wakes on a timer, as Java's do, if the program may be listening to it. It may be if it reads keys with a time limit, or waits for keys and replies together. Nor can it if the program waits for both in a `select` with a time limit. | Give a `ready` line. |
-| **The pace measures hesitation more than typing.** Its clock stops for 0.3 s whenever the screen changes, so steady typing takes none of it. Beside a program that gets no timed hints, nobody is ever behind, and finishing clears `speed` however long it took. | Set the pace by trying the exercise in the coach, and not by a watch. Give a `ready` line if the kernel can't vouch for the program. |
+| **Without the kernel's word, the pace measures hesitation more than typing.** Its clock then stops for 0.3 s whenever the screen changes, so steady typing takes none of it. Beside a program that gets no timed hints, nobody is ever behind, and finishing clears `speed` however long it took. | Set the pace by trying the exercise in the coach, and not by a watch. Give a `ready` line if the kernel can't vouch for the program. |
 | **The key after Esc may wait 1.1 s** for Esc to draw something, or 0.1 s if it's Esc too. That splits a command that's typed as Esc and then a letter, if the program times it. Esc's screen is missed if a letter or Enter arrives within 50 ms, since they pass for an Alt key, or if Esc is pressed twice and the program takes over 0.1 s. | Shorten the program's own wait, as with `program env ESCDELAY=25 entry`. Teach such commands as Alt and the letter. |
 | **Keys that the coach doesn't know are dropped,** such as the keypad's middle key, and text that isn't UTF-8. | Teach a route that doesn't need them, and have learners use a UTF-8 terminal. |
 | **A form's data isn't told from its own words.** In the sample, typing "Record 1042 saved" into a field earns the save. The street "1 City Rd" hides a `City` field below it. Either can bring a hint about damage that wasn't done. | Write the label with its colon, as `"City:"`. Keep such words out of the practice data, and tie a message to a screen that has no fields where you can. |
@@ -251,13 +252,16 @@ lost terminal doesn't wait.
   Both must find it reading keys. If the kernel can't tell, both must find a `ready` screen whose
   text, highlights or cursor row have changed since the last key.
 - At both, the screen is still and not `busy`, the menu is shut and the window is large enough.
+- The pace may also count the time since a key's answer, on a screen that isn't yet still. Every
+  check in that time must find the program reading keys, with all the rest as above.
 - While no time counts and the learner does nothing, no hint comes for a goal or the pace, and one
   at most for each mistake.
 - A screen only brings a form's hint with further damage, or if that form is damaged and has had
   none.
 
 Only tested: that the learner's time counts at all, and so that a timed hint or the hint on pace
-ever comes. After some keys it doesn't, as REVIEWS.md says.
+ever comes. After some keys it doesn't, as "Limits" says. So is telling a key's answer from a
+spinner.
 
 **Hints (5).** Proved, for all but the hint on pace:
 - While damage stands, the hint is one of its form's, and a screen brings none about a goal or a
@@ -271,7 +275,7 @@ ever comes. After some keys it doesn't, as REVIEWS.md says.
 
 **Pace (16, 17).** Proved:
 - Its clock starts at nothing on each try, is never set back, and never runs faster than a real one.
-- It counts just the time that counts under "Waiting", and none while the exercise is finished or a
+- It only counts time that may count under "Waiting", and none while the exercise is finished or a
   key may still be answered. Its hint is given just when that time reaches the pace.
 - Finishing without that hint notes no help with `speed`, unless a goal or a form shares the name,
   or help is carried over from before a restart or a quit.

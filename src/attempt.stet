@@ -317,7 +317,7 @@ pub fn Attempt.spend_on_pace(edit self, learner_time: Duration) {
 
   // The harm: being slow costs a tick, a finish, the hint on display or the time toward the next.
   claim identical(self, Attempt { ..old self, elapsed: @elapsed, given: @given })
-  claim if learner_time <= 0s { identical(self, old self) }
+  claim if @elapsed == old @elapsed { identical(self, old self) }
 
   if learner_time <= 0s or @is_finished() { return }
   @elapsed += learner_time

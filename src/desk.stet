@@ -7,7 +7,7 @@ import ./condition { View }
 import ./drawing { was_half_drawn }
 import ./lesson { Exercise, Setup }
 import ./screen { Screen }
-import ./turn { Cue, Stopwatch, Turn, whose_turn }
+import ./turn { Cue, Stopwatch, Turn, longest_gap, whose_turn }
 import ./typeahead { Stake, Typeahead, longest_hold, settling_time }
 
 // A screen that has changed within this time may be showing progress, as a spinner does.
@@ -34,12 +34,18 @@ pub type Desk {
   keys_in_doubt: Int = 0,             // Those that were sent blind while a goal was in doubt.
   stirred_at: MonotonicTime,          // The latest drawing, or key sent.
   changed_at: MonotonicTime,          // The latest change to what's on the screen.
+  animated_at: MonotonicTime,         // The latest such change that answered no key.
+
+  // It has been reading keys, and drawing nothing, since it answered one then. The pace has yet to
+  // count that time.
+  answered_at: MonotonicTime? = none,
 }
   claim if @checkpoint is some(earlier) { @attempt.is_within_allowance_of(earlier.attempt) }
 
   // Taking a screen back never changes the time toward the pace, which only a look can add to.
   claim if @checkpoint is some(earlier) { earlier.attempt.elapsed == @attempt.elapsed }
   claim every method except [look] { @attempt.elapsed == old @attempt.elapsed }
+  claim every method except [look] { @answered_at is none or @answered_at == old @answered_at }
 
   claim every method except [press, look] { @typeahead.held == old @typeahead.held }
   claim every method except [look] { @typeahead.is_answer_due == old @typeahead.is_answer_due }
@@ -59,6 +65,7 @@ pub fn Desk.new(
     screen: Screen { rows: [] },
     stirred_at: now,
     changed_at: now,
+    animated_at: now,
     setup,
   }
 }
@@ -75,6 +82,7 @@ pub fn Desk.receive(edit self, output: [u8], now: MonotonicTime) -> Text {
   // An event loop may write on every tick and change nothing. That isn't drawing.
   if appearance(@pane) != before {
     @stirred_at = now
+    @answered_at = none
     @typeahead.note_drawing(now)
   }
 
@@ -127,9 +135,24 @@ pub fn Desk.look(
       or (not is_paused and old @stopwatch.running_since is some(start) and time == now - start)
   }
 
-  // The pace goes by that same time, and counts it unless a key may still be answered.
+  // The pace goes by that same time, or by the time since the answer to a key if the kernel vouches
+  // for it. It counts neither while a key may still be answered.
   claim before Attempt.spend_on_pace(_, time) {
-    last Attempt.spend(_, counted) returned _ and time == counted
+    (last Attempt.spend(_, counted) returned _ and time == counted)
+      or (activity == :reading_keys
+        and Desk.cue returned :ready | :stale | :not_ready | :silent
+        and not is_paused
+        and old @answered_at is some(start)
+        and time == now - start)
+  }
+
+  // Each look since that answer has found the program reading keys, and counted none of the time.
+  claim if @answered_at is some(start) {
+    activity == :reading_keys
+      and not @looks_busy()
+      and not is_paused
+      and result.is_empty()
+      and (start == now or (old @answered_at == start and @attempt.elapsed == old @attempt.elapsed))
   }
 
   claim Attempt.spend_on_pace.calls.size == if old @typeahead.is_answer_due { 0 } else { 1 }
@@ -138,6 +161,8 @@ pub fn Desk.look(
   claim @attempt.elapsed >= old @attempt.elapsed
   claim @attempt.elapsed == old @attempt.elapsed
     or (old @stopwatch.running_since is some(start)
+      and @attempt.elapsed == old @attempt.elapsed + (now - start))
+    or (old @answered_at is some(start)
       and @attempt.elapsed == old @attempt.elapsed + (now - start))
 
   claim if @stopwatch.running_since is some(start) {
@@ -148,9 +173,10 @@ pub fn Desk.look(
       and @awaits_key(activity)
   }
 
-  // While the clock is stopped and no key goes in, each mistake gets one hint at most.
+  // While both clocks are stopped and no key goes in, each mistake gets one hint at most.
   claim if result.is_empty()
-      and (old @stopwatch.running_since is none or @stopwatch.running_since is none) {
+      and (old @stopwatch.running_since is none or @stopwatch.running_since is none)
+      and (old @answered_at is none or @attempt.elapsed == old @attempt.elapsed) {
     @has_only_waited_since(old self)
   }
 
@@ -197,15 +223,28 @@ pub fn Desk.look(
   is_learners =
     turn == :learner and activity != :working and not is_paused and now - @changed_at >= stillness
   if is_certain or is_learners { @checkpoint = none }
+  prove @has_only_waited_since(old self)
   learner_time = @stopwatch.lap(is_learners, now)
   @attempt.spend(learner_time)
 
   // Curses seems to be reading keys while it takes a second over Esc. No key starts the pace's time
   // again, so those seconds would add up.
-  if not @typeahead.is_answer_due { @attempt.spend_on_pace(learner_time) }
+  was_answer_due = @typeahead.is_answer_due
+  is_listening = is_certain and not is_paused
+  if not is_listening { @answered_at = none }
+  if not was_answer_due {
+    pace_time = @take_time_since_answer(is_learners, now) else learner_time
+    @attempt.spend_on_pace(pace_time)
+  }
+
   stake = @stake(turn, is_finished)
   if is_finished and stake == :nothing {
     @typeahead.note_finished(activity, is_still: quiet >= stillness, now)
+  }
+
+  // A key that draws nothing was answered when the program went back to reading, unless it's Esc.
+  if was_answer_due and is_listening and not @typeahead.is_escape_unanswered() {
+    @answered_at = @answered_at else now
   }
 
   keys = @typeahead.release(turn, activity, now, stake)
@@ -217,11 +256,23 @@ pub fn Desk.look(
     @tried_at = if is_overdue and activity is :unsure | :asleep { now } else { none }
     @checkpoint = none  // What's drawn next may be the answer to this key.
     @stopwatch = Stopwatch.new()
+    @answered_at = none
     @attempt.note_key_sent()
   }
 
   @limit_doubt(if activity == :reading_keys { 0 } else { keys.size })
   keys
+}
+
+// An answer may turn out to be a spinner's first frame. So the time after it is only the learner's
+// once the screen has stayed still, or their next key has come and nothing is moving by itself.
+fn Desk.take_time_since_answer(edit self, is_still: Bool, now: MonotonicTime) -> Duration? {
+  claim identical(self, Desk { ..old self, answered_at: @answered_at })
+
+  has_next_key = not @typeahead.held.is_empty() and now - @animated_at >= stillness
+  if not is_still and not has_next_key { return none }
+  time = now - try @answered_at.take()
+  if time <= longest_gap { time } else { none }
 }
 
 // A program may read keys plainly at a login, and from then on in a way that looks like work. It's
@@ -315,6 +366,7 @@ fn Desk.read_screen(edit self, now: MonotonicTime) {
   if screen == @screen { return }
   @screen = screen
   @changed_at = now
+  if not @typeahead.is_answer_due { @animated_at = now }
   @is_screen_stale = false
 }
 

@@ -1038,3 +1038,10 @@ test "quick keys bring no timed hint, and only count toward the pace if the kern
   expect viewer.desk.attempt.given.is_empty()
   expect viewer.desk.attempt.elapsed == if activity == :reading_keys { 250ms * 159 } else { 0s }
 }
+
+test "the second after an Esc that draws nothing is no part of the pace" {
+  var viewer = viewer_at_menu()
+  viewer.desk.press(Event.key(:escape, :plain))
+  viewer.pass(:reading_keys, 1.3s)
+  expect viewer.desk.attempt.elapsed <= 200ms
+}

@@ -24,7 +24,7 @@ pub table whose_turn(activity: Activity, cue: Cue, has_waited: Bool, has_read_ke
 
 // After a longer gap between looks, as when the coach was suspended, nobody knows whose time it
 // was.
-const longest_gap = 1s
+pub const longest_gap = 1s
 
 // Measures the time that's the learner's own.
 pub type Stopwatch { pub readonly running_since: MonotonicTime? = none }

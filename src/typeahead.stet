@@ -76,6 +76,8 @@ pub fn Typeahead.note_finished(edit self, activity: Activity, is_still: Bool, no
   if is_last and @is_answered(false, activity, now) { @is_answer_due = false }
 }
 
+pub fn Typeahead.is_escape_unanswered(self) -> Bool { @was_escape and @is_answer_due }
+
 // Returns the keys that the program should get now.
 pub fn Typeahead.release(
   edit self,
