@@ -32,6 +32,11 @@ test "a field's value is read without its padding" {
   expect drawn(row).field("Street") == "42 Elm St"
 }
 
+test "an underscore is part of a value that's padded with spaces" {
+  expect drawn("Surname: [Nguyen_     ]").field("Surname") == "Nguyen_"
+  expect drawn("City: [_Piqua__    ]").field("City") == "_Piqua__"
+}
+
 test "a blank field differs from a missing one" {
   expect drawn(each("Unit: [    ]", "Unit: ____", "Unit:")).field("Unit") == ""
   expect drawn("Street: [1]").field("Unit") is none

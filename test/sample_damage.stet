@@ -33,6 +33,9 @@ fn main() {
   only_an_exercise_that_changes_the_form_clears_its_skill()
   a_menu_is_no_record(title: "HOUSEHOLD MENU", noun: "Record")
   a_menu_is_no_record(title: "MAIN MENU", noun: "HOUSEHOLD")
+  a_stray_underscore_is_damage()
+  a_stray_underscore_is_wrong()
+  for slot in Slot.all { padding_is_no_part_of_a_value(slot) }
 }
 
 // Searches are quicker than in the sample, and by default no hint is timed.
@@ -216,4 +219,38 @@ fn a_menu_is_no_record(title: Str, noun: Str) {
   sees(edit coach, "\r3307\r{backspace}{save}", ["Well done!"])
   coach.quit()
   check_visit(coach, 0, :finished, care: 2)
+}
+
+fn a_stray_underscore_is_damage() {
+  var coach = new_learner("correct-street")
+  sees(edit coach, "{correct_street}\t\t\t_{save}", ["[4_  ", "3/3", first_hint])
+  sees(edit coach, "{backspace}{save}", ["Well done!"])
+  coach.quit()
+}
+
+fn a_stray_underscore_is_wrong() {
+  var coach = new_learner("move-town")
+  coach.press("\r3307\r\t\t")
+  for city in ["_Piqua", "Piqua_"] {
+    sees(edit coach, "{clear}Piqua", ["[Piqua ", "[x] City"])
+    sees(edit coach, "{clear}{city}", ["[{city} ", "[ ] City"])
+  }
+
+  coach.quit()
+}
+
+// Other ways to draw a field, as Python's format strings.
+table Slot | format: Str {
+  padded   | `[{form[field]:_<{WIDTH}}]`
+  margins  | `[ {form[field]:_<{WIDTH}} ]`
+  at_right | `[{form[field]:_>{WIDTH}}]`
+  bare     | `{form[field]:_<{WIDTH}}`
+}
+
+fn padding_is_no_part_of_a_value(slot: Slot) {
+  entry = program.replace(`[{form[field]:{WIDTH}}]`, slot.format)
+  var coach = new_learner("move-town", entry: entry)
+  sees(edit coach, "{move_town}{save}", ["_____", "Well done!"])
+  coach.quit()
+  check_visit(coach, 0, :finished, care: 0)
 }
