@@ -100,6 +100,37 @@ test "each field in a row reads as what was put in it" (
   for at, (_, value) in fields { expect screen.field(labels[at]) == value.text }
 }
 
+table Stroke | text: Str {
+  letter     | "a"
+  underscore | "_"
+  space      | " "
+  stop       | "."
+  dash       | "-"
+  bar        | "|"
+}
+
+type Margin = Int where 0 <= it <= 3
+
+test "between brackets, all that was typed is read, and nothing that pads it" (
+  strokes: List<Stroke>,
+  before: Margin,
+  after: Margin,
+  fill: Margin,
+) {
+  typed = strokes.map(stroke => stroke.text).join("")
+  (left, right) = (" ".repeat(before), " ".repeat(after))
+  if before >= 2 or after >= 2 {
+    screen = Screen { rows: ["Unit: [{left}{typed}{right}]  City: [Ayr]"] }
+    expect screen.field("Unit") == single_spaced(typed)
+  } else {
+    // Only the underscores at the ends can be padding.
+    (value, line) = ("a{typed}a", "_".repeat(fill))
+    inside = each("{value}{line}", "{line}{value}")
+    screen = Screen { rows: ["Unit: [{left}{inside}{right}]  City: [Ayr]"] }
+    expect screen.field("Unit") == single_spaced(value)
+  }
+}
+
 test "a highlight is found across changes of style" {
   screen = drawn("Add \u{1b}[7m\u{1b}[1mF\u{1b}[22mind one\u{1b}[m Quit")
   expect screen.has_highlighted("Find one")
