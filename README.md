@@ -107,7 +107,7 @@ matter. A line that starts with `#` is a comment.
 | `shows "TEXT"` | the text is on the screen |
 | `highlights "TEXT"` | it's there in reverse video |
 | `cursor beside "TEXT"` | it's in the cursor's row |
-| `field "LABEL" is "VALUE"`, `field "LABEL" has "TEXT"` | the value after the label's first appearance is that, or has that in it. A value is in `[ ]`, or ends at two spaces, a border or the end of its `_` padding. A gap and then another `Label:` is a blank value. While the label is out of sight, the test is neither true nor false. |
+| `field "LABEL" is "VALUE"`, `field "LABEL" has "TEXT"` | the value after the label's first appearance is that, or has that in it. A value is in `[ ]`, or ends at two spaces, a border or the end of its `_` padding. If two spaces stand just inside either bracket, every `_` is part of the value. A gap and then another `Label:` is a blank value. While the label is out of sight, the test is neither true nor false. |
 
 ## Damage
 Every exercise is watched for saved changes that it didn't ask for. A field's original is its value
@@ -172,6 +172,7 @@ for an event loop. It gets no timed hints, since nobody can tell when it's worki
 | **The key after Esc may wait 1.1 s** for Esc to draw something, or 0.1 s if it's Esc too. That splits a command that's typed as Esc and then a letter, if the program times it. Esc's screen is missed if a letter or Enter arrives within 50 ms, since they pass for an Alt key, or if Esc is pressed twice and the program takes over 0.1 s. | Shorten the program's own wait, as with `program env ESCDELAY=25 entry`. Teach such commands as Alt and the letter. |
 | **Keys that the coach doesn't know are dropped,** such as the keypad's middle key, and text that isn't UTF-8. | Teach a route that doesn't need them, and have learners use a UTF-8 terminal. |
 | **A form's data isn't told from its own words.** In the sample, typing "Record 1042 saved" into a field earns the save. The street "1 City Rd" hides a `City` field below it. Either can bring a hint about damage that wasn't done. | Write the label with its colon, as `"City:"`. Keep such words out of the practice data, and tie a message to a screen that has no fields where you can. |
+| **A stray `_` at either end of a value is only seen if two spaces stand just inside a bracket.** So it's neither wrong nor damage in a field that's padded with `_`, has no brackets or is nearly full. Beside two such spaces, even a `_` that the program draws is part of the value. | Have the practice copy draw its fields in brackets, padded with spaces alone, and two wider than their longest values. |
 | **A message that stays up hides a second save,** so what that save damages or mends is missed. | Give a `saved` condition that stops being true between saves, such as `shows "saved" and not shows "Saving"`, or have the practice copy clear its message at the next key. |
 | **A field that the program changes by itself passes for damage,** such as a total, a time stamp or a name that it puts in capitals. | Leave it out of `fields`, or name it in the `changes` line of each exercise that affects it. |
 | **A field that was abandoned out of sight is taken to be as it was last seen.** If the learner alters a form's second page, leaves without saving, and then saves that record from its first page, they're blamed. Looking at the field and saving again mends that. An unsaved correction can pass for a mend in the same way. | List only the fields that are in sight whenever the record is saved. Have `saved` fit this form's saves alone. |
@@ -186,7 +187,7 @@ The coach *judges* a screen when it checks it for goals, mistakes and saves. A s
 if the coach takes the program to be waiting for a key on it. The proofs go by what the coach has
 read, and these parts are only tested for every rule:
 - Reading courses, keys, terminal output and /proc, and so what a program is really waiting for.
-- Finding words and fields on a screen. A field is read without extra spaces, or `_` at either end.
+- Finding words and fields on a screen. A field is read without extra spaces, or `_` that pads it.
 - That a screen is judged at all, but for the two cases under "Reading a screen". A message that
   only shows while the program works can be missed.
 - That typing ahead, or output that pauses halfway, gives the same credit, damage and hints.

@@ -41,17 +41,16 @@ pub fn Screen.field(self, label: Str) -> Text? {
   none
 }
 
-// Forms pad their values with underscores, which aren't part of them.
+// Underscores at a value's ends are its padding, unless that's seen to be spaces.
 fn field_value(after_label: Str) -> Text {
   rest = after_label.trim_start().trim_prefix(":")
-  value = if rest.trim_start().strip_prefix("[") is some(inside) {
-    bracketed_value(inside)
-  } else {
-    bare_value(rest)
-  }
-
-  single_spaced(value.trim().trim_chars("_"))
+  inside = rest.trim_start().strip_prefix("[") else return without_underscores(bare_value(rest))
+  value = bracketed_value(inside)
+  is_padded_with_spaces = value.starts_with("  ") or (inside.has(']') and value.ends_with("  "))
+  if is_padded_with_spaces { single_spaced(value) } else { without_underscores(value) }
 }
+
+fn without_underscores(value: Str) -> Text { single_spaced(value.trim().trim_chars("_")) }
 
 // The learner may have typed a `]`. The value goes on to the next one, unless a gap or another
 // field comes first.

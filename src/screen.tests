@@ -35,6 +35,7 @@ test "a field's value is read without its padding" {
 test "an underscore is part of a value that's padded with spaces" {
   expect drawn("Surname: [Nguyen_     ]").field("Surname") == "Nguyen_"
   expect drawn("City: [_Piqua__    ]").field("City") == "_Piqua__"
+  expect Screen { rows: ["City: [Piqua___  "] }.field("City") == "Piqua"
 }
 
 test "a blank field differs from a missing one" {
