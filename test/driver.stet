@@ -8,7 +8,7 @@ import /src/practice { Practice }
 
 pub const coach_key = "\u{7}"
 
-pub type Coach { process: Practice, pane: tui.Pane, has_ended: Bool = false }
+pub type Coach { process: Practice, pane: tui.Pane, output: List<u8> = [], has_ended: Bool = false }
 
 // The learner's record is the file that `learner` names.
 pub fn Coach.teach(course: Str, options: [Text] = [], learner: Str = "record") -> Coach {
@@ -21,6 +21,17 @@ pub fn Coach.teach(course: Str, options: [Text] = [], learner: Str = "record") -
 pub fn Coach.text(self) -> Text { @pane.frame(0).text() }
 
 pub fn Coach.press(edit self, keys: Str) { @process.send(keys) }
+
+// Whether the coach has last sent its terminal Esc =, and not Esc >.
+pub fn Coach.has_keypad_codes(self) -> Bool {
+  @output.split('\u{1b}').list().last_where(rest => rest.get(0) is some('=' | '>'))?.get(0) == '='
+}
+
+// Presses these keys on the keypad. Enter is a return.
+pub fn Coach.press_on_keypad(edit self, keys: Str) {
+  if not @has_keypad_codes() { return @press(keys) }
+  for key in keys.bytes { @press("\u{1b}O{Char(key + 64)}") }
+}
 
 pub fn Coach.wait_for(edit self, expected: Str) {
   deadline = Clock.monotonic() + 30s
@@ -52,7 +63,10 @@ pub fn Coach.check(self, holds: Bool, expectation: Str) {
 fn Coach.read(edit self) {
   @process.send("")
   match tasks.limit_waits(20ms, () => @process.wait_for_output()) {
-    :bytes(bytes) => _ = @pane.push(bytes)
+    :bytes(bytes) => {
+      _ = @pane.push(bytes)
+      @output.extend(bytes)
+    }
     :nothing => {}
     :closed => @has_ended = true
   }
