@@ -1,6 +1,7 @@
 import exec { Script }
 import json
 import tasks
+import unix
 import extra/tui
 import server/scenarios {
   CommandResult, HostProcess, becomes_true, read_file, run_command, start_command, write_file,
@@ -204,6 +205,112 @@ test "the program gets the learner's keys and a terminal's reply, and nothing el
     coach.type_text("{coach_key}q")
     expect coach.wait_for_exit(10s) == 0
     expect Exec.stdin_of(0) == "\u{1b}[1;5R{passed_on(strokes.map(typed => typed.0))}"
+  })
+}
+
+// What a program may write, and whether an xterm's keypad sends its own codes after that.
+table Request | bytes: Str                           | has_codes: Bool? {
+  curses_on   | "\u{1b}[?1h\u{1b}="                  | true
+  curses_off  | "\u{1b}[?1l\u{1b}>"                  | false
+  mode_on     | "\u{1b}[?7;66;25h"                   | true
+  mode_off    | "\u{1b}[?66l"                        | false
+  reset       | "\u{1b}c"                            | false
+  soft_reset  | "\u{1b}[!p"                          | false
+  text        | "=>c"                                | none
+  other_modes | "\u{1b}[66h\u{1b}[?166h\u{1b}[?660l" | none
+  title       | "\u{1b}]0;a=b>c\u{7}"                | none
+}
+
+type Requests = List<Request> where it.size <= 4
+type PadKey = Int where 0 <= it <= 17
+
+// The learner's terminal only knows Esc = and Esc >.
+fn has_keypad_codes(coach: HostProcess) -> Bool {
+  coach.terminal_output()
+      .split('\u{1b}')
+      .list()
+      .last_where(rest => rest.get(0) is some('=' | '>'))
+      ?.get(0)
+    == '='
+}
+
+// A keypad key's own code, or its plain character.
+fn on_keypad(key: PadKey, has_codes: Bool) -> Text {
+  plain = "0123456789*+,-./=\r"[key]
+  if not has_codes { return "{Char(plain)}" }
+  if plain == '=' { "\u{1b}OX" } else { "\u{1b}O{Char(plain + 64)}" }
+}
+
+test "whatever a program asks of the keypad, it gets what it would from an xterm" (
+  requests: Requests,
+  key: PadKey,
+  is_cut: Bool,
+) with scenarios {
+  with_tool(() => {
+    var steps: List<exec.ScriptStep> = [:stdout("Form"), :read_until("a")]
+    for request in requests {
+      for piece in request.bytes.bytes.chunks(if is_cut { 1 } else { 99 }) {
+        steps.append([:stdout(piece.utf8_lossy()), :sleep(1ms)])
+      }
+
+      steps.append([:read_until("a")])
+    }
+
+    Exec.register("entry", Script { steps: steps + [:read_to_end] })
+    coach = start_teaching()
+    var has_codes = false, expected = ""
+    for request in requests {
+      coach.type_text("a")
+      _ = tasks.sleep(1s)
+      coach.type_text(on_keypad(key, has_keypad_codes(coach)))
+      has_codes = request.has_codes else has_codes
+      expected.add("a{on_keypad(key, has_codes)}")
+    }
+
+    _ = tasks.sleep(1s)
+    expect Exec.stdin_of(0) == expected
+  })
+}
+
+type End = quit | last_exercise | bad_record | signal(unix.SignalKind)
+
+test "however the coach ends, the keypad is left as usual" with scenarios {
+  end = each(
+    End.quit,
+    :last_exercise,
+    :bad_record,
+    :signal(:term),
+    :signal(:int),
+    :signal(:usr1),
+    :signal(:alrm),
+  )
+  with_tool(() => {
+    Exec.register("entry", Script { steps: [:stdout("\u{1b}=")] + entry().steps })
+    coach = start_teaching()
+    expect has_keypad_codes(coach)
+    if end == :bad_record { write_file("ann", "[") }
+    match end {
+      :quit | :bad_record => coach.type_text("{coach_key}q")
+      :last_exercise => coach.type_text("s{coach_key}n")
+      :signal(kind) => coach.signal(kind)
+    }
+
+    expect coach.wait_for_exit(10s) is some(code) and (code == 0) == (end is :quit | :last_exercise)
+    expect not has_keypad_codes(coach)
+  })
+}
+
+test "a new try starts with a plain keypad, until its program asks" with scenarios {
+  with_tool(() => {
+    Exec.register("entry", Script {
+      steps: [:stdout("Form"), :read_until("a"), :stdout("\u{1b}=Codes"), :read_to_end],
+    })
+
+    coach = start_teaching()
+    press(coach, "a", "Codes")
+    expect has_keypad_codes(coach)
+    coach.type_text("{coach_key}r")
+    expect becomes_true(5s, () => not has_keypad_codes(coach))
   })
 }
 

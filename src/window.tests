@@ -40,6 +40,10 @@ table Stroke | bytes: Str {
   delete     | "\u{1b}[3~"
   f2         | "\u{1b}OQ"
   f12        | "\u{1b}[24~"
+  pad_enter  | "\u{1b}OM"
+  pad_plus   | "\u{1b}Ok"
+  pad_nine   | "\u{1b}Oy"
+  pad_shift  | "\u{1b}O2M"
 }
 
 test "an xterm's keys reach the program byte for byte, however they run together" (
