@@ -11,7 +11,8 @@ These hold within the limits that README.md gives.
 
 1. If I reach the goals in a permitted order, by any route, I get the credit.
 2. I get no credit for a goal before the goals that it depends on, or for one that I've undone.
-3. The coach never types for me. The program gets my keys, in my order, and no others.
+3. The coach never types for me. The program gets the keys that I pressed, in my order, and no
+   others.
 4. Time that I spend waiting for the program, or for its helpers, never brings a hint or marks me
    as slow.
 5. A hint is about the mistake that I made, and the next hint about it is never vaguer.
@@ -101,6 +102,7 @@ These hold within the limits that README.md gives.
   waits in another way. That ends if it answers a key within 0.3 s after 5 s of this, as when a
   login is followed by an event loop. So the first key after such a login may wait up to 5 s.
 - While the window is too small, keys don't reach the program.
+- A keypad key that sends its own code is never the `coach-key`.
 - The program sees an xterm-256color of the course's size. It gets no mouse, and its bell is silent.
 - A skill needs practice if it took a hint when it was last used, or the learner skipped the
   exercise while one of its goals was due. Doing it unaided clears that. Skipping adds no help with
@@ -118,8 +120,9 @@ These hold within the limits that README.md gives.
 - While the coach waits to leave, a hint can still be asked for, and a mistake still brings one.
   Ctrl-C is dropped like any other key. A signal or a lost terminal then counts as quitting.
 - An exercise is recorded when the learner leaves it, or the coach is told to stop or loses its
-  terminal. It's finished if all its goals count then and no damage stands. A SIGKILL loses the one
-  that was under way.
+  terminal. It's finished if all its goals count then and no damage stands. A SIGKILL, or a signal
+  that stands for a crash, loses the one that was under way. Any other that would end the coach
+  tells it to stop.
 - A `coach-key` that a terminal can't tell from another key, such as Ctrl-I from Tab, is refused.
 - A link or a special file in `practice/` is refused. A damaged record is refused and left as it is.
 - The exit code is 1 for a bad course, record or program, and 2 for a bad command line.

@@ -26,7 +26,8 @@ Hint: Compare the number at the top of the form with the one in the task.
 
 Every key goes to the program, except Ctrl-G, which opens the coach's menu: **H**int, **N**ext
 exercise, **R**estart or **Q**uit. Pressing it twice sends it to the program. A few rare keys
-are dropped, as "Limits" says.
+are dropped, as "Limits" says. The keypad sends its own codes while the program asks for them, and
+is left as usual when the coach ends.
 
 Next, Restart and Quit first wait until the learner's earlier keys have gone in and the program has
 answered them or ended, for 30 s at most. Meanwhile the panel says so, no timed hint comes, and
@@ -171,6 +172,7 @@ for an event loop. It gets no timed hints, since nobody can tell when it's worki
 | **Without the kernel's word, the pace measures hesitation more than typing.** Its clock then stops for 0.3 s whenever the screen changes, so steady typing takes none of it. Beside a program that gets no timed hints, nobody is ever behind, and finishing clears `speed` however long it took. | Set the pace by trying the exercise in the coach, and not by a watch. Give a `ready` line if the kernel can't vouch for the program. |
 | **The key after Esc may wait 1.1 s** for Esc to draw something, or 0.1 s if it's Esc too. That splits a command that's typed as Esc and then a letter, if the program times it. Esc's screen is missed if a letter or Enter arrives within 50 ms, since they pass for an Alt key, or if Esc is pressed twice and the program takes over 0.1 s. | Shorten the program's own wait, as with `program env ESCDELAY=25 entry`. Teach such commands as Alt and the letter. |
 | **Keys that the coach doesn't know are dropped,** such as the keypad's middle key, and text that isn't UTF-8. | Teach a route that doesn't need them, and have learners use a UTF-8 terminal. |
+| **The signals that stand for a crash can't be caught,** such as SIGABRT and SIGSEGV. If one is sent to the coach, the terminal and its keypad stay as they stood, as after SIGKILL. | Stop the coach with any other signal, or have the learner run `reset`. |
 | **A form's data isn't told from its own words.** In the sample, typing "Record 1042 saved" into a field earns the save. The street "1 City Rd" hides a `City` field below it. Either can bring a hint about damage that wasn't done. | Write the label with its colon, as `"City:"`. Keep such words out of the practice data, and tie a message to a screen that has no fields where you can. |
 | **A stray `_` at either end of a value is only seen if two spaces stand just inside a bracket.** So it's neither wrong nor damage in a field that's padded with `_`, has no brackets or is nearly full. Beside two such spaces, even a `_` that the program draws is part of the value. | Have the practice copy draw its fields in brackets, padded with spaces alone, and two wider than their longest values. |
 | **A message that stays up hides a second save,** so what that save damages or mends is missed. | Give a `saved` condition that stops being true between saves, such as `shows "saved" and not shows "Saving"`, or have the practice copy clear its message at the next key. |
@@ -236,8 +238,8 @@ damage is the newest.
 - It's sent nothing else but the terminal's replies to its own output.
 - While it's taken to be saving, no key goes in for 30 s unless an interrupt does.
 
-Only tested: the bytes that stand for a key or a reply, when the menu is open, when a save is taken
-to be under way, and how soon a key that's held is sent.
+Only tested: the bytes that stand for a key or a reply, all that's done with the keypad's mode, when
+the menu is open, when a save is taken to be under way, and how soon a key that's held is sent.
 
 **Leaving (11, 12).** Proved:
 - Once the learner has chosen to leave, no further key is queued.

@@ -5,6 +5,7 @@ import ./activity { Activity }
 import ./attempt { Attempt, Topic }
 import ./condition { View }
 import ./drawing { was_half_drawn }
+import ./keypad { Keypad }
 import ./lesson { Exercise, Setup }
 import ./screen { Screen }
 import ./turn { Cue, Stopwatch, Turn, longest_gap, whose_turn }
@@ -19,6 +20,7 @@ data Checkpoint { attempt: Attempt, screen: Screen }
 pub type Desk {
   pub readonly setup: Setup,
   pub readonly pane: tui.Pane,
+  pub readonly keypad: Keypad = Keypad.new(),
   pub readonly attempt: Attempt,
   pub readonly typeahead: Typeahead,
   screen: Screen,
@@ -78,6 +80,7 @@ pub fn Desk.receive(edit self, output: [u8], now: MonotonicTime) -> Text {
 
   before = appearance(@pane)
   replies = @pane.push(output)
+  @keypad.follow(output)
 
   // An event loop may write on every tick and change nothing. That isn't drawing.
   if appearance(@pane) != before {

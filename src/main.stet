@@ -2,11 +2,15 @@ import cli
 import error
 import exec
 import io
+import sockets
 import system
+import tasks
 import terminal
+import unix
 import ./course_file/outline
 import ./course_file/reader
 import ./desk
+import ./keypad
 import ./lesson { Course }
 import ./panel { Layout }
 import ./plan
@@ -85,7 +89,11 @@ fn teach(folder: Path, record_file: Path, first_name: Text?) -> u8 {
   learner = record.add(record_file, [])
   if (first else plan.next_exercise(course.exercises, learner)) is some(start) {
     (_, signal) = terminal.full_screen(5s, screen => {
-      teach_from(start, screen, course, "{folder}/practice", record_file, learner)
+      // A panic doesn't drop the window, and nor does a signal that runs out of grace.
+      screen.set_exit_sequence(keypad.request(has_codes: false))
+      until_other_signal(() => {
+        teach_from(start, screen, course, "{folder}/practice", record_file, learner)
+      })
     })
 
     if signal is some(kind) {
@@ -96,6 +104,19 @@ fn teach(folder: Path, record_file: Path, first_name: Text?) -> u8 {
 
   Console.print(plan.summary(course.exercises, record.load(record_file)))
   0
+}
+
+// `full_screen` only catches the usual requests to stop. Any other signal that ends a program would
+// leave the terminal as it stood, so here it cancels `work` too.
+fn until_other_signal<E>(work: fn() fails E) {
+  others = unix.SignalKind.all.filter(kind => {
+    kind.can_be_received
+      and kind is not :term | :int | :hup | :quit | :winch | :chld | :cont | :tstp
+  })
+
+  sockets.receive_signals(others, signals => tasks.cancel_when(work, () => {
+    if signals.next() is some(kind) { Signals.exit_with_signal(kind) }
+  }))
 }
 
 fn teach_from(

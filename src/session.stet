@@ -6,6 +6,7 @@ import extra/tui { Event }
 import ./activity { Activity }
 import ./controls
 import ./desk { Desk }
+import ./keypad
 import ./lesson { Exercise, Setup }
 import ./panel { Layout }
 import ./practice { Output, Practice }
@@ -145,6 +146,7 @@ fn Session.update(edit self, edit window: Window, size: (Int, Int), now: Monoton
     return leaving.exit
   }
 
+  window.set_keypad(@desk.keypad.has_codes)
   window.draw(@layout.draw(@desk, size, @is_menu_open, @ending, is_leaving))
   none
 }
@@ -250,10 +252,10 @@ fn Session.look(edit self, is_paused: Bool) {
 fn Session.send_keys(edit self, keys: [Event]) {
   claim Practice.send.calls.size == 1
   claim before Practice.send(_, input) {
-    input == keys.flat_map(key => (old @desk.pane).encode_event(key, 0, 0))
+    input == keys.flat_map(key => keypad.encode(old @desk.pane, key))
   }
 
-  @program.send(keys.flat_map(key => @desk.pane.encode_event(key, 0, 0)))
+  @program.send(keys.flat_map(key => keypad.encode(@desk.pane, key)))
 }
 
 fn Session.wait_for_output(self) -> Output {

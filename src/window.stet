@@ -1,16 +1,19 @@
 // The learner's own terminal.
 import terminal
 import extra/tui
+import ./keypad
 
 // A longer paste arrives in several pieces.
 const paste_piece_size = 1 << 16
 
-pub type Window {
+// However a window goes, the keypad is left as usual.
+pub unique type Window {
   parser: tui.InputParser,
   display: tui.Display,
   typed_at: MonotonicTime,
   after_escape: tui.Event? = none,  // This key arrived along with the Esc that was just returned.
-}
+  has_keypad_codes: Bool? = none,   // This is what the terminal was last asked for, if it's known.
+} cleanup write(keypad.request(has_codes: false))
 
 pub fn Window.new() -> Window {
   Window {
@@ -34,7 +37,7 @@ pub fn Window.time_to_next_event(self) -> Duration {
 pub fn Window.next_event(edit self) -> tui.Event? {
   if @after_escape.take() is some(key) { return key }
   if @time_to_next_event() <= 0s { @parser.flush() }
-  event = recognized(try @parser.next())
+  event = try next_recognized(edit @parser)
 
   // The parser reads Esc before a sequence as Alt, which the program would get as another sequence.
   bytes = @parser.last_bytes()
@@ -43,8 +46,11 @@ pub fn Window.next_event(edit self) -> tui.Event? {
   tui.Event.key(:escape, :plain)
 }
 
-// The parser doesn't know how some terminals send Shift-F1 to Shift-F4.
-fn recognized(take event: tui.Event) -> tui.Event {
+// The parser takes the keypad's Enter for the other one, and doesn't know how some terminals send
+// Shift-F1 to Shift-F4.
+fn next_recognized(edit parser: tui.InputParser) -> tui.Event? {
+  event = try parser.next()
+  if keypad.is_code(parser.last_bytes()) { return :unknown(parser.last_bytes()) }
   if event is :unknown(bytes)
       and bytes.strip_prefix("\u{1b}O2") is some([letter])
       and letter is 'P'..='S' {
@@ -64,12 +70,20 @@ fn first_event(bytes: [u8]) -> tui.Event? {
   var parser = tui.InputParser.new(paste_piece_size)
   parser.push(bytes)
   parser.flush()
-  parser.next()
+  next_recognized(edit parser)
 }
 
 pub fn Window.draw(edit self, take frame: tui.Frame) { write(@display.draw(frame)) }
 
-pub fn Window.invalidate(edit self) { @display.invalidate() }
+pub fn Window.set_keypad(edit self, has_codes: Bool) {
+  if @has_keypad_codes != has_codes { write(keypad.request(has_codes)) }
+  @has_keypad_codes = has_codes
+}
+
+pub fn Window.invalidate(edit self) {
+  @display.invalidate()
+  @has_keypad_codes = none
+}
 
 pub fn Window.restore(edit self) { write(@display.restore()) }
 

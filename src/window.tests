@@ -1,4 +1,7 @@
+import system
 import tasks
+
+with Stdout = system.FakeStdout.new()
 
 // The keys that are found in bytes which arrive all at once.
 fn keys_in(typed: Str) -> List<tui.Event> {
@@ -18,7 +21,7 @@ test "Esc and an arrow are two keys, even if they arrive together" {
 
 fn passed_on(typed: Str) -> Text? {
   pane = tui.Pane.new(80, 24, 0)
-  keys_in(typed).flat_map(key => pane.encode_event(key, 0, 0)).into_text()
+  keys_in(typed).flat_map(key => keypad.encode(pane, key)).into_text()
 }
 
 test "Shift-F1 and Shift-F4 reach the program as an xterm sends them" {
