@@ -97,7 +97,19 @@ pub fn Watch.observe(edit self, view: View) {
   }
 
   // A message that vanishes while the program redraws hasn't gone.
+  prove identical(@shows_saved, old @shows_saved)
   for at, form in @forms {
+    invariant every other, described in @forms {
+      was_up = (old @shows_saved)[other]
+      @shows_saved[other]
+        == if other >= at {
+          was_up
+        } else {
+          described.saved.is_true(view)
+            or (was_up and not view.is_finished and not described.saved.is_false(view))
+        }
+    }
+
     may_be_up = @shows_saved[at] and not view.is_finished and not form.saved.is_refuted(view)
     @shows_saved[at] = may_be_up or form.saved.holds(view)
   }
