@@ -25,6 +25,7 @@ pub fn encode(pane: tui.Pane, key: Event) -> List<u8> {
 // How much of a sequence has been read: Esc, Esc [, Esc [ ! or Esc [ ? and some modes' numbers.
 type Stage = text | escape | bracket | soft_reset | modes(number: Int, has_keypad: Bool)
 
+const escape: u8 = 0x1b
 const keypad_mode = 66
 
 // Follows what a program's output asks of the keypad.
@@ -34,6 +35,7 @@ pub fn Keypad.new() -> Keypad { Keypad {} }
 
 // The output may be split anywhere.
 pub fn Keypad.follow(edit self, output: [u8]) {
+  if @stage == :text and not output.has(escape) { return }
   for byte in output {
     if asks_for_codes(@stage, byte) is some(has_codes) { @has_codes = has_codes }
     @stage = next_stage(@stage, byte)
@@ -52,7 +54,7 @@ fn asks_for_codes(stage: Stage, byte: u8) -> Bool? {
 
 fn next_stage(stage: Stage, byte: u8) -> Stage {
   match (stage, byte) {
-    (_, 0x1b) => :escape
+    _ if byte == escape => :escape
     (:escape, '[') => :bracket
     (:bracket, '!') => :soft_reset
     (:bracket, '?') => :modes(0, false)
