@@ -271,16 +271,16 @@ lost terminal doesn't wait.
   Both must find it reading keys. If the kernel can't tell, both must find a `ready` screen whose
   text, highlights or cursor row have changed since the last key.
 - At both, the screen is still and not `busy`, the menu is shut and the window is large enough.
-- The pace may also count the time since a key's answer, on a screen that isn't yet still. Every
-  check in that time must find the program reading keys, with all the rest as above.
+- The pace alone may also count time on a screen that isn't yet still. Every check in that time must
+  find the program reading keys, with all the rest as above.
 - While no time counts and the learner does nothing, no hint comes for a goal or the pace, and one
   at most for each mistake.
 - A screen only brings a form's hint with further damage, or if that form is damaged and has had
   none.
 
 Only tested: that the learner's time counts at all, and so that a timed hint or the hint on pace
-ever comes. After some keys it doesn't, as "Limits" says. So is telling a key's answer from a
-spinner.
+ever comes. After some keys it doesn't, as "Limits" says. It's also only tested that the pace's
+extra time begins at a key's answer, and never at a spinner's frame.
 
 **Hints (5).** Proved, for all but the hint on pace:
 - While damage stands, the hint is one of its form's, and a screen brings none about a goal or a
@@ -294,8 +294,8 @@ spinner.
 
 **Pace (16, 17).** Proved:
 - Its clock starts at nothing on each try, is never set back, and never runs faster than a real one.
-- It only counts time that may count under "Waiting", and none while the exercise is finished or a
-  key may still be answered. Its hint is given just when that time reaches the pace.
+- It only counts time that may count under "Waiting", and never moves while the exercise is finished
+  or a key may still be answered. Its hint is given just when that time reaches the pace.
 - Finishing without that hint notes no help with `speed`, unless a goal or a form shares the name,
   or help is carried over from before a restart or a quit.
 - Counting that time changes no tick, no damage, no other hint and no wait for one, and this hint
