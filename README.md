@@ -221,7 +221,7 @@ read, and these parts are only tested for every rule:
 - Unless it's `busy`, a screen is judged in two cases: the program is found reading keys, or it has
   never been found waiting on its terminal and the screen is still and `ready`.
 
-**Credit (1, 2, 8, 9).** Proved, for each screen that's judged:
+**Credit (1, 2).** Proved, for each screen that's judged:
 - No goal counts unless it was seen, and all the goals that it depends on count.
 - A goal that appears while it's permitted, and isn't early, is credited. It counts until it or one
   before it is undone. While another goal waits for a save, this is only proved for goals that are
@@ -235,7 +235,7 @@ read, and these parts are only tested for every rule:
 
 So unsaved work only stops counting when a screen shows that it's gone. Quitting doesn't undo it.
 
-**Damage (14, 15).** Proved, for each screen that's judged:
+**Damage (11, 12).** Proved, for each screen that's judged:
 - The record is that of the first form that fits, or else the last record that showed. A screen with
   none of a form's fields never changes it to one of that form's.
 - Fields are only read on a finished screen of their own record, and a field's original never
@@ -248,7 +248,7 @@ So unsaved work only stops counting when a screen shows that it's gone. Quitting
 Only tested: that a field's original and its last reading are what the program had stored, and which
 damage is the newest.
 
-**Keys (3, 10).** Proved:
+**Keys (3, 8).** Proved:
 - The program is sent the keys that the learner meant for it while they could see it, once each and
   in order. A key that's still held when the exercise or the program ends is never sent.
 - It's sent nothing else but the terminal's replies to its own output.
@@ -257,7 +257,7 @@ damage is the newest.
 Only tested: the bytes that stand for a key or a reply, all that's done with the keypad's mode, when
 the menu is open, when a save is taken to be under way, and how soon a key that's held is sent.
 
-**Leaving (11, 12).** Proved:
+**Leaving (8, 9).** Proved:
 - Once the learner has chosen to leave, no further key is queued.
 - The coach then goes just when they choose again, 30 s have passed, the program has ended, or all
   their keys have gone in and the last is taken to be answered.
@@ -292,7 +292,7 @@ extra time begins at a key's answer, and never at a spinner's frame.
 - Each is the next in its list, until the last. So none is vaguer than an earlier one, unless that
   was taken back with a half-drawn screen.
 
-**Pace (16, 17).** Proved:
+**Pace (13, 14).** Proved:
 - Its clock starts at nothing on each try, is never set back, and never runs faster than a real one.
 - It only counts time that may count under "Waiting", and never moves while the exercise is finished
   or a key may still be answered. Its hint is given just when that time reaches the pace.
@@ -303,7 +303,7 @@ extra time begins at a key's answer, and never at a spinner's frame.
 
 Only tested: that a whole exercise goes on to earn the same with a pace as without.
 
-**The next exercise (6, 13).** A visit is one try at an exercise, as the record has it. Proved:
+**The next exercise (6, 10).** A visit is one try at an exercise, as the record has it. Proved:
 - A fresh visit marks a skill for practice just if one of that skill's goals, forms or its pace took
   a hint, or one of its goals was due when the learner skipped.
 - Otherwise it clears the skill just if all its goals there were reached, saved or not, or the
