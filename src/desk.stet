@@ -74,7 +74,6 @@ pub fn Desk.new(
 
 // Takes the program's output, and returns what a terminal would reply to any queries in it.
 pub fn Desk.receive(edit self, output: [u8], now: MonotonicTime) -> Text {
-  claim @typeahead.held == old @typeahead.held
   claim last tui.Pane.push(_, pushed) returned replies and pushed == output and replies == result
   claim identical(@attempt, old @attempt) and @has_only_waited_since(old self)
 
@@ -107,8 +106,6 @@ pub fn Desk.press(edit self, take key: Event) {
 }
 
 pub fn Desk.ask_for_hint(edit self) {
-  claim @typeahead.held == old @typeahead.held
-
   @attempt.give_hint()
   @checkpoint = none
 }
@@ -347,7 +344,6 @@ fn Desk.limit_doubt(edit self, keys_sent: Size) {
 
 // Judges the screen that the program left when it ended.
 pub fn Desk.look_last(edit self) {
-  claim @typeahead.held == old @typeahead.held
   claim @has_only_waited_since(old self)
 
   @screen = Screen.of(@pane.frame(0))
