@@ -4,8 +4,8 @@ import extra/tui { Event }
 import ./activity { Activity }
 import ./attempt { Attempt, Topic }
 import ./condition { View }
+import ./display { Display }
 import ./drawing { was_half_drawn }
-import ./keypad { Keypad }
 import ./lesson { Exercise, Setup }
 import ./screen { Screen }
 import ./turn { Cue, Stopwatch, Turn, longest_gap, whose_turn }
@@ -19,11 +19,9 @@ data Checkpoint { attempt: Attempt, screen: Screen }
 
 pub type Desk {
   pub readonly setup: Setup,
-  pub readonly pane: tui.Pane,
-  pub readonly keypad: Keypad = Keypad.new(),
+  pub readonly display: Display,
   pub readonly attempt: Attempt,
   pub readonly typeahead: Typeahead,
-  screen: Screen,
   judged: Screen = Screen { rows: [] },  // The latest screen that was judged.
   scrolled: Size = 0,                    // How far the pane had scrolled by then.
   checkpoint: Checkpoint? = none,
@@ -32,11 +30,7 @@ pub type Desk {
   vouched_at: MonotonicTime? = none,  // When it last read keys plainly, if that's still its way.
   tried_at: MonotonicTime? = none,    // When the last key went in, if it was long after that.
   is_in_step: Bool = false,           // It was surely waiting when the last key went in, or since.
-  is_screen_stale: Bool = false,      // It hasn't changed since the last key was sent.
   keys_in_doubt: Int = 0,             // Those that were sent blind while a goal was in doubt.
-  stirred_at: MonotonicTime,          // The latest drawing, or key sent.
-  changed_at: MonotonicTime,          // The latest change to what's on the screen.
-  animated_at: MonotonicTime,         // The latest such change that answered no key.
 
   // It has been reading keys, and drawing nothing, since it answered one then. The pace has yet to
   // count that time.
@@ -61,13 +55,9 @@ pub fn Desk.new(
   claim result.typeahead.held.is_empty() and result.attempt.elapsed == 0s
 
   Desk {
-    pane: tui.Pane.new(setup.columns, setup.rows, 0),
+    display: Display.new(setup.columns, setup.rows, now),
     attempt: Attempt.new(exercise, setup.patience, earlier_hints),
     typeahead: Typeahead.new(now),
-    screen: Screen { rows: [] },
-    stirred_at: now,
-    changed_at: now,
-    animated_at: now,
     setup,
   }
 }
@@ -77,23 +67,13 @@ pub fn Desk.receive(edit self, output: [u8], now: MonotonicTime) -> Text {
   claim last tui.Pane.push(_, pushed) returned replies and pushed == output and replies == result
   claim identical(@attempt, old @attempt) and @has_only_waited_since(old self)
 
-  before = appearance(@pane)
-  replies = @pane.push(output)
-  @keypad.follow(output)
-
-  // An event loop may write on every tick and change nothing. That isn't drawing.
-  if appearance(@pane) != before {
-    @stirred_at = now
+  receipt = @display.receive(output, now)
+  if receipt.has_drawn {
     @answered_at = none
     @typeahead.note_drawing(now)
   }
 
-  replies
-}
-
-fn appearance(pane: tui.Pane) -> (List<List<tui.Run>>, (Int, Int)?) {
-  frame = pane.frame(0)
-  (frame.runs(), frame.cursor)
+  receipt.replies
 }
 
 pub fn Desk.press(edit self, take key: Event) {
@@ -169,7 +149,7 @@ pub fn Desk.look(
     start == now
       and result.is_empty()
       and not is_paused
-      and now - @changed_at >= 300ms
+      and now - @display.changed_at >= 300ms
       and @awaits_key(activity)
   }
 
@@ -192,9 +172,9 @@ pub fn Desk.look(
   // A screen isn't finished while the program works, unless it's `ready` and the program has never
   // waited on its terminal. One that it waits on is judged.
   claim @has_waited == (old @has_waited or activity is :reading_keys | :unsure)
-  claim @screen == Screen.of(@pane.frame(0))
+  claim @display.screen == Screen.of(@display.pane.frame(0))
   claim every Attempt.observe(_, view) returned _ {
-    view.screen == @screen and not (view.is_finished and @is_at_work(activity))
+    view.screen == @display.screen and not (view.is_finished and @is_at_work(activity))
   }
 
   claim if activity == :reading_keys and not @looks_busy() {
@@ -205,14 +185,14 @@ pub fn Desk.look(
   claim if not @has_waited
       and @looks_ready()
       and not @looks_busy()
-      and now - old @stirred_at >= 300ms {
+      and now - old @display.stirred_at >= 300ms {
     any Desk.judge(_, is_finished, _) returned _ { is_finished }
   }
 
-  @read_screen(now)
+  @display.read_screen(@typeahead.is_answer_due, now)
   @review_way_of_waiting(activity, now)
   turn = whose_turn(activity, @cue(), @has_waited, has_read_keys: @vouched_at is not none)
-  quiet = now - @stirred_at
+  quiet = now - @display.stirred_at
   is_certain = turn == :learner and activity == :reading_keys
   is_settled = quiet >= settling_time or is_certain
   is_finished = is_settled and (turn == :learner or (turn == :unknown and quiet >= stillness))
@@ -220,8 +200,10 @@ pub fn Desk.look(
   if is_certain { @is_in_step = true }
 
   // Nobody can tell whether a program that's running on a `ready` screen is at work.
-  is_learners =
-    turn == :learner and activity != :working and not is_paused and now - @changed_at >= stillness
+  is_learners = turn == :learner
+    and activity != :working
+    and not is_paused
+    and now - @display.changed_at >= stillness
   if is_certain or is_learners { @checkpoint = none }
   prove @has_only_waited_since(old self)
   learner_time = @stopwatch.lap(is_learners, now)
@@ -250,8 +232,7 @@ pub fn Desk.look(
   keys = @typeahead.release(turn, activity, now, stake)
   if not keys.is_empty() {
     @is_in_step = is_certain
-    @stirred_at = now
-    @is_screen_stale = true
+    @display.note_key_sent(now)
     is_overdue = @vouched_at is some(at) and now - at >= longest_hold
     @tried_at = if is_overdue and activity is :unsure | :asleep { now } else { none }
     @checkpoint = none  // What's drawn next may be the answer to this key.
@@ -269,7 +250,7 @@ pub fn Desk.look(
 fn Desk.take_time_since_answer(edit self, is_still: Bool, now: MonotonicTime) -> Duration? {
   claim identical(self, Desk { ..old self, answered_at: @answered_at })
 
-  has_next_key = not @typeahead.held.is_empty() and now - @animated_at >= stillness
+  has_next_key = not @typeahead.held.is_empty() and now - @display.animated_at >= stillness
   if not is_still and not has_next_key { return none }
   time = now - try @answered_at.take()
   if time <= longest_gap { time } else { none }
@@ -282,7 +263,7 @@ fn Desk.review_way_of_waiting(edit self, activity: Activity, now: MonotonicTime)
   if activity == :reading_keys {
     @vouched_at = now
     @tried_at = none
-  } else if not @is_screen_stale and @tried_at.take() is some(at) and now - at < stillness {
+  } else if not @display.is_stale and @tried_at.take() is some(at) and now - at < stillness {
     @vouched_at = none
     @typeahead.note_listening(now)
   }
@@ -294,9 +275,10 @@ fn Desk.judge(edit self, is_finished: Bool, is_certain: Bool) {
   claim @has_only_waited_since(old self)
   claim any Attempt.observe(_, view) returned _ { view.is_finished == is_finished }
 
-  if @screen != @judged {
-    scrolled = @pane.lines_scrolled - @scrolled
-    if @checkpoint is some(earlier) and was_half_drawn(earlier.screen, @judged, @screen, scrolled) {
+  if @display.screen != @judged {
+    scrolled = @display.pane.lines_scrolled - @scrolled
+    if @checkpoint is some(earlier)
+        and was_half_drawn(earlier.screen, @judged, @display.screen, scrolled) {
       @attempt = earlier.attempt
     } else {
       @checkpoint = if is_certain {
@@ -306,11 +288,11 @@ fn Desk.judge(edit self, is_finished: Bool, is_certain: Bool) {
       }
     }
 
-    @judged = @screen
+    @judged = @display.screen
   }
 
-  @scrolled = @pane.lines_scrolled
-  @attempt.observe(View { screen: @screen, is_finished })
+  @scrolled = @display.pane.lines_scrolled
+  @attempt.observe(View { screen: @display.screen, is_finished })
 }
 
 // The program may be saving, or may have finished a screen that the coach can't be sure of yet.
@@ -322,7 +304,7 @@ fn Desk.stake(self, turn: Turn, is_finished: Bool) -> Stake {
   is_at_stake = if turn == :program {
     may_be_saving
   } else {
-    @may_take_back() or @attempt.would_change(View { screen: @screen, is_finished: true })
+    @may_take_back() or @attempt.would_change(View { screen: @display.screen, is_finished: true })
   }
 
   if is_at_stake { :screen } else { :nothing }
@@ -346,7 +328,7 @@ fn Desk.limit_doubt(edit self, keys_sent: Size) {
 pub fn Desk.look_last(edit self) {
   claim @has_only_waited_since(old self)
 
-  @screen = Screen.of(@pane.frame(0))
+  @display.read_last_screen()
   @judge(is_finished: true, is_certain: true)
 }
 
@@ -357,32 +339,23 @@ pub fn Desk.is_caught_up(self) -> Bool {
 
 // The kernel can't say when a program starts to wait, so the coach looks often while things happen.
 pub fn Desk.time_to_next_look(self, now: MonotonicTime) -> Duration {
-  if now - @stirred_at < 100ms or not @typeahead.held.is_empty() { 5ms } else { 100ms }
-}
-
-fn Desk.read_screen(edit self, now: MonotonicTime) {
-  screen = Screen.of(@pane.frame(0))
-  if screen == @screen { return }
-  @screen = screen
-  @changed_at = now
-  if not @typeahead.is_answer_due { @animated_at = now }
-  @is_screen_stale = false
+  if now - @display.stirred_at < 100ms or not @typeahead.held.is_empty() { 5ms } else { 100ms }
 }
 
 fn Desk.cue(self) -> Cue {
-  view = View { screen: @screen, is_finished: true }
+  view = View { screen: @display.screen, is_finished: true }
   if @setup.busy.holds(view) { return :busy }
   if not @setup.ready.is_given() { return :silent }
   if not @setup.ready.holds(view) { return :not_ready }
-  if @is_screen_stale { :stale } else { :ready }
+  if @display.is_stale { :stale } else { :ready }
 }
 
 spec fn Desk.looks_busy(self) -> Bool {
-  @setup.busy.is_true(View { screen: @screen, is_finished: true })
+  @setup.busy.is_true(View { screen: @display.screen, is_finished: true })
 }
 
 spec fn Desk.looks_ready(self) -> Bool {
-  @setup.ready.is_true(View { screen: @screen, is_finished: true })
+  @setup.ready.is_true(View { screen: @display.screen, is_finished: true })
 }
 
 spec fn Desk.is_at_work(self, activity: Activity) -> Bool {
@@ -390,7 +363,7 @@ spec fn Desk.is_at_work(self, activity: Activity) -> Bool {
 }
 
 spec fn Desk.awaits_key(self, activity: Activity) -> Bool {
-  is_fresh = @looks_ready() and not @is_screen_stale
+  is_fresh = @looks_ready() and not @display.is_stale
   not @looks_busy() and (activity == :reading_keys or (activity is :unsure | :asleep and is_fresh))
 }
 

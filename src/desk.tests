@@ -831,14 +831,14 @@ fn Viewer.wait(edit self, activity: Activity, time: Duration) {
 fn Viewer.see(edit self, rows: [Text], painter: Painter, cuts: [(Int, Pause)]) {
   @desk.press(enter)
   @wait(:reading_keys, 30ms)
-  (earlier, output) = (Screen.of(@desk.pane.frame(0)).rows, painter.output(rows))
+  (earlier, output) = (Screen.of(@desk.display.pane.frame(0)).rows, painter.output(rows))
   var drawn = 0
   for (at, pause) in cuts.sorted_by(cut => cut.0) {
     _ = @desk.receive(output.bytes[drawn..at], @now)
     drawn = at
 
     // New rows above old ones are a screen in their own right, as NOTES.md says.
-    shown = Screen.of(@desk.pane.frame(0)).rows
+    shown = Screen.of(@desk.display.pane.frame(0)).rows
     has_whole_rows = every row in 0..rows.size {
       shown[row] == rows[row] or shown[row] == earlier[row]
     }

@@ -87,7 +87,7 @@ pub fn Layout.draw(
     return frame
   }
 
-  screen = desk.pane.frame(0)
+  screen = desk.display.pane.frame(0)
   frame.put_frame(0, 0, screen)
   frame.cursor = if is_menu_open or ending is not none { none } else { screen.cursor }
 

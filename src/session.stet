@@ -146,7 +146,7 @@ fn Session.update(edit self, edit window: Window, size: (Int, Int), now: Monoton
     return leaving.exit
   }
 
-  window.set_keypad(@desk.keypad.has_codes)
+  window.set_keypad(@desk.display.keypad.has_codes)
   window.draw(@layout.draw(@desk, size, @is_menu_open, @ending, is_leaving))
   none
 }
@@ -252,10 +252,10 @@ fn Session.look(edit self, is_paused: Bool) {
 fn Session.send_keys(edit self, keys: [Event]) {
   claim Practice.send.calls.size == 1
   claim before Practice.send(_, input) {
-    input == keys.flat_map(key => keypad.encode(old @desk.pane, key))
+    input == keys.flat_map(key => keypad.encode(old @desk.display.pane, key))
   }
 
-  @program.send(keys.flat_map(key => keypad.encode(@desk.pane, key)))
+  @program.send(keys.flat_map(key => keypad.encode(@desk.display.pane, key)))
 }
 
 fn Session.wait_for_output(self) -> Output {
