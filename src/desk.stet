@@ -5,8 +5,8 @@ import ./activity { Activity }
 import ./attempt { Attempt, Topic }
 import ./condition { View }
 import ./display { Display }
-import ./drawing { was_half_drawn }
 import ./lesson { Exercise, Setup }
+import ./rewind { Rewind }
 import ./screen { Screen }
 import ./turn { Cue, Stopwatch, Turn, longest_gap, whose_turn }
 import ./typeahead { Stake, Typeahead, longest_hold, settling_time }
@@ -14,17 +14,12 @@ import ./typeahead { Stake, Typeahead, longest_hold, settling_time }
 // A screen that has changed within this time may be showing progress, as a spinner does.
 const stillness = 300ms
 
-// How things stood before the coach judged a screen that may turn out to have been half drawn.
-data Checkpoint { attempt: Attempt, screen: Screen }
-
 pub type Desk {
   pub readonly setup: Setup,
   pub readonly display: Display,
   pub readonly attempt: Attempt,
   pub readonly typeahead: Typeahead,
-  judged: Screen = Screen { rows: [] },  // The latest screen that was judged.
-  scrolled: Size = 0,                    // How far the pane had scrolled by then.
-  checkpoint: Checkpoint? = none,
+  rewind: Rewind = Rewind.new(),
   stopwatch: Stopwatch = Stopwatch.new(),
   has_waited: Bool = false,           // It has been found waiting on its terminal, alone or not.
   vouched_at: MonotonicTime? = none,  // When it last read keys plainly, if that's still its way.
@@ -36,10 +31,10 @@ pub type Desk {
   // count that time.
   answered_at: MonotonicTime? = none,
 }
-  claim if @checkpoint is some(earlier) { @attempt.is_within_allowance_of(earlier.attempt) }
+  claim if @rewind.checkpoint is some(earlier) { @attempt.is_within_allowance_of(earlier.attempt) }
 
   // Taking a screen back never changes the time toward the pace, which only a look can add to.
-  claim if @checkpoint is some(earlier) { earlier.attempt.elapsed == @attempt.elapsed }
+  claim if @rewind.checkpoint is some(earlier) { earlier.attempt.elapsed == @attempt.elapsed }
   claim every method except [look] { @attempt.elapsed == old @attempt.elapsed }
   claim every method except [look] { @answered_at is none or @answered_at == old @answered_at }
 
@@ -81,13 +76,13 @@ pub fn Desk.press(edit self, take key: Event) {
   claim @has_only_waited_since(old self)
 
   @attempt.note_key()
-  if edit @checkpoint is some(checkpoint) { checkpoint.attempt.note_key() }
+  @rewind.note_key()
   @typeahead.hold(key)
 }
 
 pub fn Desk.ask_for_hint(edit self) {
   @attempt.give_hint()
-  @checkpoint = none
+  @rewind.let_stand()
 }
 
 // Judges the screen, counts the learner's time, and returns the keys that the program should get
@@ -204,7 +199,7 @@ pub fn Desk.look(
     and activity != :working
     and not is_paused
     and now - @display.changed_at >= stillness
-  if is_certain or is_learners { @checkpoint = none }
+  if is_certain or is_learners { @rewind.let_stand() }
   prove @has_only_waited_since(old self)
   learner_time = @stopwatch.lap(is_learners, now)
   @attempt.spend(learner_time)
@@ -235,7 +230,7 @@ pub fn Desk.look(
     @display.note_key_sent(now)
     is_overdue = @vouched_at is some(at) and now - at >= longest_hold
     @tried_at = if is_overdue and activity is :unsure | :asleep { now } else { none }
-    @checkpoint = none  // What's drawn next may be the answer to this key.
+    @rewind.let_stand()  // What's drawn next may be the answer to this key.
     @stopwatch = Stopwatch.new()
     @answered_at = none
     @attempt.note_key_sent()
@@ -269,29 +264,11 @@ fn Desk.review_way_of_waiting(edit self, activity: Activity, now: MonotonicTime)
   }
 }
 
-// A screen is believed at once. If it turns out to have been half drawn, its credit and its hints
-// are taken back, and the fuller one is judged in its place.
 fn Desk.judge(edit self, is_finished: Bool, is_certain: Bool) {
   claim @has_only_waited_since(old self)
   claim any Attempt.observe(_, view) returned _ { view.is_finished == is_finished }
 
-  if @display.screen != @judged {
-    scrolled = @display.pane.lines_scrolled - @scrolled
-    if @checkpoint is some(earlier)
-        and was_half_drawn(earlier.screen, @judged, @display.screen, scrolled) {
-      @attempt = earlier.attempt
-    } else {
-      @checkpoint = if is_certain {
-        none
-      } else {
-        Checkpoint { attempt: @attempt, screen: @judged }
-      }
-    }
-
-    @judged = @display.screen
-  }
-
-  @scrolled = @display.pane.lines_scrolled
+  @rewind.prepare(edit @attempt, @display, is_certain)
   @attempt.observe(View { screen: @display.screen, is_finished })
 }
 
@@ -304,17 +281,11 @@ fn Desk.stake(self, turn: Turn, is_finished: Bool) -> Stake {
   is_at_stake = if turn == :program {
     may_be_saving
   } else {
-    @may_take_back() or @attempt.would_change(View { screen: @display.screen, is_finished: true })
+    @rewind.would_change(@attempt)
+      or @attempt.would_change(View { screen: @display.screen, is_finished: true })
   }
 
   if is_at_stake { :screen } else { :nothing }
-}
-
-fn Desk.may_take_back(self) -> Bool {
-  earlier = @checkpoint else return false
-  earlier.attempt.progress.fallback != @attempt.progress.fallback
-    or earlier.attempt.given != @attempt.given
-    or earlier.attempt.watch != @attempt.watch
 }
 
 // Keys that go in while the program isn't reading them may be answered before the coach can look.
@@ -373,5 +344,5 @@ spec fn Desk.has_only_waited_since(self, was: Desk) -> Bool {
 }
 
 spec fn Desk.standing(self) -> Attempt {
-  if @checkpoint is some(earlier) { earlier.attempt } else { @attempt }
+  if @rewind.checkpoint is some(earlier) { earlier.attempt } else { @attempt }
 }
