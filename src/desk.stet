@@ -5,14 +5,13 @@ import ./activity { Activity }
 import ./attempt { Attempt, Topic }
 import ./condition { View }
 import ./display { Display }
+import ./habits { Habits }
 import ./lesson { Exercise, Setup }
+import ./look { Look, stillness }
 import ./rewind { Rewind }
 import ./screen { Screen }
-import ./turn { Cue, Stopwatch, Turn, longest_gap, whose_turn }
-import ./typeahead { Stake, Typeahead, longest_hold, settling_time }
-
-// A screen that has changed within this time may be showing progress, as a spinner does.
-const stillness = 300ms
+import ./turn { Cue, Stopwatch, longest_gap }
+import ./typeahead { Stake, Typeahead }
 
 pub type Desk {
   pub readonly setup: Setup,
@@ -21,11 +20,8 @@ pub type Desk {
   pub readonly typeahead: Typeahead,
   rewind: Rewind = Rewind.new(),
   stopwatch: Stopwatch = Stopwatch.new(),
-  has_waited: Bool = false,           // It has been found waiting on its terminal, alone or not.
-  vouched_at: MonotonicTime? = none,  // When it last read keys plainly, if that's still its way.
-  tried_at: MonotonicTime? = none,    // When the last key went in, if it was long after that.
-  is_in_step: Bool = false,           // It was surely waiting when the last key went in, or since.
-  keys_in_doubt: Int = 0,             // Those that were sent blind while a goal was in doubt.
+  habits: Habits = Habits.new(),
+  keys_in_doubt: Int = 0,  // Those that were sent blind while a goal was in doubt.
 
   // It has been reading keys, and drawing nothing, since it answered one then. The pace has yet to
   // count that time.
@@ -166,7 +162,7 @@ pub fn Desk.look(
 
   // A screen isn't finished while the program works, unless it's `ready` and the program has never
   // waited on its terminal. One that it waits on is judged.
-  claim @has_waited == (old @has_waited or activity is :reading_keys | :unsure)
+  claim @habits.has_waited == (old @habits.has_waited or activity is :reading_keys | :unsure)
   claim @display.screen == Screen.of(@display.pane.frame(0))
   claim every Attempt.observe(_, view) returned _ {
     view.screen == @display.screen and not (view.is_finished and @is_at_work(activity))
@@ -177,59 +173,43 @@ pub fn Desk.look(
   }
 
   // So is any `ready` screen of one that has never waited, once it has been still for a moment.
-  claim if not @has_waited
+  claim if not @habits.has_waited
       and @looks_ready()
       and not @looks_busy()
       and now - old @display.stirred_at >= 300ms {
     any Desk.judge(_, is_finished, _) returned _ { is_finished }
   }
 
-  @display.read_screen(@typeahead.is_answer_due, now)
-  @review_way_of_waiting(activity, now)
-  turn = whose_turn(activity, @cue(), @has_waited, has_read_keys: @vouched_at is not none)
-  quiet = now - @display.stirred_at
-  is_certain = turn == :learner and activity == :reading_keys
-  is_settled = quiet >= settling_time or is_certain
-  is_finished = is_settled and (turn == :learner or (turn == :unknown and quiet >= stillness))
-  if is_settled { @judge(is_finished, is_certain) }
-  if is_certain { @is_in_step = true }
-
-  // Nobody can tell whether a program that's running on a `ready` screen is at work.
-  is_learners = turn == :learner
-    and activity != :working
-    and not is_paused
-    and now - @display.changed_at >= stillness
-  if is_certain or is_learners { @rewind.let_stand() }
+  look = @take_look(activity, is_paused, now)
+  if look.is_settled() { @judge(look.is_finished(), look.is_certain()) }
+  if look.is_certain() or look.is_learners_time() { @rewind.let_stand() }
   prove @has_only_waited_since(old self)
-  learner_time = @stopwatch.lap(is_learners, now)
+  learner_time = @stopwatch.lap(look.is_learners_time(), now)
   @attempt.spend(learner_time)
 
   // Curses seems to be reading keys while it takes a second over Esc. No key starts the pace's time
   // again, so those seconds would add up.
   was_answer_due = @typeahead.is_answer_due
-  is_listening = is_certain and not is_paused
-  if not is_listening { @answered_at = none }
+  if not look.is_listening() { @answered_at = none }
   if not was_answer_due {
-    pace_time = @take_time_since_answer(is_learners, now) else learner_time
+    pace_time = @take_time_since_answer(look) else learner_time
     @attempt.spend_on_pace(pace_time)
   }
 
-  stake = @stake(turn, is_finished)
-  if is_finished and stake == :nothing {
-    @typeahead.note_finished(activity, is_still: quiet >= stillness, now)
+  stake = @stake(look)
+  if look.is_finished() and stake == :nothing {
+    @typeahead.note_finished(activity, look.is_still(), now)
   }
 
   // A key that draws nothing was answered when the program went back to reading, unless it's Esc.
-  if was_answer_due and is_listening and not @typeahead.is_escape_unanswered() {
+  if was_answer_due and look.is_listening() and not @typeahead.is_escape_unanswered() {
     @answered_at = @answered_at else now
   }
 
-  keys = @typeahead.release(turn, activity, now, stake)
+  keys = @typeahead.release(look.turn, activity, now, stake)
   if not keys.is_empty() {
-    @is_in_step = is_certain
+    @habits.note_key_sent(look)
     @display.note_key_sent(now)
-    is_overdue = @vouched_at is some(at) and now - at >= longest_hold
-    @tried_at = if is_overdue and activity is :unsure | :asleep { now } else { none }
     @rewind.let_stand()  // What's drawn next may be the answer to this key.
     @stopwatch = Stopwatch.new()
     @answered_at = none
@@ -242,26 +222,31 @@ pub fn Desk.look(
 
 // An answer may turn out to be a spinner's first frame. So the time after it is only the learner's
 // once the screen has stayed still, or their next key has come and nothing is moving by itself.
-fn Desk.take_time_since_answer(edit self, is_still: Bool, now: MonotonicTime) -> Duration? {
+fn Desk.take_time_since_answer(edit self, look: Look) -> Duration? {
   claim identical(self, Desk { ..old self, answered_at: @answered_at })
 
-  has_next_key = not @typeahead.held.is_empty() and now - @display.animated_at >= stillness
-  if not is_still and not has_next_key { return none }
-  time = now - try @answered_at.take()
+  has_next_key = not @typeahead.held.is_empty() and look.now - @display.animated_at >= stillness
+  if not look.is_learners_time() and not has_next_key { return none }
+  time = look.now - try @answered_at.take()
   if time <= longest_gap { time } else { none }
 }
 
-// A program may read keys plainly at a login, and from then on in a way that looks like work. It's
-// found out when a key that could wait no longer is answered at once.
-fn Desk.review_way_of_waiting(edit self, activity: Activity, now: MonotonicTime) {
-  if activity is :reading_keys | :unsure { @has_waited = true }
-  if activity == :reading_keys {
-    @vouched_at = now
-    @tried_at = none
-  } else if not @display.is_stale and @tried_at.take() is some(at) and now - at < stillness {
-    @vouched_at = none
-    @typeahead.note_listening(now)
+// Reads the screen, and decides whose turn it is.
+fn Desk.take_look(edit self, activity: Activity, is_paused: Bool, now: MonotonicTime) -> Look {
+  @display.read_screen(@typeahead.is_answer_due, now)
+  has_new_way = @habits.review(activity, has_answered: not @display.is_stale, now)
+  if has_new_way { @typeahead.note_listening(now) }
+  look = Look {
+    now,
+    activity,
+    turn: @habits.turn(activity, @cue()),
+    is_paused,
+    quiet_for: now - @display.stirred_at,
+    unchanged_for: now - @display.changed_at,
   }
+
+  @habits.note_look(look)
+  look
 }
 
 fn Desk.judge(edit self, is_finished: Bool, is_certain: Bool) {
@@ -274,11 +259,11 @@ fn Desk.judge(edit self, is_finished: Bool, is_certain: Bool) {
 
 // The program may be saving, or may have finished a screen that the coach can't be sure of yet.
 // Keys only wait out a long save if the kernel can be relied on to say when it's over.
-fn Desk.stake(self, turn: Turn, is_finished: Bool) -> Stake {
-  may_be_saving = turn != :learner and @attempt.is_save_due()
-  if may_be_saving and @is_in_step { return :save }
-  if is_finished { return :nothing }
-  is_at_stake = if turn == :program {
+fn Desk.stake(self, look: Look) -> Stake {
+  may_be_saving = look.turn != :learner and @attempt.is_save_due()
+  if may_be_saving and @habits.is_in_step { return :save }
+  if look.is_finished() { return :nothing }
+  is_at_stake = if look.turn == :program {
     may_be_saving
   } else {
     @rewind.would_change(@attempt)
@@ -330,7 +315,7 @@ spec fn Desk.looks_ready(self) -> Bool {
 }
 
 spec fn Desk.is_at_work(self, activity: Activity) -> Bool {
-  @looks_busy() or (activity == :working and (@has_waited or not @looks_ready()))
+  @looks_busy() or (activity == :working and (@habits.has_waited or not @looks_ready()))
 }
 
 spec fn Desk.awaits_key(self, activity: Activity) -> Bool {
