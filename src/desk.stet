@@ -10,7 +10,8 @@ import ./lesson { Exercise, Setup }
 import ./look { Look, stillness }
 import ./rewind { Rewind }
 import ./screen { Screen }
-import ./turn { Cue, Stopwatch, longest_gap }
+import ./timekeeper { Timekeeper }
+import ./turn { Cue }
 import ./typeahead { Stake, Typeahead }
 
 pub type Desk {
@@ -19,23 +20,24 @@ pub type Desk {
   pub readonly attempt: Attempt,
   pub readonly typeahead: Typeahead,
   rewind: Rewind = Rewind.new(),
-  stopwatch: Stopwatch = Stopwatch.new(),
   habits: Habits = Habits.new(),
+  timekeeper: Timekeeper = Timekeeper.new(),
   keys_in_doubt: Int = 0,  // Those that were sent blind while a goal was in doubt.
-
-  // It has been reading keys, and drawing nothing, since it answered one then. The pace has yet to
-  // count that time.
-  answered_at: MonotonicTime? = none,
 }
   claim if @rewind.checkpoint is some(earlier) { @attempt.is_within_allowance_of(earlier.attempt) }
 
   // Taking a screen back never changes the time toward the pace, which only a look can add to.
   claim if @rewind.checkpoint is some(earlier) { earlier.attempt.elapsed == @attempt.elapsed }
-  claim every method except [look] { @attempt.elapsed == old @attempt.elapsed }
-  claim every method except [look] { @answered_at is none or @answered_at == old @answered_at }
+  claim every method except [look, count_time] { @attempt.elapsed == old @attempt.elapsed }
+  claim every method except [look, note_answer] {
+    @timekeeper.since_answer.running_since is none
+      or @timekeeper.since_answer == old @timekeeper.since_answer
+  }
 
-  claim every method except [press, look] { @typeahead.held == old @typeahead.held }
-  claim every method except [look] { @typeahead.is_answer_due == old @typeahead.is_answer_due }
+  claim every method except [press, look, release_keys] { @typeahead.held == old @typeahead.held }
+  claim every method except [look, note_answer, release_keys] {
+    @typeahead.is_answer_due == old @typeahead.is_answer_due
+  }
 
 pub fn Desk.new(
   take setup: Setup,
@@ -60,7 +62,7 @@ pub fn Desk.receive(edit self, output: [u8], now: MonotonicTime) -> Text {
 
   receipt = @display.receive(output, now)
   if receipt.has_drawn {
-    @answered_at = none
+    @timekeeper.forget_answer()
     @typeahead.note_drawing(now)
   }
 
@@ -90,145 +92,70 @@ pub fn Desk.look(
   is_paused: Bool,
   now: MonotonicTime,
 ) -> List<Event> {
+  spec clocks = old @timekeeper
+
+  // Keys go in once each and in order. What one types is never taken for part of an earlier save.
   claim result + @typeahead.held == old @typeahead.held
-
-  // Time only counts toward a hint if the program is known to be waiting for the learner.
-  claim before Attempt.spend(_, time) {
-    time == 0s
-      or (activity == :reading_keys and Desk.cue returned :ready | :stale | :not_ready | :silent)
-      or (activity is :unsure | :asleep and Desk.cue returned :ready)
+  claim if not result.is_empty() {
+    @typeahead.is_answer_due and not @attempt.watch.is_save_pending
   }
-
-  // It's just the time since the last look, and the clock stops if either look finds a reason to.
-  claim Attempt.spend.calls.size == 1
-  claim before Attempt.spend(_, time) {
-    time == 0s
-      or (not is_paused and old @stopwatch.running_since is some(start) and time == now - start)
-  }
-
-  // The pace goes by that same time, or by the time since the answer to a key if the kernel vouches
-  // for it. It counts neither while a key may still be answered.
-  claim before Attempt.spend_on_pace(_, time) {
-    (last Attempt.spend(_, counted) returned _ and time == counted)
-      or (activity == :reading_keys
-        and Desk.cue returned :ready | :stale | :not_ready | :silent
-        and not is_paused
-        and old @answered_at is some(start)
-        and time == now - start)
-  }
-
-  // Each look since that answer has found the program reading keys, and counted none of the time.
-  claim if @answered_at is some(start) {
-    activity == :reading_keys
-      and not @looks_busy()
-      and not is_paused
-      and result.is_empty()
-      and (start == now or (old @answered_at == start and @attempt.elapsed == old @attempt.elapsed))
-  }
-
-  claim Attempt.spend_on_pace.calls.size == if old @typeahead.is_answer_due { 0 } else { 1 }
-
-  // The harm: the pace's clock is set back, or runs faster than a real one.
-  claim @attempt.elapsed >= old @attempt.elapsed
-  claim @attempt.elapsed == old @attempt.elapsed
-    or (old @stopwatch.running_since is some(start)
-      and @attempt.elapsed == old @attempt.elapsed + (now - start))
-    or (old @answered_at is some(start)
-      and @attempt.elapsed == old @attempt.elapsed + (now - start))
-
-  claim if @stopwatch.running_since is some(start) {
-    start == now
-      and result.is_empty()
-      and not is_paused
-      and now - @display.changed_at >= 300ms
-      and @awaits_key(activity)
-  }
-
-  // While both clocks are stopped and no key goes in, each mistake gets one hint at most.
-  claim if result.is_empty()
-      and (old @stopwatch.running_since is none or @stopwatch.running_since is none)
-      and (old @answered_at is none or @attempt.elapsed == old @attempt.elapsed) {
-    @has_only_waited_since(old self)
-  }
-
-  // A key is only taken to be answered on a finished screen, which has been judged.
-  claim if not result.is_empty() { @typeahead.is_answer_due }
-  claim if old @typeahead.is_answer_due and not @typeahead.is_answer_due {
-    any Desk.judge(_, is_finished, _) returned _ { is_finished }
-  }
-
-  // What a key types is never taken for part of an earlier save.
-  claim if not result.is_empty() { not @attempt.watch.is_save_pending }
 
   // A screen isn't finished while the program works, unless it's `ready` and the program has never
-  // waited on its terminal. One that it waits on is judged.
+  // waited on its terminal.
   claim @habits.has_waited == (old @habits.has_waited or activity is :reading_keys | :unsure)
   claim @display.screen == Screen.of(@display.pane.frame(0))
   claim every Attempt.observe(_, view) returned _ {
     view.screen == @display.screen and not (view.is_finished and @is_at_work(activity))
   }
 
-  claim if activity == :reading_keys and not @looks_busy() {
-    any Desk.judge(_, is_finished, _) returned _ { is_finished }
+  // A screen that the program waits on is judged, and only on such a screen is a key answered.
+  claim if @must_judge(activity, now - old @display.stirred_at) { has_judged_as_finished() }
+  claim if old @typeahead.is_answer_due and not @typeahead.is_answer_due {
+    has_judged_as_finished()
   }
 
-  // So is any `ready` screen of one that has never waited, once it has been still for a moment.
-  claim if not @habits.has_waited
-      and @looks_ready()
+  // Just the time since the last look counts toward a hint, and only if both looks know the program
+  // to be waiting for the learner.
+  claim Attempt.spend.calls.size == 1
+  claim before Attempt.spend(_, time) {
+    time == 0s
+      or (was_found_waiting(activity) and not is_paused and clocks.since_look.reads(time, now))
+  }
+
+  claim if @timekeeper.since_look.running_since is some(start) {
+    start == now and result.is_empty() and not is_paused and @awaits_key(activity, now)
+  }
+
+  // Once the last key is answered, the pace goes by that same time. Or it goes by the time since
+  // that answer, if each look since has found the program reading keys, and counted none of it.
+  claim Attempt.spend_on_pace.calls.size == if old @typeahead.is_answer_due { 0 } else { 1 }
+  claim before Attempt.spend_on_pace(_, time) {
+    (last Attempt.spend(_, counted) returned _ and time == counted)
+      or (was_found_reading(activity) and not is_paused and clocks.since_answer.reads(time, now))
+  }
+
+  claim if @timekeeper.since_answer.running_since is some(start) {
+    activity == :reading_keys
       and not @looks_busy()
-      and now - old @display.stirred_at >= 300ms {
-    any Desk.judge(_, is_finished, _) returned _ { is_finished }
+      and not is_paused
+      and result.is_empty()
+      and (start == now
+        or (clocks.since_answer.running_since == start
+          and @attempt.elapsed == old @attempt.elapsed))
+  }
+
+  // The harm: the pace's clock is set back or runs fast, or waiting for the program brings hints.
+  claim @has_kept_real_time_since(old self, now)
+  claim if result.is_empty() and @has_counted_no_time_since(old self) {
+    @has_only_waited_since(old self)
   }
 
   look = @take_look(activity, is_paused, now)
   if look.is_settled() { @judge(look.is_finished(), look.is_certain()) }
-  if look.is_certain() or look.is_learners_time() { @rewind.let_stand() }
-  prove @has_only_waited_since(old self)
-  learner_time = @stopwatch.lap(look.is_learners_time(), now)
-  @attempt.spend(learner_time)
-
-  // Curses seems to be reading keys while it takes a second over Esc. No key starts the pace's time
-  // again, so those seconds would add up.
-  was_answer_due = @typeahead.is_answer_due
-  if not look.is_listening() { @answered_at = none }
-  if not was_answer_due {
-    pace_time = @take_time_since_answer(look) else learner_time
-    @attempt.spend_on_pace(pace_time)
-  }
-
+  @count_time(look)
   stake = @stake(look)
-  if look.is_finished() and stake == :nothing {
-    @typeahead.note_finished(activity, look.is_still(), now)
-  }
-
-  // A key that draws nothing was answered when the program went back to reading, unless it's Esc.
-  if was_answer_due and look.is_listening() and not @typeahead.is_escape_unanswered() {
-    @answered_at = @answered_at else now
-  }
-
-  keys = @typeahead.release(look.turn, activity, now, stake)
-  if not keys.is_empty() {
-    @habits.note_key_sent(look)
-    @display.note_key_sent(now)
-    @rewind.let_stand()  // What's drawn next may be the answer to this key.
-    @stopwatch = Stopwatch.new()
-    @answered_at = none
-    @attempt.note_key_sent()
-  }
-
-  @limit_doubt(if activity == :reading_keys { 0 } else { keys.size })
-  keys
-}
-
-// An answer may turn out to be a spinner's first frame. So the time after it is only the learner's
-// once the screen has stayed still, or their next key has come and nothing is moving by itself.
-fn Desk.take_time_since_answer(edit self, look: Look) -> Duration? {
-  claim identical(self, Desk { ..old self, answered_at: @answered_at })
-
-  has_next_key = not @typeahead.held.is_empty() and look.now - @display.animated_at >= stillness
-  if not look.is_learners_time() and not has_next_key { return none }
-  time = look.now - try @answered_at.take()
-  if time <= longest_gap { time } else { none }
+  @note_answer(look, stake)
+  @release_keys(look, stake)
 }
 
 // Reads the screen, and decides whose turn it is.
@@ -243,6 +170,7 @@ fn Desk.take_look(edit self, activity: Activity, is_paused: Bool, now: Monotonic
     is_paused,
     quiet_for: now - @display.stirred_at,
     unchanged_for: now - @display.changed_at,
+    is_animated: now - @display.animated_at < stillness,
   }
 
   @habits.note_look(look)
@@ -255,6 +183,17 @@ fn Desk.judge(edit self, is_finished: Bool, is_certain: Bool) {
 
   @rewind.prepare(edit @attempt, @display, is_certain)
   @attempt.observe(View { screen: @display.screen, is_finished })
+}
+
+fn Desk.count_time(edit self, look: Look) {
+  // While neither stopwatch adds any time, no further hint is allowed.
+  claim if @has_counted_no_time_since(old self) { @has_only_waited_since(old self) }
+
+  // A screen stands once the program has waited on it, so no time that counts is ever taken back.
+  if look.is_certain() or look.is_learners_time() { @rewind.let_stand() }
+  lap = @timekeeper.lap(look, @typeahead)
+  @attempt.spend(lap.toward_hint)
+  if lap.toward_pace is some(time) { @attempt.spend_on_pace(time) }
 }
 
 // The program may be saving, or may have finished a screen that the coach can't be sure of yet.
@@ -271,6 +210,31 @@ fn Desk.stake(self, look: Look) -> Stake {
   }
 
   if is_at_stake { :screen } else { :nothing }
+}
+
+// Notices when the program has answered the last key.
+fn Desk.note_answer(edit self, look: Look, stake: Stake) {
+  was_answer_due = @typeahead.is_answer_due
+  if look.is_finished() and stake == :nothing {
+    @typeahead.note_finished(look.activity, look.is_still(), look.now)
+  }
+
+  // A key that draws nothing was answered when the program went back to reading, unless it's Esc.
+  if was_answer_due and not @typeahead.is_escape_unanswered() { @timekeeper.note_answer(look) }
+}
+
+fn Desk.release_keys(edit self, look: Look, stake: Stake) -> List<Event> {
+  keys = @typeahead.release(look.turn, look.activity, look.now, stake)
+  if not keys.is_empty() {
+    @display.note_key_sent(look.now)
+    @habits.note_key_sent(look)
+    @timekeeper.note_key_sent()
+    @rewind.let_stand()  // What's drawn next may be the answer to this key.
+    @attempt.note_key_sent()
+  }
+
+  @limit_doubt(if look.activity == :reading_keys { 0 } else { keys.size })
+  keys
 }
 
 // Keys that go in while the program isn't reading them may be answered before the coach can look.
@@ -318,9 +282,48 @@ spec fn Desk.is_at_work(self, activity: Activity) -> Bool {
   @looks_busy() or (activity == :working and (@habits.has_waited or not @looks_ready()))
 }
 
-spec fn Desk.awaits_key(self, activity: Activity) -> Bool {
+// The program is reading keys. Or else it has never waited on its terminal, and its screen has been
+// `ready` and quiet for a moment.
+spec fn Desk.must_judge(self, activity: Activity, quiet_for: Duration) -> Bool {
+  is_believed = not @habits.has_waited and @looks_ready() and quiet_for >= 300ms
+  not @looks_busy() and (activity == :reading_keys or is_believed)
+}
+
+spec fn has_judged_as_finished() -> Bool {
+  any Desk.judge(_, is_finished, _) returned _ { is_finished }
+}
+
+spec fn was_found_reading(activity: Activity) -> Bool {
+  activity == :reading_keys and Desk.cue returned :ready | :stale | :not_ready | :silent
+}
+
+spec fn was_found_waiting(activity: Activity) -> Bool {
+  was_found_reading(activity) or (activity is :unsure | :asleep and Desk.cue returned :ready)
+}
+
+// The screen is still, and the kernel or a fresh `ready` screen says that it awaits a key.
+spec fn Desk.awaits_key(self, activity: Activity, now: MonotonicTime) -> Bool {
   is_fresh = @looks_ready() and not @display.is_stale
-  not @looks_busy() and (activity == :reading_keys or (activity is :unsure | :asleep and is_fresh))
+  now - @display.changed_at >= 300ms
+    and not @looks_busy()
+    and (activity == :reading_keys or (activity is :unsure | :asleep and is_fresh))
+}
+
+// The pace's clock has stood still, or has gone forward by just what one stopwatch read.
+spec fn Desk.has_kept_real_time_since(self, was: Desk, now: MonotonicTime) -> Bool {
+  (before, clocks) = (was.attempt.elapsed, was.timekeeper)
+  @attempt.elapsed >= before
+    and (@attempt.elapsed == before
+      or (clocks.since_look.running_since is some(start)
+        and @attempt.elapsed == before + (now - start))
+      or (clocks.since_answer.running_since is some(start)
+        and @attempt.elapsed == before + (now - start)))
+}
+
+spec fn Desk.has_counted_no_time_since(self, was: Desk) -> Bool {
+  (was.timekeeper.since_look.running_since is none or @timekeeper.since_look.running_since is none)
+    and (was.timekeeper.since_answer.running_since is none
+      or @attempt.elapsed == was.attempt.elapsed)
 }
 
 // No topic's allowance of hints has grown, even for an attempt that goes back to its checkpoint.

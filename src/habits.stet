@@ -5,11 +5,10 @@ import ./turn { Cue, Turn, whose_turn }
 import ./typeahead { longest_hold }
 
 pub type Habits {
-  // It has been found waiting on its terminal, alone or not.
-  pub readonly has_waited: Bool = false,
-  pub readonly is_in_step: Bool = false,  // It was surely waiting when the last key went, or since.
-  vouched_at: MonotonicTime? = none,  // When it last read keys plainly, if that's still its way.
-  tried_at: MonotonicTime? = none,  // When the last key went in, if it was long after that.
+  pub readonly has_waited: Bool = false,  // It has waited on its terminal, alone or not.
+  pub readonly is_in_step: Bool = false,  // It was surely waiting at the last key, or since.
+  vouched_at: MonotonicTime? = none,      // When it last read keys plainly, if it still does.
+  tried_at: MonotonicTime? = none,        // When the last key went in, if long after that.
 }
 
 pub fn Habits.new() -> Habits { Habits {} }

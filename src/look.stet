@@ -13,6 +13,7 @@ pub data Look {
   is_paused: Bool,          // The coach itself is keeping the learner from working.
   quiet_for: Duration,      // Since the latest drawing, or key sent.
   unchanged_for: Duration,  // Since the latest change to what's on the screen.
+  is_animated: Bool,        // A change that answered no key came within `stillness`.
 }
 
 // The kernel vouches that the program is waiting for a key.

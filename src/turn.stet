@@ -1,4 +1,4 @@
-// Whether the learner is waiting for the program or the program for the learner, and for how long.
+// Whether the learner is waiting for the program or the program for the learner.
 import ./activity { Activity }
 
 pub type Turn = learner | program | unknown
@@ -20,39 +20,4 @@ pub table whose_turn(activity: Activity, cue: Cue, has_waited: Bool, has_read_ke
   _             | :stale     | _    | _     => :unknown
   _             | :silent    | _    | true  => :program
   _             | :silent    | _    | false => :unknown
-}
-
-// After a longer gap between looks, as when the coach was suspended, nobody knows whose time it
-// was.
-pub const longest_gap = 1s
-
-// Measures the time that's the learner's own.
-pub type Stopwatch { pub readonly running_since: MonotonicTime? = none }
-
-pub fn Stopwatch.new() -> Stopwatch { Stopwatch {} }
-
-// Returns the time since the last lap if it was the learner's at both ends, and otherwise none of
-// it.
-pub fn Stopwatch.lap(edit self, is_learners: Bool, now: MonotonicTime) -> Duration {
-  claim (@running_since is not none) == is_learners
-  claim if not is_learners or old @running_since is none { result == 0s }
-  claim if old @running_since is some(start) and is_learners and now - start <= longest_gap {
-    result == now - start
-  }
-
-  previous = @running_since
-  @running_since = if is_learners { now } else { none }
-  start = previous else return 0s
-  if is_learners and now - start <= longest_gap { now - start } else { 0s }
-}
-
-test "only time between two of the learner's looks is counted" {
-  var watch = Stopwatch.new()
-  start = Clock.monotonic()
-  expect watch.lap(true, start) == 0s
-  expect watch.lap(true, start + 100ms) == 100ms
-  expect watch.lap(false, start + 200ms) == 0s
-  expect watch.lap(true, start + 300ms) == 0s
-  expect watch.lap(true, start + 1h) == 0s
-  expect watch.lap(true, start + 1h + 50ms) == 50ms
 }
