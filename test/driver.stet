@@ -5,18 +5,35 @@ import tasks
 import extra/tui
 import /src/lesson { Setup }
 import /src/practice { Practice }
+import /src/record { Visit }
+import ./keys { coach_key }
 
-pub const coach_key = "\u{7}"
-
-pub type Coach { process: Practice, pane: tui.Pane, output: List<u8> = [], has_ended: Bool = false }
-
-// The learner's record is the file that `learner` names.
-pub fn Coach.teach(course: Str, options: [Text] = [], learner: Str = "record") -> Coach {
-  program = Env.get("PROGRAM") else fail error.other("PROGRAM isn't set")
-  var setup = Setup { command: ["{program}", "teach", course, learner] }
-  for option in options { setup.command.push(option) }
-  Coach { process: Practice.start(setup, "."), pane: tui.Pane.new(setup.columns, setup.rows, 0) }
+// A course's folder also has its one learner's record, so cases in different folders can run side
+// by side. This starts that record afresh.
+pub fn write_course(folder: Str, course: [u8], entry: [u8]) {
+  io.make_folders("./{folder}/practice")
+  io.remove("./{folder}/record")
+  io.save("./{folder}/course.txt", course)
+  io.save("./{folder}/practice/entry.py", entry)
 }
+
+pub type Coach {
+  folder: Text,
+  process: Practice,
+  pane: tui.Pane,
+  output: List<u8> = [],
+  has_ended: Bool = false,
+}
+
+pub fn Coach.teach(folder: Str, exercise: Str? = none) -> Coach {
+  program = Env.get("PROGRAM") else fail error.other("PROGRAM isn't set")
+  var setup = Setup { command: ["{program}", "teach", folder, "{folder}/record"] }
+  if exercise is some(name) { setup.command = setup.command + ["--exercise", "{name}"] }
+  pane = tui.Pane.new(setup.columns, setup.rows, 0)
+  Coach { folder, process: Practice.start(setup, "."), pane }
+}
+
+pub fn Coach.visits(self) -> List<Visit> { record.load("./{@folder}/record").visits }
 
 pub fn Coach.text(self) -> Text { @pane.frame(0).text() }
 

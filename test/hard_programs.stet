@@ -3,7 +3,8 @@ import file_details
 import io
 import system
 import tasks
-import ./driver { Coach, coach_key }
+import ./driver { Coach, write_course }
+import ./keys { ask, coach_key, next }
 
 const lesson = """
   program python3 entry.py
@@ -20,10 +21,7 @@ const lesson = """
   """
 
 fn teach(name: Str, code: Str, course: Str = lesson) -> Coach {
-  io.remove("record")
-  io.make_folders("./{name}/practice")
-  io.save("./{name}/course.txt", course)
-  io.save("./{name}/practice/entry.py", "import os, socket, subprocess, sys, time, tty\n{code}")
+  write_course(name, course, "import os, socket, subprocess, sys, time, tty\n{code}")
   Coach.teach(name)
 }
 
@@ -73,7 +71,7 @@ fn only_the_learner_types() {
 
   coach.wait_for("<")
   coach.wait_for("Hint: Type go.")
-  coach.press("{coach_key}hañ\r\n\t\u{8}\u{7f}\u{3}\u{1a}\u{1b}[A\u{1b}[24~{coach_key}{coach_key}z")
+  coach.press("{ask}añ\r\n\t\u{8}\u{7f}\u{3}\u{1a}\u{1b}[A\u{1b}[24~{coach_key}{coach_key}z")
   coach.wait_for("<61c3b10d0a09087f031a1b5b411b5b32347e077a\n")
   coach.quit()
 }
@@ -111,9 +109,9 @@ fn a_deaf_program_is_stopped() {
 
   coach.wait_for("Deaf")
   leftovers = coach.text().lines()[0].words().map(word => "{word}")
-  coach.press("\u{1b}[200~{"x".repeat(1_000_000)}\u{1b}[201~{coach_key}h")
+  coach.press("\u{1b}[200~{"x".repeat(1_000_000)}\u{1b}[201~{ask}")
   coach.wait_for("Hint: Think.")
-  coach.press("{coach_key}n")
+  coach.press(next)
   coach.wait_for("waiting")
   coach.quit()
   for path in leftovers {

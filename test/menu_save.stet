@@ -1,8 +1,8 @@
 // Runs the coach beside a program whose save returns to the menu, with keys typed both ways.
-import io
 import tasks
 import /src/record { SkillResult }
-import ./driver { Coach }
+import ./driver { Coach, write_course }
+import ./keys { down, escape, save }
 
 const lesson = """
   program python3 entry.py
@@ -62,18 +62,12 @@ const program = """
   curses.wrapper(main)
   """
 
-const escape = "\u{1b}"
-const down = "\u{1b}[B"
-const save = "\u{1b}OQ"
 const correct_both: List<Text> = ["\r", "a", "\t", "6"]
 
 data Learner { coach: Coach, types_ahead: Bool, keys_pressed: Int = 0 }
 
 fn Learner.start(pause: Int, types_ahead: Bool) -> Learner {
-  io.remove("record")
-  io.make_folders("town/practice")
-  io.save("town/course.txt", lesson)
-  io.save("town/practice/entry.py", "PAUSE = {pause}\n{program}")
+  write_course("town", lesson, "PAUSE = {pause}\n{program}")
   var coach = Coach.teach("town")
   coach.wait_for("MAIN MENU")
   Learner { coach, types_ahead }
@@ -115,7 +109,7 @@ fn a_save_counts(take learner: Learner) {
   learner.earns(correct_both + [save, down], "3/3")
   learner.earns(["\r", escape], "3/3")
   learner.coach.quit()
-  visit = record.load("record").visits[0]
+  visit = learner.coach.visits()[0]
   unaided = ["editing", "saving"].map(skill => SkillResult { skill, help: 0 })
   learner.coach.check(visit.ending == :finished and visit.skills == unaided, "expected no help")
 }

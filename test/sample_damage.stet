@@ -1,22 +1,9 @@
 // Does damage in the sample course, on its real curses program, and mends some of it.
-import io
 import /src/record { Ending, SkillResult }
-import ./driver { Coach, coach_key }
+import ./driver { Coach }
+import ./keys { ask, backspace, clear, down, escape, next, restart, save, up }
+import ./sample { Sample, after_save, come_back, correct_street, correct_town, move_town }
 
-const course: [u8] = embed "../sample/course.txt"
-const program: [u8] = embed "../sample/practice/entry.py"
-const households: [u8] = embed "../sample/practice/households.csv"
-
-const escape = "\u{1b}"
-const up = "\u{1b}[A"
-const down = "\u{1b}[B"
-const save = "\u{1b}OQ"
-const clear = "\u{15}"
-const backspace = "\u{7f}"
-const ask = "{coach_key}h"
-const next = "{coach_key}n"
-const correct_street = "\r1042\r\t{clear}42 Elm St"
-const move_town = "\r3307\r\t\t{clear}Piqua\t{clear}45356"
 const first_hint = "Hint: You saved a change that the task didn't ask for."
 
 fn main() {
@@ -38,28 +25,6 @@ fn main() {
   for slot in Slot.all { padding_is_no_part_of_a_value(slot) }
 }
 
-// Searches are quicker than in the sample, and by default no hint is timed.
-fn new_learner(
-  exercise: Str,
-  patience: Str = "1h",
-  entry: [u8] = program,
-  lesson: [u8] = course,
-) -> Coach {
-  io.remove("record")
-  io.make_folders("sample/practice")
-  quick = lesson.replace("entry.py 1.5", "entry.py 0.1").replace("pace 60s", "pace 1h")
-  io.save("sample/course.txt", quick.replace("patience 15s", "patience {patience}"))
-  io.save("sample/practice/entry.py", entry)
-  io.save("sample/practice/households.csv", households)
-  take_up(exercise)
-}
-
-fn take_up(exercise: Str) -> Coach {
-  var coach = Coach.teach("sample", ["--exercise", exercise])
-  coach.wait_for("Find by number")
-  coach
-}
-
 fn sees(edit coach: Coach, keys: Str, expected: [Str]) {
   coach.press(keys)
   for text in expected { coach.wait_for(text) }
@@ -74,7 +39,7 @@ fn ends_with(edit coach: Coach, summary: Str) {
 }
 
 fn check_visit(coach: Coach, at: Int, ending: Ending, care: u32) {
-  visit = record.load("record").visits[at]
+  visit = coach.visits()[at]
   unaided = ["finding", "editing", "saving"].map(skill => SkillResult { skill, help: 0 })
   var skills = unaided + [SkillResult { skill: "care", help: care }]
   if visit.exercise == "move-town" { skills.push(SkillResult { skill: "speed", help: 0 }) }
@@ -85,7 +50,7 @@ fn check_visit(coach: Coach, at: Int, ending: Ending, care: u32) {
 }
 
 fn damage_is_hinted_at_until_it_is_mended() {
-  var coach = new_learner("correct-street", patience: "6s")
+  var coach = Sample { patience: 6s }.start("correct-street")
   sees(edit coach, "{correct_street}\t\t\t{clear}9{save}", ["3/3", first_hint])
   sees(edit coach, ask, ["Hint: Look at Residents in HOUSEHOLD 1042."])
   last_hint = `Hint: In HOUSEHOLD 1042, put Residents back to "4", and save.`
@@ -96,22 +61,22 @@ fn damage_is_hinted_at_until_it_is_mended() {
   check_visit(coach, 0, :finished, care: 3)
   ends_with(edit coach, "1 of 2 exercises finished; needs practice in care; next is move-town")
 
-  coach = take_up("move-town")
+  coach = come_back("move-town")
   sees(edit coach, "{move_town}{save}", ["Well done!"])
   ends_with(edit coach, "2 of 2 exercises finished; the course is complete")
 }
 
 fn unsaved_changes_are_no_damage() {
-  var coach = new_learner("move-town")
+  var coach = Sample {}.start("move-town")
   sees(edit coach, "\r2210\r\t\tx{escape}", ["Changes to 2210 discarded"])
-  sees(edit coach, "\r3307\rx{backspace}\t\t{clear}Piqua\t{clear}45356{save}", ["Well done!"])
+  sees(edit coach, "\r3307\rx{backspace}{correct_town}{save}", ["Well done!"])
   coach.quit()
   check_visit(coach, 0, :finished, care: 0)
 }
 
 fn damage_to_another_household_stands() {
-  var coach = new_learner("move-town")
-  sees(edit coach, "{move_town.replace("3307", "2210")}{save}", [first_hint])
+  var coach = Sample {}.start("move-town")
+  sees(edit coach, "\r2210\r{correct_town}{save}", [first_hint])
   sees(edit coach, escape, ["MAIN MENU"])
   sees(edit coach, "{move_town}{save}", ["4/4", first_hint])
   sees(edit coach, "{ask}{escape}", ["MAIN MENU", "Hint: Look at City in HOUSEHOLD 2210."])
@@ -122,7 +87,7 @@ fn damage_to_another_household_stands() {
 }
 
 fn next_skips_an_exercise_with_damage() {
-  var coach = new_learner("correct-street")
+  var coach = Sample {}.start("correct-street")
   sees(edit coach, "\r1024\r", ["Hint: Compare the number"])
   sees(edit coach, "\tx{save}", [first_hint])
   sees(edit coach, escape, ["MAIN MENU"])
@@ -133,18 +98,18 @@ fn next_skips_an_exercise_with_damage() {
     "0 of 2 exercises finished; needs practice in finding, care; next is move-town",
   )
 
-  coach.check(record.load("record").visits[0].ending == :skipped, "expected it to be skipped")
+  coach.check(coach.visits()[0].ending == :skipped, "expected it to be skipped")
 }
 
 fn hints_outlast_leaving(by_quitting: Bool, damages_again: Bool) {
   erase_surname = "{correct_street}{up}{clear}{save}"
-  var coach = new_learner("correct-street")
+  var coach = Sample {}.start("correct-street")
   sees(edit coach, erase_surname, [first_hint])
   if by_quitting {
     coach.quit()
     coach = Coach.teach("sample")
   } else {
-    coach.press("{coach_key}r")
+    coach.press(restart)
   }
 
   sees(edit coach, "", ["MAIN MENU", "correct-street  0/3"])
@@ -160,16 +125,14 @@ fn hints_outlast_leaving(by_quitting: Bool, damages_again: Bool) {
 
 // F2 shows the menu, works for 6 s, and then adds this message.
 fn beside_a_slow_save(message: Str) -> Coach {
-  lines: List<Text> = [
-    "save(form)",
+  slowly = after_save([
     `page(screen, "MAIN MENU", "", "")`,
     "screen.refresh()",
     "time.sleep(6)",
     "return '{message}'",
-  ]
+  ])
 
-  entry = program.replace("save(form)", lines.join("; "))
-  new_learner("move-town", entry: entry)
+  Sample { entry_edits: [slowly] }.start("move-town")
 }
 
 fn keys_wait_for_a_slow_save(key: Str) {
@@ -188,30 +151,30 @@ fn a_save_that_never_shows_is_no_damage() {
 
 fn only_an_exercise_that_changes_the_form_clears_its_skill() {
   summary = "2 of 2 exercises finished; needs practice in care; next is new-baby"
-  var coach = new_learner("correct-street")
+  var coach = Sample {}.start("correct-street")
   sees(edit coach, "{correct_street}{save}{next}", ["move-town  0/4"])
   sees(edit coach, "{move_town}\tx{save}", [first_hint])
   sees(edit coach, "{backspace}{save}", ["Well done!"])
   ends_with(edit coach, summary)
 
-  coach = take_up("find-by-name")
+  coach = come_back("find-by-name")
   sees(edit coach, "\r2231\r", ["Well done!"])
   ends_with(edit coach, summary)
 
-  coach = new_learner("find-by-name")
+  coach = Sample {}.start("find-by-name")
   sees(edit coach, "\r2231\rx{save}", ["1/1", first_hint])
   coach.quit()
 }
 
 // F2 returns to a menu with this title, and a message that begins with this noun.
 fn a_menu_is_no_record(title: Str, noun: Str) {
-  leaves = "save(form); return '{noun} %s saved.' % form['Number']"
-  var coach = new_learner(
-    "move-town",
-    entry: program.replace("save(form)", leaves).replace("MAIN MENU", title),
-    lesson: course.replace("Record 3307 saved", "{noun} 3307 saved"),
-  )
+  returns_to_menu = after_save(["return '{noun} %s saved.' % form['Number']"])
+  variant = Sample {
+    entry_edits: [returns_to_menu, ("MAIN MENU", title)],
+    course_edits: [("Record 3307 saved", "{noun} 3307 saved")],
+  }
 
+  var coach = variant.start("move-town")
   sees(edit coach, "\r2210\rx{escape}", ["Changes to 2210 discarded"])
   sees(edit coach, "{move_town}{save}", ["Well done!"])
   sees(edit coach, "\r3307\rx{save}", [title, "4/4", first_hint])
@@ -222,14 +185,14 @@ fn a_menu_is_no_record(title: Str, noun: Str) {
 }
 
 fn a_stray_underscore_is_damage() {
-  var coach = new_learner("correct-street")
+  var coach = Sample {}.start("correct-street")
   sees(edit coach, "{correct_street}\t\t\t_{save}", ["[4_  ", "3/3", first_hint])
   sees(edit coach, "{backspace}{save}", ["Well done!"])
   coach.quit()
 }
 
 fn a_stray_underscore_is_wrong() {
-  var coach = new_learner("move-town")
+  var coach = Sample {}.start("move-town")
   coach.press("\r3307\r\t\t")
   for city in ["_Piqua", "Piqua_"] {
     sees(edit coach, "{clear}Piqua", ["[Piqua ", "[x] City"])
@@ -248,8 +211,7 @@ table Slot | format: Str {
 }
 
 fn padding_is_no_part_of_a_value(slot: Slot) {
-  entry = program.replace(`[{form[field]:{WIDTH}}]`, slot.format)
-  var coach = new_learner("move-town", entry: entry)
+  var coach = Sample { entry_edits: [(`[{form[field]:{WIDTH}}]`, slot.format)] }.start("move-town")
   sees(edit coach, "{move_town}{save}", ["_____", "Well done!"])
   coach.quit()
   check_visit(coach, 0, :finished, care: 0)
