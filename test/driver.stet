@@ -5,7 +5,7 @@ import tasks
 import extra/tui
 import /src/lesson { Setup }
 import /src/practice { Practice }
-import /src/record { Visit }
+import /src/record { Ending, Visit }
 import ./keys { coach_key }
 
 // A course's folder also has its one learner's record, so cases in different folders can run side
@@ -58,6 +58,20 @@ pub fn Coach.wait_for(edit self, expected: Str) {
   }
 }
 
+// Presses the keys, and waits for each text in turn. A hint never shows beside "Well done".
+pub fn Coach.sees(edit self, keys: Str, expected: [Str], last_row: Str? = none) {
+  @press(keys)
+  for text in expected { @wait_for(text) }
+  if expected.any(text => text.starts_with("Hint:")) {
+    @check(not @text().contains("Well done!"), "expected no praise")
+  }
+
+  if last_row is some(row) {
+    @wait_for(row)
+    @check_last_row(row)
+  }
+}
+
 // Presses nothing for this long.
 pub fn Coach.idle(edit self, time: Duration) {
   end = Clock.monotonic() + time
@@ -71,10 +85,30 @@ pub fn Coach.quit(edit self) {
   @check(@process.ending() == "The program has ended.", "expected exit code 0")
 }
 
+// Quits, and expects this summary of the learner's record.
+pub fn Coach.quit_with(edit self, summary: Str) {
+  @quit()
+  @wait_for(summary)
+}
+
+pub fn Coach.check_last_row(self, row: Str) {
+  @check(@text().trim_end().ends_with(row), "expected the last row to be {row}")
+}
+
+// `help` has every skill that the visit notes, as in "finding 0, editing 2".
+pub fn Coach.check_visit(self, at: Int, ending: Ending, help: Str) {
+  visit = @visits()[at]
+  noted = visit.skills.map(used => "{used.skill} {used.help}").join(", ")
+  @check(
+    visit.ending == ending and noted == help,
+    "expected it to be {ending} with {help}, and not {visit.ending} with {noted}",
+  )
+}
+
 pub fn Coach.check(self, holds: Bool, expectation: Str) {
   if holds { return }
   io.print_error(@text())
-  fail error.other("{expectation}")
+  fail error.other("{@folder}: {expectation}")
 }
 
 fn Coach.read(edit self) {

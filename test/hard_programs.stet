@@ -134,8 +134,7 @@ fn a_long_paste_goes_in_before_leaving() {
 
   coach.wait_for("Ready")
   coach.press("\u{1b}[200~{"x".repeat(200_000)}!\u{1b}[201~")
-  coach.quit()
-  coach.wait_for("1 of 1 exercise finished")
+  coach.quit_with("1 of 1 exercise finished")
 }
 
 const city_lesson = """
@@ -180,8 +179,7 @@ fn a_program_that_never_sleeps_is_followed() {
   coach.press("x")
   coach.wait_for("only  0/1")
   _ = tasks.sleep(2s)
-  coach.quit()
-  coach.wait_for("0 of 1 exercise finished; next is only")  // A hint would mark its skill.
+  coach.quit_with("0 of 1 exercise finished; next is only")  // A hint would mark its skill.
 }
 
 fn the_last_screen_counts() {

@@ -1,6 +1,5 @@
 // Runs the coach beside a program whose save returns to the menu, with keys typed both ways.
 import tasks
-import /src/record { SkillResult }
 import ./driver { Coach, write_course }
 import ./keys { down, escape, save }
 
@@ -109,9 +108,7 @@ fn a_save_counts(take learner: Learner) {
   learner.earns(correct_both + [save, down], "3/3")
   learner.earns(["\r", escape], "3/3")
   learner.coach.quit()
-  visit = learner.coach.visits()[0]
-  unaided = ["editing", "saving"].map(skill => SkillResult { skill, help: 0 })
-  learner.coach.check(visit.ending == :finished and visit.skills == unaided, "expected no help")
+  learner.coach.check_visit(0, :finished, "editing 0, saving 0")
 }
 
 fn unsaved_work_does_not(take learner: Learner) {

@@ -29,8 +29,7 @@ fn take_the_course() {
   coach.wait_for("new-baby  0/2")
   coach.press("\r1024\r\t\t\t\t{backspace}3{save}")
   coach.wait_for("Well done!")
-  coach.quit()
-  coach.wait_for("2 of 2 exercises finished; the course is complete")
+  coach.quit_with("2 of 2 exercises finished; the course is complete")
   coach.check(io.read("sample/practice/households.csv") == households, "the course was changed")
 }
 
@@ -112,11 +111,9 @@ fn hints_outlast_leaving(by_quitting: Bool) {
   coach.wait_for("MAIN MENU")
   coach.press("{correct_street}{save}")
   coach.wait_for("correct-street  3/3")
-  coach.quit()
-  coach.wait_for("1 of 2 exercises finished; needs practice in finding; next is move-town")
+  coach.quit_with("1 of 2 exercises finished; needs practice in finding; next is move-town")
 
   coach = come_back()
   coach.press("{move_town}{save}")
-  coach.quit()
-  coach.wait_for("2 of 2 exercises finished; the course is complete")
+  coach.quit_with("2 of 2 exercises finished; the course is complete")
 }

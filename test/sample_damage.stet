@@ -1,5 +1,4 @@
 // Does damage in the sample course, on its real curses program, and mends some of it.
-import /src/record { Ending, SkillResult }
 import ./driver { Coach }
 import ./keys { ask, backspace, clear, down, escape, next, restart, save, up }
 import ./sample { Sample, after_save, come_back, correct_street, correct_town, move_town }
@@ -25,78 +24,51 @@ fn main() {
   for slot in Slot.all { padding_is_no_part_of_a_value(slot) }
 }
 
-fn sees(edit coach: Coach, keys: Str, expected: [Str]) {
-  coach.press(keys)
-  for text in expected { coach.wait_for(text) }
-  if expected.any(text => text.starts_with("Hint:")) {
-    coach.check(not coach.text().contains("Well done!"), "expected no praise")
-  }
-}
-
-fn ends_with(edit coach: Coach, summary: Str) {
-  coach.quit()
-  coach.wait_for(summary)
-}
-
-fn check_visit(coach: Coach, at: Int, ending: Ending, care: u32) {
-  visit = coach.visits()[at]
-  unaided = ["finding", "editing", "saving"].map(skill => SkillResult { skill, help: 0 })
-  var skills = unaided + [SkillResult { skill: "care", help: care }]
-  if visit.exercise == "move-town" { skills.push(SkillResult { skill: "speed", help: 0 }) }
-  coach.check(
-    visit.ending == ending and visit.skills == skills,
-    "expected it to be {ending}, with help {care} in care alone",
-  )
-}
-
 fn damage_is_hinted_at_until_it_is_mended() {
   var coach = Sample { patience: 6s }.start("correct-street")
-  sees(edit coach, "{correct_street}\t\t\t{clear}9{save}", ["3/3", first_hint])
-  sees(edit coach, ask, ["Hint: Look at Residents in HOUSEHOLD 1042."])
+  coach.sees("{correct_street}\t\t\t{clear}9{save}", ["3/3", first_hint])
+  coach.sees(ask, ["Hint: Look at Residents in HOUSEHOLD 1042."])
   last_hint = `Hint: In HOUSEHOLD 1042, put Residents back to "4", and save.`
-  sees(edit coach, "", [last_hint])
-  sees(edit coach, "{clear}4", ["Residents: [4 ", last_hint])
-  sees(edit coach, save, ["Well done!"])
-  sees(edit coach, next, ["move-town  0/4"])
-  check_visit(coach, 0, :finished, care: 3)
-  ends_with(edit coach, "1 of 2 exercises finished; needs practice in care; next is move-town")
+  coach.sees("", [last_hint])
+  coach.sees("{clear}4", ["Residents: [4 ", last_hint])
+  coach.sees(save, ["Well done!"])
+  coach.sees(next, ["move-town  0/4"])
+  coach.check_visit(0, :finished, "finding 0, editing 0, saving 0, care 3")
+  coach.quit_with("1 of 2 exercises finished; needs practice in care; next is move-town")
 
   coach = come_back("move-town")
-  sees(edit coach, "{move_town}{save}", ["Well done!"])
-  ends_with(edit coach, "2 of 2 exercises finished; the course is complete")
+  coach.sees("{move_town}{save}", ["Well done!"])
+  coach.quit_with("2 of 2 exercises finished; the course is complete")
 }
 
 fn unsaved_changes_are_no_damage() {
   var coach = Sample {}.start("move-town")
-  sees(edit coach, "\r2210\r\t\tx{escape}", ["Changes to 2210 discarded"])
-  sees(edit coach, "\r3307\rx{backspace}{correct_town}{save}", ["Well done!"])
+  coach.sees("\r2210\r\t\tx{escape}", ["Changes to 2210 discarded"])
+  coach.sees("\r3307\rx{backspace}{correct_town}{save}", ["Well done!"])
   coach.quit()
-  check_visit(coach, 0, :finished, care: 0)
+  coach.check_visit(0, :finished, "finding 0, editing 0, saving 0, care 0, speed 0")
 }
 
 fn damage_to_another_household_stands() {
   var coach = Sample {}.start("move-town")
-  sees(edit coach, "\r2210\r{correct_town}{save}", [first_hint])
-  sees(edit coach, escape, ["MAIN MENU"])
-  sees(edit coach, "{move_town}{save}", ["4/4", first_hint])
-  sees(edit coach, "{ask}{escape}", ["MAIN MENU", "Hint: Look at City in HOUSEHOLD 2210."])
-  sees(edit coach, "\r2210\r\t\t{clear}Xenia{save}", ["Hint: Look at ZIP in HOUSEHOLD 2210."])
-  sees(edit coach, "\t{clear}45385{save}", ["Well done!"])
+  coach.sees("\r2210\r{correct_town}{save}", [first_hint])
+  coach.sees(escape, ["MAIN MENU"])
+  coach.sees("{move_town}{save}", ["4/4", first_hint])
+  coach.sees("{ask}{escape}", ["MAIN MENU", "Hint: Look at City in HOUSEHOLD 2210."])
+  coach.sees("\r2210\r\t\t{clear}Xenia{save}", ["Hint: Look at ZIP in HOUSEHOLD 2210."])
+  coach.sees("\t{clear}45385{save}", ["Well done!"])
   coach.quit()
-  check_visit(coach, 0, :finished, care: 2)
+  coach.check_visit(0, :finished, "finding 0, editing 0, saving 0, care 2, speed 0")
 }
 
 fn next_skips_an_exercise_with_damage() {
   var coach = Sample {}.start("correct-street")
-  sees(edit coach, "\r1024\r", ["Hint: Compare the number"])
-  sees(edit coach, "\tx{save}", [first_hint])
-  sees(edit coach, escape, ["MAIN MENU"])
-  sees(edit coach, "\r1024\r\tyz", ["Birch Lnxyz", first_hint])
-  sees(edit coach, next, ["move-town  0/4"])
-  ends_with(
-    edit coach,
-    "0 of 2 exercises finished; needs practice in finding, care; next is move-town",
-  )
+  coach.sees("\r1024\r", ["Hint: Compare the number"])
+  coach.sees("\tx{save}", [first_hint])
+  coach.sees(escape, ["MAIN MENU"])
+  coach.sees("\r1024\r\tyz", ["Birch Lnxyz", first_hint])
+  coach.sees(next, ["move-town  0/4"])
+  coach.quit_with("0 of 2 exercises finished; needs practice in finding, care; next is move-town")
 
   coach.check(coach.visits()[0].ending == :skipped, "expected it to be skipped")
 }
@@ -104,7 +76,7 @@ fn next_skips_an_exercise_with_damage() {
 fn hints_outlast_leaving(by_quitting: Bool, damages_again: Bool) {
   erase_surname = "{correct_street}{up}{clear}{save}"
   var coach = Sample {}.start("correct-street")
-  sees(edit coach, erase_surname, [first_hint])
+  coach.sees(erase_surname, [first_hint])
   if by_quitting {
     coach.quit()
     coach = Coach.teach("sample")
@@ -112,14 +84,14 @@ fn hints_outlast_leaving(by_quitting: Bool, damages_again: Bool) {
     coach.press(restart)
   }
 
-  sees(edit coach, "", ["MAIN MENU", "correct-street  0/3"])
+  coach.sees("", ["MAIN MENU", "correct-street  0/3"])
   if damages_again {
-    sees(edit coach, erase_surname, ["Hint: Look at Surname in HOUSEHOLD 1042."])
+    coach.sees(erase_surname, ["Hint: Look at Surname in HOUSEHOLD 1042."])
     coach.quit()
   } else {
-    sees(edit coach, "{correct_street}{save}", ["Well done!"])
+    coach.sees("{correct_street}{save}", ["Well done!"])
     coach.quit()
-    check_visit(coach, 1, :finished, care: 1)
+    coach.check_visit(1, :finished, "finding 0, editing 0, saving 0, care 1")
   }
 }
 
@@ -137,32 +109,32 @@ fn beside_a_slow_save(message: Str) -> Coach {
 
 fn keys_wait_for_a_slow_save(key: Str) {
   var coach = beside_a_slow_save("Record 2210 saved")
-  sees(edit coach, "\r2210\r{clear}{save}{key}", [first_hint])
+  coach.sees("\r2210\r{clear}{save}{key}", [first_hint])
   last_hint = `Hint: In HOUSEHOLD 2210, put Surname back to "Lindqvist", and save.`
-  sees(edit coach, "{ask}{ask}", [last_hint])
+  coach.sees("{ask}{ask}", [last_hint])
   coach.quit()
 }
 
 fn a_save_that_never_shows_is_no_damage() {
   var coach = beside_a_slow_save("")
   coach.press("\r2210\r{clear}{save}{down}")
-  ends_with(edit coach, "0 of 2 exercises finished; next is correct-street")
+  coach.quit_with("0 of 2 exercises finished; next is correct-street")
 }
 
 fn only_an_exercise_that_changes_the_form_clears_its_skill() {
   summary = "2 of 2 exercises finished; needs practice in care; next is new-baby"
   var coach = Sample {}.start("correct-street")
-  sees(edit coach, "{correct_street}{save}{next}", ["move-town  0/4"])
-  sees(edit coach, "{move_town}\tx{save}", [first_hint])
-  sees(edit coach, "{backspace}{save}", ["Well done!"])
-  ends_with(edit coach, summary)
+  coach.sees("{correct_street}{save}{next}", ["move-town  0/4"])
+  coach.sees("{move_town}\tx{save}", [first_hint])
+  coach.sees("{backspace}{save}", ["Well done!"])
+  coach.quit_with(summary)
 
   coach = come_back("find-by-name")
-  sees(edit coach, "\r2231\r", ["Well done!"])
-  ends_with(edit coach, summary)
+  coach.sees("\r2231\r", ["Well done!"])
+  coach.quit_with(summary)
 
   coach = Sample {}.start("find-by-name")
-  sees(edit coach, "\r2231\rx{save}", ["1/1", first_hint])
+  coach.sees("\r2231\rx{save}", ["1/1", first_hint])
   coach.quit()
 }
 
@@ -175,19 +147,19 @@ fn a_menu_is_no_record(title: Str, noun: Str) {
   }
 
   var coach = variant.start("move-town")
-  sees(edit coach, "\r2210\rx{escape}", ["Changes to 2210 discarded"])
-  sees(edit coach, "{move_town}{save}", ["Well done!"])
-  sees(edit coach, "\r3307\rx{save}", [title, "4/4", first_hint])
-  sees(edit coach, ask, ["Hint: Look at Surname in HOUSEHOLD 3307."])
-  sees(edit coach, "\r3307\r{backspace}{save}", ["Well done!"])
+  coach.sees("\r2210\rx{escape}", ["Changes to 2210 discarded"])
+  coach.sees("{move_town}{save}", ["Well done!"])
+  coach.sees("\r3307\rx{save}", [title, "4/4", first_hint])
+  coach.sees(ask, ["Hint: Look at Surname in HOUSEHOLD 3307."])
+  coach.sees("\r3307\r{backspace}{save}", ["Well done!"])
   coach.quit()
-  check_visit(coach, 0, :finished, care: 2)
+  coach.check_visit(0, :finished, "finding 0, editing 0, saving 0, care 2, speed 0")
 }
 
 fn a_stray_underscore_is_damage() {
   var coach = Sample {}.start("correct-street")
-  sees(edit coach, "{correct_street}\t\t\t_{save}", ["[4_  ", "3/3", first_hint])
-  sees(edit coach, "{backspace}{save}", ["Well done!"])
+  coach.sees("{correct_street}\t\t\t_{save}", ["[4_  ", "3/3", first_hint])
+  coach.sees("{backspace}{save}", ["Well done!"])
   coach.quit()
 }
 
@@ -195,8 +167,8 @@ fn a_stray_underscore_is_wrong() {
   var coach = Sample {}.start("move-town")
   coach.press("\r3307\r\t\t")
   for city in ["_Piqua", "Piqua_"] {
-    sees(edit coach, "{clear}Piqua", ["[Piqua ", "[x] City"])
-    sees(edit coach, "{clear}{city}", ["[{city} ", "[ ] City"])
+    coach.sees("{clear}Piqua", ["[Piqua ", "[x] City"])
+    coach.sees("{clear}{city}", ["[{city} ", "[ ] City"])
   }
 
   coach.quit()
@@ -212,7 +184,7 @@ table Slot | format: Str {
 
 fn padding_is_no_part_of_a_value(slot: Slot) {
   var coach = Sample { entry_edits: [(`[{form[field]:{WIDTH}}]`, slot.format)] }.start("move-town")
-  sees(edit coach, "{move_town}{save}", ["_____", "Well done!"])
+  coach.sees("{move_town}{save}", ["_____", "Well done!"])
   coach.quit()
-  check_visit(coach, 0, :finished, care: 0)
+  coach.check_visit(0, :finished, "finding 0, editing 0, saving 0, care 0, speed 0")
 }

@@ -50,9 +50,7 @@ fn leaving_waits_for_a_save(case: Case, cat: Edit) {
   coach.idle(500ms)
   coach.press(next)
   coach.wait_for("correct-street  0/3")
-  visit = coach.visits()[0]
-  is_unaided = visit.skills.any(used => used.skill == "saving" and used.help == 0)
-  coach.check(visit.ending == :finished and is_unaided, "expected it to be finished, with no help")
+  coach.check_visit(0, :finished, "finding 0, editing 0, saving 0, care 0, speed 0")
   coach.quit()
 }
 
