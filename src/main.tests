@@ -573,3 +573,20 @@ test "report covers every record that it can read" with scenarios {
     expect reported.exit_code == 1
   })
 }
+
+test "report names a record that's missing, and doesn't create it" with scenarios {
+  with_tool(() => {
+    write_file("ann", `{"visits":[]}`)
+    reported = run_command("report good bo ann")
+    expect reported.stdout == "ann: 0 of 1 exercise finished; next is save\n"
+    expect reported.stderr.contains(`"bo"`) and reported.exit_code == 1
+    expect read_file("bo") is none
+  })
+}
+
+test "a bad command line is only explained on standard error, and exits with 2" with scenarios {
+  with_tool(() => {
+    refused = run_command(each("", "fly", "teach good", "report good"))
+    expect refused.stdout.is_empty() and not refused.stderr.is_empty() and refused.exit_code == 2
+  })
+}

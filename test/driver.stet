@@ -1,7 +1,9 @@
 // Runs the built coach on a pseudo-terminal, and plays the learner. The scripts share this.
 import error
+import exec
 import io
 import tasks
+import unix
 import extra/tui
 import /src/lesson { Setup }
 import /src/practice { Practice }
@@ -26,9 +28,16 @@ pub type Coach {
 }
 
 pub fn Coach.teach(folder: Str, exercise: Str? = none) -> Coach {
+  var arguments: List<Text> = ["{folder}/record"]
+  if exercise is some(name) { arguments.append(["--exercise", "{name}"]) }
+  Coach.start("teach", folder, arguments)
+}
+
+// Starts any of the coach's commands on the course in this folder.
+pub fn Coach.start(command: Str, folder: Str, arguments: [Text] = []) -> Coach {
   program = Env.get("PROGRAM") else fail error.other("PROGRAM isn't set")
-  var setup = Setup { command: ["{program}", "teach", folder, "{folder}/record"] }
-  if exercise is some(name) { setup.command = setup.command + ["--exercise", "{name}"] }
+  var setup = Setup { command: ["{program}", command, folder] }
+  for argument in arguments { setup.command.push(argument) }
   pane = tui.Pane.new(setup.columns, setup.rows, 0)
   Coach { folder, process: Practice.start(setup, "."), pane }
 }
@@ -38,6 +47,16 @@ pub fn Coach.visits(self) -> List<Visit> { record.load("./{@folder}/record").vis
 pub fn Coach.text(self) -> Text { @pane.frame(0).text() }
 
 pub fn Coach.press(edit self, keys: Str) { @process.send(keys) }
+
+pub fn Coach.set_width(edit self, columns: tui.Dimension) {
+  terminal = "/proc/{@process.pid()}/fd/0"
+  _ = exec.output("stty -F {exec.any_argument(terminal)} cols {columns}", timeout: 10s)
+  @pane.resize(columns, @pane.frame(0).rows)
+}
+
+pub fn Coach.signal(self, kind: unix.SignalKind) {
+  @check(unix.ProcessControl.signal(@process.pid(), kind) == :done, "couldn't signal the coach")
+}
 
 // Whether the coach has last sent its terminal Esc =, and not Esc >.
 pub fn Coach.has_keypad_codes(self) -> Bool {
@@ -81,8 +100,18 @@ pub fn Coach.idle(edit self, time: Duration) {
 pub fn Coach.quit(edit self) {
   @press("{coach_key}q")
   @wait_for("finished;")
-  while not @has_ended { @read() }
-  @check(@process.ending() == "The program has ended.", "expected exit code 0")
+  @wait_for_end()
+}
+
+// `ending` is in the words that the coach has for its own program's end.
+pub fn Coach.wait_for_end(edit self, ending: Str = "The program has ended.") {
+  deadline = Clock.monotonic() + 30s
+  while not @has_ended {
+    @check(Clock.monotonic() < deadline, "expected the coach to end")
+    @read()
+  }
+
+  @check(@process.ending() == ending, "expected the coach to end as in: {ending}")
 }
 
 // Quits, and expects this summary of the learner's record.
