@@ -1,6 +1,7 @@
 import random
 import tasks
 import ./course_file/reader
+import ./desk_tests/bench { Bench }
 import ./examples {
   care_text, course_text, form, menu, menu_saved, paced, parsed, town_form, town_text,
 }
@@ -381,333 +382,6 @@ test "where the kernel can't tell, a screen is still judged before the key that 
   expect desk.attempt.progress.statuses == [:reached, :reached, :open, :open]
 }
 
-// Where an entry program's save leaves the learner, and the order in which it draws that.
-type SaveStyle = stays | menu_with_message | menu_then_message | message_then_menu | past_the_menu
-
-type Move = open | fix_city | spoil_city | fix_zip | spoil_zip | save | leave | down
-
-fn Move.key(self) -> Event {
-  if self == :leave { return Event.key(:escape, :plain) }
-  Event.key(:char("abcdefgh".char_list()[Int(self)]), :plain)
-}
-
-data Fields { is_city_right: Bool = false, is_zip_right: Bool = false }
-
-// A stand-in for an entry program. It knows what was really saved, which the coach can't see.
-data Entry {
-  style: SaveStyle,
-  saved: Fields = Fields {},
-  form: Fields? = Fields {},  // None at the menu.
-  has_saved: Bool = false,    // The right form was saved, and hasn't been wrong since.
-}
-
-// Returns the screens that it draws. It works for a while after each one but the last.
-fn Entry.answer(edit self, move: Move) -> List<Text> {
-  if move == :open and @form is none { @form = @saved }
-  edit fields = @form else return [menu]
-  match move {
-    :fix_city | :spoil_city => fields.is_city_right = move == :fix_city
-    :fix_zip | :spoil_zip => fields.is_zip_right = move == :fix_zip
-    :save => @saved = fields
-    :open | :leave | :down => {}
-  }
-
-  @has_saved = fields.is_city_right and fields.is_zip_right and (@has_saved or move == :save)
-  shown = town_form(
-    if fields.is_city_right { "Piqua" } else { "Troy" },
-    if fields.is_zip_right { "45356" } else { "45373" },
-  )
-
-  if move is not :save | :leave { return [shown] }
-  message = "Record 3307 saved"
-  if move == :save and @style == :stays { return [shown, "{shown}\n{message}"] }
-  @form = none
-  match (move, @style) {
-    (:leave, :past_the_menu) => [menu, "NEWS"]
-    (:leave, _) => [menu]
-    (_, :menu_then_message) => [menu, menu_saved]
-    (_, :message_then_menu) => ["{shown}\n{message}", menu]
-    (_, :past_the_menu) => [menu, "", message, "NEWS"]
-    else => [menu_saved]
-  }
-}
-
-fn Entry.deserved(self) -> List<Bool> {
-  fields = @form else return [@has_saved, @has_saved, @has_saved]
-  [fields.is_city_right, fields.is_zip_right, @has_saved]
-}
-
-// What tells the coach that the program is waiting for a key. The kernel may only do so at a login.
-type Witness = kernel | ready_line | ready_line_while_running | stillness | stillness_after_login
-
-fn Witness.is_ready_line(self) -> Bool { self is :ready_line | :ready_line_while_running }
-
-// What the kernel says of a program that's really doing this.
-table reported(witness: Witness, known: Activity) -> Activity {
-  :kernel                   | _ => known
-  :ready_line_while_running | _ => :working
-  _                         | _ => :unsure
-}
-
-// The coach beside that program, on a clock of their own.
-data Bench {
-  desk: Desk,
-  entry: Entry,
-  witness: Witness,
-  now: MonotonicTime,
-  unread: List<Event> = [],
-  undrawn: List<Text> = [],
-  works_until: MonotonicTime,
-  is_ticking: Bool = false,     // It writes an idle frame before each look.
-  escape_delay: Duration = 0s,  // It waits this long for another key before it answers Esc.
-  fed_at: MonotonicTime,
-  next_work: Work? = none,  // This takes the place of its next brief spell of work.
-  at_work: Activity = :working,
-}
-
-// A spell of work, and what the kernel says of the program meanwhile.
-data Work { time: Duration = 400ms, activity: Activity = :working }
-
-fn Bench.new(style: SaveStyle, witness: Witness = :kernel, lesson: Str = town_text) -> Bench {
-  setting = if witness.is_ready_line() { `ready shows "OK"` } else { "" }
-  (course, now) = (parsed("{setting}\n{lesson}"), Clock.monotonic())
-  var desk = Desk.new(course.setup, course.exercises[0], now)
-  if witness == :stillness_after_login { _ = desk.look(:reading_keys, false, now) }
-  Bench { desk, entry: Entry { style }, witness, now, works_until: now, fed_at: now }
-}
-
-// Presses these keys all at once, and goes on until the program has been idle for a while. A
-// learner who `leaves` only stays until the coach has caught up.
-fn Bench.play(edit self, moves: [Move], leaves: Bool = false) {
-  for move in moves { @desk.press(move.key()) }
-  var busy_at = @now
-  while @now - busy_at < if leaves { 3s } else { 500ms } {
-    @run_program()
-    if @is_ticking { _ = @desk.receive(idle_frame, @now) }
-    is_working = not @undrawn.is_empty()
-    known: Activity = if is_working { @at_work } else { :reading_keys }
-    keys = @desk.look(reported(@witness, known), false, @now)
-    if not keys.is_empty() { @fed_at = @now }
-    @unread.append(keys)
-    if is_working or not @unread.is_empty() or not @desk.typeahead.held.is_empty() {
-      busy_at = @now
-    }
-
-    if leaves and @desk.is_caught_up() { return }
-    @now += if @now - busy_at < 40ms { 20ms } else { 200ms }
-  }
-
-  expect not leaves
-}
-
-// Keys that came while it worked are answered at once, faster than the coach can look.
-fn Bench.run_program(edit self) {
-  while @now >= @works_until {
-    if @undrawn.is_empty() {
-      if @unread.is_empty() { return }
-      if @unread == [Move.leave.key()] and @now - @fed_at < @escape_delay { return }
-      key = @unread.remove(0)
-      @undrawn = @entry.answer(Move.all.first_where(move => move.key() == key) else panic("a move"))
-    }
-
-    screen = @undrawn.remove(0)
-    _ = @desk.receive(drawing(if @undrawn.is_empty() { "{screen} OK" } else { screen }), @now)
-    if @undrawn.is_empty() { continue }
-    work = @next_work.take() else Work {}
-    @works_until = @now + work.time
-    @at_work = work.activity
-  }
-}
-
-fn Bench.credit(self) -> List<Bool> {
-  @desk.attempt.progress.statuses.map(status => status == :reached)
-}
-
-type Moves = List<Move> where it.size <= 12
-
-test "whatever screen a save ends on, just the work that's saved or in hand counts" (
-  style: SaveStyle,
-  moves: Moves,
-) {
-  var bench = Bench.new(style)
-  for move in [Move.fix_city, :fix_zip] + moves {
-    bench.play([move])
-    expect bench.credit() == bench.entry.deserved()
-  }
-}
-
-test "keys that are typed ahead earn what they would one at a time" (
-  style: SaveStyle,
-  witness: Witness,
-  moves: Moves,
-) {
-  // With only stillness to go by, a pause for work looks just like a wait for a key.
-  shown = if witness == :kernel or witness.is_ready_line() {
-    style
-  } else {
-    SaveStyle.menu_with_message
-  }
-
-  var slow = Bench.new(shown, witness), ahead = Bench.new(shown, witness)
-  keys = [Move.fix_city, :fix_zip] + moves
-  for move in keys { slow.play([move]) }
-  ahead.play(keys)
-  expect slow.credit() == slow.entry.deserved()
-  expect ahead.credit() == slow.credit()
-}
-
-type SaveTime = Int where 0 <= it <= 30  // In seconds.
-
-test "a save of up to 30 s keeps its credit whatever is typed meanwhile" (
-  seconds: SaveTime,
-  activity: Activity,
-  moves: Moves,
-) {
-  style = each(SaveStyle.stays, :menu_then_message, :past_the_menu)
-  var bench = Bench.new(style, :kernel, "busy not shows \"OK\"\n{town_text}")
-  _ = bench.desk.receive(drawing("OK"), bench.now)
-  bench.next_work = Work { time: Duration.from_seconds(seconds), activity }
-  bench.play([Move.fix_city, :fix_zip, :save] + moves)
-  (credit, deserved) = (bench.credit(), bench.entry.deserved())
-
-  // This program works on after its message. No save is due then, so keys that have waited 5 s go
-  // in, and the coach may miss what they undo.
-  if style == :past_the_menu and seconds >= 5 {
-    expect every goal in 0..3 { credit[goal] or not deserved[goal] }
-  } else {
-    expect credit == deserved
-  }
-}
-
-// The task is about another household, so any change to this one is damage.
-const elsewhere = """
-  program entry
-  size 40x4
-  form household
-    record "HOUSEHOLD"
-    fields "City" "ZIP"
-    saved shows "saved"
-    skill care
-  exercise other
-    task Household 1 is in Piqua.
-    changes household "1" "City"
-    goal save
-      title Save
-      skill saving
-      when shows "Record 1 saved"
-      hint Press F2.
-  """
-
-fn Bench.expect_damage_as_saved(self) {
-  damaged = @desk.attempt.watch.damage.map(field => field.field)
-  expect (damaged.has(0), damaged.has(1)) == (@entry.saved.is_city_right, @entry.saved.is_zip_right)
-}
-
-test "whatever screen a save ends on, just what's saved is damage, even if it's typed ahead" (
-  style: SaveStyle,
-  witness: Witness,
-  moves: Moves,
-) {
-  shown = if witness == :kernel or witness.is_ready_line() {
-    style
-  } else {
-    SaveStyle.menu_with_message
-  }
-
-  var slow = Bench.new(shown, witness, elsewhere)
-  var ahead = copy slow
-  keys = [Move.open, :fix_city] + moves
-  for move in keys {
-    slow.play([move])
-    slow.expect_damage_as_saved()
-  }
-
-  ahead.play(keys, leaves: true)
-  expect ahead.desk.attempt.watch.damage == slow.desk.attempt.watch.damage
-  expect ahead.desk.attempt.given == slow.desk.attempt.given
-}
-
-test "a save of up to 30 s damages or mends whatever is typed meanwhile" (
-  seconds: SaveTime,
-  activity: Activity,
-  is_mend: Bool,
-  moves: Moves,
-) {
-  style = each(SaveStyle.stays, :menu_then_message)
-  var bench = Bench.new(style, :kernel, "busy not shows \"OK\"\n{elsewhere}")
-  _ = bench.desk.receive(drawing("OK"), bench.now)
-  bench.play([:open, :fix_city])
-  if is_mend { bench.play([:save, :open, :spoil_city]) }
-  bench.next_work = Work { time: Duration.from_seconds(seconds), activity }
-  bench.play([Move.save] + moves)
-  bench.expect_damage_as_saved()
-}
-
-test "Esc only waits for work if a save would damage or mend" {
-  (record, city) = each(("3307", "Troy"), ("1", "Piqua"), ("3307", "Piqua"))
-  course = parsed(elsewhere)
-  var desk = Desk.new(course.setup, course.exercises[0], Clock.monotonic())
-  for value in ["Troy", city] {
-    desk.show(town_form(value).replace("3307", record))
-    _ = desk.watch(:reading_keys, 1ms)
-  }
-
-  desk.press(Event.key(:escape, :plain))
-  expect desk.watch(:working, 30s).is_empty() == ((record, city) == ("3307", "Piqua"))
-}
-
-const left_unsaved = """
-  hint Type Piqua.
-      mistake
-        when shows "MAIN MENU"
-        hint You left without saving.
-        hint Press F2, and not Esc.
-  """
-
-type EscapeDelay = Int where 0 <= it <= 1000  // In milliseconds, up to the default of curses.
-
-test "however long a program takes over Esc, typing ahead earns the same credit and hints" (
-  witness: Witness,
-  delay: EscapeDelay,
-  moves: Moves,
-) {
-  lesson = town_text.replace("hint Type Piqua.", left_unsaved)
-  var slow = Bench.new(:menu_with_message, witness, lesson)
-  slow.escape_delay = Duration.from_ms(delay)
-  var ahead = copy slow
-  keys = [Move.fix_city, :fix_zip] + moves
-  for move in keys { slow.play([move]) }
-  ahead.play(keys)
-  expect ahead.credit() == ahead.entry.deserved()
-  expect ahead.desk.attempt.given == slow.desk.attempt.given
-}
-
-test "by the time that the coach has caught up, the keys have earned all that they will" (
-  style: SaveStyle,
-  witness: Witness,
-  delay: EscapeDelay,
-  moves: Moves,
-) {
-  shown = if witness == :kernel or witness.is_ready_line() {
-    style
-  } else {
-    SaveStyle.menu_with_message
-  }
-
-  var bench = Bench.new(shown, witness)
-  bench.escape_delay = Duration.from_ms(delay)
-  bench.play([Move.fix_city, :fix_zip] + moves, leaves: true)
-  expect bench.unread.is_empty() and bench.undrawn.is_empty()
-  expect bench.credit() == bench.entry.deserved()
-}
-
-test "the answer to an earlier key doesn't pass for the answer to Esc" {
-  var bench = Bench.new(:past_the_menu, each(Witness.kernel, :ready_line))
-  bench.escape_delay = 1s
-  bench.play([:fix_city, :fix_zip, each(Move.leave, :save), :leave], leaves: true)
-  expect bench.unread.is_empty()
-}
-
 test "there's nothing to wait for if the program works with no key to answer" {
   var desk = desk_with()
   if each(false, true) { desk.press(enter) }
@@ -732,29 +406,6 @@ test "where the kernel can't tell, a key is answered by a still screen, or else 
   }
 
   expect desk.is_caught_up()
-}
-
-// This mistake can only be seen on a finished screen, since it goes by what's missing.
-const wrong_zip = """
-  hint Type 45356.
-      mistake
-        when field "City" is "Piqua" and not field "ZIP" is "45356"
-        hint The ZIP is still wrong.
-  """
-
-test "output that changes nothing makes no difference to the credit or the hints" (
-  witness: Witness,
-  types_ahead: Bool,
-  moves: Moves,
-) {
-  lesson = town_text.replace("hint Type 45356.", wrong_zip)
-  var silent = Bench.new(:menu_with_message, witness, lesson)
-  var ticking = Bench { ..silent, is_ticking: true }
-  keys = [Move.fix_city, :fix_zip] + moves
-  for move in keys { silent.play([move]) }
-  for burst in keys.chunks(if types_ahead { keys.size } else { 1 }) { ticking.play(burst) }
-  expect ticking.credit() == ticking.entry.deserved()
-  expect ticking.desk.attempt.given == silent.desk.attempt.given
 }
 
 // These screens have words that become a goal's, a mistake's or an `undone` text when they're cut.
@@ -948,14 +599,6 @@ test "a learner who presses a key each second falls behind, but not before the p
   expect desk.attempt.is_behind()
 }
 
-test "the time that curses takes over Esc doesn't count toward the pace" {
-  var bench = Bench.new(:stays, :kernel, town_text.replace("  goal city", "  pace 3s\n  goal city"))
-  bench.escape_delay = 1s
-  for _ in 0..6 { bench.play([:leave, :open], leaves: true) }
-  bench.play([:fix_city, :fix_zip, :save])
-  expect bench.desk.attempt.is_finished() and bench.desk.attempt.given.is_empty()
-}
-
 // Looks as often as the session does, beside a kernel that says this, until the time is up.
 fn Viewer.pass(edit self, activity: Activity, time: Duration) {
   end = @now + time
@@ -1044,4 +687,13 @@ test "the second after an Esc that draws nothing is no part of the pace" {
   viewer.desk.press(Event.key(:escape, :plain))
   viewer.pass(:reading_keys, 1.3s)
   expect viewer.desk.attempt.elapsed <= 200ms
+}
+
+test "the time that curses takes over Esc doesn't count toward the pace" {
+  var bench =
+    Bench.with_entry(:stays, :kernel, town_text.replace("  goal city", "  pace 3s\n  goal city"))
+  bench.entry.escape_delay = 1s
+  for _ in 0..6 { bench.play([:leave, :open], leaves: true) }
+  bench.play([:fix_city, :fix_zip, :save])
+  expect bench.desk.attempt.is_finished() and bench.desk.attempt.given.is_empty()
 }
