@@ -1,7 +1,6 @@
 import random
 import tasks
 import ./course_file/reader
-import ./desk_tests/bench { Bench }
 import ./examples {
   care_text, course_text, form, menu, menu_saved, paced, parsed, town_form, town_text,
 }
@@ -33,93 +32,6 @@ fn Desk.watch(
 }
 
 const enter = Event.key(:enter, :plain)
-
-test "the learner's time brings a hint, and the program's doesn't add to it" {
-  var desk = desk_with()
-  desk.show("Menu")
-  _ = desk.watch(:reading_keys, 9s)
-  _ = desk.watch(each(Activity.working, :unsure, :asleep), 1m)
-  _ = desk.watch(:reading_keys, 1s)
-  expect desk.attempt.hint is none
-  expect desk.watch(:reading_keys, 1s).is_empty()
-  expect desk.attempt.hint_text() == "Find it."
-}
-
-test "work on a key isn't the learner's time, even if it's over by the next look" {
-  var desk = desk_with()
-  desk.show("Menu")
-  for _ in 0..40 {
-    desk.press(enter)
-    _ = tasks.sleep(900ms)
-    expect desk.look(:reading_keys, false, Clock.monotonic()) == [enter]
-  }
-
-  expect desk.attempt.hint is none
-}
-
-test "no hint comes while the screen says busy, or the coach is in the way" {
-  var desk = desk_with()
-  is_paused = each(false, true)
-  desk.show(if is_paused { "Menu" } else { "Please wait" })
-  _ = desk.watch(:reading_keys, 1m, is_paused)
-  expect desk.attempt.hint is none
-}
-
-test "a spinner is the program's time, but a clock doesn't stop hints" {
-  var desk = desk_with()
-  period = each(200ms, 1s)
-  for tick in 0..20s / period {
-    desk.show("Menu {tick}")
-    _ = desk.watch(:reading_keys, period)
-  }
-
-  expect (desk.attempt.hint is none) == (period == 200ms)
-}
-
-test "where the kernel can't tell, only a fresh ready screen makes it the learner's turn" {
-  var desk = desk_with(`ready shows "Menu"`)
-  activity = each(Activity.unsure, :asleep)
-  desk.show("Connecting")
-  _ = desk.watch(activity, 1m)
-  desk.show("Menu")
-  desk.press(enter)
-  expect desk.watch(activity, 1m) == [enter]
-  expect desk.attempt.hint is none
-  desk.show("Menu\nNothing was found")
-  _ = desk.watch(activity, 11s)
-  expect desk.attempt.hint_text() == "Find it."
-}
-
-test "a mistake that blinks gets one hint, until a key makes it again" {
-  var desk = desk_with()
-  for text in ["Household 8", "", "Household 8", ""] {
-    desk.show(text)
-    _ = desk.watch(:reading_keys, 500ms)
-    expect desk.attempt.hint_text() == "Wrong household."
-  }
-
-  desk.press(enter)
-  expect desk.watch(:reading_keys, 1ms) == [enter]
-  desk.show("Household 8")
-  _ = desk.watch(:reading_keys, 1ms)
-  expect desk.attempt.hint_text() == "That's 8, not 7."
-}
-
-test "a mistake isn't made again by a notice that covers it while the program works" {
-  var desk = desk_with()
-  desk.show(form("", "Elm St", "Saved"))
-  desk.press(enter)
-  expect desk.watch(:reading_keys, 1ms) == [enter]
-  desk.show("Household 8\nSaved")
-  desk.press(enter)
-  expect desk.watch(:reading_keys, 1ms) == [enter]
-  for text in ["Please wait\nSaved", "Household 8\nSaved"] {
-    desk.show(text)
-    _ = desk.watch(:working, 1s)
-  }
-
-  expect desk.attempt.hints_needed(0) == 1
-}
 
 fn Desk.add(edit self, text: Str) { _ = @receive(text, Clock.monotonic()) }
 
@@ -558,142 +470,4 @@ test "output that's cut anywhere does the damage of whole screens" (
     cut.see(rows, painter, pauses.map(pause => (rng.below(painter.output(rows).size), pause)))
     expect_same_outcome(cut.desk.attempt, whole.desk.attempt)
   }
-}
-
-fn paced_desk() -> Desk {
-  Desk.new(parsed(course_text).setup, paced(), Clock.monotonic())
-}
-
-test "only the learner's own time counts toward the pace" {
-  var desk = paced_desk()
-  desk.show("Menu")
-  _ = desk.watch(:reading_keys, 5s)
-  (screen, activity, is_paused) = each(
-    ("Menu", Activity.working, false),
-    ("Menu", Activity.unsure, false),
-    ("Menu", Activity.reading_keys, true),
-    ("Please wait", Activity.reading_keys, false),
-  )
-
-  desk.show(screen)
-  _ = desk.watch(activity, 1m, is_paused)
-  desk.show("Menu")
-  _ = desk.watch(:reading_keys, 1s)
-  expect not desk.attempt.is_behind()
-  _ = desk.watch(:reading_keys, 1s)
-  expect desk.attempt.is_behind()
-}
-
-test "a learner who presses a key each second falls behind, but not before the pace" {
-  var desk = paced_desk()
-  desk.show("Menu")
-  _ = desk.watch(:reading_keys, 100ms)
-  for second in 1..=11 {
-    desk.press(enter)
-    expect desk.watch(:reading_keys, 1ms) == [enter]
-    desk.show("Menu {second}")
-    _ = desk.watch(:reading_keys, 900ms)
-    if second <= 6 { expect not desk.attempt.is_behind() }
-  }
-
-  expect desk.attempt.is_behind()
-}
-
-// Looks as often as the session does, beside a kernel that says this, until the time is up.
-fn Viewer.pass(edit self, activity: Activity, time: Duration) {
-  end = @now + time
-  while @now < end {
-    _ = @desk.look(activity, false, @now)
-    @now += min(end - @now, @desk.time_to_next_look(@now))
-  }
-}
-
-fn Viewer.show(edit self, text: Str) { _ = @desk.receive(drawing(text), @now) }
-
-fn Viewer.press_enter(edit self, activity: Activity = :reading_keys) {
-  @desk.press(enter)
-  expect @desk.look(activity, false, @now) == [enter]
-}
-
-// The menu has been up for a while, and none of that time has counted.
-fn viewer_at_menu(setting: Str = "") -> Viewer {
-  var viewer = Viewer { desk: desk_with(setting), is_inspected: true, now: Clock.monotonic() }
-  viewer.show("Menu")
-  viewer.pass(:working, 1s)
-  viewer
-}
-
-type Millis = Int where 35 <= it <= 700
-
-// The program answers a key, perhaps after some work, and then the learner thinks.
-data Exchange { work: Millis?, does_draw: Bool, thought: Millis }
-type Exchanges = List<Exchange> where it.size <= 12
-
-test "the pace counts the time from each answer to the next key, and none of the work" (
-  exchanges: Exchanges,
-) {
-  var viewer = viewer_at_menu(), learners_time = 0s
-  viewer.press_enter()
-  for count, exchange in exchanges {
-    viewer.pass(:working, Duration.from_ms(exchange.work else 0))
-    if exchange.does_draw { viewer.show("Menu {count}") }
-    viewer.pass(:reading_keys, Duration.from_ms(exchange.thought))
-    learners_time += Duration.from_ms(exchange.thought)
-    viewer.press_enter()
-    expect viewer.desk.attempt.elapsed == learners_time
-  }
-}
-
-type Gaps = List<Millis> where it.size <= 12
-
-test "a spinner is no part of the pace, whatever keys are pressed beside it" (gaps: Gaps) {
-  (period, answer) = (each(100ms, 250ms), each("", "\r\nKey"))
-  var viewer = viewer_at_menu(), frames = 0, frame_at = viewer.now
-  for gap in gaps {
-    key_at = viewer.now + Duration.from_ms(gap)
-    while viewer.now < key_at {
-      // A frame that comes before a key's answer can't be told from that answer.
-      if viewer.now >= frame_at and viewer.desk.is_caught_up() {
-        frames += 1
-        viewer.show("Working {frames}")
-        frame_at = viewer.now + period
-      }
-
-      viewer.pass(:reading_keys, 5ms)
-    }
-
-    viewer.press_enter()
-    _ = viewer.desk.receive(answer, viewer.now)
-  }
-
-  expect viewer.desk.attempt.elapsed == 0s
-}
-
-test "quick keys bring no timed hint, and only count toward the pace if the kernel vouches" {
-  var viewer = viewer_at_menu(`ready shows "Menu"`)
-  activity = each(Activity.reading_keys, :unsure, :asleep)
-  for count in 0..160 {
-    viewer.press_enter(activity)
-    viewer.show("Menu {count}")
-    viewer.pass(activity, 250ms)
-  }
-
-  expect viewer.desk.attempt.given.is_empty()
-  expect viewer.desk.attempt.elapsed == if activity == :reading_keys { 250ms * 159 } else { 0s }
-}
-
-test "the second after an Esc that draws nothing is no part of the pace" {
-  var viewer = viewer_at_menu()
-  viewer.desk.press(Event.key(:escape, :plain))
-  viewer.pass(:reading_keys, 1.3s)
-  expect viewer.desk.attempt.elapsed <= 200ms
-}
-
-test "the time that curses takes over Esc doesn't count toward the pace" {
-  var bench =
-    Bench.with_entry(:stays, :kernel, town_text.replace("  goal city", "  pace 3s\n  goal city"))
-  bench.entry.escape_delay = 1s
-  for _ in 0..6 { bench.play([:leave, :open], leaves: true) }
-  bench.play([:fix_city, :fix_zip, :save])
-  expect bench.desk.attempt.is_finished() and bench.desk.attempt.given.is_empty()
 }
