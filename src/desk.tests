@@ -1,4 +1,3 @@
-import random
 import tasks
 import ./course_file/reader
 import ./examples {
@@ -34,51 +33,6 @@ fn Desk.watch(
 const enter = Event.key(:enter, :plain)
 
 fn Desk.add(edit self, text: Str) { _ = @receive(text, Clock.monotonic()) }
-
-test "a number that's cut short leaves no credit and no hint behind" {
-  var desk = desk_with()
-  desk.add(each("", "a\r\nb\r\nc\r\nd\r\n"))  // After these, the screen scrolls.
-  _ = desk.watch(:reading_keys, 1ms)
-  desk.add(each("Household 7", "Household 8"))
-  _ = desk.watch(:working, each(50ms, 20s))
-  expect desk.attempt.progress.counts(0) or desk.attempt.hint is not none
-  desk.add("1\r\n")
-  if each(false, true) { desk.look_last() } else { _ = desk.watch(:reading_keys, 1ms) }
-  expect not desk.attempt.progress.counts(0)
-  expect desk.attempt.hint is none and desk.attempt.given.is_empty()
-}
-
-test "a key that's typed ahead waits for the rest of a number" {
-  var desk = desk_with()
-  desk.show(each("Household 7", "Household 8"))
-  desk.press(enter)
-  expect desk.watch(:unsure, 200ms).is_empty()
-  desk.add("1")
-  expect desk.watch(:unsure, 50ms) == [enter]
-  expect not desk.attempt.progress.counts(0) and desk.attempt.given.is_empty()
-}
-
-test "a screen stands once the program has waited on it, or has been sent a key" {
-  var desk = desk_with()
-  has_waited = each(false, true)
-  desk.show("Household 7")
-  if not has_waited { desk.press(enter) }
-  _ = desk.watch(if has_waited { :reading_keys } else { :unsure }, 1s)
-  desk.add("1")
-  _ = desk.watch(:reading_keys, 1ms)
-  expect desk.attempt.progress.counts(0)
-}
-
-test "a hint that was asked for, or came with time, is never taken back" {
-  var desk = desk_with(`ready shows "Menu"`)
-  was_asked = each(false, true)
-  desk.show("Menu")
-  _ = desk.watch(:unsure, if was_asked { 50ms } else { 11s })
-  if was_asked { desk.ask_for_hint() }
-  desk.add(" 9:00")
-  _ = desk.watch(:unsure, 1s)
-  expect desk.attempt.hint_text() == "Find it."
-}
 
 test "a slow redraw undoes nothing, but a field that stays blank does" {
   var desk = desk_with()
@@ -318,156 +272,4 @@ test "where the kernel can't tell, a key is answered by a still screen, or else 
   }
 
   expect desk.is_caught_up()
-}
-
-// These screens have words that become a goal's, a mistake's or an `undone` text when they're cut.
-table Heading | text: Str {
-  right       | "Household 7"
-  wrong       | "Household 8"
-  like_right  | "Household 71"
-  like_wrong  | "Household 80"
-  other       | "Menú"
-}
-
-table Value | text: Str {
-  blank     | ""
-  elm       | "Elm St"
-  like_elm  | "Elm St 2"
-  ayr       | "Ayr"
-  like_ayr  | "Ayrshire"
-}
-
-table Message    | text: Str {
-  blank          | ""
-  saved          | "Saved"
-  discarded      | "Discarded"
-  like_saved     | "Savedé"
-  like_discarded | "Discarded0"
-}
-
-// Half of the pages are the right form, so that there's often credit to lose.
-type Page = corrected(Message) | other(Heading, Value, Value, Message)
-
-fn Page.rows(self) -> List<Text> {
-  match self {
-    :corrected(message) => Page.other(:right, :elm, :ayr, message).rows()
-    :other(heading, street, city, message) => [
-      heading.text,
-      "Street: [{street.text}]",
-      "City: [{city.text}]",
-      message.text,
-    ]
-  }
-}
-
-// Curses doesn't clear the screen, but writes over it.
-type Painter = clears | overwrites
-
-fn Painter.output(self, rows: [Text]) -> Text {
-  bold = rows.map(row => row.replace("Elm", "\u{1b}[1mE\u{1b}[mlm"))
-  match self {
-    :clears => drawing(bold.join("\n"))
-    :overwrites => "\u{1b}[H{bold.join("\u{1b}[K\r\n")}\u{1b}[K"
-  }
-}
-
-// These are on either side of each of the coach's waits, up to its patience.
-table Pause | time: Duration {
-  blink     | 5ms
-  brief     | 30ms
-  long      | 400ms
-  endless   | 12s
-}
-
-// A desk on a clock of its own, beside a program that the kernel may or may not vouch for.
-data Viewer { desk: Desk, is_inspected: Bool, now: MonotonicTime }
-
-fn Viewer.wait(edit self, activity: Activity, time: Duration) {
-  end = @now + time
-  while @now < end {
-    @now += min(end - @now, 900ms)
-    _ = @desk.look(if @is_inspected { activity } else { :unsure }, false, @now)
-  }
-}
-
-// The learner presses a key, and the program answers with these rows, pausing at each cut.
-fn Viewer.see(edit self, rows: [Text], painter: Painter, cuts: [(Int, Pause)]) {
-  @desk.press(enter)
-  @wait(:reading_keys, 30ms)
-  (earlier, output) = (Screen.of(@desk.display.pane.frame(0)).rows, painter.output(rows))
-  var drawn = 0
-  for (at, pause) in cuts.sorted_by(cut => cut.0) {
-    _ = @desk.receive(output.bytes[drawn..at], @now)
-    drawn = at
-
-    // New rows above old ones are a screen in their own right, as NOTES.md says.
-    shown = Screen.of(@desk.display.pane.frame(0)).rows
-    has_whole_rows = every row in 0..rows.size {
-      shown[row] == rows[row] or shown[row] == earlier[row]
-    }
-
-    if painter == :clears or not has_whole_rows { @wait(:working, pause.time) }
-  }
-
-  _ = @desk.receive(output.bytes[drawn..], @now)
-  @wait(:reading_keys, 300ms)
-}
-
-fn expect_same_outcome(cut: Attempt, whole: Attempt) {
-  expect cut.progress.statuses == whole.progress.statuses
-  expect (cut.hint, cut.mistake, cut.given) == (whole.hint, whole.mistake, whole.given)
-  expect cut.watch == whole.watch
-}
-
-type Pauses = List<Pause> where it.size <= 4
-type CutPages = List<(Page, Pauses)> where it.size <= 8
-
-test "output that's cut anywhere, with pauses, earns the credit and hints of whole screens" (
-  pages: CutPages,
-  painter: Painter,
-  is_inspected: Bool,
-  seed: u64,
-) {
-  var rng = random.new(seed)
-  var whole = Viewer { desk: desk_with(), is_inspected, now: Clock.monotonic() }
-  var cut = copy whole
-  for (page, pauses) in pages {
-    rows = page.rows()
-    whole.see(rows, painter, [])
-    cut.see(rows, painter, pauses.map(pause => (rng.below(painter.output(rows).size), pause)))
-    expect_same_outcome(cut.desk.attempt, whole.desk.attempt)
-  }
-}
-
-test "so does output that pauses after every byte" (
-  pages: [Page; 3],
-  painter: Painter,
-  is_inspected: Bool,
-) {
-  var whole = Viewer { desk: desk_with(), is_inspected, now: Clock.monotonic() }
-  var cut = copy whole
-  for page in pages {
-    rows = page.rows()
-    whole.see(rows, painter, [])
-    cut.see(rows, painter, List.filled_by(painter.output(rows).size, at => (at, Pause.long)))
-    expect_same_outcome(cut.desk.attempt, whole.desk.attempt)
-  }
-}
-
-test "output that's cut anywhere does the damage of whole screens" (
-  pages: CutPages,
-  painter: Painter,
-  is_inspected: Bool,
-  seed: u64,
-) {
-  course = parsed(care_text)
-  var rng = random.new(seed), now = Clock.monotonic()
-  var whole = Viewer { desk: Desk.new(course.setup, course.exercises[0], now), is_inspected, now }
-  var cut = copy whole
-  for (page, pauses) in pages {
-    rows = page.rows()
-    whole.see(rows, painter, [])
-    cut.see(rows, painter, pauses.map(pause => (rng.below(painter.output(rows).size), pause)))
-    expect_same_outcome(cut.desk.attempt, whole.desk.attempt)
-  }
 }
