@@ -1,16 +1,11 @@
 import ./examples {
-  care_exercise, household, exercise, form, menu, menu_saved, paced, parsed, town_form, town_text,
-  view,
+  care_exercise, careless, city_erased, exercise, form, household, menu, menu_saved, paced, parsed,
+  see, town_form, town_text, view,
 }
 
-// Each screen is the answer to a key.
 fn after(screens: [Text]) -> Attempt {
   var attempt = Attempt.new(exercise(), 10s)
-  for text in screens {
-    attempt.note_key_sent()
-    attempt.observe(view(text))
-  }
-
+  see(edit attempt, screens)
   attempt
 }
 
@@ -166,21 +161,7 @@ test "hints go on from those before a restart, but for any that the course no lo
   expect attempt.hint_text() == "That's 8, not 7." and attempt.hints_needed(0) == 4
 }
 
-fn Attempt.see(edit self, screens: [Text]) {
-  for text in screens {
-    @note_key_sent()
-    @observe(view(text))
-  }
-}
-
-fn careless(screens: [Text], earlier: [Topic] = []) -> Attempt {
-  var attempt = Attempt.new(care_exercise(), 10s, earlier)
-  attempt.see(screens)
-  attempt
-}
-
 const first_hint = "You saved a change that the task didn't ask for."
-const city_erased: List<Text> = [form("Oak St", "Ayr"), form("Elm St", "", "Saved")]
 
 test "damage keeps an exercise from being finished, and its hint stays until it's mended" {
   var attempt = careless(city_erased)
@@ -193,27 +174,27 @@ test "damage keeps an exercise from being finished, and its hint stays until it'
     expect attempt.hint_text() == `In Household 7, put City back to "Ayr", and save.`
   }
 
-  attempt.see([form("Elm", "Ayr"), form("Elm St", "Ayr")])
+  see(edit attempt, [form("Elm", "Ayr"), form("Elm St", "Ayr")])
   expect attempt.hint?.level == 2
-  attempt.see([form("Elm St", "Ayr", "Saved")])
+  see(edit attempt, [form("Elm St", "Ayr", "Saved")])
   expect attempt.is_finished() and attempt.hint is none and attempt.given.size == 3
 }
 
 test "only a save that damages a further field brings the next hint" {
   var attempt = careless(city_erased + [form("Elm St", "x"), form("Elm St", "x", "Saved")])
   expect attempt.hint_text() == first_hint
-  attempt.see([household(9, "a", "b"), household(9, "", "", "Saved")])
+  see(edit attempt, [household(9, "a", "b"), household(9, "", "", "Saved")])
   expect attempt.hint_text() == "Look at Street in Household 9."
-  attempt.see([household(9, "a", ""), "Saved"])
+  see(edit attempt, [household(9, "a", ""), "Saved"])
   expect attempt.hint_text() == "Look at City in Household 9." and attempt.given.size == 2
 }
 
 test "each form has its own hints, and a mend goes back to the other's" {
   var attempt = careless(city_erased)
   attempt.give_hint()
-  attempt.see(["Person Bo\nAge: 3", "Person Bo\nAge: 4\nStored"])
+  see(edit attempt, ["Person Bo\nAge: 3", "Person Bo\nAge: 4\nStored"])
   expect attempt.hint_text() == first_hint
-  attempt.see(["Person Bo\nAge: 3", "Stored"])
+  see(edit attempt, ["Person Bo\nAge: 3", "Stored"])
   expect attempt.hint_text() == "Look at City in Household 7." and attempt.given.size == 3
 }
 
@@ -221,7 +202,7 @@ test "a mistake brings no hint while damage stands, or just because it's mended"
   (wrong, spoiled) = (household(8, "a", "b"), household(8, "", "b", "Saved"))
   var attempt = careless([wrong, spoiled, "Menu", wrong])
   expect attempt.hint_text() == first_hint
-  attempt.see([household(8, "a", "b", "Saved")])
+  see(edit attempt, [household(8, "a", "b", "Saved")])
   expect attempt.hint is none and attempt.hints_needed(0) == 1
   attempt.give_hint()
   expect attempt.hint_text() == "That's 8, not 7."
@@ -231,22 +212,22 @@ test "what's typed after a save that's pending is no part of it" {
   var attempt = careless([form("Elm St", "Ayr")])
   attempt.observe(view(form("Elm St", "", "Saved"), is_finished: false))
   expect not attempt.is_finished()
-  attempt.see([form("Elm St", "Ayrx", "Saved")])
+  see(edit attempt, [form("Elm St", "Ayrx", "Saved")])
   expect attempt.is_finished() and attempt.given.is_empty()
 }
 
 test "hints about damage go on from those before a restart" {
-  expect careless([], [:form(0)]).hint is none
-  attempt = careless(city_erased, [:form(0), :form(1), :form(2)])
+  expect careless([], earlier: [:form(0)]).hint is none
+  attempt = careless(city_erased, earlier: [:form(0), :form(1), :form(2)])
   expect attempt.hint_text() == "Look at City in Household 7." and attempt.given.size == 3
 }
 
 test "a form whose damage was never named gets its first hint after another's is mended" {
   var attempt = careless(["Person Bo\nAge: 3", "Person Bo\nAge: 4", household(9, "a", "b")])
-  attempt.see([household(9, "", "b")])
+  see(edit attempt, [household(9, "", "b")])
   attempt.observe(view(household(9, "", "", "Saved"), is_finished: false))
   attempt.observe(view("Person Bo\nStored"))
-  attempt.see(["Person Bo\nAge: 3", "Stored"])
+  see(edit attempt, ["Person Bo\nAge: 3", "Stored"])
   expect attempt.hint == Hint { topic: :form(0), level: 0 }
 }
 
@@ -254,7 +235,7 @@ test "the pace's time isn't started again by a key, a goal or a hint" {
   var attempt = Attempt.new(paced(), 10s)
   attempt.spend_on_pace(5s)
   attempt.note_key()
-  attempt.see(["Household 8", form("", "")])
+  see(edit attempt, ["Household 8", form("", "")])
   attempt.give_hint()
   attempt.spend_on_pace(999ms)
   expect not attempt.is_behind()
@@ -265,9 +246,9 @@ test "the pace's time isn't started again by a key, a goal or a hint" {
 test "the pace's time stops while the exercise is finished, and goes on if that's undone" {
   var attempt = Attempt.new(paced(care_exercise()), 10s)
   attempt.spend_on_pace(5s)
-  attempt.see([form("Elm St", "Ayr", "Saved")])
+  see(edit attempt, [form("Elm St", "Ayr", "Saved")])
   attempt.spend_on_pace(1h)
-  attempt.see(each([form("Elm", "Ayr")], city_erased))
+  see(edit attempt, each([form("Elm", "Ayr")], city_erased))
   expect not attempt.is_behind()
   attempt.spend_on_pace(1s)
   expect attempt.is_behind()
@@ -297,12 +278,12 @@ fn Attempt.act(edit self, deed: Deed) {
       @spend(4s)
       @spend_on_pace(4s)
     }
-    :stray => @see(["Household 8"])
-    :open => @see([form("Oak St", "Ayr")])
-    :spoil => @see([form("Elm St", "")])
-    :correct => @see([form("Elm St", "Ayr")])
-    :save_spoiled => @see([form("Elm St", "", "Saved")])
-    :save_corrected => @see([form("Elm St", "Ayr", "Saved")])
+    :stray => see(edit self, ["Household 8"])
+    :open => see(edit self, [form("Oak St", "Ayr")])
+    :spoil => see(edit self, [form("Elm St", "")])
+    :correct => see(edit self, [form("Elm St", "Ayr")])
+    :save_spoiled => see(edit self, [form("Elm St", "", "Saved")])
+    :save_corrected => see(edit self, [form("Elm St", "Ayr", "Saved")])
   }
 }
 

@@ -8,7 +8,7 @@ test "a screen that's only added to was half drawn" {
   expect is_stage("Menu", each("", "| Form 7", "| Form 7  |", "|         |\nOK"), "| Form 71 |\nOK")
 }
 
-test "so was one that stopped inside a row, on its way down the old screen" {
+test "a screen that stopped inside a row, on its way down the old one, was half drawn" {
   seen = each("Form 7", "Form 7 all", "Foarch all", "Form 71  l")
   expect is_stage("Search all\nName", "{seen}\nName", "Form 71\nCity")
   expect is_stage("a\nb", "b\nForm 7", "Form 71\n>", scrolled: 1)
@@ -22,7 +22,7 @@ test "a screen that showed anything of its own was whole" {
   expect not was_half_drawn(plain, Screen { ..plain, highlights: ["Save"] }, plain)
 }
 
-test "so was a message beside the old screen, even if it stays for the next" {
+test "a message beside the old screen was whole, even if it stays for the next" {
   expect not is_stage("\nForm", "Saved\nForm", "Saved\nMenu")
   expect not is_stage("Form", "Form\nSaved", each("Menu\nSaved", "Menu\nSaved at 9:00"))
   expect not is_stage("Form", "Form\nSaved", "Saved\nMenu", scrolled: 1)

@@ -1,4 +1,5 @@
 // A small exercise and its screens, which several modules' tests share.
+import ./attempt { Attempt, Topic }
 import ./condition { View }
 import ./course_file/reader
 import ./lesson { Course, Exercise }
@@ -152,4 +153,26 @@ pub fn care_exercise() -> Exercise { parsed(care_text).exercises[0] }
 
 pub fn household(number: Int, street: Str, city: Str, message: Str = "") -> Text {
   form(street, city, message).replace("Household 7", "Household {number}")
+}
+
+// The street is corrected, but the city is rubbed out and saved along with it.
+pub const city_erased: List<Text> = [form("Oak St", "Ayr"), form("Elm St", "", "Saved")]
+
+// Each screen is the answer to a key.
+pub fn see(edit attempt: Attempt, screens: [Text]) {
+  for text in screens {
+    attempt.note_key_sent()
+    attempt.observe(view(text))
+  }
+}
+
+// An attempt that has seen these screens, by default at the exercise that has forms.
+pub fn careless(
+  screens: [Text],
+  take lesson: Exercise = care_exercise(),
+  earlier: [Topic] = [],
+) -> Attempt {
+  var attempt = Attempt.new(lesson, 10s, earlier)
+  see(edit attempt, screens)
+  attempt
 }

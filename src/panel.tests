@@ -1,14 +1,17 @@
-import ./examples { care_exercise, course, exercise, form, paced }
+import ./desk_tests/bench { Bench }
+import ./examples { care_exercise, city_erased, course, exercise, form, paced }
 
-fn desk_after(screens: [Text], lesson: Exercise = exercise()) -> Desk {
-  now = Clock.monotonic()
-  var desk = Desk.new(course().setup, lesson, now)
+fn shown(take bench: Bench, screens: [Text]) -> Desk {
   for text in screens {
-    _ = desk.receive("\u{1b}[H\u{1b}[2J{text.replace("\n", "\r\n")}", now)
-    _ = desk.look(:reading_keys, false, now)
+    bench.show(text)
+    _ = bench.look(:reading_keys)
   }
 
-  desk
+  bench.desk
+}
+
+fn desk_after(screens: [Text], lesson: Exercise = exercise()) -> Desk {
+  shown(Bench.of(course().setup, lesson), screens)
 }
 
 fn drawn(desk: Desk, window: (Int, Int) = (40, 12), is_menu_open: Bool = false) -> Frame {
@@ -46,7 +49,7 @@ test "a finished exercise says how to go on" {
 }
 
 test "with damage, every goal may be ticked and the exercise not be finished" {
-  desk = desk_after([form("Oak St", "Ayr"), form("Elm St", "", "Saved")], care_exercise())
+  desk = desk_after(city_erased, care_exercise())
   text = drawn(desk, (40, 14)).text()
   expect text.contains("2/2") and text.contains("Hint: You saved a change")
   expect not text.contains("Well done!") and not text.contains("then N")
@@ -108,26 +111,16 @@ test "the panel says that it's waiting, in a window of any size and with the men
   expect frame.text().lower_ascii().contains("waiting")
 }
 
-test "saying so needs no larger a window than the other lines of keys do" {
+test "the message about waiting needs no larger a window than the other lines of keys do" {
   columns = each(10..100)
   expect height([waiting_message], columns)
     <= height([menu, invitation(course().setup, false)], columns)
 }
 
 fn desk_behind(screens: [Text], setup: Setup = course().setup) -> Desk {
-  var now = Clock.monotonic()
-  var desk = Desk.new(setup, paced(), now)
-  for _ in 0..8 {
-    now += 1s
-    _ = desk.look(:reading_keys, false, now)
-  }
-
-  for text in screens {
-    _ = desk.receive("\u{1b}[H\u{1b}[2J{text.replace("\n", "\r\n")}", now)
-    _ = desk.look(:reading_keys, false, now)
-  }
-
-  desk
+  var bench = Bench.of(setup, paced())
+  for _ in 0..8 { _ = bench.look(:reading_keys, after: 1s) }
+  shown(bench, screens)
 }
 
 fn words_of(frame: Frame) -> Text { frame.text().words().list().join(" ") }
@@ -140,7 +133,7 @@ test "the hint on pace takes the invitation's place, beside any other hint" {
   expect words_of(drawn(desk, (39, 12))).ends_with("12 rows. {behind}")
 }
 
-test "it gives way to the menu, to waiting, and to finishing" {
+test "the hint on pace gives way to the menu, to waiting, and to finishing" {
   desk = desk_behind(["Menu"])
   expect words_of(drawn(desk, is_menu_open: true)).ends_with("Esc back")
   leaving = Layout.of(desk.setup, paced()).draw(desk, (40, 12), false, none, is_leaving: true)
@@ -149,14 +142,14 @@ test "it gives way to the menu, to waiting, and to finishing" {
     .ends_with("{done_message} Press ctrl+g, then N, to go on.")
 }
 
-test "it names the course's key, and is shown whole at any width" {
+test "the hint on pace names the course's key, and is shown whole at any width" {
   coach_key = tui.Keystroke { key: :function(12) }
   desk = desk_behind([], Setup { ..course().setup, columns: each(10..100), coach_key })
   frame = drawn(desk, Layout.of(desk.setup, paced()).window_size(desk.setup))
   expect words_of(frame).ends_with(behind.replace("ctrl+g", "f12"))
 }
 
-test "only an exercise with a pace keeps room for that hint" {
+test "only an exercise with a pace keeps room for the hint on pace" {
   setup = Setup { ..course().setup, columns: 60 }
   expect (Layout.of(setup, exercise()).keys, Layout.of(setup, paced()).keys) == (1, 2)
 }

@@ -210,7 +210,7 @@ test "a keeper that's undone and done again doesn't bring back what it failed to
   expect progress.statuses == [:open, :reached, :open, :open]
 }
 
-test "nor does a whole chain of keepers that's done again" {
+test "a whole chain of keepers that's done again doesn't bring back what it failed to keep" {
   var progress = progress_in([
     goal_for("A", "Menu", kept_after: 3),
     goal_for("B", "Menu", kept_after: 0),

@@ -2,7 +2,8 @@ import sim
 import system { FakeDisk }
 import tasks
 import ./examples {
-  care_exercise, exercise, form, menu, menu_saved, paced, town_exercise, town_form, view,
+  care_exercise, careless, city_erased, exercise, form, menu, menu_saved, paced, town_exercise,
+  town_form, view,
 }
 import ./lesson { Exercise }
 
@@ -39,14 +40,6 @@ test "a save that returns to the menu is recorded once it shows, and not before"
   saved = Visit.of(attempt, gave_up: true)
   expect saved.ending == :finished and results(saved) == [("editing", 0), ("saving", 0)]
 }
-
-fn careless(screens: [Text], take lesson: Exercise = care_exercise()) -> Attempt {
-  var attempt = Attempt.new(lesson, 10s)
-  for text in screens { attempt.observe(view(text)) }
-  attempt
-}
-
-const city_erased: List<Text> = [form("Oak St", "Ayr"), form("Elm St", "", "Saved")]
 
 test "an exercise isn't recorded as finished while damage stands" {
   expect Visit.of(careless(city_erased), gave_up: true).ending == :skipped
@@ -101,7 +94,7 @@ test "the hint on pace counts once, and finishing without it clears speed" {
   expect results(visit) == [("finding", 0), ("editing", 0), ("saving", 0), ("speed", help)]
 }
 
-test "skipping or leaving says nothing of speed, unless that hint came" {
+test "skipping or leaving says nothing of speed, unless the hint on pace came" {
   expect results(Visit.of(timed(5s, []), gave_up: true)) == [("finding", 1)]
   expect results(Visit.of(timed(5s, []), gave_up: false)) == []
   expect results(Visit.of(timed(6s, []), gave_up: true)) == [("finding", 1), ("speed", 1)]
