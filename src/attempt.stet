@@ -72,7 +72,9 @@ pub type Attempt {
   claim every method except [observe, settle] { identical(@progress, old @progress) }
 
   // Only a screen changes the damage, or a key that ends the wait to judge a save.
-  claim every method except [observe, note_key_sent, follow] { identical(@watch, old @watch) }
+  claim every method except [observe, note_key_sent, hint_about_damage] {
+    identical(@watch, old @watch)
+  }
 
 // `earlier` has the topic of each hint that the learner had before they left this exercise and came
 // back. The course may have lost some of those since.
@@ -87,14 +89,7 @@ pub fn Attempt.new(take exercise: Exercise, patience: Duration, earlier: [Topic]
   var given = List<Hint>()
   for topic in earlier {
     level = given.count(hint => hint.topic == topic)
-    hints = match topic {
-      :goal(at) => exercise.goals.get(at)?.hints.size
-      :mistake(at) => exercise.mistakes.get(at)?.hints.size
-      :form(at) => if at < exercise.forms.size { damage.hint_count } else { none }
-      :pace => if exercise.pace is none { none } else { 1 }
-    }
-
-    if hints is some(size) and level < size { given.push(Hint { topic, level }) }
+    if level < hint_count(exercise, topic) { given.push(Hint { topic, level }) }
   }
 
   watch = Watch.new(exercise.forms, exercise.changes)
@@ -147,7 +142,7 @@ pub fn Attempt.observe(edit self, view: View) {
   // This comes first, so that a save which does damage brings no hint about a mistake as well.
   var watch = copy @watch
   watch.observe(view)
-  @follow(watch)
+  @hint_about_damage(watch)
   prove every hint in @given {
     (old @given).has(hint) or (hint.topic is :form(_) and @has_damage_untold_by(old self))
   }
@@ -186,7 +181,7 @@ pub fn Attempt.settle(edit self) {
 }
 
 // Takes the watch's next state, and keeps the hint on the newest damage that stands.
-fn Attempt.follow(edit self, take watch: Watch) {
+fn Attempt.hint_about_damage(edit self, take watch: Watch) {
   proved require identical(watch.forms, @watch.forms) and identical(watch.allowed, @watch.allowed)
   claim identical(@watch, old watch) and @is_within_allowance_of(old self)
   claim @mistake == old @mistake and @suspected == old @suspected and @answered == old @answered
@@ -285,7 +280,7 @@ pub fn Attempt.note_key_sent(edit self) {
   @answered = if @mistake is some(mistake) { [mistake] } else { [] }
   var watch = copy @watch
   watch.settle()
-  @follow(watch)
+  @hint_about_damage(watch)
 }
 
 // Counts time in which it was the learner's turn. No other time may be passed here.
@@ -331,11 +326,6 @@ pub fn Attempt.is_behind(self) -> Bool {
 // Gives the next hint for the newest damage, or else the mistake that's on the screen, or else the
 // first goal that's due.
 pub fn Attempt.give_hint(edit self) {
-  claim identical(@progress, old @progress)
-  claim if old @mistake is some(mistake) and @watch.damage.is_empty() {
-    @hint is some(hint) and hint.topic == :mistake(mistake)
-  }
-
   claim (old self).calls_for(@hint)
 
   if @watch.damage.first() is some(newest) { return @give(:form(newest.record.form)) }
@@ -351,7 +341,7 @@ fn Attempt.give(edit self, topic: Topic) {
   // Each hint goes one step past those already given, until the last, which is repeated.
   claim @hint is some(hint)
     and hint.topic == topic
-    and hint.level == min((old @given).count(other => other.topic == topic), @hint_count(topic) - 1)
+    and hint.level == min(count_about(old @given, topic), list_size(@progress.exercise, topic) - 1)
   claim @hint is some(hint)
     and @given == if (old @given).has(hint) { old @given } else { old @given + [hint] }
 
@@ -362,7 +352,8 @@ fn Attempt.give(edit self, topic: Topic) {
 }
 
 fn Attempt.next_hint(self, topic: Topic) -> Hint {
-  Hint { topic, level: min(@given.count(other => other.topic == topic), @hint_count(topic) - 1) }
+  last = hint_count(@progress.exercise, topic) - 1
+  Hint { topic, level: min(@given.count(other => other.topic == topic), last) }
 }
 
 fn Attempt.restart_clocks(edit self) {
@@ -370,12 +361,15 @@ fn Attempt.restart_clocks(edit self) {
   @stalled = 0s
 }
 
-fn Attempt.hint_count(self, topic: Topic) -> Size {
+// A topic that the exercise doesn't have, as after an edit to the course, has no hints.
+fn hint_count(exercise: Exercise, topic: Topic) -> Size {
+  claim result == list_size(exercise, topic)
+
   match topic {
-    :goal(goal) => @progress.exercise.goals[goal].hints.size
-    :mistake(mistake) => @progress.exercise.mistakes[mistake].hints.size
-    :form(_) => damage.hint_count
-    :pace => 1
+    :goal(at) => exercise.goals.get(at)?.hints.size else 0
+    :mistake(at) => exercise.mistakes.get(at)?.hints.size else 0
+    :form(at) => if at < exercise.forms.size { damage.hint_count } else { 0 }
+    :pace => if exercise.pace is none { 0 } else { 1 }
   }
 }
 
