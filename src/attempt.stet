@@ -383,29 +383,31 @@ pub fn Attempt.hint_text(self) -> Text? {
   }
 }
 
-// How many different hints were given for a goal and its mistakes.
-pub fn Attempt.hints_needed(self, goal: Size) -> Int {
-  claim result >= 0 and (result > 0) == @was_hinted(goal)
+// How many different hints count as help with this skill.
+pub fn Attempt.hints_for(self, skill: Str) -> Int {
+  spec exercise = @progress.exercise
+  claim result >= 0
+  claim (result > 0)
+    == (@was_careless_in(skill)
+      or @was_slow_in(skill)
+      or any at, goal in exercise.goals { goal.skill == skill and @was_hinted(at) })
 
-  @given.count(hint => match hint.topic {
-    :goal(at) => at == goal
-    :mistake(at) => @progress.exercise.mistakes[at].goal == goal
-    :form(_) | :pace => false
-  })
+  // The hint on pace counts once, however often it has come.
+  claim result
+    == @given.count(hint => hint.topic != :pace and skill_of(exercise, hint.topic) == skill)
+      + if @was_slow_in(skill) { 1 } else { 0 }
+
+  @given.count(hint => skill_of(@progress.exercise, hint.topic) == skill)
 }
 
-// How many different hints were given about damage to the forms that have this skill.
-pub fn Attempt.damage_hints(self, skill: Str) -> Int {
-  claim result >= 0 and (result > 0) == @was_careless_in(skill)
-
-  @given.count(hint => hint.topic is :form(at) and @progress.exercise.forms[at].skill == skill)
-}
-
-// The hint on pace counts once, however often it has come.
-pub fn Attempt.pace_hints(self, skill: Str) -> Int {
-  claim result == if @was_slow_in(skill) { 1 } else { 0 }
-
-  if skill == pace_skill and @given.has(pace_hint) { 1 } else { 0 }
+// The skill that a topic's hints count against.
+fn skill_of(exercise: Exercise, topic: Topic) -> Str {
+  match topic {
+    :goal(at) => exercise.goals[at].skill
+    :mistake(at) => exercise.goals[exercise.mistakes[at].goal].skill
+    :form(at) => exercise.forms[at].skill
+    :pace => pace_skill
+  }
 }
 
 pub spec fn Attempt.was_slow_in(self, skill: Str) -> Bool {

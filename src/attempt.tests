@@ -22,7 +22,7 @@ test "hints get more specific as the learner hesitates, and the last is repeated
     expect attempt.hint_text() == "Type 7."
   }
 
-  expect attempt.hints_needed(0) == 2
+  expect attempt.hints_for("finding") == 2
 }
 
 test "keys put a hint off, but not for ever" {
@@ -51,7 +51,7 @@ test "each mistake gets its own hint at once" {
   expect after(["Household 8"]).hint_text() == "Wrong household."
   expect after([form("", "Elm St")]).hint_text() == "Wrong field."
   expect after([form("", "", "Saved")]).hint_text() == "Saved too soon."
-  expect after([form("", "", "Saved")]).hints_needed(1) == 1
+  expect after([form("", "", "Saved")]).hints_for("editing") == 1
 }
 
 test "a mistake's hint only moves on if it's made again, or the learner is still stuck" {
@@ -154,11 +154,12 @@ test "no hint is vaguer than an earlier one on its topic, or skips a step" (step
 test "hints go on from those before a restart, but for any that the course no longer has" {
   earlier: List<Topic> = [:goal(0), :mistake(0), :goal(2), :goal(2), :goal(9), :mistake(9)]
   var attempt = Attempt.new(exercise(), 10s, earlier)
-  expect attempt.hint is none and (attempt.hints_needed(0), attempt.hints_needed(2)) == (2, 1)
+  expect attempt.hint is none and attempt.given.map(hint => hint.topic) == earlier[..3]
+  expect (attempt.hints_for("finding"), attempt.hints_for("editing")) == (2, 1)
   attempt.give_hint()
   expect attempt.hint_text() == "Type 7."
   attempt.observe(view("Household 8"))
-  expect attempt.hint_text() == "That's 8, not 7." and attempt.hints_needed(0) == 4
+  expect attempt.hint_text() == "That's 8, not 7." and attempt.hints_for("finding") == 4
 }
 
 const first_hint = "You saved a change that the task didn't ask for."
@@ -203,7 +204,7 @@ test "a mistake brings no hint while damage stands, or just because it's mended"
   var attempt = careless([wrong, spoiled, "Menu", wrong])
   expect attempt.hint_text() == first_hint
   see(edit attempt, [household(8, "a", "b", "Saved")])
-  expect attempt.hint is none and attempt.hints_needed(0) == 1
+  expect attempt.hint is none and attempt.hints_for("editing") == 1
   attempt.give_hint()
   expect attempt.hint_text() == "That's 8, not 7."
 }
@@ -263,7 +264,7 @@ test "nobody is behind in an exercise that has no pace" {
 test "a restart starts the pace's time again, and its hint still counts once" {
   var attempt = Attempt.new(paced(), 10s, [:pace])
   attempt.spend_on_pace(5s)
-  expect not attempt.is_behind() and attempt.pace_hints("speed") == 1
+  expect not attempt.is_behind() and attempt.hints_for("speed") == 1
   attempt.spend_on_pace(1s)
   expect attempt.is_behind() and attempt.given == [pace_hint]
   expect Attempt.new(exercise(), 10s, [:pace]).given.is_empty()

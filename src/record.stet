@@ -2,7 +2,7 @@
 import io
 import json { Json }
 import ./attempt { Attempt, Topic }
-import ./credit { all_reached }
+import ./credit { all_reached, permits }
 
 // An exercise is `left` if the learner quits or starts it again, and `skipped` if they give it up.
 pub type Ending = finished | skipped | left
@@ -30,8 +30,6 @@ Damaged is Shown {
 }
 
 pub fn Visit.of(attempt: Attempt, gave_up: Bool) -> Visit {
-  spec goals = attempt.progress.exercise.goals
-
   // Work that's in doubt doesn't count.
   claim result.exercise == attempt.progress.exercise.name
   claim (result.ending == :finished) == is_done(attempt)
@@ -57,49 +55,67 @@ pub fn Visit.of(attempt: Attempt, gave_up: Bool) -> Visit {
     every used in result.skills { used.skill != "speed" or used.help == 0 }
   }
 
-  var progress = copy attempt.progress
-  progress.settle()  // Work whose save hasn't shown by now was left unsaved.
-  is_finished = progress.is_complete() and attempt.watch.is_clear()
-
-  // A form may take hints in an exercise that doesn't practice its skill.
-  practiced = progress.exercise.skills()
-  names = Set.of(practiced + progress.exercise.forms.map(form => form.skill)).keys()
-  var skills = List<SkillResult>()
-  for done, skill in names {
-    invariant every name in names[..done] {
-      if needed_help(attempt, gave_up, name) or has_shown(attempt, name) { mentions(skills, name) }
-    }
-
-    var help = 0, are_all_reached = true
-    for at, goal in progress.exercise.goals {
-      invariant help >= 0
-        and (help > 0) == any earlier in 0..at {
-          goals[earlier].skill == skill and was_hard(attempt, gave_up, earlier)
-        }
-
-      invariant are_all_reached
-        == every earlier in 0..at { goals[earlier].skill != skill or progress.counts(earlier) }
-
-      if goal.skill != skill { continue }
-      help += attempt.hints_needed(at)
-      if gave_up and progress.is_due(at) { help += 1 }
-      are_all_reached = are_all_reached and progress.counts(at)
-    }
-
-    help += attempt.damage_hints(skill) + attempt.pace_hints(skill)
-    has_goal = progress.exercise.goals.any(goal => goal.skill == skill)
-    is_shown = if has_goal { are_all_reached } else { is_finished and practiced.has(skill) }
-    if help > 0 or is_shown { skills.push(SkillResult { skill, help: u32(help) }) }
+  ending: Ending = if ends_finished(attempt) {
+    :finished
+  } else if gave_up {
+    :skipped
+  } else {
+    :left
   }
 
-  ending: Ending = if is_finished { :finished } else if gave_up { :skipped } else { :left }
-
-  var visit = Visit { exercise: progress.exercise.name, ending, skills }
+  skills = skill_results(attempt, gave_up)
+  var visit = Visit { exercise: attempt.progress.exercise.name, ending, skills }
   if ending == :left and not attempt.given.is_empty() {
     visit.hints = attempt.given.map(hint => hint.topic)
   }
 
   visit
+}
+
+// Work whose save hasn't shown by now was left unsaved, so a visit goes by the fallback throughout.
+fn ends_finished(attempt: Attempt) -> Bool {
+  attempt.progress.fallback.all(status => status == :reached) and attempt.watch.is_clear()
+}
+
+// Notes each skill that took help, or that the learner showed.
+fn skill_results(attempt: Attempt, gave_up: Bool) -> List<SkillResult> {
+  // A form may take hints in an exercise that doesn't practice its skill.
+  exercise = attempt.progress.exercise
+  names = Set.of(exercise.skills() + exercise.forms.map(form => form.skill)).keys()
+  names.filter_map(skill => {
+    help = help_taken(attempt, gave_up, skill)
+    if help > 0 or is_shown(attempt, skill) { SkillResult { skill, help: u32(help) } } else { none }
+  })
+}
+
+fn help_taken(attempt: Attempt, gave_up: Bool, skill: Str) -> Int {
+  claim result >= 0 and (result > 0) == needed_help(attempt, gave_up, skill)
+
+  exercise = attempt.progress.exercise
+  statuses = attempt.progress.fallback
+  var help = attempt.hints_for(skill)
+  if not gave_up { return help }
+  for at, goal in exercise.goals {
+    if goal.skill == skill and statuses[at] != :reached and permits(exercise, statuses, at) {
+      help += 1
+    }
+  }
+
+  help
+}
+
+// A skill that has goals is shown by reaching them all, and any other by finishing.
+fn is_shown(attempt: Attempt, skill: Str) -> Bool {
+  claim result == has_shown(attempt, skill)
+
+  exercise = attempt.progress.exercise
+  if not exercise.goals.any(goal => goal.skill == skill) {
+    return ends_finished(attempt) and exercise.skills().has(skill)
+  }
+
+  every at, goal in exercise.goals {
+    goal.skill != skill or attempt.progress.fallback[at] == :reached
+  }
 }
 
 // Raises each skill's help to the most that the earlier visits noted. Their hints have usually been

@@ -83,5 +83,5 @@ test "a mistake isn't made again by a notice that covers it while the program wo
     _ = bench.pass(:working, 1s)
   }
 
-  expect bench.desk.attempt.hints_needed(0) == 1
+  expect bench.desk.attempt.hints_for("finding") == 1
 }
