@@ -4,6 +4,7 @@ import io
 import system
 import unix
 import ./activity { Activity, Descriptor, Source, Thread, ThreadStatus }
+import ./system_call { Blocked }
 
 // These are devices' major and minor numbers.
 const controlling_terminal = (5, 0)  // /dev/tty
@@ -19,7 +20,7 @@ data PipeEnd { pipe: PipeId, process: Int, reads: Bool, writes: Bool }
 
 data Program {
   terminal: (Int, Int),
-  threads: List<ThreadId>,
+  thread_ids: List<ThreadId>,
   inner_pipes: Set<PipeId>? = none,  // These are only looked for if a thread may be on a pipe.
 }
 
@@ -35,39 +36,41 @@ pub fn activity_of(leader: Int) -> Activity {
 
 fn inspect(leader: Int) -> Activity {
   var program = Program.of(leader)
-  threads = program.waits()
+  threads = program.read_threads()
   found = activity.of_program(threads)
-  if found != :reading_keys or not threads.any(thread => thread.is_on_pipe) { return found }
+  if found != :reading_keys or not threads.any(thread => thread.may_be_on(:inner_pipe)) {
+    return found
+  }
 
   // Threads are looked at one by one, and work that passes along a pipe can slip between two looks.
   // They were all waiting at once if they're found so again, and none has gone to sleep meanwhile.
   before = program.sleep_counts()
   program = Program.of(leader)
-  found_again = activity.of_program(program.waits())
+  found_again = activity.of_program(program.read_threads())
   if program.sleep_counts() == before { found_again } else { :working }
 }
 
 fn Program.of(leader: Int) -> Program {
-  var threads = List<ThreadId>(), pending: List<Int> = [leader]
+  var thread_ids = List<ThreadId>(), pending: List<Int> = [leader]
   while pending.pop() is some(process) {
     for thread in numbered_entries("/proc/{process}/task") {
-      threads.push((process, thread))
+      thread_ids.push((process, thread))
       children = io.read_text("/proc/{process}/task/{thread}/children")
       pending.append(children.words().filter_map(word => word.to_int()))
     }
   }
 
-  Program { terminal: status_of(leader, leader).terminal, threads }
+  Program { terminal: status_of(leader, leader).terminal, thread_ids }
 }
 
-fn Program.waits(edit self) -> List<Thread> {
-  var waits = List<Thread>()
-  for (process, thread) in copy @threads { waits.push(@wait_of(process, thread)) }
-  waits
+fn Program.read_threads(edit self) -> List<Thread> {
+  var threads = List<Thread>()
+  for (process, thread) in copy @thread_ids { threads.push(@read_thread(process, thread)) }
+  threads
 }
 
 fn Program.sleep_counts(self) -> List<(Int, Int)> {
-  @threads.map(((process, thread)) => {
+  @thread_ids.map(((process, thread)) => {
     path: Path = "/proc/{process}/task/{thread}/status"
     count =
       activity.parse_sleep_count(io.read(path).utf8_lossy()) else fail io.error(path, :invalid)
@@ -80,16 +83,16 @@ fn status_of(process: Int, thread: Int) -> ThreadStatus {
   activity.parse_status(io.read(path).utf8_lossy()) else fail io.error(path, :invalid)
 }
 
-fn Program.wait_of(edit self, process: Int, thread: Int) -> Thread {
+fn Program.read_thread(edit self, process: Int, thread: Int) -> Thread {
   status = status_of(process, thread)
-  if status.state is "Z" | "X" { return Thread { process, wait: :kin } }
+  if status.state is "Z" | "X" { return Thread { process, call: :kin } }
 
   // A thread that's stopped, or waiting for the disk, can't take a key either.
-  if status.state != "S" { return Thread { process, wait: :running } }
+  if status.state != "S" { return Thread { process, call: :running } }
   line = io.read_text("/proc/{process}/task/{thread}/syscall")
-  (call, has_time_limit) = (activity.parse_call(line), activity.has_time_limit(line))
-  candidates: List<Int> = match call {
-    :known(wait) => return Thread { process, wait, has_time_limit }
+  Blocked { call, has_time_limit } = system_call.parse(line)
+  numbers: List<Int> = match call {
+    :running | :kin | :sleep | :opaque | :other => []
     :read(descriptor) => [descriptor]
     :epoll(descriptor) =>
       activity.parse_watched(io.read_text("/proc/{process}/fdinfo/{descriptor}"))
@@ -100,18 +103,13 @@ fn Program.wait_of(edit self, process: Int, thread: Int) -> Thread {
   }
 
   is_attached = status.terminal == @terminal
-  var descriptors = List<Descriptor>()
-  for number in candidates {
+  var candidates = List<Descriptor>()
+  for number in numbers {
     source = @source_of(details(process, number, follow: true), is_attached)
-    descriptors.push(Descriptor { number, source })
+    candidates.push(Descriptor { number, source })
   }
 
-  Thread {
-    process,
-    wait: activity.wait_in(call, descriptors, has_time_limit),
-    is_on_pipe: descriptors.any(descriptor => descriptor.source == :inner_pipe),
-    has_time_limit,
-  }
+  Thread { process, call, has_time_limit, candidates }
 }
 
 fn Program.source_of(edit self, file: unix.Metadata, is_attached: Bool) -> Source {
@@ -128,7 +126,7 @@ fn Program.source_of(edit self, file: unix.Metadata, is_attached: Bool) -> Sourc
 
 fn Program.is_inner(edit self, pipe: PipeId) -> Bool {
   if @inner_pipes is none {
-    @inner_pipes = pipes_between(Set.of(@threads.map(id => id.0)).keys())
+    @inner_pipes = pipes_between(Set.of(@thread_ids.map(id => id.0)).keys())
   }
 
   @inner_pipes is some(pipes) and pipes.has(pipe)
