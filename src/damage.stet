@@ -83,40 +83,43 @@ pub fn Watch.observe(edit self, view: View) {
 
   shown = record_on(@forms, view.screen)
   if shown is some(record) {
-    if @current != record { @settle() }
-    @current = record
+    @turn_to(record)
 
     // An unfinished screen may have a value that's cut short, or covered by a notice.
     if view.is_finished { @read_fields(record, view.screen) }
   }
 
-  if @current is some(record)
-      and not @shows_saved[record.form]
-      and @forms[record.form].saved.holds(view) {
-    @is_save_pending = true
-  }
-
-  // A message that vanishes while the program redraws hasn't gone.
-  prove identical(@shows_saved, old @shows_saved)
-  for at, form in @forms {
-    invariant every other, described in @forms {
-      was_up = (old @shows_saved)[other]
-      @shows_saved[other]
-        == if other >= at {
-          was_up
-        } else {
-          described.saved.is_true(view)
-            or (was_up and not view.is_finished and not described.saved.is_false(view))
-        }
-    }
-
-    may_be_up = @shows_saved[at] and not view.is_finished and not form.saved.is_refuted(view)
-    @shows_saved[at] = may_be_up or form.saved.holds(view)
-  }
+  @notice_save(view)
+  @follow_messages(view)
 
   // A key may both edit and save. That can't be told from a half-drawn field until it's finished.
   is_unclear = shown is some(record) and @has_unread_change(record, view.screen)
   if view.is_finished or not is_unclear { @settle() }
+}
+
+// A save that's pending belongs to the last record, so it's judged before another takes its place.
+fn Watch.turn_to(edit self, record: RecordId) {
+  require record.form < @forms.size
+
+  if @current != record { @settle() }
+  @current = record
+}
+
+// The current record was saved if its form's message has just come up.
+fn Watch.notice_save(edit self, view: View) {
+  record = @current else return
+  if not @shows_saved[record.form] and @forms[record.form].saved.holds(view) {
+    @is_save_pending = true
+  }
+}
+
+// A message that vanishes while the program redraws hasn't gone.
+fn Watch.follow_messages(edit self, view: View) {
+  for at, edit is_up in @shows_saved {
+    saved = @forms[at].saved
+    may_be_up = is_up and not view.is_finished and not saved.is_refuted(view)
+    is_up = may_be_up or saved.holds(view)
+  }
 }
 
 // Judges a pending save, by the fields as they were last read.
