@@ -1,37 +1,96 @@
 # Coach
 
-Teaches clerks inside a practice copy of their real, keyboard-driven entry program. The coach runs
-the program on a pseudo-terminal, shows a task beneath it, ticks off goals as they appear on the
-screen, gives hints for the mistake that was made, notices saved changes that the task didn't ask
-for, tells a learner who is behind the pace, and picks the next exercise from the skills that needed
-help. It runs on Linux.
+The coach teaches clerks inside a practice copy of their real, keyboard-driven entry program. It
+shows a task beneath that program, ticks off the task's goals as they appear on the screen, and
+gives hints for the mistake that was made. It also notices saved changes that the task didn't ask
+for, tells a learner who is too slow, and picks the next exercise from the skills that needed help.
+It runs on Linux.
 
-```text
-  CENSUS ENTRY - HOUSEHOLD 1024
-  ...
- PRACTICE  correct-street  0/3
-Household 1042 is listed at 24 Elm St, but lives at 42 Elm St. Correct the
-record.
-[ ] Open 1042   [ ] Correct the street   [ ] Save
-Hint: Compare the number at the top of the form with the one in the task.
+Clerks and supervisors need only the next three sections. Those from "Writing a course" to "Limits"
+are for a course's author, and the last says what's proved and what's only tested.
+
+## Trying an exercise
+The sample course needs python3, for its stand-in entry program, and a terminal of at least 80
+columns and 24 rows. Build the coach, and start teaching a new learner called Ann:
+
+```sh
+stet build
+tmp/main teach sample tmp/ann.json
 ```
 
-## Running it
-`stet build` writes tmp/main. The sample course needs python3, for its stand-in entry program.
+The program's main menu appears. The coach's panel is beneath it, and says that household 1042 lives
+at 42 Elm St. To correct the record:
 
-    tmp/main check sample                # list the exercises, or say which line is wrong
-    tmp/main teach sample tmp/ann.json   # teach Ann, and keep her record in that file
-    tmp/main teach sample tmp/ann.json --exercise move-town
-    tmp/main report sample tmp/*.json    # one line for each learner
+1. Press Enter to choose "Find by number".
+2. Type `1042`, and press Enter. The search takes a moment.
+3. Press Tab to move to Street, and Ctrl-U to clear it.
+4. Type `42 Elm St`, and press F2 to save.
 
-Every key goes to the program, except Ctrl-G, which opens the coach's menu: **H**int, **N**ext
-exercise, **R**estart or **Q**uit. Pressing it twice sends it to the program. A few rare keys
-are dropped, as "Limits" says. The keypad sends its own codes while the program asks for them, and
-is left as usual when the coach ends.
+The panel then says:
 
-Next, Restart and Quit first wait until the learner's earlier keys have gone in and the program has
-answered them or ended, for 30 s at most. Meanwhile the panel says so, no timed hint comes, and
-further keys go to no program. Choosing any of the three again leaves at once, as that choice says.
+```text
+ PRACTICE  correct-street  3/3
+Household 1042 is listed at 24 Elm St, but lives at 42 Elm St. Correct the
+record.
+[x] Open 1042   [x] Correct the street   [x] Save
+Well done! That's every goal.
+
+
+Press ctrl+g, then N, to go on.
+```
+
+Press Ctrl-G and then Q to quit, and ask how far Ann has come:
+
+```console
+$ tmp/main report sample tmp/ann.json
+tmp/ann.json: 1 of 2 exercises finished; next is move-town
+```
+
+If you stop for 15 seconds along the way, you get a hint, and the report also names the skill that
+needs practice. Delete tmp/ann.json to start afresh.
+
+## For a clerk
+Work in the program as you usually would. Any route that reaches the goals will do, so long as you
+do each after those that it depends on. A goal loses its tick if you undo it. The coach never types
+for you, and time that you spend waiting for the program never brings a hint.
+
+Every key goes to the program, except Ctrl-G, which opens the coach's menu. Pressing it twice sends
+it to the program. A few rare keys are dropped, as "Limits" says. The keypad sends its own codes
+while the program asks for them, and is left as usual when the coach ends.
+
+| In the menu | What happens |
+|-|-|
+| H | You get a hint. Each is more specific than the last. |
+| N | You go on to the next exercise. If this one isn't finished, you skip it. |
+| R | This exercise starts again, with fresh practice data. |
+| Q | The coach saves your record and quits. |
+| Esc | The menu closes. |
+
+N, R and Q first wait until your earlier keys have gone in and the program has answered them or
+ended, for 30 s at most. Meanwhile the panel says so, no timed hint comes, and further keys go to no
+program. Choosing any of the three again leaves at once, as that choice says.
+
+A hint also comes by itself when you make a common mistake, or hesitate for a while. If you save a
+change that the task didn't ask for, which is called *damage*, the exercise isn't finished until you
+put that back and save again. Some exercises have a *pace*, which is how long they should take, and
+the panel tells you if you fall behind it.
+
+## For a supervisor
+A course is a folder, such as `sample`. Each learner has a *record*, which is a file that `teach`
+creates the first time. Give it the same file each time, and the learner carries on from there.
+
+| Command | What it does |
+|-|-|
+| `tmp/main teach COURSE RECORD` | It teaches the learner, beginning with their next exercise. |
+| `tmp/main teach COURSE RECORD --exercise NAME` | It begins with that exercise instead. |
+| `tmp/main report COURSE RECORD...` | It prints one line for each learner. |
+| `tmp/main check COURSE` | It lists the exercises, or says which line of the course is wrong. |
+
+Each exercise practices some skills, such as finding or saving. A skill needs practice if it took a
+hint when it was last used, or if the learner skipped an exercise while facing one of its goals.
+Doing it unaided clears that. The coach sets the required exercises, and any others that have a
+skill which needs practice, and the course is complete when none is left. A report counts only the
+required ones.
 
 ## Writing a course
 A course is a folder with `course.txt` and `practice/`. Each exercise starts the program in a fresh
@@ -70,29 +129,32 @@ exercise correct-street
     hint Press F2.
 ```
 
+A goal *counts* while it's ticked. It's *permitted* once all the goals in its `after` lines count,
+and it's *due* while it's permitted but doesn't count yet.
+
 | Under | Line | Meaning |
 |-|-|-|
-| the top | `program COMMAND` | What to run. Words are quoted as in a shell, but there is no shell. |
-| | `size 80x24` | The program's screen. The panel needs some rows more, as `check` shows. |
-| | `patience 30s` | How long a learner may hesitate before a hint. |
-| | `coach-key ctrl+g` | The key for the menu, such as `f12`. |
+| the top | `program COMMAND` | This is what to run. Words are quoted as in a shell, but there is no shell. |
+| | `size 80x24` | This is the program's screen. The panel needs some rows more, as `check` shows. |
+| | `patience 30s` | A learner may hesitate for this long before a hint. |
+| | `coach-key ctrl+g` | This key opens the menu. It could be `f12`, for example. |
 | | `busy CONDITION`, `ready CONDITION` | See "Whose turn it is". |
 | `form NAME` | `record "LABEL"` | It's read as a field is. Its value, unless blank, says which record is on the screen, so long as one of the form's `fields` shows too. If several forms fit, the first wins. |
-| | `fields "LABEL"...` | The fields that are watched for damage. |
+| | `fields "LABEL"...` | These fields are watched for damage. |
 | | `saved CONDITION` | Each time that this becomes true is a save, on any screen. |
-| | `skill` | The skill that its hints count against. |
-| `exercise NAME` | `task TEXT` | What the learner is asked to do. Several lines are joined. |
-| | `extra` | It's only set if one of its skills needed help. |
-| | `changes FORM "RECORD" "FIELD"...` | What it's meant to alter, in any number of lines. Every form has to be named by one. |
-| | `pace 60s` | How long it should take. See "Pace". |
-| `goal NAME` | `title`, `skill` | Its words in the checklist, and the skill that it uses. |
+| | `skill` | The form's hints count against this skill. |
+| `exercise NAME` | `task TEXT` | This is what the learner is asked to do. Several lines are joined. |
+| | `extra` | The exercise is only set if one of its skills needed help. |
+| | `changes FORM "RECORD" "FIELD"...` | The task is meant to alter these fields. There can be any number of such lines, and every form has to be named by one. |
+| | `pace 60s` | It should take this long. See "Pace". |
+| `goal NAME` | `title`, `skill` | These are its words in the checklist, and the skill that it uses. |
 | | `when CONDITION` | It's reached when this appears. It stays reached on other screens. |
-| | `after NAME...` | Goals above it that have to count first. |
-| | `on CONDITION` | Its screen. `when` is only tried there, and being false there undoes the goal. A goal that reads a field needs this. |
+| | `after NAME...` | These goals, which are above it, have to count first. |
+| | `on CONDITION` | This is its screen. `when` is only tried there, and being false there undoes the goal. A goal that reads a field needs this. |
 | | `undone CONDITION` | This undoes it too, such as a message that changes were discarded. |
 | | `kept-after NAME` | `undone` doesn't apply while that goal counts, such as the save. |
-| | `hint TEXT` | One or more, from general to specific. |
-| `mistake` | `when`, `hint` | As for a goal. Any words after `mistake` are a note for the author. |
+| | `hint TEXT` | It needs one or more, from general to specific. |
+| `mistake` | `when`, `hint` | These are as for a goal. Any words after `mistake` are a note for the author. |
 | | `until NAME` | It's watched for until that goal counts. The default is its own goal. |
 
 A save may end on the same screen as leaving does, such as the menu. Make that screen the goal's
@@ -109,6 +171,35 @@ matter. A line that starts with `#` is a comment.
 | `highlights "TEXT"` | it's there in reverse video |
 | `cursor beside "TEXT"` | it's in the cursor's row |
 | `field "LABEL" is "VALUE"`, `field "LABEL" has "TEXT"` | the value after the label's first appearance is that, or has that in it. A value is in `[ ]`, or ends at two spaces, a border or the end of its `_` padding. If two spaces stand just inside either bracket, every `_` is part of the value. A gap and then another `Label:` is a blank value. While the label is out of sight, the test is neither true nor false. |
+
+## Whose turn it is
+The coach runs the program on a pseudo-terminal, and asks the kernel, through /proc, what each
+thread of the program and its children is blocked on. It's the learner's turn when one is waiting on
+the terminal alone and the rest are only waiting for each other. A *helper*, which is a process such
+as a database that the program starts, waits like that on a pipe from the program. The kernel
+*vouches* for a program if its word is enough to tell when that is.
+
+The coach *judges* a screen when it checks it for goals, mistakes and saves. A screen is *finished*
+if the coach takes the program to be waiting for a key on it. Only the learner's turn counts toward
+a hint, and only on a finished screen does something missing mean anything, so a slow redraw undoes
+no goal. Two cases need a line in the course:
+
+- **`busy`** describes a screen on which the program is working although it still listens for keys,
+  such as "Please wait. Esc cancels".
+- **`ready`** describes the screens that await a key, for a program that the kernel can't vouch for:
+  one that waits on a socket and the terminal together (ssh, or an event loop), sleeps between
+  checks for keys, is setuid, or isn't x86-64. With this line, such a program gets timed hints on
+  those screens. Without it, it gets none, and is taken to be waiting for a key whenever its screen
+  has been *still*, or unchanged, for 0.3 s. If it starts with a plain prompt, such as for a
+  password, that only holds once it has answered a later key.
+
+A program may check for keys without ever sleeping, and so always seem to be at work. While it has
+never been found waiting on its terminal, its `ready` screens are judged, and keys go in on them, as
+for an event loop. It gets no timed hints, since nobody can tell when it's working.
+
+While the program works, the coach *holds* the keys that are typed ahead, so that it can judge each
+screen before the next key takes it away. It holds them for longer while a save is *due*, which is
+while a `kept-after` goal is due, or a save would do damage or mend it.
 
 ## Damage
 Every exercise is watched for saved changes that it didn't ask for. A field's original is its value
@@ -140,25 +231,6 @@ The hint counts once as help with the skill `speed`, which a goal or a form may 
 with a `pace` practices that skill, and finishing it without the hint clears it. Skipping adds no
 help with it. A restart or a quit starts the time again and takes the hint away, but it still
 counts.
-
-## Whose turn it is
-The coach asks the kernel, through /proc, what each thread of the program and its children is
-blocked on. It's the learner's turn when one is waiting on the terminal alone and the rest are only
-waiting for each other, as a helper does on a pipe from the program. Only that time counts toward a
-hint, and only then does something missing from the screen mean anything, so a slow redraw undoes no
-goal. Two cases need a line in the course:
-
-- **`busy`** describes a screen on which the program is working although it still listens for keys,
-  such as "Please wait. Esc cancels".
-- **`ready`** describes the screens that await a key, for a program that the kernel can't vouch for:
-  one that waits on a socket and the terminal together (ssh, or an event loop), sleeps between
-  checks for keys, is setuid, or isn't x86-64. Without it, such a program gets no timed hints, and
-  is taken to be waiting for a key whenever its screen has been still for 0.3 s. If it starts with
-  a plain prompt, such as for a password, that only holds once it has answered a later key.
-
-A program may check for keys without ever sleeping, and so always seem to be at work. While it has
-never been found waiting on its terminal, its `ready` screens are judged, and keys go in on them, as
-for an event loop. It gets no timed hints, since nobody can tell when it's working.
 
 ## Limits
 | Limit | What an author can do |
@@ -198,22 +270,25 @@ for an event loop. It gets no timed hints, since nobody can tell when it's worki
 | **Editing an exercise can charge old hints to another skill,** since a visit that was left knows its goals and mistakes by their positions. | Add new ones at the end, or give the changed exercise a new name. |
 
 ## What's proved, and what's only tested
+What's *proved* has been shown by the compiler to hold for every input, and what's *tested* has only
+been tried on examples. In short, the rules on credit, damage, keys, hints and the record are proved
+for the screens as the coach reads them, and that reading is only tested.
+
 The numbers are those of the rules in NOTES.md. The proofs are about one step at a time, and don't
 rule out a panic. Indexes, sizes and the way that goals refer to each other are checked at run time.
 
-The coach *judges* a screen when it checks it for goals, mistakes and saves. A screen is *finished*
-if the coach takes the program to be waiting for a key on it. The proofs go by what the coach has
-read, and these parts are only tested for every rule:
-- Reading courses, keys, terminal output and /proc, and so what a program is really waiting for.
-- Finding words and fields on a screen. A field is read without extra spaces, or `_` that pads it.
-- That a screen is judged at all, but for the two cases under "Reading a screen". A message that
-  only shows while the program works can be missed.
-- That typing ahead, or output that pauses halfway, gives the same credit, damage and hints.
-- What the panel says.
+The proofs go by what the coach has read. For every rule, it's only tested that:
+- Courses, keys, terminal output and /proc are read correctly, and so that the coach knows what a
+  program is really waiting for.
+- Words and fields are found on a screen. A field is read without extra spaces, or `_` that pads it.
+- A screen is judged at all, but for the two cases under "Reading a screen". A message that only
+  shows while the program works can be missed.
+- Typing ahead, or output that pauses halfway, gives the same credit, damage and hints.
+- The panel says what it should.
 
 "Limits" has the known cases in which these go wrong.
 
-**Reading a screen.** Proved:
+**Reading a screen.** These are proved:
 - `on`, `when`, `undone`, `and`, `not` and alternatives mean what the tables above say.
 - What an unfinished screen lacks is never held against a goal.
 - Until the program ends, a `busy` screen is never finished. Nor is one on which it's found to be
@@ -221,13 +296,13 @@ read, and these parts are only tested for every rule:
 - Unless it's `busy`, a screen is judged in two cases: the program is found reading keys, or it has
   never been found waiting on its terminal and the screen is still and `ready`.
 
-**Credit (1, 2).** Proved, for each screen that's judged:
+**Credit (1, 2).** These are proved for each screen that's judged:
 - No goal counts unless it was seen, and all the goals that it depends on count.
+- A goal that a finished screen shows too soon is *early*. It stays so until a finished screen
+  doesn't show it, or shows its `undone` text.
 - A goal that appears while it's permitted, and isn't early, is credited. It counts until it or one
   before it is undone. While another goal waits for a save, this is only proved for goals that are
   earned whether or not that save comes.
-- A goal that a finished screen shows too soon is early. It stays so until a finished screen doesn't
-  show it, or shows its `undone` text.
 - `undone` text doesn't undo a goal if its `kept-after` goal was permitted, and is reached there or
   could still be drawn. If that's drawn before the program waits, both count.
 - On a finished screen, no goal counts that's seen to be wrong, or that's beside its `undone` text
@@ -235,7 +310,7 @@ read, and these parts are only tested for every rule:
 
 So unsaved work only stops counting when a screen shows that it's gone. Quitting doesn't undo it.
 
-**Damage (11, 12).** Proved, for each screen that's judged:
+**Damage (11, 12).** These are proved for each screen that's judged:
 - The record is that of the first form that fits, or else the last record that showed. A screen with
   none of a form's fields never changes it to one of that form's.
 - Fields are only read on a finished screen of their own record, and a field's original never
@@ -245,28 +320,28 @@ So unsaved work only stops counting when a screen shows that it's gone. Quitting
 - A save is judged by the next finished screen or key. Until then, and while any damage stands, the
   exercise isn't finished, and isn't recorded as finished.
 
-Only tested: that a field's original and its last reading are what the program had stored, and which
-damage is the newest.
+It's only tested that a field's original and its last reading are what the program had stored, and
+that the right damage is taken for the newest.
 
-**Keys (3, 8).** Proved:
+**Keys (3, 8).** These are proved:
 - The program is sent the keys that the learner meant for it while they could see it, once each and
   in order. A key that's still held when the exercise or the program ends is never sent.
 - It's sent nothing else but the terminal's replies to its own output.
 - While it's taken to be saving, no key goes in for 30 s unless an interrupt does.
 
-Only tested: the bytes that stand for a key or a reply, all that's done with the keypad's mode, when
-the menu is open, when a save is taken to be under way, and how soon a key that's held is sent.
+Only tests cover the bytes that stand for a key or a reply, all that's done with the keypad's mode,
+when the menu is open, when a save is taken to be under way, and how soon a key that's held is sent.
 
-**Leaving (8, 9).** Proved:
+**Leaving (8, 9).** These are proved:
 - Once the learner has chosen to leave, no further key is queued.
 - The coach then goes just when they choose again, 30 s have passed, the program has ended, or all
   their keys have gone in and the last is taken to be answered.
 - A key is only taken to be answered on a finished screen that was judged.
 
-Only tested: that this screen is really the answer, which choice is taken, and that a signal or a
-lost terminal doesn't wait.
+It's only tested that this screen is really the answer, that the right choice is taken, and that a
+signal or a lost terminal doesn't wait.
 
-**Waiting (4).** Proved:
+**Waiting (4).** These are proved:
 - Time only counts toward a hint between two checks of the program, with no key sent in between.
   Both must find it reading keys. If the kernel can't tell, both must find a `ready` screen whose
   text, highlights or cursor row have changed since the last key.
@@ -278,11 +353,11 @@ lost terminal doesn't wait.
 - A screen only brings a form's hint with further damage, or if that form is damaged and has had
   none.
 
-Only tested: that the learner's time counts at all, and so that a timed hint or the hint on pace
+It's only tested that the learner's time counts at all, and so that a timed hint or the hint on pace
 ever comes. After some keys it doesn't, as "Limits" says. It's also only tested that the pace's
 extra time begins at a key's answer, and never at a spinner's frame.
 
-**Hints (5).** Proved, for all but the hint on pace:
+**Hints (5).** These are proved for all but the hint on pace:
 - While damage stands, the hint is one of its form's, and a screen brings none about a goal or a
   mistake. Further damage brings the next, and it goes when none stands.
 - Otherwise a screen only brings a hint about a mistake that it shows, or that showed while a save
@@ -292,7 +367,7 @@ extra time begins at a key's answer, and never at a spinner's frame.
 - Each is the next in its list, until the last. So none is vaguer than an earlier one, unless that
   was taken back with a half-drawn screen.
 
-**Pace (13, 14).** Proved:
+**Pace (13, 14).** These are proved:
 - Its clock starts at nothing on each try, is never set back, and never runs faster than a real one.
 - It only counts time that may count under "Waiting", and never moves while the exercise is finished
   or a key may still be answered. Its hint is given just when that time reaches the pace.
@@ -301,9 +376,10 @@ extra time begins at a key's answer, and never at a spinner's frame.
 - Counting that time changes no tick, no damage, no other hint and no wait for one, and this hint
   never takes another's place.
 
-Only tested: that a whole exercise goes on to earn the same with a pace as without.
+It's only tested that a whole exercise goes on to earn the same with a pace as without.
 
-**The next exercise (6, 10).** A visit is one try at an exercise, as the record has it. Proved:
+**The next exercise (6, 10).** A visit is one try at an exercise, as the record has it.
+These are proved:
 - A fresh visit marks a skill for practice just if one of that skill's goals, forms or its pace took
   a hint, or one of its goals was due when the learner skipped.
 - Otherwise it clears the skill just if all its goals there were reached, saved or not, or the
@@ -313,17 +389,18 @@ Only tested: that a whole exercise goes on to earn the same with a pace as witho
 - The next exercise is one that's required and unfinished, or has a skill that's still marked. Of
   those, it has the fewest tries and then the greatest need. The plan only runs out if there's none.
 
-Only tested: the exact amount of help that a visit notes, and so that each hint counts once; a
-session's first exercise; and `report`.
+Only tests cover a session's first exercise, `report`, and the exact amount of help that a visit
+notes, and so that each hint counts once.
 
-**Files (7).** Proved:
+**Files (7).** These are proved:
 - Each exercise that the learner leaves is added to the record once, or the coach stops with an
   error. What it saves reads back as all the visits that the file had, and then the new one.
 - Only two parts of the coach's code write files: one adds to the record, and the other is given a
   temporary folder to make the practice copy in.
 
-Only tested: that making the copy leaves the course's own files alone, that the program runs in that
-copy, and that a save survives a kill, a power cut, a failing disk or a second coach. Nothing limits
-what the program itself writes.
+It's only tested that making the copy leaves the course's own files alone, that the program runs in
+that copy, and that a save survives a kill, a power cut, a failing disk or a second coach. Nothing
+limits what the program itself writes.
 
-The scripts in test/ run real programs on real pseudo-terminals.
+`stet prove` runs the proofs, and `stet test --scripts` runs the tests. The scripts in test/ run real
+programs on real pseudo-terminals.

@@ -6,6 +6,7 @@ import ./keys { ask, backspace, clear, down, escape, next, restart, save, up }
 import ./sample { Sample, come_back, correct_street, households, move_town }
 
 fn main() {
+  the_readme_example_runs_as_shown()
   take_the_course()
   leaving_keeps_what_was_typed_ahead()
   hints_outlast_leaving(by_quitting: false)
@@ -116,4 +117,27 @@ fn hints_outlast_leaving(by_quitting: Bool) {
   coach = come_back()
   coach.press("{move_town}{save}")
   coach.quit_with("2 of 2 exercises finished; the course is complete")
+}
+
+// This follows "Trying an exercise" in README.md.
+fn the_readme_example_runs_as_shown() {
+  var coach = new_learner()
+  coach.wait_for("MAIN MENU")
+  coach.sees("{correct_street}{save}", ["Well done!"])
+  panel = """
+     PRACTICE  correct-street  3/3
+    Household 1042 is listed at 24 Elm St, but lives at 42 Elm St. Correct the
+    record.
+    [x] Open 1042   [x] Correct the street   [x] Save
+    Well done! That's every goal.
+
+
+    Press ctrl+g, then N, to go on.
+    """
+
+  coach.wait_for(panel)
+  coach.quit()
+  coach = Coach.start("report", "sample", ["sample/record"])
+  coach.wait_for("sample/record: 1 of 2 exercises finished; next is move-town")
+  coach.wait_for_end()
 }
