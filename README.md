@@ -233,41 +233,159 @@ help with it. A restart or a quit starts the time again and takes the hint away,
 counts.
 
 ## Limits
-| Limit | What an author can do |
-|-|-|
-| **Keys that are meant to interrupt go at once.** Those are Ctrl-C, Ctrl-\ and Ctrl-Z, with any keys before them, and Esc while no `kept-after` goal is due and no save would damage or mend. So does any key after 5 s of work, or 31 s of a save that the kernel can watch. A screen that they take away is missed, with any goal that it reached or undid, and any field or save that it showed. | Name the save as a `kept-after` goal. Keep the practice data small, so that other work takes under 5 s. |
-| **Beside a program that the kernel can't vouch for, the coach goes by pauses.** With no `ready` line, one of 0.3 s passes for a wait for a key. A save's message that comes later than that after the menu is too late, unless it's only added to the menu and no key went in between. A key that draws nothing in 25 ms is followed by the next, and after 2 s it doesn't hold up leaving. | Give a `ready` line that only fits screens which await a key, and a `busy` line for what shows during a save. |
-| **Such a program mustn't animate quickly.** If its screen changes more often than every 0.3 s and it has no `ready` line, undone work goes on counting, and leaving may take the full wait. If it changes more often than every 20 ms, nothing is credited at all, even with that line. | Give a `ready` line, and turn clocks and spinners off in the practice copy. |
-| **A message is missed if it only shows beside a quick counter,** one that changes more often than every 20 ms while the program works. That holds even if the kernel vouches for the program, and loses a save's credit and its damage. | Leave the message up until the next key, or turn the counter off. |
-| **A program that asks where the cursor is while it draws** seems to be waiting for a key on a half-drawn screen. That can undo a goal, even a saved one. | Have the practice copy ask only once a screen is whole, or not at all. |
-| **A pause between two rows is believed.** A program that writes over its last screen may pause with new rows above old ones, such as one household's number over another's fields. That can bring a tick or a hint that the whole screen wouldn't. | Have the condition also test something low on the new screen, or a field that tells the two apart. |
-| **Some waits look like the learner's turn,** and bring hints. One thread may read keys while another sleeps on a lock with a time limit, as Java's do. A program may poll a helper that has ignored its request. A clock may tick on a `ready` screen while a server answers a key. A spinner that moves on with each key passes for their answers, so quick keys beside it count toward the pace. | Describe what shows during that wait in a `busy` line. |
-| **The kernel can't vouch for a program beside some helpers.** Those are a helper that waits on a socket or in an event loop, and one that wakes on a timer, as Java's do, if the program may be listening to it. It may be if it reads keys with a time limit, or waits for keys and replies together. A `select` on both that has a time limit isn't vouched for either. | Give a `ready` line. |
-| **Nor can it vouch for one that holds a socket open and reads keys with a time limit,** even if it never waits on that socket. | Give a `ready` line. |
-| **Beside a `ready` line, a key may stop timed hints and the pace** until the screen's text, highlights or cursor row next change. A key that's ignored does, and so does a Tab within one row. That's only where the kernel can't vouch for the program. | Put each field in its own row, and have the practice copy show a message for a key that it ignores. |
-| **Without the kernel's word, the pace measures hesitation more than typing.** Its clock then stops for 0.3 s whenever the screen changes, so steady typing takes none of it. Beside a program that gets no timed hints, nobody is ever behind, and finishing clears `speed` however long it took. `check` doesn't warn of that. | Set the pace by trying the exercise in the coach, and not by a watch. Give a `ready` line if the kernel can't vouch for the program. |
-| **A learner can keep ahead of the pace** by restarting just before it runs out, or by reading the screen with the menu open. | Look in the record for many visits that were left. |
-| **The key after Esc may wait 1.1 s** for Esc to draw something, or 0.1 s if it's Esc too. That splits a command that's typed as Esc and then a letter, if the program times it. Esc's screen is missed if a letter or Enter arrives within 50 ms, since they pass for an Alt key, or if Esc is pressed twice and the program takes over 0.1 s. | Shorten the program's own wait, as with `program env ESCDELAY=25 entry`. Teach such commands as Alt and the letter. |
-| **Ctrl-S can freeze the program for 30 s.** The Ctrl-Q that would thaw it is held like any key, and for longest while a save is due. | Turn flow control off, as with `program sh -c "stty -ixon; exec entry"`. |
-| **A `coach-key` that's one of the menu's letters hides that choice.** With `q`, Quit can't be chosen. | Use a function key, or one with Ctrl. |
-| **Keys that the coach doesn't know are dropped,** such as the keypad's middle key, and text that isn't UTF-8. | Teach a route that doesn't need them, and have learners use a UTF-8 terminal. |
-| **The signals that stand for a crash can't be caught,** such as SIGABRT and SIGSEGV. If one is sent to the coach, the terminal and its keypad stay as they stood, as after SIGKILL. | Stop the coach with any other signal, or have the learner run `reset`. |
-| **A form's data isn't told from its own words.** In the sample, typing "Record 1042 saved" into a field earns the save. The street "1 City Rd" hides a `City` field below it. Either can bring a hint about damage that wasn't done. | Write the label with its colon, as `"City:"`. Keep such words out of the practice data, and tie a message to a screen that has no fields where you can. |
-| **A stray `_` at either end of a value is only seen if two spaces stand just inside a bracket.** So it's neither wrong nor damage in a field that's padded with `_`, has no brackets or is nearly full. Beside two such spaces, even a `_` that the program draws is part of the value. | Have the practice copy draw its fields in brackets, padded with spaces alone, and two wider than their longest values. |
-| **A `]` that's typed before two spaces ends the value,** so `Nguyen]  x` is read as `Nguyen`, and is neither wrong nor damage. | Have the practice copy refuse `]`. |
-| **A paste that opens a record and types in it hides that damage.** What it typed passes for the original, so rubbing it out is blamed. | Teach learners to paste one field at a time. |
-| **A form that's also its own lookup blames correct work.** If its number is typed in while the fields are blank, those blanks are the originals. | For `record`, use a label that only shows once the record is loaded. |
-| **Changing a record's number is never damage,** even if it's among the `fields`, since the form then passes for another record's. | Make the number read-only in the practice copy. |
-| **A page without the record's label isn't watched.** | Have the practice copy show the label and the number on every page. |
-| **A message that stays up hides a second save,** so what that save damages or mends is missed. | Give a `saved` condition that stops being true between saves, such as `shows "saved" and not shows "Saving"`, or have the practice copy clear its message at the next key. |
-| **A field that the program changes by itself passes for damage,** such as a total, a time stamp or a name that it puts in capitals. | Leave it out of `fields`, or name it in the `changes` line of each exercise that affects it. |
-| **A field that was abandoned out of sight is taken to be as it was last seen.** If the learner alters a form's second page, leaves without saving, and then saves that record from its first page, they're blamed. Looking at the field and saving again mends that. An unsaved correction can pass for a mend in the same way. | List only the fields that are in sight whenever the record is saved. Have `saved` fit this form's saves alone. |
-| **A save goes to the record that's on the screen.** If the program shows the next record along with its message, damage to the saved one is missed. A box that covers part of a field while the program waits for a key is read as that field's value. | Have the practice copy stay on the record or return to a menu. Leave a field that gets covered out of `fields`. |
-| **A screen shows a record just if it has the record's label and one of the form's fields.** So "HOUSEHOLD MENU" still passes for a record if it offers "Find by Surname", and damage that's saved on the way to it is missed. A page with none of the fields shows no record, so a save there goes to the last record that showed. | Write the fields' labels with their colons, as `"Surname:"`. List a field from every page that a record can be saved on. |
-| **A stray key after "Well done" can take the finish away,** if it spoils a goal's field. Rubbing it out isn't enough: the save has to be made again, or Next skips the exercise. | Have the practice copy leave the form when it saves, or say in the save's hint to save again. |
-| **Unsaved work can clear a skill,** and so complete the course, if the learner reaches all that skill's goals and quits. | Give the save's goal the same skill as the work that it saves. |
-| **After a quit, the coach may set another exercise,** and then the hints that were read aren't carried over. | Have the learner come back with `--exercise`. |
-| **Editing an exercise can charge old hints to another skill,** since a visit that was left knows its goals and mistakes by their positions. | Add new ones at the end, or give the changed exercise a new name. |
+Each limit is followed by what a course's author can do about it.
+
+### Keys and the terminal
+- **Keys that are meant to interrupt go at once.** Those are Ctrl-C, Ctrl-\ and Ctrl-Z, with any
+  keys before them, and Esc while no `kept-after` goal is due and no save would damage or mend. So
+  does any key after 5 s of work, or 31 s of a save that the kernel can watch. A screen that they
+  take away is missed, with any goal that it reached or undid, and any field or save that it showed.
+  - Name the save as a `kept-after` goal. Keep the practice data small, so that other work takes
+    under 5 s.
+- **The key after Esc may wait 1.1 s** for Esc to draw something, or 0.1 s if it's Esc too. That
+  splits a command that's typed as Esc and then a letter, if the program times it. Esc's screen is
+  missed if a letter or Enter arrives within 50 ms, since they pass for an Alt key, or if Esc is
+  pressed twice and the program takes over 0.1 s.
+  - Shorten the program's own wait, as with `program env ESCDELAY=25 entry`. Teach such commands as
+    Alt and the letter.
+- **Ctrl-S can freeze the program for 30 s.** The Ctrl-Q that would thaw it is held like any key,
+  and for longest while a save is due.
+  - Turn flow control off, as with `program sh -c "stty -ixon; exec entry"`.
+- **A `coach-key` that's one of the menu's letters hides that choice.** With `q`, Quit can't be
+  chosen.
+  - Use a function key, or one with Ctrl.
+- **Keys that the coach doesn't know are dropped,** such as the keypad's middle key, and text that
+  isn't UTF-8.
+  - Teach a route that doesn't need them, and have learners use a UTF-8 terminal.
+- **The signals that stand for a crash can't be caught,** such as SIGABRT and SIGSEGV. If one is
+  sent to the coach, the terminal and its keypad stay as they stood, as after SIGKILL.
+  - Stop the coach with any other signal, or have the learner run `reset`.
+
+### How the program draws
+- **A message is missed if it only shows beside a quick counter,** one that changes more often than
+  every 20 ms while the program works. That holds even if the kernel vouches for the program, and
+  loses a save's credit and its damage.
+  - Leave the message up until the next key, or turn the counter off.
+- **A program that asks where the cursor is while it draws** seems to be waiting for a key on a
+  half-drawn screen. That can undo a goal, even a saved one.
+  - Have the practice copy ask only once a screen is whole, or not at all.
+- **A pause between two rows is believed.** A program that writes over its last screen may pause
+  with new rows above old ones, such as one household's number over another's fields. That can bring
+  a tick or a hint that the whole screen wouldn't.
+  - Have the condition also test something low on the new screen, or a field that tells the two
+    apart.
+
+### Telling whose turn it is
+- **Some waits look like the learner's turn,** and bring hints. One thread may read keys while
+  another sleeps on a lock with a time limit, as Java's do. A program may poll a helper that has
+  ignored its request. A clock may tick on a `ready` screen while a server answers a key. A spinner
+  that moves on with each key passes for their answers, so quick keys beside it count toward the
+  pace.
+  - Describe what shows during that wait in a `busy` line.
+- **The kernel can't vouch for a program beside some helpers.** Those are a helper that waits on a
+  socket or in an event loop, and one that wakes on a timer, as Java's do, if the program may be
+  listening to it. It may be if it reads keys with a time limit, or waits for keys and replies
+  together. A `select` on both that has a time limit isn't vouched for either.
+  - Give a `ready` line.
+- **Nor can it vouch for one that holds a socket open and reads keys with a time limit,** even if it
+  never waits on that socket.
+  - Give a `ready` line.
+
+### Programs that the kernel can't vouch for
+- **Beside a program that the kernel can't vouch for, the coach goes by pauses.** With no `ready`
+  line, one of 0.3 s passes for a wait for a key. A save's message that comes later than that after
+  the menu is too late, unless it's only added to the menu and no key went in between. A key that
+  draws nothing in 25 ms is followed by the next, and after 2 s it doesn't hold up leaving.
+  - Give a `ready` line that only fits screens which await a key, and a `busy` line for what shows
+    during a save.
+- **Such a program mustn't animate quickly.** If its screen changes more often than every 0.3 s and
+  it has no `ready` line, undone work goes on counting, and leaving may take the full wait. If it
+  changes more often than every 20 ms, nothing is credited at all, even with that line.
+  - Give a `ready` line, and turn clocks and spinners off in the practice copy.
+- **Beside a `ready` line, a key may stop timed hints and the pace** until the screen's text,
+  highlights or cursor row next change. A key that's ignored does, and so does a Tab within one row.
+  That's only where the kernel can't vouch for the program.
+  - Put each field in its own row, and have the practice copy show a message for a key that it
+    ignores.
+
+### The pace
+- **Without the kernel's word, the pace measures hesitation more than typing.** Its clock then stops
+  for 0.3 s whenever the screen changes, so steady typing takes none of it. Beside a program that
+  gets no timed hints, nobody is ever behind, and finishing clears `speed` however long it took.
+  `check` doesn't warn of that.
+  - Set the pace by trying the exercise in the coach, and not by a watch. Give a `ready` line if the
+    kernel can't vouch for the program.
+- **A learner can keep ahead of the pace** by restarting just before it runs out, or by reading the
+  screen with the menu open.
+  - Look in the record for many visits that were left.
+
+### Reading fields
+- **A form's data isn't told from its own words.** In the sample, typing "Record 1042 saved" into a
+  field earns the save. The street "1 City Rd" hides a `City` field below it. Either can bring a
+  hint about damage that wasn't done.
+  - Write the label with its colon, as `"City:"`. Keep such words out of the practice data, and tie
+    a message to a screen that has no fields where you can.
+- **A stray `_` at either end of a value is only seen if two spaces stand just inside a bracket.**
+  So it's neither wrong nor damage in a field that's padded with `_`, has no brackets or is nearly
+  full. Beside two such spaces, even a `_` that the program draws is part of the value.
+  - Have the practice copy draw its fields in brackets, padded with spaces alone, and two wider than
+    their longest values.
+- **A `]` that's typed before two spaces ends the value,** so `Nguyen]  x` is read as `Nguyen`, and
+  is neither wrong nor damage.
+  - Have the practice copy refuse `]`.
+
+### Telling which record is on the screen
+- **A screen shows a record just if it has the record's label and one of the form's fields.** So
+  "HOUSEHOLD MENU" still passes for a record if it offers "Find by Surname", and damage that's saved
+  on the way to it is missed. A page with none of the fields shows no record, so a save there goes
+  to the last record that showed.
+  - Write the fields' labels with their colons, as `"Surname:"`. List a field from every page that a
+    record can be saved on.
+- **A page without the record's label isn't watched.**
+  - Have the practice copy show the label and the number on every page.
+- **A form that's also its own lookup blames correct work.** If its number is typed in while the
+  fields are blank, those blanks are the originals.
+  - For `record`, use a label that only shows once the record is loaded.
+- **Changing a record's number is never damage,** even if it's among the `fields`, since the form
+  then passes for another record's.
+  - Make the number read-only in the practice copy.
+
+### Saves and damage
+- **A save goes to the record that's on the screen.** If the program shows the next record along
+  with its message, damage to the saved one is missed. A box that covers part of a field while the
+  program waits for a key is read as that field's value.
+  - Have the practice copy stay on the record or return to a menu. Leave a field that gets covered
+    out of `fields`.
+- **A message that stays up hides a second save,** so what that save damages or mends is missed.
+  - Give a `saved` condition that stops being true between saves, such as
+    `shows "saved" and not shows "Saving"`, or have the practice copy clear its message at the next
+    key.
+- **A field that the program changes by itself passes for damage,** such as a total, a time stamp or
+  a name that it puts in capitals.
+  - Leave it out of `fields`, or name it in the `changes` line of each exercise that affects it.
+- **A field that was abandoned out of sight is taken to be as it was last seen.** If the learner
+  alters a form's second page, leaves without saving, and then saves that record from its first
+  page, they're blamed. Looking at the field and saving again mends that. An unsaved correction can
+  pass for a mend in the same way.
+  - List only the fields that are in sight whenever the record is saved. Have `saved` fit this
+    form's saves alone.
+- **A paste that opens a record and types in it hides that damage.** What it typed passes for the
+  original, so rubbing it out is blamed.
+  - Teach learners to paste one field at a time.
+
+### Finishing, and the learner's record
+- **A stray key after "Well done" can take the finish away,** if it spoils a goal's field. Rubbing
+  it out isn't enough: the save has to be made again, or Next skips the exercise.
+  - Have the practice copy leave the form when it saves, or say in the save's hint to save again.
+- **Unsaved work can clear a skill,** and so complete the course, if the learner reaches all that
+  skill's goals and quits.
+  - Give the save's goal the same skill as the work that it saves.
+- **After a quit, the coach may set another exercise,** and then the hints that were read aren't
+  carried over.
+  - Have the learner come back with `--exercise`.
+- **Editing an exercise can charge old hints to another skill,** since a visit that was left knows
+  its goals and mistakes by their positions.
+  - Add new ones at the end, or give the changed exercise a new name.
 
 ## What's proved, and what's only tested
 What's *proved* has been shown by the compiler to hold for every input, and what's *tested* has only
