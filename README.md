@@ -60,7 +60,7 @@ while the program asks for them, and is left as usual when the coach ends.
 
 | In the menu | What happens |
 |-|-|
-| H | You get a hint. Each is more specific than the last. |
+| H | You get a hint. Ask again for a more specific one, if there is one. |
 | N | You go on to the next exercise. If this one isn't finished, you skip it. |
 | R | This exercise starts again, with fresh practice data. |
 | Q | The coach saves your record and quits. |
@@ -78,6 +78,7 @@ the panel tells you if you fall behind it.
 ## For a supervisor
 A course is a folder, such as `sample`. Each learner has a *record*, which is a file that `teach`
 creates the first time. Give it the same file each time, and the learner carries on from there.
+The record has a *visit* for each try at an exercise, which was finished, skipped or left.
 
 | Command | What it does |
 |-|-|
@@ -177,7 +178,7 @@ The coach runs the program on a pseudo-terminal, and asks the kernel, through /p
 thread of the program and its children is blocked on. It's the learner's turn when one is waiting on
 the terminal alone and the rest are only waiting for each other. A *helper*, which is a process such
 as a database that the program starts, waits like that on a pipe from the program. The kernel
-*vouches* for a program if its word is enough to tell when that is.
+*vouches* for a program if this is enough to tell when it's the learner's turn.
 
 The coach *judges* a screen when it checks it for goals, mistakes and saves. A screen is *finished*
 if the coach takes the program to be waiting for a key on it. Only the learner's turn counts toward
@@ -389,13 +390,13 @@ Each limit is followed by what a course's author can do about it.
 
 ## What's proved, and what's only tested
 What's *proved* has been shown by the compiler to hold for every input, and what's *tested* has only
-been tried on examples. In short, the rules on credit, damage, keys, hints and the record are proved
-for the screens as the coach reads them, and that reading is only tested.
+been tried on examples. In short, the proofs are about what the coach does with the screens and keys
+that it has read, and the reading itself is only tested.
 
 The numbers are those of the rules in NOTES.md. The proofs are about one step at a time, and don't
 rule out a panic. Indexes, sizes and the way that goals refer to each other are checked at run time.
 
-The proofs go by what the coach has read. For every rule, it's only tested that:
+For every rule, it's only tested that:
 - Courses, keys, terminal output and /proc are read correctly, and so that the coach knows what a
   program is really waiting for.
 - Words and fields are found on a screen. A field is read without extra spaces, or `_` that pads it.
@@ -496,8 +497,7 @@ extra time begins at a key's answer, and never at a spinner's frame.
 
 It's only tested that a whole exercise goes on to earn the same with a pace as without.
 
-**The next exercise (6, 10).** A visit is one try at an exercise, as the record has it.
-These are proved:
+**The next exercise (6, 10).** These are proved:
 - A fresh visit marks a skill for practice just if one of that skill's goals, forms or its pace took
   a hint, or one of its goals was due when the learner skipped.
 - Otherwise it clears the skill just if all its goals there were reached, saved or not, or the
@@ -520,5 +520,5 @@ It's only tested that making the copy leaves the course's own files alone, that 
 that copy, and that a save survives a kill, a power cut, a failing disk or a second coach. Nothing
 limits what the program itself writes.
 
-`stet prove` runs the proofs, and `stet test --scripts` runs the tests. The scripts in test/ run real
-programs on real pseudo-terminals.
+`stet prove` runs the proofs, and `stet test --scripts` runs the tests. The scripts in test/ run
+real programs on real pseudo-terminals.
