@@ -218,6 +218,7 @@ fn Attempt.hint_about_damage(edit self, take watch: Watch) {
 }
 
 fn Attempt.watch_for_mistakes(edit self, view: View) {
+  claim if not @watch.damage.is_empty() { @hint == old @hint and @given == old @given }
   claim every hint in @given {
     (old @given).has(hint)
       or (hint.topic is :mistake(at) and @progress.exercise.mistakes[at].when.is_true(view))
@@ -242,6 +243,7 @@ fn Attempt.watch_for_mistakes(edit self, view: View) {
 }
 
 fn Attempt.review_suspicion(edit self) {
+  claim if not @watch.damage.is_empty() { @hint == old @hint and @given == old @given }
   claim every hint in @given {
     (old @given).has(hint) or (hint.topic is :mistake(at) and old @suspected == at)
   }
